@@ -1,0 +1,124 @@
+// What the knife and the spine leave of each page. Rectangles here are in a page's own bitmap.
+//
+// Each thickness of paper that's wrapped around a leaf pushes it out from the spine, so the knife
+// takes more from it. Its pages are nudged toward the spine by as much. Every page is then cut at
+// the same column, and an inner one loses a strip at the spine instead.
+import ./book { Book }
+import ./geometry { Extent, Pixels, Rect, max_pixels }
+
+// Paper is about a pixel thick, so it's measured in small parts of one. With this many, any length
+// with four decimals in millimeters or inches is exact.
+pub const specks_per_pixel = 2_540_000
+pub type Specks = Int where 0 <= it <= max_pixels * specks_per_pixel
+
+// Returns the nearest whole number of pixels.
+pub fn nearest_pixels(specks: Int) -> Int {
+  require specks >= 0
+  claim 2 * (result * specks_per_pixel - specks).abs() <= specks_per_pixel
+
+  (specks + specks_per_pixel / 2) / specks_per_pixel
+}
+
+// A part of a page that has to be in the finished book.
+pub data Protected { page: Int, area: Rect }
+
+// How the pages were drawn. `bleed` is a border that's meant to be cut off, and `margin` is a
+// further one that may be. All that's inside those is protected, and so are the `boxes`.
+pub data Design { bitmap: Extent, bleed: Pixels, margin: Pixels, boxes: List<Protected> }
+
+pub fn Design.page_area(self) -> Rect { @bitmap.rect().inset(@bleed) }
+
+pub fn Design.safe_area(self) -> Rect { @page_area().inset(@margin) }
+
+// How the book is cut. `finished` is its size, which is at most that of the design's `page_area`.
+pub data Cut { page_area: Rect, finished: Extent, thickness: Specks }
+
+// Returns how far the page at a position moves toward the spine.
+pub fn Cut.nudge(self, book: Book, position: Int) -> Int {
+  require 0 <= position < book.position_count()
+  claim result >= 0
+
+  nearest_pixels(book.depth_of(position) * @thickness)
+}
+
+// Returns the part of the page at a position that a reader gets. It's empty if the nudge is wider
+// than the book.
+pub fn Cut.kept(self, book: Book, position: Int) -> Rect {
+  require 0 <= position < book.position_count()
+
+  nudge = @nudge(book, position)
+  Rect { left, right, .. } = @page_area
+  top = @page_area.top + (@page_area.height() - @finished.height) / 2
+  bottom = top + @finished.height
+  if position % 2 == 0 {
+    Rect { left: left + nudge, top, right: left + @finished.width, bottom }
+  } else {
+    Rect { left: right - @finished.width, top, right: right - nudge, bottom }
+  }
+}
+
+// Returns how far an untrimmed leaf reaches, where the page at a position is laid on it. It starts
+// at the spine, and has as much to spare at the head as at the foot.
+pub fn Cut.on_leaf(self, book: Book, position: Int, leaf: Extent) -> Rect {
+  require 0 <= position < book.position_count()
+  claim result.width() == leaf.width and result.height() == leaf.height
+  claim if leaf.width >= @finished.width and leaf.height >= @finished.height {
+    result.contains(@kept(book, position))
+  }
+
+  kept = @kept(book, position)
+  left = if position % 2 == 0 { kept.left } else { kept.right - leaf.width }
+  top = kept.top - (leaf.height - @finished.height) / 2
+  Rect { left, top, right: left + leaf.width, bottom: top + leaf.height }
+}
+
+pub fn Cut.keeps(self, book: Book, protected: Protected) -> Bool {
+  0 <= protected.page < book.page_count
+    and @kept(book, book.position_of(protected.page)).contains(protected.area)
+}
+
+pub spec fn Cut.keeps_all(self, book: Book, design: Design) -> Bool {
+  (every page in 0..book.page_count { @keeps(book, Protected { page, area: design.safe_area() }) })
+    and (every box in design.boxes { @keeps(book, box) })
+}
+
+// Returns something that's protected and wouldn't be kept, if there is anything.
+pub fn Cut.find_loss(self, book: Book, design: Design) -> Protected? {
+  claim (result is none) == @keeps_all(book, design)
+  claim if result is some(lost) { not @keeps(book, lost) }
+
+  for page in 0..book.page_count {
+    protected = Protected { page, area: design.safe_area() }
+    if not @keeps(book, protected) { return protected }
+  }
+
+  design.boxes.first_where(box => not @keeps(book, box))
+}
+
+pub table Border | description: Str {
+  spine          | "in the spine"
+  fore_edge      | "at the fore-edge"
+  head           | "at the head"
+  foot           | "at the foot"
+}
+
+// Returns the border at which most of a protected area is lost, and how many pixels are.
+pub fn Cut.worst_border(self, book: Book, lost: Protected) -> (Border, Int) {
+  require 0 <= lost.page < book.page_count
+
+  position = book.position_of(lost.page)
+  kept = @kept(book, position)
+  (left, right): (Border, Border) = if position % 2 == 0 {
+    (:spine, :fore_edge)
+  } else {
+    (:fore_edge, :spine)
+  }
+
+  losses = [
+    (left, kept.left - lost.area.left),
+    (right, lost.area.right - kept.right),
+    (Border.head, kept.top - lost.area.top),
+    (Border.foot, lost.area.bottom - kept.bottom),
+  ]
+  losses.max_by(loss => loss.1) else panic("there are four borders")
+}
