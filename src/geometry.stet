@@ -71,3 +71,41 @@ pub fn Rect.overlap(self, other: Rect) -> Rect {
     bottom: min(@bottom, other.bottom),
   }
 }
+
+pub fn Rect.moved(self, x: Int, y: Int) -> Rect {
+  Rect { left: @left + x, top: @top + y, right: @right + x, bottom: @bottom + y }
+}
+
+// Returns where the rectangle is once the plane is turned about its origin, so that what was up
+// points toward `head`.
+pub fn Rect.turned(self, head: Edge) -> Rect {
+  match head {
+    :top => self
+    :right => Rect { left: -@bottom, top: @left, right: -@top, bottom: @right }
+    :bottom => Rect { left: -@right, top: -@bottom, right: -@left, bottom: -@top }
+    :left => Rect { left: @top, top: -@right, right: @bottom, bottom: -@left }
+  }
+}
+
+pub fn Extent.turned(self, head: Edge) -> Extent {
+  if head.is_side() { Extent { width: @height, height: @width } } else { self }
+}
+
+// A part of a bitmap that's turned so that its top is toward `head`, and then put at `target`.
+pub data Placement { source: Rect, head: Edge, target: Rect }
+
+pub fn Placement.is_to_scale(self) -> Bool {
+  turned = @source.turned(@head)
+  turned.width() == @target.width() and turned.height() == @target.height()
+}
+
+// Returns the part of the placement that comes from inside `bounds`.
+pub fn Placement.source_within(self, bounds: Rect) -> Placement {
+  claim result.is_to_scale()
+  claim if @is_to_scale() { @target.contains(result.target) }
+
+  source = @source.overlap(bounds)
+  whole = @source.turned(@head)
+  target = source.turned(@head).moved(@target.left - whole.left, @target.top - whole.top)
+  Placement { source, head: @head, target }
+}

@@ -1,0 +1,173 @@
+// Lays a whole book out: which part of which page goes where on each side of each sheet.
+import ./book { Book }
+import ./folding { Cell, Folds, Grid }
+import ./geometry { Edge, Extent, Pixels, Placement, Rect, clockwise_from }
+import ./trimming { Border, Cut, Design, Specks, specks_per_pixel }
+
+// What the organizer asks for.
+pub data Job {
+  sheet: Extent,
+  folds: Folds,
+  page_count: Int,
+  blanks_after: Int?,
+  design: Design,
+  trim: Pixels,  // the least that the knife takes off an edge
+  thickness: Specks,
+}
+
+pub type Refusal =
+  | empty_design
+  | sheet_too_small
+  | no_page_to_protect(page: Int)
+  | loses_content(page: Int, border: Border, pixels: Int, finished: Extent)
+
+// Only `Layout.new` makes one, so what that claims is true of every layout too.
+pub type Layout { pub readonly job: Job, pub readonly book: Book, pub readonly cut: Cut }
+  claim 2 * @book.folios_per_sheet == folding.leaf_count(@job.folds)
+
+pub fn Layout.new(take job: Job) -> Layout {
+  require job.page_count >= 1
+  claim if succeeds {
+    result.job == old job and result.book.page_count == result.job.page_count
+  }
+
+  claim if succeeds { result.cut.keeps_all(result.book, result.job.design) }
+  claim if succeeds {
+    result.job.smallest_leaf().rect().contains(result.cut.finished.rect())
+  }
+
+  claim if succeeds and result.book.blank_count > 0 {
+    result.job.blanks_after == result.book.blanks_after
+  }
+
+  if job.design.safe_area().is_empty() { fail Refusal.empty_design }
+  book = Book(job.page_count, folding.leaf_count(job.folds) / 2, job.blanks_after)
+  finished = job.finished_size() else fail Refusal.sheet_too_small
+  cut = Cut { page_area: job.design.page_area(), finished, thickness: job.thickness }
+  if cut.find_loss(book, job.design) is some(lost) {
+    if not (0 <= lost.page < book.page_count) { fail Refusal.no_page_to_protect(lost.page) }
+    (border, pixels) = cut.worst_border(book, lost)
+    fail Refusal.loses_content(lost.page, border, pixels, finished)
+  }
+
+  Layout { job, book, cut }
+}
+
+fn Job.smallest_leaf(self) -> Extent {
+  grid = folding.grid_of(@folds)
+  panel = Extent { width: @sheet.width / grid.columns, height: @sheet.height / grid.rows }
+  panel.turned(clockwise_from(folding.spine_of(@folds)))
+}
+
+// Returns the pages' own size if the leaves have room for it, and else as much of it as they have.
+// Returns none if the knife would leave nothing.
+fn Job.finished_size(self) -> Extent? {
+  leaf = @smallest_leaf()
+  page = @design.page_area()
+  width = min(page.width(), leaf.width - @least_cut(is_along_spine: true))
+  height = min(page.height(), leaf.height - 2 * @least_cut(is_along_spine: false))
+  if width < 1 or height < 1 { none } else { Extent { width, height } }
+}
+
+// Returns the least that has to come off the fore-edge, or else off the head and the foot. Where
+// an earlier fold closes that edge, the knife has to get past all the paper that's inside the fold.
+fn Job.least_cut(self, is_along_spine: Bool) -> Int {
+  spine = folding.spine_of(@folds)
+  earlier = @folds[..@folds.size - 1]
+  is_closed = earlier.any(fold => (fold.is_side() == spine.is_side()) == is_along_spine)
+  if not is_closed { return @trim }
+
+  folded_layers = folding.leaf_count(@folds) / 4
+  max(@trim, folded_layers * @thickness / specks_per_pixel + 1)
+}
+
+// The back is drawn as it looks once the sheet is turned over from left to right.
+pub type Side = front | back
+
+// One panel of one side of a sheet.
+pub data Panel {
+  area: Rect,     // where it is in that side's image
+  position: Int,  // what it becomes in the book
+  head: Edge,
+}
+
+spec fn Panel.has_room_for(self, page: Extent) -> Bool {
+  @area.width() >= page.turned(@head).width and @area.height() >= page.turned(@head).height
+}
+
+pub fn Layout.grid(self) -> Grid { folding.grid_of(@job.folds) }
+
+// Creases that fall inside a pixel are rounded down, so panels may differ in size by one.
+fn crease(length: Pixels, panels: Int, index: Int) -> Int {
+  require panels >= 1, 0 <= index <= panels
+  claim 0 <= result <= length
+
+  index * length / panels
+}
+
+// Returns the front's cell that is the same piece of paper as a side's cell.
+fn Layout.on_front(self, side: Side, cell: Cell) -> Cell {
+  if side is :front { cell } else { Cell { ..cell, column: @grid().columns - 1 - cell.column } }
+}
+
+// `cell` counts from the top left of the side's own image.
+pub fn Layout.panel(self, sheet: Int, side: Side, cell: Cell) -> Panel {
+  require @grid().has(cell)
+  claim if 0 <= sheet < @book.sheet_count { 0 <= result.position < @book.position_count() }
+  claim result.has_room_for(@job.smallest_leaf())
+
+  grid = @grid()
+  Extent { width, height } = @job.sheet
+  Cell { column, row } = @on_front(side, cell)
+  leaf = folding.leaf_at(@job.folds, Cell { column, row })
+  recto = 2 * @book.leaf_of(sheet, leaf.index)
+  position = if leaf.front_is_recto == (side is :front) { recto } else { recto + 1 }
+
+  area = Rect {
+    left: crease(width, grid.columns, column),
+    top: crease(height, grid.rows, row),
+    right: crease(width, grid.columns, column + 1),
+    bottom: crease(height, grid.rows, row + 1),
+  }
+
+  if side is :front { return Panel { area, position, head: leaf.head } }
+
+  // The back mirrors the front's creases, so that the two sides of a leaf line up exactly.
+  behind = Rect { ..area, left: width - area.right, right: width - area.left }
+  Panel { area: behind, position, head: leaf.head.mirrored() }
+}
+
+pub proof fn no_position_is_printed_twice(
+  layout: Layout,
+  a: (Int, Side, Cell),
+  b: (Int, Side, Cell),
+) {
+  require 0 <= a.0 < layout.book.sheet_count, layout.grid().has(a.2)
+  require 0 <= b.0 < layout.book.sheet_count, layout.grid().has(b.2), a != b
+  claim layout.panel(a.0, a.1, a.2).position != layout.panel(b.0, b.1, b.2).position
+
+  first = layout.on_front(a.1, a.2)
+  second = layout.on_front(b.1, b.2)
+  if first != second {
+    folding.each_panel_is_a_different_leaf(layout.job.folds, first, second)
+  }
+}
+
+// Returns the part of its page that a panel shows, which is all that fits, and where that goes.
+pub fn Layout.placement(self, panel: Panel) -> Placement {
+  require 0 <= panel.position < @book.position_count()
+
+  // A page is never stretched, and never spills onto its neighbor.
+  claim result.is_to_scale() and panel.area.contains(result.target)
+  claim @job.design.bitmap.rect().contains(result.source)
+
+  // All that the knife will leave is printed.
+  claim if panel.has_room_for(@cut.finished) {
+    result.source.contains(@cut.kept(@book, panel.position).overlap(@job.design.bitmap.rect()))
+  }
+
+  leaf = Extent { width: panel.area.width(), height: panel.area.height() }.turned(panel.head)
+  source = @cut.on_leaf(@book, panel.position, leaf)
+  whole = Placement { source, head: panel.head, target: panel.area }
+  whole.source_within(@job.design.bitmap.rect())
+}

@@ -1,0 +1,110 @@
+import ./trimming { Protected }
+
+fn extent(width: Pixels, height: Pixels) -> Extent { Extent { width, height } }
+
+fn rect(left: Int, top: Int, right: Int, bottom: Int) -> Rect { Rect { left, top, right, bottom } }
+
+// Two sheets of eight pages, which are 100 by 200 pixels with a bleed of 10. A leaf is 130 by 240.
+fn quarto() -> Job {
+  Job {
+    sheet: extent(260, 480),
+    folds: [:top, :left],
+    page_count: 16,
+    blanks_after: none,
+    design: Design { bitmap: extent(120, 220), bleed: 10, margin: 6, boxes: [] },
+    trim: 5,
+    thickness: 2 * specks_per_pixel,
+  }
+}
+
+fn placed(job: Job, sheet: Int, side: Side, column: Int, row: Int) -> (Int, Placement) {
+  layout = Layout(job)
+  panel = layout.panel(sheet, side, Cell { column, row })
+  (panel.position + 1, layout.placement(panel))
+}
+
+test "the cover keeps its bleed, except at the spine" {
+  expect placed(quarto(), 0, :back, 1, 1)
+    == (
+      1,
+      Placement { source: rect(10, 0, 120, 220), head: :top, target: rect(130, 250, 240, 470) },
+    )
+}
+
+test "a middle page is upside down, and nudged by three thicknesses" {
+  expect placed(quarto(), 1, :back, 1, 0)
+    == (
+      8,
+      Placement { source: rect(0, 0, 104, 220), head: :bottom, target: rect(130, 10, 234, 230) },
+    )
+}
+
+test "a tight sheet makes a smaller book, as long as only margins are lost" {
+  expect Layout(quarto()).cut.finished == extent(100, 200)
+  expect Layout(Job { ..quarto(), sheet: extent(198, 396) }).cut.finished == extent(94, 188)
+  expect Layout(Job { ..quarto(), sheet: extent(197, 396) }) fails Refusal.loses_content(
+    0,
+    :fore_edge,
+    1,
+    _,
+  )
+  expect Layout(Job { ..quarto(), sheet: extent(198, 395) }) fails Refusal.loses_content(
+    0,
+    :foot,
+    1,
+    _,
+  )
+  expect Layout(Job { ..quarto(), sheet: extent(10, 396) }) fails Refusal.sheet_too_small
+}
+
+test "too many sheets push protected content into the spine" {
+  expect Layout(Job { ..quarto(), page_count: 24 }) fails Refusal.loses_content(8, :spine, 2, _)
+}
+
+test "the knife opens closed folds even if no trim is asked for" {
+  job = Job { ..quarto(), sheet: extent(200, 400), trim: 0 }
+  expect Layout(job).cut.finished == extent(100, 194)
+  expect Layout(Job { ..job, sheet: extent(400, 200), folds: [:left, :left] }).cut.finished
+    == extent(97, 200)
+}
+
+test "a design that makes no sense is refused" {
+  design = quarto().design
+  expect Layout(Job {
+    ..quarto(),
+    design: Design { ..design, margin: 50 },
+  }) fails Refusal.empty_design
+
+  boxes: List<Protected> = [Protected { page: 16, area: rect(50, 50, 60, 60) }]
+  expect Layout(Job {
+    ..quarto(),
+    design: Design { ..design, boxes },
+  }) fails Refusal.no_page_to_protect(16)
+}
+
+test "panels tile an uneven sheet, and each is exactly behind its other side" (
+  extra_width: u8,
+  extra_height: u8,
+) {
+  sheet = extent(520 + Int(extra_width), 480 + Int(extra_height))
+  layout = Layout(Job { ..quarto(), sheet, folds: [:right, :top, :left] })
+  for row in 0..2 {
+    var covered = 0
+    for column in 0..4 {
+      front = layout.panel(0, :front, Cell { column, row })
+      back = layout.panel(0, :back, Cell { column: 3 - column, row })
+      expect front.area.left == covered
+      expect (4 * front.area.left - column * sheet.width).abs() < 4
+      expect back.area == rect(
+        sheet.width - front.area.right,
+        front.area.top,
+        sheet.width - covered,
+        front.area.bottom,
+      )
+      expect front.position / 2 == back.position / 2 and front.position != back.position
+      covered = front.area.right
+    }
+
+    expect covered == sheet.width
+  }
+}
