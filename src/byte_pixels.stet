@@ -1,0 +1,161 @@
+// Vector code that moves pixels of one or more whole bytes.
+//
+// `size` is a pixel's size in bytes, and `count` is how many pixels a 16-byte vector takes. Work
+// that isn't a whole number of vectors ends with one that overlaps the one before, so no byte
+// outside the target is ever written.
+
+// Rows of pixels in a buffer: the byte where the first begins, and how far it is to the next. A
+// negative step goes up the bitmap.
+pub data Rows { start: Int, step: Int }
+
+pub fn Rows.at(self, row: Int) -> Int { @start + row * @step }
+
+// Copies `source` to `target`, last pixel first.
+pub fn reverse_row(edit target: [u8], source: [u8], size: Int) {
+  require target.size == source.size
+
+  match size {
+    1 => reverse_pixels<1, 16>(edit target, source)
+    2 => reverse_pixels<2, 8>(edit target, source)
+    3 => reverse_pixels<3, 4>(edit target, source)
+    4 => reverse_pixels<4, 4>(edit target, source)
+    6 => reverse_pixels<6, 2>(edit target, source)
+    8 => reverse_pixels<8, 2>(edit target, source)
+    else => panic("no format has pixels of that size")
+  }
+}
+
+simd fn reverse_pixels<size, count>(edit target: [u8], source: [u8]) {
+  require target.size == source.size
+
+  block = size * count
+  if source.size < block {
+    for at in 0..source.size by size {
+      target[at..at + size].copy_from(source[source.size - at - size..source.size - at])
+    }
+
+    return
+  }
+
+  for next in 0..source.size by block {
+    at = min(next, source.size - block)
+    vector = load<size, count>(source, source.size - at - block)
+    var reversed = [u8(0); 16]
+    for k in 0..16 {
+      reversed[k] = vector[if k < block { (count - 1 - k / size) * size + k % size } else { k }]
+    }
+
+    store<size, count>(edit target, at, reversed)
+  }
+}
+
+// Copies each of the source's `width` columns of `height` pixels to a row of the target. It's
+// quickest when there are few enough columns for the target's rows to stay in the cache.
+pub fn transpose(
+  edit target: [u8],
+  to: Rows,
+  source: [u8],
+  from: Rows,
+  width: Size,
+  height: Size,
+  size: Int,
+) {
+  match size {
+    1 => transpose_pixels<1, 16>(edit target, to, source, from, width, height)
+    2 => transpose_pixels<2, 8>(edit target, to, source, from, width, height)
+    3 => transpose_pixels<3, 4>(edit target, to, source, from, width, height)
+    4 => transpose_pixels<4, 4>(edit target, to, source, from, width, height)
+    6 => transpose_pixels<6, 2>(edit target, to, source, from, width, height)
+    8 => transpose_pixels<8, 2>(edit target, to, source, from, width, height)
+    else => panic("no format has pixels of that size")
+  }
+}
+
+simd fn transpose_pixels<size, count>(
+  edit target: [u8],
+  to: Rows,
+  source: [u8],
+  from: Rows,
+  width: Size,
+  height: Size,
+) {
+  if width < count or height < count {
+    for y in 0..height {
+      for x in 0..width {
+        (here, there) = (from.at(y) + x * size, to.at(x) + y * size)
+        target[there..there + size].copy_from(source[here..here + size])
+      }
+    }
+
+    return
+  }
+
+  for next_y in 0..height by count {
+    y = min(next_y, height - count)
+    for next_x in 0..width by count {
+      x = min(next_x, width - count)
+      var tile = [[u8(0); 16]; count]
+      var here = from.at(y) + x * size
+      for row in 0..count {
+        tile[row] = spread<size, count>(load<size, count>(source, here))
+        here += from.step
+      }
+
+      transpose_tile<count>(edit tile)
+      var there = to.at(x) + y * size
+      for row in 0..count {
+        store<size, count>(edit target, there, pack<size, count>(tile[row]))
+        there += to.step
+      }
+    }
+  }
+}
+
+// Interleaving the top half's rows with the bottom half's rotates the bits of each pixel's
+// (row, column) by one. Doing so once for each bit of the row swaps the two.
+inline fn transpose_tile<count>(edit tile: [[u8; 16]; count]) {
+  interleave<count>(edit tile)
+  if count >= 4 { interleave<count>(edit tile) }
+  if count >= 8 { interleave<count>(edit tile) }
+  if count >= 16 { interleave<count>(edit tile) }
+}
+
+inline fn interleave<count>(edit tile: [[u8; 16]; count]) {
+  (lane, half) = (16 / count, count / 2)
+  var mixed = [[u8(0); 16]; count]
+  for row in 0..count {
+    for k in 0..16 {
+      column = k / lane
+      mixed[row][k] = tile[row / 2 + column % 2 * half][(row % 2 * half + column / 2) * lane + k % lane]
+    }
+  }
+
+  tile = mixed
+}
+
+// Gives each pixel an equal share of the vector, which pads those of 3 or 6 bytes to 4 or 8.
+inline fn spread<size, count>(packed: [u8; 16]) -> [u8; 16] {
+  lane = 16 / count
+  var padded = [u8(0); 16]
+  for k in 0..16 { padded[k] = packed[k / lane * size + k % lane] }
+  padded
+}
+
+inline fn pack<size, count>(padded: [u8; 16]) -> [u8; 16] {
+  lane = 16 / count
+  var packed = [u8(0); 16]
+  for k in 0..16 { packed[k] = padded[if k < size * count { k / size * lane + k % size } else { k }] }
+  packed
+}
+
+inline fn load<size, count>(source: [u8], at: Int) -> [u8; 16] {
+  bytes = source[at..at + size * count]
+  var vector = [u8(0); 16]
+  for k in 0..size * count { vector[k] = bytes[k] }
+  vector
+}
+
+inline fn store<size, count>(edit target: [u8], at: Int, vector: [u8; 16]) {
+  edit bytes = target[at..at + size * count]
+  for k in 0..size * count { bytes[k] = vector[k] }
+}

@@ -1,0 +1,64 @@
+import ./geometry { Edge, Extent, Rect }
+import ./pictures { Kind, Picture, noise }
+
+// How much of a bitmap is on each side of the part that's used.
+type Gap = Int where 0 <= it <= 17
+data Gaps { left: Gap, top: Bool, right: Gap, bottom: Bool }
+
+// Returns a bitmap that has a part of the given size, and where that is.
+fn around(kind: Kind, width: Int, height: Int, gaps: Gaps, seed: u64) -> (Picture, Rect) {
+  top = Int(gaps.top)
+  part = Rect { left: gaps.left, top, right: gaps.left + width, bottom: top + height }
+  (noise(kind, part.right + gaps.right, part.bottom + Int(gaps.bottom), seed), part)
+}
+
+fn header_of(picture: Picture, kind: Kind) -> Header {
+  Header {
+    format: kind.format,
+    extent: Extent { width: picture.width(), height: picture.height() },
+  }
+}
+
+// Compares all of the canvas, so a stray write shows too.
+fn matches_plain(kind: Kind, head: Edge, width: Int, height: Int, from: Gaps, to: Gaps) -> Bool {
+  (page, source) = around(kind, width, height, from, 1)
+  quarters = match head {
+    :top => 0
+    :right => 1
+    :bottom => 2
+    :left => 3
+  }
+
+  turned = page.crop(source.left, source.top, width, height).turned_clockwise(quarters)
+  (canvas, target) = around(kind, turned.width(), turned.height(), to, 2)
+  var expected = copy canvas
+  expected.paste(turned, target.left, target.top)
+
+  var actual = canvas.bytes(kind)
+  placement = Placement { source, head, target }
+  place(edit actual, header_of(canvas, kind), page.bytes(kind), header_of(page, kind), placement)
+  actual == expected.bytes(kind)
+}
+
+type Span = Int where 1 <= it <= 40
+
+test "any part lands as in the plain version" (
+  kind: Kind,
+  head: Edge,
+  width: Span,
+  height: Span,
+  from: Gaps,
+  to: Gaps,
+) {
+  expect matches_plain(kind, head, width, height, from, to)
+}
+
+test "sizes around a vector's are right, at the very ends of the buffers" {
+  no_gaps = Gaps { left: 0, top: false, right: 0, bottom: false }
+  (kind, head) = (each(Kind.all), each(Edge.all))
+  for width in [1, 2, 3, 4, 5, 8, 15, 16, 17, 33] {
+    for height in [1, 3, 4, 16, 19] {
+      expect matches_plain(kind, head, width, height, no_gaps, no_gaps)
+    }
+  }
+}
