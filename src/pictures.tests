@@ -11,6 +11,7 @@ pub fn Picture.height(self) -> Int { @rows.size }
 
 // Each size of pixel.
 pub table Kind | bits: Int | format: Format {
+  bilevel | 1 | Format { color: :bilevel, max_value: 1 }
   gray8  | 8  | Format { color: :gray, max_value: 255 }
   gray16 | 16 | Format { color: :gray, max_value: 65_535 }
   rgb8   | 24 | Format { color: :rgb, max_value: 255 }
@@ -38,7 +39,14 @@ pub fn noise(kind: Kind, width: Int, height: Int, seed: u64) -> Picture {
 pub fn Picture.bytes(self, kind: Kind) -> List<u8> {
   var bytes = List<u8>()
   for row in @rows {
-    for pixel in row { bytes.extend(pixel.be_bytes()[8 - kind.bits / 8..]) }
+    for x, pixel in row {
+      if kind is :bilevel {
+        if x % 8 == 0 { bytes.push(0) }
+        bytes[bytes.size - 1] |= u8(pixel) << (7 - x % 8)
+      } else {
+        bytes.extend(pixel.be_bytes()[8 - kind.bits / 8..])
+      }
+    }
   }
 
   bytes

@@ -1,6 +1,7 @@
 // Puts part of one bitmap on another, turned by any number of quarters.
+import ./bit_pixels
 import ./byte_pixels { Rows }
-import ./geometry { Placement }
+import ./geometry { Placement, Rect }
 import ./netpbm { Header }
 
 // Changes only the pixels in `placement.target`.
@@ -17,13 +18,35 @@ pub fn place(
   require canvas_header.extent.rect().contains(placement.target)
   require page_header.extent.rect().contains(placement.source)
 
-  Placement { source, head, target } = placement
-  size = page_header.format.pixel_bits() / 8
-
   // A turn is a reversal or a transposition, with one of the bitmaps taken from the bottom up.
-  from =
-    rows_of(page_header, source.left * size, source.top, source.bottom, head is :right | :bottom)
-  to = rows_of(canvas_header, target.left * size, target.top, target.bottom, head is :left)
+  Placement { source, head, target } = placement
+  from = rows_of(page_header, source, is_bottom_up: head is :right | :bottom)
+  to = rows_of(canvas_header, target, is_bottom_up: head is :left)
+  (width, height) = (source.width(), source.height())
+  bits = page_header.format.pixel_bits()
+
+  if bits == 1 {
+    match head {
+      :top => for y in 0..height {
+        bit_pixels.copy_row(edit canvas, to.at(y), page, from.at(y), width)
+      }
+      :bottom => bit_pixels.reverse_rows(edit canvas, to, page, from, width, height)
+      :left | :right => bit_pixels.transpose(edit canvas, to, page, from, width, height)
+    }
+  } else {
+    place_bytes(edit canvas, in_bytes(to), page, in_bytes(from), placement, bits / 8)
+  }
+}
+
+fn place_bytes(
+  edit canvas: [u8],
+  to: Rows,
+  page: [u8],
+  from: Rows,
+  placement: Placement,
+  size: Int,
+) {
+  Placement { source, head, .. } = placement
   if head.is_side() {
     byte_pixels.transpose(edit canvas, to, page, from, source.width(), source.height(), size)
     return
@@ -37,11 +60,15 @@ pub fn place(
   }
 }
 
-fn rows_of(header: Header, offset: Int, top: Int, bottom: Int, is_bottom_up: Bool) -> Rows {
-  step = header.row_bytes()
+// Returns where the rows of an area are, in bits.
+fn rows_of(header: Header, area: Rect, is_bottom_up: Bool) -> Rows {
+  step = 8 * header.row_bytes()
+  offset = area.left * header.format.pixel_bits()
   if is_bottom_up {
-    Rows { start: (bottom - 1) * step + offset, step: -step }
+    Rows { start: (area.bottom - 1) * step + offset, step: -step }
   } else {
-    Rows { start: top * step + offset, step }
+    Rows { start: area.top * step + offset, step }
   }
 }
+
+fn in_bytes(bits: Rows) -> Rows { Rows { start: bits.start / 8, step: bits.step / 8 } }

@@ -1,4 +1,4 @@
-import ./geometry { Edge, Extent, Rect }
+import ./geometry { Edge, Extent }
 import ./pictures { Kind, Picture, noise }
 
 // How much of a bitmap is on each side of the part that's used.
@@ -61,4 +61,17 @@ test "sizes around a vector's are right, at the very ends of the buffers" {
       expect matches_plain(kind, head, width, height, no_gaps, no_gaps)
     }
   }
+}
+
+test "single bits are right at every pair of offsets" {
+  (head, from_left, to_left) = (each(Edge.all), each(0..8), each(0..8))
+  from = Gaps { left: from_left, top: false, right: 0, bottom: false }
+  to = Gaps { left: to_left, top: false, right: 3, bottom: false }
+  for size in [1, 5, 8, 9, 23] { expect matches_plain(:bilevel, head, size, size, from, to) }
+}
+
+test "single bits are right across tiles" {
+  gaps = Gaps { left: 3, top: true, right: 0, bottom: false }
+  (width, height) = each((512, 64), (513, 65), (1100, 3), (70, 300))
+  expect matches_plain(:bilevel, each(Edge.all), width, height, gaps, Gaps { ..gaps, left: 6 })
 }
