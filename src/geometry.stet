@@ -109,3 +109,15 @@ pub fn Placement.source_within(self, bounds: Rect) -> Placement {
   target = source.turned(@head).moved(@target.left - whole.left, @target.top - whole.top)
   Placement { source, head: @head, target }
 }
+
+// Returns the part of the placement that lands inside `bounds`.
+pub fn Placement.target_within(self, bounds: Rect) -> Placement {
+  claim result.is_to_scale()
+  claim if @is_to_scale() { result.target == @target.overlap(bounds) }
+
+  @undone().source_within(bounds).undone()
+}
+
+fn Placement.undone(self) -> Placement {
+  Placement { source: @target, head: @head.mirrored(), target: @source }
+}

@@ -68,3 +68,26 @@ pub fn Picture.turned_clockwise(self, quarters: Int) -> Picture {
   rows = List.filled_by(@width(), x => @rows.map(row => row[x]).reversed())
   Picture { rows }.turned_clockwise(quarters - 1)
 }
+
+pub fn Picture.mirrored(self) -> Picture { Picture { rows: @rows.map(row => row.reversed()) } }
+
+pub fn bare_paper(kind: Kind, width: Int, height: Int) -> Picture {
+  white: u64 = if kind is :bilevel | :cmyk8 | :cmyk16 { 0 } else { (u64(1) << kind.bits) - 1 }
+  Picture { rows: List.filled(height, List.filled(width, white)) }
+}
+
+// Reads a Netpbm file that's known to have this kind and size. Its pixels are its last bytes.
+pub fn from_file(file: [u8], kind: Kind, width: Int, height: Int) -> Picture {
+  row_bytes = (width * kind.bits).ceil_div(8)
+  rows = file.last_items(row_bytes * height).chunks(row_bytes).map(row => {
+    List.filled_by(width, x => pixel_in(row, kind, x))
+  })
+  Picture { rows }
+}
+
+fn pixel_in(row: [u8], kind: Kind, x: Int) -> u64 {
+  if kind is :bilevel { return u64((row[x / 8] >> (7 - x % 8)) & 1) }
+  var pixel: u64 = 0
+  for byte in row[x * kind.bits / 8..(x + 1) * kind.bits / 8] { pixel = (pixel << 8) | u64(byte) }
+  pixel
+}

@@ -1,0 +1,173 @@
+import ./folding { Folds }
+import ./geometry { Edge }
+import ./layout { Job }
+import ./paper { Packet }
+import ./pictures { Kind, Picture, bare_paper, noise }
+import ./trimming { Design, specks_per_pixel }
+
+fn drawn(layout: Layout, kind: Kind, pages: [Picture], sheet: Int, side: Side) -> Picture {
+  var file = List<u8>()
+  draw_side(
+    layout,
+    kind.format,
+    sheet,
+    side,
+    (page, edit pixels) => pixels.copy_from(pages[page].bytes(kind)),
+    piece => file.extend(piece),
+  )
+
+  header = Header { format: kind.format, extent: layout.job.sheet }
+  expect netpbm.read_header(file, file.size) == header
+  pictures.from_file(file, kind, header.extent.width, header.extent.height)
+}
+
+// Prints, folds and nests all of the sheets. The spine ends up on the left.
+fn bound(layout: Layout, kind: Kind, pages: [Picture]) -> Packet {
+  var book: Packet? = none
+  for sheet in reverse 0..layout.book.sheet_count {
+    var packet = paper.printed(
+      drawn(layout, kind, pages, sheet, :front),
+      drawn(layout, kind, pages, sheet, :back),
+    )
+    for edge in layout.job.folds { packet = packet.folded(edge) }
+    packet = packet.turned_clockwise(
+      paper.quarters_to_the_left(layout.job.folds[layout.job.folds.size - 1])
+    )
+    book = if book is some(inner) { packet.around(inner) } else { packet }
+  }
+
+  book else panic("a book has a sheet")
+}
+
+// Returns the size of sheet that folds down to leaves of this size.
+fn sheet_for(folds: Folds, leaf_width: Int, leaf_height: Int) -> Extent {
+  var (width, height) = (leaf_width, leaf_height)
+  if folds[folds.size - 1] is :top | :bottom { swap(edit width, edit height) }
+  for edge in folds {
+    if edge is :left | :right { width *= 2 } else { height *= 2 }
+  }
+
+  Extent { width, height }
+}
+
+// Two sheets of small pages, with nothing to nudge.
+fn check_order(folds: Folds) {
+  pages = List.filled_by(4 << folds.size, page => noise(:rgb8, 2, 2, u64(page)))
+  layout = Layout(Job {
+    sheet: sheet_for(folds, 3, 4),
+    folds,
+    page_count: pages.size,
+    blanks_after: none,
+    design: Design { bitmap: Extent { width: 2, height: 2 }, bleed: 0, margin: 0, boxes: [] },
+    trim: 1,
+    thickness: 0,
+  })
+
+  expect bound(layout, :rgb8, pages).trimmed(2, 1, 2, 0.0) == pages
+}
+
+test "every sequence of up to four folds gives the pages upright and in order" {
+  check_order(List.filled_by(each(1..5), _ => each(Edge.all)))
+}
+
+test "so do longer sequences" {
+  check_order([:right, :top, :left, :bottom, :right, :top])
+  check_order([:top, :top, :right, :bottom, :left, :left, :right])
+}
+
+type Few = Int where 0 <= it <= 7
+type ShortFolds = List<Edge> where 1 <= it.size <= 3
+type PageCount = Int where 1 <= it <= 20
+
+data Trial {
+  kind: Kind,
+  folds: ShortFolds,
+  page_count: PageCount,
+  blanks_from_end: Few,
+  bleed: Few,
+  margin: Few,
+  extra_width: Few,  // The leaf is from a little too small to roomy.
+  extra_height: Few,
+  half_pixels_thick: Few,
+}
+
+// Returns the pages with their blanks, and so with a whole number of sheets.
+fn with_blanks(pages: [Picture], blank: Picture, after: Int, per_sheet: Int) -> List<Picture> {
+  var book = copy pages
+  while book.size % per_sheet != 0 { book.insert(after, blank) }
+  book
+}
+
+// Pages are 17 by 18 pixels. The trim is more than any closed fold needs.
+test "a job is refused just when it would lose content, and otherwise reads as designed" (
+  trial: Trial,
+) {
+  Trial { kind, page_count, bleed, margin, .. } = trial
+  (leaf_width, leaf_height) = (22 + trial.extra_width, 30 + trial.extra_height)
+  (width, height) = (min(17, leaf_width - 8), min(18, leaf_height - 16))
+  bitmap = Extent { width: 17 + 2 * bleed, height: 18 + 2 * bleed }
+  pages = List.filled_by(page_count, page => noise(kind, bitmap.width, bitmap.height, u64(page)))
+  after = max(page_count - trial.blanks_from_end, 0)
+  blank = bare_paper(kind, bitmap.width, bitmap.height)
+  wanted = with_blanks(pages, blank, after, 2 << trial.folds.size)
+
+  // The columns of each page that are in the spine, and whether the margin covers all that's lost.
+  hidden = List.filled_by(wanted.size, at => {
+    (min(at, wanted.size - 1 - at) / 2 * trial.half_pixels_thick + 1) / 2
+  })
+
+  var is_safe = 17 - width <= margin and 18 - height <= 2 * margin
+  for at, page in wanted {
+    if page != blank and hidden[at] > margin { is_safe = false }
+  }
+
+  job = Job {
+    sheet: sheet_for(trial.folds, leaf_width, leaf_height),
+    folds: trial.folds,
+    page_count,
+    blanks_after: after,
+    design: Design { bitmap, bleed, margin, boxes: [] },
+    trim: 8,
+    thickness: trial.half_pixels_thick * specks_per_pixel / 2,
+  }
+
+  if not is_safe {
+    expect Layout(job) fails layout.Refusal.loses_content(_, _, _, _)
+    return
+  }
+
+  thickness = F64(trial.half_pixels_thick) / 2.0
+  book =
+    bound(Layout(job), kind, pages).trimmed(width, (leaf_height - height) / 2, height, thickness)
+  expect book.size == wanted.size
+  for at, page in wanted {
+    left = if at % 2 == 0 { hidden[at] } else { 17 - width }
+    expect book[at]
+      == page.crop(bleed + left, bleed + (18 - height) / 2, width - hidden[at], height)
+  }
+}
+
+test "a page that's taller than a strip is whole" {
+  (kind, height) = each((Kind.rgb8, 150), (Kind.bilevel, 600))
+  folds: Folds = [each(Edge.all)]
+  (page_width, page_height) = if folds[0].is_side() { (9, height) } else { (height, 9) }
+  pages = List.filled_by(4, page => noise(kind, page_width, page_height, u64(page)))
+  bitmap = Extent { width: page_width, height: page_height }
+  layout = Layout(Job {
+    sheet: sheet_for(folds, page_width + 3, page_height + 2),
+    folds,
+    page_count: 4,
+    blanks_after: none,
+    design: Design { bitmap, bleed: 0, margin: 0, boxes: [] },
+    trim: 1,
+    thickness: 0,
+  })
+
+  expect bound(layout, kind, pages).trimmed(page_width, 1, page_height, 0.0) == pages
+}
+
+test "bare paper is white at an unusual depth too" {
+  var canvas = [u8(7); 4]
+  fill_with_paper(edit canvas, Format { color: :gray, max_value: 1023 })
+  expect canvas == [3, 255, 3, 255]
+}
