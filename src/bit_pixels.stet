@@ -15,11 +15,15 @@ pub simd fn copy_row(edit target: [u8], to: Size, source: [u8], from: Size, coun
     middle.copy_from(source[first_from..first_from + whole])
   } else {
     bytes = source[first_from..first_from + whole + 1]
-    for i in 0..whole { middle[i] = (bytes[i] <<% shift) | (bytes[i + 1] >> (8 - shift)) }
+    for i in 0..whole {
+      middle[i] = (bytes[i] <<% shift) | (bytes[i + 1] >> (8 - shift))
+    }
   }
 
   done = leading + 8 * whole
-  if done < count { copy_within_byte(edit target, to + done, source, from + done, count - done) }
+  if done < count {
+    copy_within_byte(edit target, to + done, source, from + done, count - done)
+  }
 }
 
 // The pixels go in one byte of the target, but may come from two of the source.
@@ -33,7 +37,14 @@ inline fn copy_within_byte(edit target: [u8], to: Size, source: [u8], from: Size
 }
 
 // Copies rows of `width` pixels, each with its last pixel first.
-pub fn reverse_rows(edit target: [u8], to: Rows, source: [u8], from: Rows, width: Size, height: Size) {
+pub fn reverse_rows(
+  edit target: [u8],
+  to: Rows,
+  source: [u8],
+  from: Rows,
+  width: Size,
+  height: Size,
+) {
   var reversed = List<u8>()
   for y in 0..height {
     end = from.at(y) + width
@@ -80,7 +91,9 @@ pub fn transpose(edit target: [u8], to: Rows, source: [u8], from: Rows, width: S
       transpose_tile(edit columns, Rows { start: top / 8, step: column_bytes }, tile)
     }
 
-    for x in 0..count { copy_row(edit target, to.at(left + x), columns, 8 * x * column_bytes, height) }
+    for x in 0..count {
+      copy_row(edit target, to.at(left + x), columns, 8 * x * column_bytes, height)
+    }
   }
 }
 
@@ -91,7 +104,9 @@ pub fn transpose(edit target: [u8], to: Rows, source: [u8], from: Rows, width: S
 simd fn transpose_tile(edit target: [u8], to: Rows, tile: [u8; 8 * tile_width]) {
   var words = [[u64(0); lanes]; 64]
   for row in 0..64 {
-    for lane in 0..lanes { words[row ^ 7][lane] = tile.load_le64(8 * (row * lanes + lane)) }
+    for lane in 0..lanes {
+      words[row ^ 7][lane] = tile.load_le64(8 * (row * lanes + lane))
+    }
   }
 
   swap_corners<32>(edit words, 0x0000_0000_ffff_ffff)

@@ -126,7 +126,8 @@ inline fn interleave<count>(edit tile: [[u8; 16]; count]) {
   for row in 0..count {
     for k in 0..16 {
       column = k / lane
-      mixed[row][k] = tile[row / 2 + column % 2 * half][(row % 2 * half + column / 2) * lane + k % lane]
+      mixed[row][k] =
+        tile[row / 2 + column % 2 * half][(row % 2 * half + column / 2) * lane + k % lane]
     }
   }
 
@@ -144,7 +145,10 @@ inline fn spread<size, count>(packed: [u8; 16]) -> [u8; 16] {
 inline fn pack<size, count>(padded: [u8; 16]) -> [u8; 16] {
   lane = 16 / count
   var packed = [u8(0); 16]
-  for k in 0..16 { packed[k] = padded[if k < size * count { k / size * lane + k % size } else { k }] }
+  for k in 0..16 {
+    packed[k] = padded[if k < size * count { k / size * lane + k % size } else { k }]
+  }
+
   packed
 }
 

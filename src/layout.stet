@@ -97,6 +97,9 @@ spec fn Panel.has_room_for(self, page: Extent) -> Bool {
 
 pub fn Layout.grid(self) -> Grid { folding.grid_of(@job.folds) }
 
+// Returns how much the knife takes off the head.
+pub fn Layout.head_cut(self) -> Int { (@job.smallest_leaf().height - @cut.finished.height) / 2 }
+
 // Creases that fall inside a pixel are rounded down, so panels may differ in size by one.
 fn crease(length: Pixels, panels: Int, index: Int) -> Int {
   require panels >= 1, 0 <= index <= panels

@@ -22,6 +22,7 @@ pub fn Packet.turned_clockwise(self, quarters: Int) -> Packet {
   layers = @layers.map(layer => {
     Layer { up: layer.up.turned_clockwise(quarters), down: layer.down.turned_clockwise(quarters) }
   })
+
   Packet { layers }
 }
 
@@ -46,6 +47,7 @@ fn Packet.folded_from_the_left(self) -> Packet {
     left = layer.crop(0, 0, half, height)
     Layer { up: left.down.mirrored(), down: left.up.mirrored() }
   })
+
   Packet { layers: lifted + @layers.map(layer => layer.crop(half, 0, half, height)) }
 }
 

@@ -11,13 +11,13 @@ pub fn Picture.height(self) -> Int { @rows.size }
 
 // Each size of pixel.
 pub table Kind | bits: Int | format: Format {
-  bilevel | 1 | Format { color: :bilevel, max_value: 1 }
-  gray8  | 8  | Format { color: :gray, max_value: 255 }
-  gray16 | 16 | Format { color: :gray, max_value: 65_535 }
-  rgb8   | 24 | Format { color: :rgb, max_value: 255 }
-  rgb16  | 48 | Format { color: :rgb, max_value: 65_535 }
-  cmyk8  | 32 | Format { color: :cmyk, max_value: 255 }
-  cmyk16 | 64 | Format { color: :cmyk, max_value: 65_535 }
+  bilevel      | 1         | Format { color: :bilevel, max_value: 1 }
+  gray8        | 8         | Format { color: :gray, max_value: 255 }
+  gray16       | 16        | Format { color: :gray, max_value: 65_535 }
+  rgb8         | 24        | Format { color: :rgb, max_value: 255 }
+  rgb16        | 48        | Format { color: :rgb, max_value: 65_535 }
+  cmyk8        | 32        | Format { color: :cmyk, max_value: 255 }
+  cmyk16       | 64        | Format { color: :cmyk, max_value: 65_535 }
 }
 
 pub fn noise(kind: Kind, width: Int, height: Int, seed: u64) -> Picture {
@@ -79,9 +79,9 @@ pub fn bare_paper(kind: Kind, width: Int, height: Int) -> Picture {
 // Reads a Netpbm file that's known to have this kind and size. Its pixels are its last bytes.
 pub fn from_file(file: [u8], kind: Kind, width: Int, height: Int) -> Picture {
   row_bytes = (width * kind.bits).ceil_div(8)
-  rows = file.last_items(row_bytes * height).chunks(row_bytes).map(row => {
-    List.filled_by(width, x => pixel_in(row, kind, x))
-  })
+  rows = file.last_items(row_bytes * height)
+    .chunks(row_bytes)
+    .map(row => { List.filled_by(width, x => pixel_in(row, kind, x)) })
   Picture { rows }
 }
 

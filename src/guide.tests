@@ -1,0 +1,42 @@
+import ./geometry { Extent }
+import ./layout { Job }
+import ./trimming { Design, specks_per_pixel }
+
+const gray = Format { color: :gray, max_value: 255 }
+const expected_guide: [u8] = embed "../test/expected/guide.txt"
+
+// At 254 dpi, there are ten pixels to a millimeter.
+fn catalog() -> Job {
+  Job {
+    sheet: Extent { width: 4500, height: 3200 },
+    folds: [:right, :bottom],
+    page_count: 14,
+    blanks_after: 13,
+    design: Design {
+      bitmap: Extent { width: 1540, height: 2160 },
+      bleed: 30,
+      margin: 50,
+      boxes: [],
+    },
+    trim: 30,
+    thickness: specks_per_pixel * 3 / 2,
+  }
+}
+
+test "a whole guide" {
+  names = List.filled_by(14, page => "p{page + 1}.pgm")
+  expect text(Layout(catalog()), gray, 254, names) == expected_guide.utf8_lossy()
+}
+
+test "a book that's smaller than its pages gets a warning" {
+  tight = Layout(Job { ..catalog(), sheet: Extent { width: 4500, height: 3000 } })
+  expect summary(tight, 254).lines()[1..] == [
+    "The book is 147.0 mm (1470 px) wide and 210.0 mm (2100 px) high.",
+    "Warning: the sheet has no room for whole pages of 148.0 mm (1480 px) by 210.0 mm (2100 px), so their margins are cut.",
+  ]
+}
+
+test "images' names sort in order" {
+  thick = Layout(Job { ..catalog(), page_count: 80 })
+  expect image_name(thick, gray, 8, :back) == "sheet-09-back.pgm"
+}
