@@ -5,7 +5,7 @@ import ./trimming { Protected, Specks, specks_per_pixel }
 
 pub type Dpi = Int where 1 <= it, "has to be at least 1"
 
-type Amount = Decimal(4)
+pub type Amount = Decimal(4)
 type Unit = mm | inch | px
 
 fn Unit.suffix(self) -> Str {

@@ -1,0 +1,63 @@
+// The command line, and the job that it asks for.
+import cli
+import ./geometry { Extent, Pixels }
+import ./layout { Job }
+import ./measures { Dpi, FoldList, Length, PageBox, SheetSize, millimeters }
+import ./trimming { Design }
+
+// Lays page bitmaps out on sheets that fold, nest and trim into a book. Lengths end in mm, in or
+// px.
+pub data Options {
+  pages: PageFiles,  // binary PBM, PGM, PPM or PAM files of one size, in reading order
+  sheet: SheetSize,  // the sheets' size, such as 450x320mm
+  folds: FoldList,  // the edge to lift for each fold, such as right,top,left
+  dpi: Dpi = 300,  // the resolution of the pages and the sheets
+  bleed: Length = millimeters(0),  // the border of each bitmap that's meant to be cut off
+  // the border of each page that may be lost; the rest is protected
+  margin: Length = millimeters(5),
+  protect: List<PageBox>,  // protect a box too, in pixels from the top left of a page's bitmap
+  trim: Length = millimeters(3),  // the least that's cut off the head, foot and fore-edge
+  thickness: Length = millimeters(0.1),  // the thickness of the paper
+  blanks_after: Int?,  // allow blanks after this page, to fill the last sheet
+}
+
+pub Options is cli.Cli {
+  pages as "PAGE",
+  sheet as "-s --sheet WxH",
+  folds as "-f --folds EDGE,...",
+  bleed as "--bleed LENGTH",
+  margin as "--margin LENGTH",
+  protect as "--protect PAGE:WxH+X+Y",
+  trim as "--trim LENGTH",
+  thickness as "--thickness LENGTH",
+  blanks_after as "--blanks-after PAGE"
+}
+
+pub type PageFiles = List<cli.File> where it.size > 0
+
+pub type TooLong { pub readonly option: Text }
+
+// `bitmap` is the size of the pages' files.
+pub fn Options.job(self, bitmap: Extent) -> Job {
+  Job {
+    sheet: Extent {
+      width: @pixels(@sheet.width, "--sheet"),
+      height: @pixels(@sheet.height, "--sheet"),
+    },
+    folds: @folds.folds,
+    page_count: @pages.size,
+    blanks_after: @blanks_after,
+    design: Design {
+      bitmap,
+      bleed: @pixels(@bleed, "--bleed"),
+      margin: @pixels(@margin, "--margin"),
+      boxes: @protect.map(box => box.protected),
+    },
+    trim: @pixels(@trim, "--trim"),
+    thickness: @thickness.specks(@dpi) else fail TooLong { option: "--thickness" },
+  }
+}
+
+fn Options.pixels(self, length: Length, option: Str) -> Pixels {
+  length.pixels(@dpi) else fail TooLong { option }
+}
