@@ -1,4 +1,4 @@
-// impose --sheet WxH --folds EDGE,... PAGE...
+// impose --sheet WxH --folds EDGE,... [--out FOLDER] PAGE...
 import cli
 import io
 import printf
@@ -8,6 +8,7 @@ import ./geometry { max_pixels }
 import ./guide { length_text }
 import ./layout { Layout }
 import ./options { Options, TooLong }
+import ./output
 import ./page_files
 
 const refused: u8 = 1
@@ -20,7 +21,13 @@ fn run(options: Options) {
   layout = Layout(options.job(header.extent))
 
   names = options.pages.map(file => printf.replace_control_chars(file.text()))
-  io.write_stdout(guide.text(layout, header.format, options.dpi, names))
+  guide_text = guide.text(layout, header.format, options.dpi, names)
+  if options.out is some(folder) {
+    output.write(folder.path(), layout, header.format, paths, guide_text)
+    io.write_stdout(guide.summary(layout, options.dpi))
+  } else {
+    io.write_stdout(guide_text)
+  }
 }
 
 fn explain_blanks(refusal: book.Refusal) -> (u8, Text) {

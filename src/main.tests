@@ -1,6 +1,11 @@
 // These tests run the real main on a simulated machine.
-import server/scenarios { CommandResult, run_command, write_file }
-import ./pictures { Picture, noise }
+import server/scenarios {
+  CommandResult, check_concurrent, power_loss, read_file, read_file_bytes, run_command,
+  set_disk_fault, write_file,
+}
+import ./geometry { Edge }
+import ./paper { Packet }
+import ./pictures { Picture, bare_paper, noise }
 
 const page_header = "P5\n24 34\n255\n"
 
@@ -85,4 +90,124 @@ test "a header may have a long comment" with scenarios {
     write_file("p1", concat(["P5\n#{"x".repeat(9000)}\n24 34\n255\n", page(1).bytes(:gray8)]))
     expect impose(8).exit_code == 0
   })
+}
+
+fn between(text: Str, before: Str, after: Str) -> Text {
+  rest = text.cut_text(before).1 else panic("the guide doesn't say {before}")
+  copy rest.cut_text(after).0
+}
+
+// Returns the pixels in a sentence such as "Cut 0.5 mm (5 px) off the top."
+fn measure(text: Str, before: Str) -> Int {
+  between(between(text, before, "\n"), "(", " px").to_int() else panic("a number")
+}
+
+fn image(text: Str, name: Str) -> Picture {
+  file = read_file_bytes("out/{name}") else panic("{name} is missing")
+  pictures.from_file(
+    file,
+    :gray8,
+    measure(text, "The sheets are"),
+    measure(text.cut_text("The sheets are").1 else "", "wide and"),
+  )
+}
+
+fn fold_as_told(text: Str, take sheet: Packet) -> Packet {
+  var packet = sheet
+  for line in text.lines() {
+    if line.contains("Lift the") {
+      packet = packet.folded(Edge.from_name(between(line, "Lift the ", " ")) else panic("an edge"))
+    }
+
+    if line.contains("quarter turn clockwise") { packet = packet.turned_clockwise(1) }
+    if line.contains("half turn") { packet = packet.turned_clockwise(2) }
+    if line.contains("quarter turn counterclockwise") { packet = packet.turned_clockwise(3) }
+  }
+
+  packet
+}
+
+// Makes a book out of the folder, knowing only what its guide says and how thick the paper is.
+fn follow_guide() -> List<Picture> {
+  text = read_file("out/guide.txt") else panic("there's no guide")
+  names = text.lines().filter(line => line.ends_with(".pgm")).map(line => copy line.trim())
+  var book: Packet? = none
+  for sheet in reverse 0..names.size / 2 {
+    flat = paper.printed(image(text, names[2 * sheet]), image(text, names[2 * sheet + 1]))
+    packet = fold_as_told(text, flat)
+    book = if book is some(inner) { packet.around(inner) } else { packet }
+  }
+
+  (width, height) = (measure(text, "leave a width"), measure(text, "leave a height"))
+  (book else panic("no sheets")).trimmed(width, measure(text, "  Cut "), height, 1.0)
+}
+
+// 14 pages, with two blanks before the back cover.
+fn expected_book() -> List<Picture> {
+  List.filled_by(16, at => {
+    whole = if at == 13 or at == 14 { bare_paper(:gray8, 24, 34) } else { page(min(at + 1, 14)) }
+    hidden = min(at, 15 - at) / 2
+    whole.crop(if at % 2 == 0 { 2 + hidden } else { 2 }, 2, 20 - hidden, 30)
+  })
+}
+
+const to_folder = "--blanks-after 13 --out out"
+
+test "following the guide gives the book" with scenarios {
+  (folds, sheet) = each(
+    ("top,left", "6x8mm"),
+    ("bottom,right", "6x8mm"),
+    ("left,top", "8x8mm"),
+    ("right,bottom", "8x8mm"),
+    ("right,top,left", "12x8mm"),
+    ("right", "6x8mm"),
+  )
+  with_pages(() => {
+    run = impose(14, "{to_folder} --folds {folds} --sheet {sheet}")
+    expect run.exit_code == 0 and run.stdout.starts_with("14 pages and 2 blanks")
+    power_loss()
+    expect follow_guide() == expected_book()
+  })
+}
+
+test "a folder that has anything in it is left alone" with scenarios {
+  with_pages(() => {
+    write_file("out/sheet-1-front.pgm", "mine")
+    expect impose(14, to_folder) == failure(3, "out: the folder isn't empty")
+    expect read_file("out/sheet-1-front.pgm") == "mine"
+    expect read_file("out/sheet-1-back.pgm") is none
+  })
+}
+
+test "a job that's refused writes nothing" with scenarios {
+  with_pages(() => {
+    expect impose(24, "--out out").exit_code == 1
+    expect read_file("out/sheet-1-front.pgm") is none and read_file("out/guide.txt") is none
+  })
+}
+
+test "whenever the disk fails, a guide has all of its sheets" with scenarios {
+  with_pages(() => {
+    set_disk_fault(:error_after(each(0..32)), optional: true, checks_next_run: false)
+    run = impose(14, to_folder)
+    set_disk_fault(:ok)
+    has_guide = read_file("out/guide.txt") is not none
+    expect run.exit_code == 3 or (run.exit_code == 0 and has_guide)
+    if has_guide { expect follow_guide() == expected_book() }
+  })
+}
+
+test "a run that fills the disk can be repeated" with scenarios {
+  with_pages(() => {
+    set_disk_fault(:full)
+    expect impose(14, to_folder).exit_code == 3
+    set_disk_fault(:ok)
+    expect impose(14, to_folder).exit_code == 0
+  })
+}
+
+test "two runs never mix their sheets in one folder" with scenarios {
+  with_pages(
+    () => check_concurrent(command(8, "--out out"), command(8, "--out out --folds top,right"))
+  )
 }

@@ -11,6 +11,7 @@ pub data Options {
   pages: PageFiles,  // binary PBM, PGM, PPM or PAM files of one size, in reading order
   sheet: SheetSize,  // the sheets' size, such as 450x320mm
   folds: FoldList,  // the edge to lift for each fold, such as right,top,left
+  out: cli.File?,  // a new or empty folder for the sheets; without it, the guide is just printed
   dpi: Dpi = 300,  // the resolution of the pages and the sheets
   bleed: Length = millimeters(0),  // the border of each bitmap that's meant to be cut off
   // the border of each page that may be lost; the rest is protected
@@ -25,6 +26,7 @@ pub Options is cli.Cli {
   pages as "PAGE",
   sheet as "-s --sheet WxH",
   folds as "-f --folds EDGE,...",
+  out as "-o --out FOLDER",
   bleed as "--bleed LENGTH",
   margin as "--margin LENGTH",
   protect as "--protect PAGE:WxH+X+Y",

@@ -24,6 +24,17 @@ pub fn common_header(paths: [Path]) -> Header {
   first
 }
 
+// Fails if the file no longer has the header that the layout was made for.
+pub fn read_pixels(path: Path, expected: Header, edit pixels: [u8]) {
+  require pixels.size == expected.pixel_bytes()
+
+  with_page(path, (file, header) => {
+    if header != expected or file.read_at(file.size() - pixels.size, edit pixels) < pixels.size {
+      fail file.error(:changed)
+    }
+  })
+}
+
 fn describe(header: Header) -> Text {
   format = header.format
   depth = if format.color is :bilevel { "" } else { " up to {format.max_value}" }

@@ -24,6 +24,13 @@ impose() { "$PROGRAM" --sheet 4x1px --folds left --margin 0px --trim 0px "$@"; }
 expect_exit 0 impose p1 p2 p3 p4
 expect_text out '| page 2 ^ | page 3 ^ |'
 
+expect_exit 0 impose --out sheets p1 p2 p3 p4
+printf 'P5\n4 1\n255\n2.3.' | cmp - sheets/sheet-1-front.pgm
+printf 'P5\n4 1\n255\n4.1.' | cmp - sheets/sheet-1-back.pgm
+
+expect_exit 3 impose --out sheets p1 p2 p3 p4
+expect_text err 'sheets: '
+
 expect_exit 1 impose p1 p2 p3
 expect_text err '1 page short'
 
