@@ -73,6 +73,7 @@ inline fn reverse_bits(byte: u8) -> u8 {
 // rows are then as long as a cache line.
 const lanes = 8
 pub const tile_width = 64 * lanes
+const prefetch_rows = 24
 
 // Copies each of the source's `width` columns of `height` pixels to a row of the target.
 pub fn transpose(edit target: [u8], to: Rows, source: [u8], from: Rows, width: Size, height: Size) {
@@ -85,6 +86,10 @@ pub fn transpose(edit target: [u8], to: Rows, source: [u8], from: Rows, width: S
     count = min(tile_width, width - left)
     for top in 0..height by 64 {
       for row in 0..min(64, height - top) {
+        // The rows are too far apart for the processor to see them coming.
+        ahead = (from.at(top + row + prefetch_rows) + left) / 8
+        source.prefetch(ahead)
+        source.prefetch(ahead + tile_width / 8)
         copy_row(edit tile, row * tile_width, source, from.at(top + row) + left, count)
       }
 
