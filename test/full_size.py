@@ -1,0 +1,111 @@
+#!/usr/bin/env python3
+"""Runs the built program, with its real vector code, on A5 pages of every kind.
+
+Each page is then read back from where the guide's drawings say that it is, and compared with the
+original. The sheets' sizes aren't multiples of their panels'.
+"""
+import os
+import random
+import re
+import subprocess
+import tempfile
+from pathlib import Path
+
+CMYK = "P7\nWIDTH {w}\nHEIGHT {h}\nDEPTH 4\nMAXVAL {max}\nTUPLTYPE CMYK\nENDHDR\n"
+
+# The header, its largest value, the bits in a pixel, the resolution and the number of pages.
+KINDS = [
+    ("P6\n{w} {h}\n{max}\n", 255, 24, 300, 16),
+    ("P4\n{w} {h}\n", 1, 1, 300, 32),
+    ("P5\n{w} {h}\n{max}\n", 255, 8, 150, 32),
+    ("P5\n{w} {h}\n{max}\n", 65535, 16, 100, 32),
+    ("P6\n{w} {h}\n{max}\n", 65535, 48, 100, 16),
+    (CMYK, 255, 32, 100, 16),
+    (CMYK, 65535, 64, 100, 16),
+]
+
+# The first has pages upright and upside down, and the second has them on both sides.
+LAYOUTS = [("641x451mm", "right,top,left"), ("451x641mm", "top,right,bottom")]
+
+
+class Image:
+    """A Netpbm file's pixels, with each one-bit pixel widened to a byte."""
+
+    def __init__(self, path, width, height, bits):
+        row_bytes = (width * bits + 7) // 8
+        self.data = path.read_bytes()[-row_bytes * height :]
+        self.size, self.stride = bits // 8, row_bytes
+        if bits == 1:
+            self.data = bin(int.from_bytes(b"\1" + self.data, "big"))[3:].encode()
+            self.size, self.stride = 1, 8 * row_bytes
+
+    def line(self, x, y, dx, dy, count):
+        """Returns `count` pixels in a line, as a string for each byte of a pixel."""
+        start, step = y * self.stride + x * self.size, dy * self.stride + dx * self.size
+        ends = [start + byte + count * step for byte in range(self.size)]
+        return [
+            self.data[start + byte : end if end >= 0 else None : step]
+            for byte, end in enumerate(ends)
+        ]
+
+
+def check_panel(sheet, area, arrow, page, is_recto, nudge, bleed, width, height):
+    left, top, right, bottom = area
+    # The leaf's top left pixel as it's read, and the direction of its lines.
+    x, y, dx, dy = {
+        "^": (left, top, 1, 0),
+        ">": (right - 1, top, 0, 1),
+        "v": (right - 1, bottom - 1, -1, 0),
+        "<": (left, bottom - 1, 0, -1),
+    }[arrow]
+    across, down = (right - left, bottom - top) if dx else (bottom - top, right - left)
+    count = width - nudge
+    indent = 0 if is_recto else across - count
+    for row in range(height):
+        drop = (down - height) // 2 + row
+        found = sheet.line(x + dx * indent - dy * drop, y + dy * indent + dx * drop, dx, dy, count)
+        assert found == page.line(bleed + (nudge if is_recto else 0), bleed + row, 1, 0, count), row
+
+
+def check(folder, header, max_value, bits, dpi, page_count, sheet_size, folds):
+    def pixels(millimeters):
+        return int(millimeters * dpi / 25.4 + 0.5)
+
+    bleed, width, height = pixels(3), pixels(148), pixels(210)
+    w, h = width + 2 * bleed, height + 2 * bleed
+    paths = [folder / f"page{index}" for index in range(page_count)]
+    for path in paths:
+        start = header.format(w=w, h=h, max=max_value).encode()
+        path.write_bytes(start + random.randbytes((w * bits + 7) // 8 * h))
+
+    out = folder / "out"
+    options = ["--dpi", str(dpi), "--bleed", "3mm", "-s", sheet_size, "-f", folds, "-o", out]
+    subprocess.run([os.environ["PROGRAM"], *options, *paths], check=True, timeout=120)
+
+    sheet_w, sheet_h = (pixels(int(side)) for side in sheet_size[:-2].split("x"))
+    seen = []
+    guide = (out / "guide.txt").read_text()
+    for name, drawing in re.findall(r"  (sheet-\S+)\n((?:  [+|].*\n)+)", guide):
+        sheet = Image(out / name, sheet_w, sheet_h, bits)
+        rows = [re.findall(r"page (\d+) +(\S)", line) for line in drawing.splitlines()[1::2]]
+        xs = [i * sheet_w // len(rows[0]) for i in range(len(rows[0]) + 1)]
+        ys = [i * sheet_h // len(rows) for i in range(len(rows) + 1)]
+        if "back" in name:
+            xs = [sheet_w - x for x in reversed(xs)]
+        for j, row in enumerate(rows):
+            for i, (number, arrow) in enumerate(row):
+                index = int(number) - 1
+                nudge = pixels(0.1 * (min(index, page_count - 1 - index) // 2))
+                area = (xs[i], ys[j], xs[i + 1], ys[j + 1])
+                page = Image(paths[index], w, h, bits)
+                check_panel(sheet, area, arrow, page, index % 2 == 0, nudge, bleed, width, height)
+                seen.append(index)
+    assert sorted(seen) == list(range(page_count))
+
+
+random.seed(1)
+for kind in KINDS:
+    for layout in LAYOUTS:
+        print(kind[1:], layout, flush=True)
+        with tempfile.TemporaryDirectory(dir=".") as scratch:
+            check(Path(scratch), *kind, *layout)
