@@ -14,3 +14,15 @@ SPEC.md is a short brief, so these were decided here.
 4. Nothing that I protected is cut off or lost in the spine. Such a layout is refused, and no other is refused for it.
 5. Inner pages are nudged by the paper that's around them, so all pages are cut at the same place. No page spills onto its neighbor.
 6. None of my files is overwritten, and a folder that has a guide has all of its sheets.
+
+## Other rules
+- The book is bound on the left, and all of its sheets are nested in one section.
+- A sheet's back is drawn for turning the sheet over from left to right. Sheets have no crop or fold marks, and the guide gives the cuts as measurements.
+- If the sheet has no room for whole pages, the book is made smaller, with a warning, as long as only margins are lost. Width comes off the fore-edge, and height off the head and the foot.
+- The strip of a page that its nudge pushes past the spine isn't printed, and neither is the bleed on that side.
+- Where a fold closes an edge, enough is cut off to open it, even if `--trim` is less.
+- The blanks are all together, and `--blanks-after 0` puts them first. An odd number of them moves each later page to the other side of its leaf. Options and messages count only the given pages.
+- Lengths and nudges are rounded to the nearest pixel, and creases down to a whole one, so a page can be up to a pixel from where exact paper would have it. A thickness isn't rounded.
+- There can be up to 12 folds, and up to 16,777,216 pixels in a length.
+- A page has to be an ordinary file with exactly one image. A PAM file may also be gray or RGB, and then the sheets are PGM or PPM.
+- A run that fails removes what it wrote. One that's killed may leave sheets with no guide, and the folder has to be emptied before the next.
