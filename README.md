@@ -32,12 +32,12 @@ On four cores, 64 A5 pages in RGB at 300 dpi (0.9 GB) take about 0.7 s and 250 M
 ## What's proved
 - No two panels are given the same place in the book, for any folds and any number of sheets. Each page has one place, and the places are in the pages' order.
 - Blanks are only where they were allowed, and are fewer than a sheet's worth.
-- In any layout that's accepted, all protected content is inside the part of its page that's worked out to be kept. All of that part is assigned to the sheet, at its own size and inside its own panel.
+- In any layout that's accepted, all protected content is inside the part of its page that's worked out to be kept. Each of the bitmap's pixels in that part is assigned to the sheet, with no scaling and inside its own panel.
 - No file can crash the parser of headers.
 
 ## What's only tested
 - That real folding puts each panel in that place and upright, and that the knife keeps that part. A model of paper folds, nests and cuts the printed pixels, for every sequence of up to four folds and some longer ones, and also by reading the guide's own words.
-- The size of the nudge, and that a job which loses nothing isn't refused.
+- How the options become the protected area and the size of the nudge, and that a job which loses nothing isn't refused.
 - That the vector code moves pixels just as a plain version does. test/full_size.py checks that on the built program too.
 - That nothing is overwritten, and that a folder with a guide is complete, when the disk fails or two runs share the folder.
 
