@@ -45,6 +45,8 @@ pub fn Rect.width(self) -> Int { @right - @left }
 
 pub fn Rect.height(self) -> Int { @bottom - @top }
 
+pub fn Rect.extent(self) -> Extent { Extent { width: @width(), height: @height() } }
+
 pub fn Rect.is_empty(self) -> Bool { @right <= @left or @bottom <= @top }
 
 pub spec fn Rect.has(self, x: Int, y: Int) -> Bool { @left <= x < @right and @top <= y < @bottom }
@@ -74,6 +76,18 @@ pub fn Rect.overlap(self, other: Rect) -> Rect {
 
 pub fn Rect.moved(self, x: Int, y: Int) -> Rect {
   Rect { left: @left + x, top: @top + y, right: @right + x, bottom: @bottom + y }
+}
+
+// Divides it from the top down. The last strip may be shorter.
+pub fn Rect.in_strips(self, height: Int) -> List<Rect> {
+  require height >= 1
+
+  var strips = List<Rect>()
+  for top in @top..@bottom by height {
+    strips.push(Rect { ..self, top, bottom: min(top + height, @bottom) })
+  }
+
+  strips
 }
 
 // Returns where the rectangle is once the plane is turned about its origin, so that what was up

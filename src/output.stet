@@ -5,7 +5,7 @@ import ./guide
 import ./layout { Layout, Side }
 import ./netpbm { Format, Header }
 import ./page_files
-import ./render
+import ./render { Renderer }
 
 // The folder has to be new or empty. That way nothing is overwritten, and no sheet of an earlier
 // layout is printed by mistake. The guide is saved last, so it's only there if all the sheets are.
@@ -32,14 +32,13 @@ pub fn write(folder: Path, layout: Layout, format: Format, pages: [Path], guide_
 }
 
 fn write_side(folder: Path, layout: Layout, format: Format, pages: [Path], sheet: Int, side: Side) {
-  header = Header { format, extent: layout.job.design.bitmap }
+  var reader = page_files.Reader(pages, Header { format, extent: layout.job.design.bitmap })
+  var renderer = Renderer(layout, format)
   io.save_with("{folder}/{guide.image_name(layout, format, sheet, side)}", add => {
-    render.draw_side(
-      layout,
-      format,
+    renderer.draw_side(
       sheet,
       side,
-      (page, edit pixels) => page_files.read_pixels(pages[page], header, edit pixels),
+      (page, top, edit rows) => reader.read_rows(page, top, edit rows),
       piece => add(piece),
     )
   })

@@ -24,15 +24,47 @@ pub fn common_header(paths: [Path]) -> Header {
   first
 }
 
-// Fails if the file no longer has the header that the layout was made for.
-pub fn read_pixels(path: Path, expected: Header, edit pixels: [u8]) {
-  require pixels.size == expected.pixel_bytes()
+// A row of panels can have more pages than a process may have files.
+const max_open_pages = 16
 
-  with_page(path, (file, header) => {
-    if header != expected or file.read_at(file.size() - pixels.size, edit pixels) < pixels.size {
-      fail file.error(:changed)
+// Reads pages a few rows at a time, and keeps the latest ones open.
+pub type Reader {
+  paths: [Path],
+  header: Header,
+  open: List<OpenPage> = [],
+  versions: Map<Int, io.Stat> = Map(),
+}
+
+type OpenPage { page: Int, file: io.File, pixels_start: Int }
+
+// `header` is the one that the layout was made for.
+pub fn Reader.new(paths: [Path], header: Header) -> Reader { Reader { paths, header } }
+
+// Fills `rows` from the row `top` on. Fails if the file no longer has its header, or isn't the one
+// that earlier rows came from.
+pub fn Reader.read_rows(edit self, page: Int, top: Int, edit rows: [u8]) {
+  {
+    index = @open.find_where(open => open.page == page) else @open_page(page)
+    open = @open[index]
+    if open.file.read_at(open.pixels_start + top * @header.row_bytes(), edit rows) < rows.size {
+      fail open.file.error(:changed)
     }
-  })
+  } catch io.Error(e) {
+    fail Unreadable { message: e.unquoted() }
+  }
+}
+
+// Returns its place in `open`.
+fn Reader.open_page(edit self, page: Int) -> Int {
+  if @open.size == max_open_pages { _ = @open.pop() }
+  file = io.open(@paths[page])
+  version = file.stat()
+  if header_of(file) != @header or @versions.get_or_insert(page, version) != version {
+    fail file.error(:changed)
+  }
+
+  @open.insert(0, OpenPage { page, file, pixels_start: version.size - @header.pixel_bytes() })
+  0
 }
 
 fn describe(header: Header) -> Text {

@@ -2,7 +2,42 @@
 import ./bit_pixels
 import ./byte_pixels { Rows }
 import ./geometry { Placement, Rect }
-import ./netpbm { Header }
+import ./netpbm { Format, Header }
+
+// Returns a number of rows that's quick to turn on its side, as they then fill whole cache lines.
+pub fn tile_size(format: Format) -> Int {
+  if format.color is :bilevel { 512 } else { 64 }
+}
+
+// Leaves bare paper everywhere but in `areas`, which are side by side from left to right. What it
+// leaves in those is unspecified.
+pub fn clear_around(edit canvas: [u8], header: Header, areas: [Rect]) {
+  require canvas.size == header.pixel_bytes()
+
+  (bits, row_bytes, paper) = (header.format.pixel_bits(), header.row_bytes(), header.format.paper())
+  for y in 0..header.extent.height {
+    edit row = canvas[y * row_bytes..(y + 1) * row_bytes]
+    var from = 0
+    for area in areas {
+      if area.top <= y < area.bottom {
+        fill_with(edit row[from..(area.left * bits).ceil_div(8)], paper)
+        from = area.right * bits / 8
+      }
+    }
+
+    fill_with(edit row[from..], paper)
+  }
+}
+
+// `sample` has one byte or two.
+fn fill_with(edit bytes: [u8], sample: [u8]) {
+  if sample.all(byte => byte == sample[0]) {
+    bytes.fill(sample[0])
+  } else {
+    pair = sample.load_le16(0)
+    for i in 0..bytes.size / 2 { bytes.store_le16(2 * i, pair) }
+  }
+}
 
 // Changes only the pixels in `placement.target`.
 pub fn place(

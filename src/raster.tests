@@ -75,3 +75,10 @@ test "single bits are right across tiles" {
   (width, height) = each((512, 64), (513, 65), (1100, 3), (70, 300))
   expect matches_plain(:bilevel, each(Edge.all), width, height, gaps, Gaps { ..gaps, left: 6 })
 }
+
+test "bare paper is white at an unusual depth too" {
+  var canvas = [u8(7); 4]
+  format = Format { color: :gray, max_value: 1023 }
+  clear_around(edit canvas, Header { format, extent: Extent { width: 2, height: 1 } }, [])
+  expect canvas == [3, 255, 3, 255]
+}

@@ -1,70 +1,132 @@
 // Draws the image of one side of a sheet.
 //
-// A sheet can take gigabytes, so it's never held whole. It's drawn in strips that fit in the
-// processor's cache, from just the pages in one row of panels.
-import ./bit_pixels
+// A sheet can take gigabytes, so it's never held whole. It's drawn in strips, from blocks of a
+// page's rows that fit in the processor's cache. A strip of upright pages fits there too. But any
+// row of a page that's on its side has a pixel for every row of its panel, so those strips are
+// tall.
 import ./folding { Cell }
 import ./geometry { Extent, Placement, Rect }
 import ./layout { Layout, Side }
 import ./netpbm { Format, Header }
 import ./raster
 
-// Passes a Netpbm file to `add`, a piece at a time. `read_page` fills a buffer with the pixels of a
-// page.
-pub fn draw_side<E>(
-  layout: Layout,
+// How the work is divided, which never changes the image.
+pub data Sizes {
+  strip_bytes: Positive = 128 << 10,  // for each column of panels
+  block_bytes: Positive = 512 << 10,  // read at once from a page that's on its side
+  passes: Positive = 1,               // over such a page, if one strip would be tall
+}
+
+pub type Positive = Int where 1 <= it <= 1 << 30
+
+// Its buffers are reused from one side to the next.
+pub type Renderer {
+  layout: read Layout,
   format: Format,
+  sizes: Sizes,
+  strip: List<u8> = [],
+  block: List<u8> = [],
+}
+
+pub fn Renderer.new(layout: Layout, format: Format, sizes: Sizes = Sizes {}) -> Renderer {
+  Renderer { layout, format, sizes }
+}
+
+data PlacedPage { page: Int, placement: Placement }
+
+// Passes a Netpbm file to `add`, a piece at a time. `read_rows` is given a page and a row's number,
+// and fills a buffer with the rows from there on.
+pub fn Renderer.draw_side<E>(
+  edit self,
   sheet: Int,
   side: Side,
-  read_page: fn(Int, edit [u8]) fails E,
+  read_rows: fn(Int, Int, edit [u8]) fails E,
   add: fn([u8]) fails E,
 ) {
-  sheet_header = Header { format, extent: layout.job.sheet }
-  page_header = Header { format, extent: layout.job.design.bitmap }
-  add(sheet_header.text())
-
-  // A strip's rows are the columns of a page that's on its side, so it's a whole number of tiles.
-  strip_height = if format.color is :bilevel { bit_pixels.tile_width } else { 64 }
-  var strip = List.filled(strip_height * sheet_header.row_bytes(), u8(0))
-  var pages = List.filled(layout.grid().columns, List<u8>())
-
-  for row in 0..layout.grid().rows {
-    var placements = List<Placement>()
-    for column in 0..layout.grid().columns {
-      panel = layout.panel(sheet, side, Cell { column, row })
-      page = layout.book.page_at(panel.position) else continue
-      edit pixels = pages[placements.size]
-      pixels.grow_to(page_header.pixel_bytes(), 0)
-      read_page(page, edit pixels)
-      placements.push(layout.placement(panel))
-    }
-
-    band = layout.panel(sheet, side, Cell { column: 0, row }).area
-    for top in band.top..band.bottom by strip_height {
-      height = min(strip_height, band.bottom - top)
-      header = Header { format, extent: Extent { ..layout.job.sheet, height } }
-      edit canvas = strip[..header.pixel_bytes()]
-      fill_with_paper(edit canvas, format)
-      for index, whole in placements {
-        part = Placement { ..whole, target: whole.target.moved(0, -top) }.target_within(
-          header.extent.rect()
-        )
-        if not part.target.is_empty() {
-          raster.place(edit canvas, header, pages[index], page_header, part)
-        }
-      }
-
-      add(canvas)
+  add(Header { format: @format, extent: @layout.job.sheet }.text())
+  for row in 0..@layout.grid().rows {
+    pages = @pages_in_row(sheet, side, row)
+    band = @layout.panel(sheet, side, Cell { column: 0, row }).area
+    for area in @strips(band, pages) {
+      header = Header { format: @format, extent: area.extent() }
+      @strip.grow_to(header.pixel_bytes(), 0)
+      parts = pages.filter_map(placed => placed.seen_in(area))
+      raster.clear_around(
+        edit @strip[..header.pixel_bytes()],
+        header,
+        parts.map(p => p.placement.target),
+      )
+      for part in parts { @draw_page(header, part, read_rows) }
+      add(@strip[..header.pixel_bytes()])
     }
   }
 }
 
-fn fill_with_paper(edit canvas: [u8], format: Format) {
-  paper = format.paper()
-  if paper.all(byte => byte == paper[0]) {
-    canvas.fill(paper[0])
+// Returns them from left to right, without the blanks.
+fn Renderer.pages_in_row(self, sheet: Int, side: Side, row: Int) -> List<PlacedPage> {
+  var pages = List<PlacedPage>()
+  for column in 0..@layout.grid().columns {
+    panel = @layout.panel(sheet, side, Cell { column, row })
+    page = @layout.book.page_at(panel.position) else continue
+    placement = @layout.placement(panel)
+    if not placement.target.is_empty() { pages.push(PlacedPage { page, placement }) }
+  }
+
+  pages
+}
+
+// Returns the part of the page that's in an area, measured from that area's corner.
+fn PlacedPage.seen_in(self, area: Rect) -> PlacedPage? {
+  part = @placement.target_within(area)
+  if part.target.is_empty() { return none }
+  PlacedPage {
+    page: @page,
+    placement: Placement { ..part, target: part.target.moved(-area.left, -area.top) },
+  }
+}
+
+// Divides a row of panels, whose height is `band`'s, into strips.
+fn Renderer.strips(self, band: Rect, pages: [PlacedPage]) -> List<Rect> {
+  extent = @layout.job.sheet
+  row_bytes = Header { format: @format, extent }.row_bytes()
+  short = (@sizes.strip_bytes * @layout.grid().columns).ceil_div(row_bytes)
+  whole = Rect { ..band, left: 0, right: extent.width }
+  sideways = pages.map(placed => placed.placement).filter(placement => placement.head.is_side())
+  top = sideways.map(placement => placement.target.top).min() else return whole.in_strips(short)
+  bottom = sideways.map(placement => placement.target.bottom).max() else panic("it has a top")
+
+  // A sheet that's much wider than its pages takes more passes, and not more memory.
+  covered = sideways.sum(placement => placement.target.width())
+  passes = @sizes.passes * (extent.width / covered)
+  tall = max(short, (bottom - top).ceil_div(passes))
+  Rect { ..whole, bottom: top }.in_strips(short)
+    + Rect { ..whole, top, bottom }.in_strips(tall)
+    + Rect { ..whole, top: bottom }.in_strips(short)
+}
+
+fn Renderer.draw_page<E>(
+  edit self,
+  strip: Header,
+  placed: PlacedPage,
+  read_rows: fn(Int, Int, edit [u8]) fails E,
+) {
+  page = Header { format: @format, extent: @layout.job.design.bitmap }
+  Placement { target, head, .. } = placed.placement
+
+  // The rows of a page that's on its side are the strip's columns.
+  width = if head.is_side() {
+    (@sizes.block_bytes / page.row_bytes() + 1).round_up(raster.tile_size(@format))
   } else {
-    sample = paper.load_le16(0)
-    for i in 0..canvas.size / 2 { canvas.store_le16(2 * i, sample) }
+    target.right
+  }
+
+  for left in target.left / width * width..target.right by width {
+    part = placed.placement.target_within(Rect { ..target, left, right: left + width })
+    block = Header { ..page, extent: Extent { ..page.extent, height: part.source.height() } }
+    @block.grow_to(block.pixel_bytes(), 0)
+    edit rows = @block[..block.pixel_bytes()]
+    read_rows(placed.page, part.source.top, edit rows)
+    placement = Placement { ..part, source: part.source.moved(0, -part.source.top) }
+    raster.place(edit @strip[..strip.pixel_bytes()], strip, rows, block, placement)
   }
 }

@@ -5,17 +5,22 @@ import ./paper { Packet }
 import ./pictures { Kind, Picture, bare_paper, noise }
 import ./trimming { Design, specks_per_pixel }
 
-fn drawn(layout: Layout, kind: Kind, pages: [Picture], sheet: Int, side: Side) -> Picture {
+fn file_of(edit renderer: Renderer, pages: [List<u8>], sheet: Int, side: Side) -> List<u8> {
+  row_bytes = pages[0].size / renderer.layout.job.design.bitmap.height
   var file = List<u8>()
-  draw_side(
-    layout,
-    kind.format,
+  renderer.draw_side(
     sheet,
     side,
-    (page, edit pixels) => pixels.copy_from(pages[page].bytes(kind)),
+    (page, top, edit rows) => rows.copy_from(pages[page][top * row_bytes..][..rows.size]),
     piece => file.extend(piece),
   )
 
+  file
+}
+
+fn drawn(layout: Layout, kind: Kind, pages: [Picture], sheet: Int, side: Side) -> Picture {
+  var renderer = Renderer(layout, kind.format)
+  file = file_of(edit renderer, pages.map(page => page.bytes(kind)), sheet, side)
   header = Header { format: kind.format, extent: layout.job.sheet }
   expect netpbm.read_header(file, file.size) == header
   pictures.from_file(file, kind, header.extent.width, header.extent.height)
@@ -147,7 +152,7 @@ test "a job is refused just when it would lose content, and otherwise reads as d
   }
 }
 
-test "a page that's taller than a strip is whole" {
+test "a page that's taller than a tile is whole" {
   (kind, height) = each((Kind.rgb8, 150), (Kind.bilevel, 600))
   folds: Folds = [each(Edge.all)]
   (page_width, page_height) = if folds[0].is_side() { (9, height) } else { (height, 9) }
@@ -166,8 +171,64 @@ test "a page that's taller than a strip is whole" {
   expect bound(layout, kind, pages).trimmed(page_width, 1, page_height, 0.0) == pages
 }
 
-test "bare paper is white at an unusual depth too" {
-  var canvas = [u8(7); 4]
-  fill_with_paper(edit canvas, Format { color: :gray, max_value: 1023 })
-  expect canvas == [3, 255, 3, 255]
+// The plain version of a side, which pastes whole pages on a whole sheet.
+fn plain_side(layout: Layout, kind: Kind, pages: [Picture], sheet: Int, side: Side) -> Picture {
+  var picture = bare_paper(kind, layout.job.sheet.width, layout.job.sheet.height)
+  for row in 0..layout.grid().rows {
+    for column in 0..layout.grid().columns {
+      panel = layout.panel(sheet, side, Cell { column, row })
+      page = layout.book.page_at(panel.position) else continue
+      Placement { source, head, target } = layout.placement(panel)
+      part = pages[page].crop(source.left, source.top, source.width(), source.height())
+      picture.paste(part.turned_clockwise(Int(head)), target.left, target.top)
+    }
+  }
+
+  picture
+}
+
+// One renderer draws both sides, so anything that's left in its buffers shows too.
+fn check_against_plain(job: Job, kind: Kind, sizes: Sizes) {
+  layout = Layout(job)
+  Extent { width, height } = job.design.bitmap
+  pages = List.filled_by(job.page_count, page => noise(kind, width, height, u64(page)))
+  files = pages.map(page => page.bytes(kind))
+  header = Header { format: kind.format, extent: job.sheet }.text()
+  var renderer = Renderer(layout, kind.format, sizes)
+  for side in Side.all {
+    plain = plain_side(layout, kind, pages, 0, side)
+    expect file_of(edit renderer, files, 0, side) == concat([header, plain.bytes(kind)])
+  }
+}
+
+// The sheet has `spare` pixels more than its leaves need, in each direction.
+fn roomy_job(folds: Folds, page_count: Int, bitmap: Extent, spare: Int) -> Job {
+  least = sheet_for(folds, bitmap.width + 2, bitmap.height + 4)
+  Job {
+    sheet: Extent { width: least.width + spare, height: least.height + spare },
+    folds,
+    page_count,
+    blanks_after: page_count / 2,
+    design: Design { bitmap, bleed: 1, margin: 3, boxes: [] },
+    trim: 1,
+    thickness: specks_per_pixel / 4,
+  }
+}
+
+test "a side is as in the plain version, however the work is divided" (
+  kind: Kind,
+  folds: ShortFolds,
+  page_count: PageCount,
+  spare: u8,
+  strip: u8,
+  passes: Few,
+) {
+  job = roomy_job(folds, page_count, Extent { width: 11, height: 13 }, spare / 4)
+  check_against_plain(job, kind, Sizes { strip_bytes: 1 + Int(strip), passes: 1 + passes })
+}
+
+test "a page that's read in several blocks is as in the plain version" {
+  (kind, height) = each((Kind.rgb8, 150), (Kind.cmyk8, 150), (Kind.bilevel, 1100))
+  job = roomy_job([each(Edge.all)], 3, Extent { width: 19, height }, 5)
+  check_against_plain(job, kind, Sizes { strip_bytes: 100, block_bytes: 1, passes: 2 })
 }

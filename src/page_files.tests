@@ -1,0 +1,52 @@
+import system { FakeDisk }
+import ./geometry { Extent }
+import ./netpbm { Format }
+
+const page_count = 2 * max_open_pages
+
+const header = Header {
+  format: Format { color: :gray, max_value: 255 },
+  extent: Extent { width: 1, height: 2 },
+}
+
+fn disk_with_pages() -> FakeDisk {
+  var disk = FakeDisk.new()
+  for page in 0..page_count {
+    disk.files["p{page}"] = concat([header.text(), [u8(page), u8(100 + page)]])
+  }
+
+  disk
+}
+
+with Fs, Disk, FileInfo, FileControl = disk_with_pages()
+
+fn paths() -> List<Path> { List.filled_by(page_count, page => "./p{page}") }
+
+fn Reader.pixel(edit self, page: Int, row: Int) -> Int {
+  var pixel = [u8(0)]
+  @read_rows(page, row, edit pixel)
+  pixel[0]
+}
+
+test "more pages than are kept open can be read in turn" {
+  all = paths()
+  var reader = Reader(all, header)
+  for row in 0..2 {
+    for page in 0..page_count { expect reader.pixel(page, row) == 100 * row + page }
+  }
+}
+
+test "a page's rows never come from two versions of it" {
+  all = paths()
+  var reader = Reader(all, header)
+  for page in 0..page_count { _ = reader.pixel(page, 0) }
+  io.save("p0", concat([header.text(), "ab"]))
+  expect reader.pixel(0, 1) fails Unreadable { .. }
+}
+
+test "a page whose header has changed is refused" {
+  all = paths()
+  var reader = Reader(all, header)
+  io.save("p0", "P5 2 1 255\nab")
+  expect reader.pixel(0, 0) fails Unreadable { .. }
+}
