@@ -206,6 +206,14 @@ test "a run that fills the disk can be repeated" with scenarios {
   })
 }
 
+test "a disk that can't sync folders can be written to" with scenarios {
+  with_pages(() => {
+    scenarios.main_host().edit_disk(disk => { disk.can_sync_folders = false })
+    expect impose(14, to_folder).exit_code == 0
+    expect follow_guide() == expected_book()
+  })
+}
+
 test "two runs never mix their sheets in one folder" with scenarios {
   with_pages(
     () => check_concurrent(command(8, "--out out"), command(8, "--out out --folds top,right"))

@@ -1,0 +1,105 @@
+// Writes a large file, and keeps the disk busy with it while it's still being made.
+//
+// Left to itself, the system would hold all of the file in memory until its one sync, and then the
+// processor would wait for the disk as the disk had waited for it.
+import io
+import queue
+import tasks
+
+// A file that only gets its name once all of it is durable.
+pub type Draft { file: io.File, folder: Path, name: Text }
+
+// Returns what a file is called until it's finished.
+pub fn draft_name(name: Str) -> Text { "{name}.part" }
+
+pub fn Draft.new(folder: Path, name: Str) -> Draft {
+  Draft { file: io.create_new("{folder}/{draft_name(name)}", replacing: none), folder, name }
+}
+
+// The name isn't durable until its folder is synced.
+pub fn Draft.finish(self) {
+  claim before io.rename(_, _, _) { io.File.sync returned _ }
+
+  @file.sync()
+  io.rename("{@folder}/{draft_name(@name)}", "{@folder}/{@name}", durable: false)
+}
+
+// `chunk_bytes` is the size of a write. The system caches a file most cheaply if writes are
+// aligned.
+pub data Pace { chunk_bytes: ByteCount = 64 << 10, bytes_per_sync: ByteCount = 16 << 20 }
+
+pub type ByteCount = Int where 1 <= it <= 1 << 30
+
+// Writes the pieces that `produce` passes to its function. Meanwhile it finishes `previous`, so
+// that the processor doesn't have to wait for that.
+pub fn Draft.fill<E>(
+  self,
+  previous: Draft?,
+  pace: Pace = Pace {},
+  produce: fn(fn([u8]) fails io.Error) fails E | io.Error,
+) {
+  // One request is enough to have waiting, since a sync covers all that was written before it.
+  queue.Queue<Size>.new(1).with_handle(sync_requests => {
+    _ = tasks.all(
+      () => {
+        var writer = Writer { file: @file, chunk_bytes: pace.chunk_bytes }, requested = 0
+        produce(
+          piece => for part in piece.chunks(1 << 20) {
+            writer.add(part)
+            if writer.written - requested >= pace.bytes_per_sync {
+              requested = writer.written
+              _ = queue.try_put(sync_requests, writer.written)
+            }
+
+            if not tasks.yield_now() { fail @file.error(:canceled) }
+          }
+        )
+
+        writer.end()
+        queue.close(sync_requests)
+      },
+      () => {
+        if previous is some(draft) { draft.finish() }
+        while queue.pop(sync_requests) is :ok(_) { @file.sync() }
+      },
+    )
+  })
+}
+
+// `held` is the start of the chunk that comes after the `written` bytes.
+type Writer { file: read io.File, chunk_bytes: ByteCount, written: Size = 0, held: List<u8> = [] }
+
+fn Writer.add(edit self, piece: [u8]) {
+  var rest = piece
+  while not rest.is_empty() {
+    next = rest.first_items(@chunk_bytes - @held.size)
+    rest = rest[next.size..]
+    if next.size == @chunk_bytes {
+      @write_chunk(next)
+    } else {
+      @held.extend(next)
+      if @held.size < @chunk_bytes { return }
+      @write_chunk(@held)
+      @held.clear()
+    }
+
+    @written += @chunk_bytes
+  }
+}
+
+// What's never written reads as zeros, so paper that has no ink costs the disk nothing.
+fn Writer.write_chunk(self, chunk: [u8]) {
+  if has_nonzero(chunk) { @file.write_at(@written, chunk) }
+}
+
+simd fn has_nonzero(bytes: [u8]) -> Bool {
+  for byte in bytes {
+    if byte != 0 { return true }
+  }
+
+  false
+}
+
+fn Writer.end(self) {
+  if @held.is_empty() { @file.resize(@written) } else { @file.write_at(@written, @held) }
+}
