@@ -1,5 +1,6 @@
 // Vector code that moves pixels of one bit. Every address here counts bits, and a byte's first
 // pixel is its highest bit.
+import hint
 import ./byte_pixels { Rows }
 
 // Copies `count` pixels, and leaves the target's others alone, even in the same byte.
@@ -69,71 +70,162 @@ inline fn reverse_bits(byte: u8) -> u8 {
   ((pairs >> 1) & 0x55) | ((pairs & 0x55) << 1)
 }
 
-// A tile is eight squares of 64 by 64 pixels, side by side, with one in each lane of a vector. Its
-// rows are then as long as a cache line.
-const lanes = 8
-pub const tile_width = 64 * lanes
-const prefetch_rows = 24
+// A tile fits in the fastest cache, and each of its columns becomes a vector.
+pub const tile_height = 256
+const tile_bytes = 32
+const plane_bytes = tile_bytes * tile_height / 8
 
-// Copies each of the source's `width` columns of `height` pixels to a row of the target.
+// Copies each of the source's `width` columns of `height` pixels to a row of the target. Both
+// bitmaps' rows are a whole number of bytes apart.
 pub fn transpose(edit target: [u8], to: Rows, source: [u8], from: Rows, width: Size, height: Size) {
-  // The columns are collected here, and then shifted into place. Where a tile hangs over the
-  // source's edge, what it has left from before is never copied out.
-  column_bytes = height.round_up(64) / 8
-  var columns = List.filled(tile_width * column_bytes, u8(0)), tile = [u8(0); 8 * tile_width]
+  require to.step % 8 == 0, from.step % 8 == 0
 
-  for left in 0..width by tile_width {
-    count = min(tile_width, width - left)
-    for top in 0..height by 64 {
-      for row in 0..min(64, height - top) {
-        // The rows are too far apart for the processor to see them coming.
-        ahead = (from.at(top + row + prefetch_rows) + left) / 8
-        source.prefetch(ahead)
-        source.prefetch(ahead + tile_width / 8)
-        copy_row(edit tile, row * tile_width, source, from.at(top + row) + left, count)
+  // Between a few rows at each end, every eight rows make whole bytes, so nothing has to be
+  // shifted.
+  leading = min((8 - to.start % 8) % 8, height)
+  end = height - (height - leading) % 8
+  transpose_whole_bytes(
+    edit target,
+    to.moved(leading, 0),
+    source,
+    from.moved(0, leading),
+    width,
+    end - leading,
+  )
+  transpose_within_byte(edit target, to, source, from, width, leading)
+  transpose_within_byte(
+    edit target,
+    to.moved(end, 0),
+    source,
+    from.moved(0, end),
+    width,
+    height - end,
+  )
+}
+
+// Each column goes in one byte of the target.
+fn transpose_within_byte(
+  edit target: [u8],
+  to: Rows,
+  source: [u8],
+  from: Rows,
+  width: Size,
+  height: Size,
+) {
+  if height == 0 { return }
+  for x in 0..width {
+    var column = [u8(0)]
+    for y in 0..height {
+      at = from.at(y) + x
+      column[0] |= ((source[at / 8] <<% (at % 8)) & 0x80) >> y
+    }
+
+    copy_within_byte(edit target, to.at(x), column, 0, height)
+  }
+}
+
+// A tile is split into eight planes. Plane k has every eighth column from column k on, with eight
+// rows to a byte. What's left is to transpose each plane's bytes.
+fn transpose_whole_bytes(
+  edit target: [u8],
+  to: Rows,
+  source: [u8],
+  from: Rows,
+  width: Size,
+  height: Size,
+) {
+  var planes = [u8(0); 8 * plane_bytes]
+  for left in -(from.start % 8)..width by 8 * tile_bytes {
+    right = min(left + 8 * tile_bytes, width)
+    for top in 0..height by tile_height {
+      groups = min(tile_height, height - top) / 8
+      split_into_planes(
+        edit planes,
+        source,
+        from.moved(left, top).in_bytes(),
+        (right - left).ceil_div(8),
+        groups,
+      )
+      for plane in 0..8 {
+        // The first byte may begin before the first column.
+        skipped = Int(left + plane < 0)
+        first = left + plane + 8 * skipped
+        if first >= right { continue }
+        byte_pixels.transpose(
+          edit target,
+          Rows { start: (to.at(first) + top) / 8, step: to.step },
+          planes,
+          Rows { start: plane * plane_bytes + skipped, step: tile_bytes },
+          (right - first).ceil_div(8),
+          groups,
+          1,
+        )
       }
-
-      transpose_tile(edit columns, Rows { start: top / 8, step: column_bytes }, tile)
-    }
-
-    for x in 0..count {
-      copy_row(edit target, to.at(left + x), columns, 8 * x * column_bytes, height)
     }
   }
 }
 
-// Writes each of the tile's columns as eight bytes. `to` counts bytes.
-//
-// In a little-endian word, pixel i is bit i ^ 7. Numbering the rows in the same way saves swapping
-// any bytes.
-simd fn transpose_tile(edit target: [u8], to: Rows, tile: [u8; 8 * tile_width]) {
-  var words = [[u64(0); lanes]; 64]
-  for row in 0..64 {
-    for lane in 0..lanes {
-      words[row ^ 7][lane] = tile.load_le64(8 * (row * lanes + lane))
+const lanes = tile_bytes / 8
+
+// Transposes each square of 8 by 8 pixels, in `groups` of eight rows of `count` bytes. `from`
+// counts bytes.
+simd fn split_into_planes(
+  edit planes: [u8; 8 * plane_bytes],
+  source: [u8],
+  from: Rows,
+  count: Size,
+  groups: Size,
+) {
+  require count <= tile_bytes, groups <= tile_height / 8
+
+  var here = from.start
+  for group in 0..groups {
+    var rows = [[u64(0); lanes]; 8]
+    for row in 0..8 {
+      rows[row] = load_up_to(source, here, count)
+      here += from.step
     }
-  }
 
-  swap_corners<32>(edit words, 0x0000_0000_ffff_ffff)
-  swap_corners<16>(edit words, 0x0000_ffff_0000_ffff)
-  swap_corners<8>(edit words, 0x00ff_00ff_00ff_00ff)
-  swap_corners<4>(edit words, 0x0f0f_0f0f_0f0f_0f0f)
-  swap_corners<2>(edit words, 0x3333_3333_3333_3333)
-  swap_corners<1>(edit words, 0x5555_5555_5555_5555)
-
-  for column in 0..tile_width {
-    target.store_le64(to.at(column), words[(column % 64) ^ 7][column / 64])
+    swap_corners<4>(edit rows, 0x0f0f_0f0f_0f0f_0f0f)
+    swap_corners<2>(edit rows, 0x3333_3333_3333_3333)
+    swap_corners<1>(edit rows, 0x5555_5555_5555_5555)
+    for plane in 0..8 {
+      for lane in 0..lanes {
+        planes.store_le64(plane * plane_bytes + group * tile_bytes + 8 * lane, rows[plane][lane])
+      }
+    }
   }
 }
 
-// Swaps the two off-diagonal quarters of every square whose quarters are `half` wide.
-inline fn swap_corners<half>(edit words: [[u64; lanes]; 64], low_halves: u64) {
-  for pair in 0..32 {
+// What it returns after the first `count` bytes is never copied out.
+inline fn load_up_to(source: [u8], at: Int, count: Size) -> [u64; lanes] {
+  if at > source.size - tile_bytes { return load_padded(source[at..at + count]) }
+  load_words(source[at..at + tile_bytes])
+}
+
+fn load_padded(bytes: [u8]) -> [u64; lanes] {
+  hint.no_inline()
+  var padded = [u8(0); tile_bytes]
+  padded[..bytes.size].copy_from(bytes)
+  load_words(padded)
+}
+
+inline fn load_words(bytes: [u8]) -> [u64; lanes] {
+  require bytes.size == tile_bytes
+
+  var words = [u64(0); lanes]
+  for lane in 0..lanes { words[lane] = bytes.load_le64(8 * lane) }
+  words
+}
+
+// Swaps the top right and bottom left quarters of every square whose quarters are `half` wide.
+inline fn swap_corners<half>(edit rows: [[u64; lanes]; 8], right_halves: u64) {
+  for pair in 0..4 {
     row = pair / half * 2 * half + pair % half
     for lane in 0..lanes {
-      difference = ((words[row][lane] >> half) ^ words[row + half][lane]) & low_halves
-      words[row][lane] ^= difference <<% half
-      words[row + half][lane] ^= difference
+      difference = (rows[row][lane] ^ (rows[row + half][lane] >> half)) & right_halves
+      rows[row][lane] ^= difference
+      rows[row + half][lane] ^= difference <<% half
     }
   }
 }

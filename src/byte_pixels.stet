@@ -10,6 +10,11 @@ pub data Rows { start: Int, step: Int }
 
 pub fn Rows.at(self, row: Int) -> Int { @start + row * @step }
 
+pub fn Rows.moved(self, along: Int, rows: Int) -> Rows { Rows { ..self, start: @at(rows) + along } }
+
+// For rows that were measured in bits.
+pub fn Rows.in_bytes(self) -> Rows { Rows { start: @start / 8, step: @step / 8 } }
+
 // Copies `source` to `target`, last pixel first.
 pub fn reverse_row(edit target: [u8], source: [u8], size: Int) {
   require target.size == source.size
@@ -50,7 +55,7 @@ simd fn reverse_pixels<size, count>(edit target: [u8], source: [u8]) {
 }
 
 // Copies each of the source's `width` columns of `height` pixels to a row of the target. It's
-// quickest when there are few enough columns for the target's rows to stay in the cache.
+// quickest when the source is in the cache, and the target's rows are close together.
 pub fn transpose(
   edit target: [u8],
   to: Rows,
@@ -90,10 +95,10 @@ simd fn transpose_pixels<size, count>(
     return
   }
 
-  for next_y in 0..height by count {
-    y = min(next_y, height - count)
-    for next_x in 0..width by count {
-      x = min(next_x, width - count)
+  for next_x in 0..width by count {
+    x = min(next_x, width - count)
+    for next_y in 0..height by count {
+      y = min(next_y, height - count)
       var tile = [[u8(0); 16]; count]
       var here = from.at(y) + x * size
       for row in 0..count {

@@ -6,7 +6,7 @@ import ./netpbm { Format, Header }
 
 // Returns a number of rows that's quick to turn on its side, as they then fill whole cache lines.
 pub fn tile_size(format: Format) -> Int {
-  if format.color is :bilevel { 512 } else { 64 }
+  if format.color is :bilevel { bit_pixels.tile_height } else { 64 }
 }
 
 // Leaves bare paper everywhere but in `areas`, which are side by side from left to right. What it
@@ -69,7 +69,7 @@ pub fn place(
       :left | :right => bit_pixels.transpose(edit canvas, to, page, from, width, height)
     }
   } else {
-    place_bytes(edit canvas, in_bytes(to), page, in_bytes(from), placement, bits / 8)
+    place_bytes(edit canvas, to.in_bytes(), page, from.in_bytes(), placement, bits / 8)
   }
 }
 
@@ -105,5 +105,3 @@ fn rows_of(header: Header, area: Rect, is_bottom_up: Bool) -> Rows {
     Rows { start: area.top * step + offset, step }
   }
 }
-
-fn in_bytes(bits: Rows) -> Rows { Rows { start: bits.start / 8, step: bits.step / 8 } }

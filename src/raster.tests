@@ -72,7 +72,8 @@ test "single bits are right at every pair of offsets" {
 
 test "single bits are right across tiles" {
   gaps = Gaps { left: 3, top: true, right: 0, bottom: false }
-  (width, height) = each((512, 64), (513, 65), (1100, 3), (70, 300))
+  (width, height) =
+    each((512, 64), (513, 65), (1100, 3), (70, 300), (256, 7), (300, 530), (9, 1100))
   expect matches_plain(:bilevel, each(Edge.all), width, height, gaps, Gaps { ..gaps, left: 6 })
 }
 
