@@ -183,6 +183,7 @@ simd fn split_into_planes(
     var rows = [[u64(0); lanes]; 8]
     for row in 0..8 {
       rows[row] = load_up_to(source, here, count)
+      source.prefetch(here + byte_pixels.prefetch_bytes)
       here += from.step
     }
 

@@ -76,6 +76,9 @@ pub fn transpose(
   }
 }
 
+// A transpose reads too many rows at once for the processor to see what's coming.
+pub const prefetch_bytes = 128
+
 simd fn transpose_pixels<size, count>(
   edit target: [u8],
   to: Rows,
@@ -103,6 +106,7 @@ simd fn transpose_pixels<size, count>(
       var here = from.at(y) + x * size
       for row in 0..count {
         tile[row] = spread<size, count>(load<size, count>(source, here))
+        if size > 1 { source.prefetch(here + prefetch_bytes) }
         here += from.step
       }
 

@@ -4,10 +4,12 @@ import ./byte_pixels { Rows }
 import ./geometry { Placement, Rect }
 import ./netpbm { Format, Header }
 
-// Returns a number of rows that's quick to turn on its side, as they then fill whole cache lines.
+// Returns a number of rows that's quick to turn on its side, as they then fill whole vectors.
 pub fn tile_size(format: Format) -> Int {
-  if format.color is :bilevel { bit_pixels.tile_height } else { 64 }
+  if format.color is :bilevel { bit_pixels.tile_height } else { 32 }
 }
+
+pub fn clear(edit canvas: [u8], format: Format) { fill_with(edit canvas, format.paper()) }
 
 // Leaves bare paper everywhere but in `areas`, which are side by side from left to right. What it
 // leaves in those is unspecified.
@@ -15,6 +17,14 @@ pub fn clear_around(edit canvas: [u8], header: Header, areas: [Rect]) {
   require canvas.size == header.pixel_bytes()
 
   (bits, row_bytes, paper) = (header.format.pixel_bits(), header.row_bytes(), header.format.paper())
+
+  // Most slats are like this, and they have many rows.
+  if areas is [only] and only.width() * bits == 8 * row_bytes {
+    fill_with(edit canvas[..only.top * row_bytes], paper)
+    fill_with(edit canvas[only.bottom * row_bytes..], paper)
+    return
+  }
+
   for y in 0..header.extent.height {
     edit row = canvas[y * row_bytes..(y + 1) * row_bytes]
     var from = 0

@@ -1,20 +1,22 @@
 // Draws the image of one side of a sheet.
 //
-// A sheet can take gigabytes, so it's never held whole. It's drawn in strips, from blocks of a
-// page's rows that fit in the processor's cache. A strip of upright pages fits there too. But any
-// row of a page that's on its side has a pixel for every row of its panel, so those strips are
-// tall.
+// A sheet can take gigabytes, so it's never held whole. It's made in strips that fit in the
+// processor's cache, and a strip of upright pages needs only a few rows of each.
+//
+// But every row of a page that's on its side is in every strip. So a row of such pages is first
+// drawn on upright slats, each of which needs only a few rows of a page, and the strips are copied
+// from those.
 import ./folding { Cell }
 import ./geometry { Extent, Placement, Rect }
 import ./layout { Layout, Side }
 import ./netpbm { Format, Header }
 import ./raster
+import ./slats { Slats, make_room }
 
 // How the work is divided, which never changes the image.
 pub data Sizes {
   strip_bytes: Positive = 128 << 10,  // for each column of panels
-  block_bytes: Positive = 512 << 10,  // read at once from a page that's on its side
-  passes: Positive = 1,               // over such a page, if one strip would be tall
+  slat_bytes: Positive = 256 << 10,
 }
 
 pub type Positive = Int where 1 <= it <= 1 << 30
@@ -25,7 +27,8 @@ pub type Renderer {
   format: Format,
   sizes: Sizes,
   strip: List<u8> = [],
-  block: List<u8> = [],
+  slats: Slats = Slats(),
+  page_rows: List<u8> = [],
 }
 
 pub fn Renderer.new(layout: Layout, format: Format, sizes: Sizes = Sizes {}) -> Renderer {
@@ -46,19 +49,22 @@ pub fn Renderer.draw_side<E>(
   add(Header { format: @format, extent: @layout.job.sheet }.text())
   for row in 0..@layout.grid().rows {
     pages = @pages_in_row(sheet, side, row)
-    band = @layout.panel(sheet, side, Cell { column: 0, row }).area
-    for area in @strips(band, pages) {
-      header = Header { format: @format, extent: area.extent() }
-      @strip.grow_to(header.pixel_bytes(), 0)
-      parts = pages.filter_map(placed => placed.seen_in(area))
-      raster.clear_around(
-        edit @strip[..header.pixel_bytes()],
-        header,
-        parts.map(p => p.placement.target),
-      )
-      for part in parts { @draw_page(header, part, read_rows) }
-      add(@strip[..header.pixel_bytes()])
+    panel = @layout.panel(sheet, side, Cell { column: 0, row })
+    band = Rect { ..panel.area, left: 0, right: @layout.job.sheet.width }
+    if pages.is_empty() or not panel.head.is_side() {
+      @draw_in_strips(band, pages, read_rows, add)
+      continue
     }
+
+    var top = band.bottom, bottom = band.top
+    for placed in pages {
+      top = min(top, placed.placement.target.top)
+      bottom = max(bottom, placed.placement.target.bottom)
+    }
+
+    @draw_in_strips(Rect { ..band, bottom: top }, [], read_rows, add)
+    @draw_by_slats(Rect { ..band, top, bottom }, pages, read_rows, add)
+    @draw_in_strips(Rect { ..band, top: bottom }, [], read_rows, add)
   }
 }
 
@@ -85,48 +91,99 @@ fn PlacedPage.seen_in(self, area: Rect) -> PlacedPage? {
   }
 }
 
-// Divides a row of panels, whose height is `band`'s, into strips.
-fn Renderer.strips(self, band: Rect, pages: [PlacedPage]) -> List<Rect> {
-  extent = @layout.job.sheet
-  row_bytes = Header { format: @format, extent }.row_bytes()
-  short = (@sizes.strip_bytes * @layout.grid().columns).ceil_div(row_bytes)
-  whole = Rect { ..band, left: 0, right: extent.width }
-  sideways = pages.map(placed => placed.placement).filter(placement => placement.head.is_side())
-  top = sideways.map(placement => placement.target.top).min() else return whole.in_strips(short)
-  bottom = sideways.map(placement => placement.target.bottom).max() else panic("it has a top")
-
-  // A sheet that's much wider than its pages takes more passes, and not more memory.
-  covered = sideways.sum(placement => placement.target.width())
-  passes = @sizes.passes * (extent.width / covered)
-  tall = max(short, (bottom - top).ceil_div(passes))
-  Rect { ..whole, bottom: top }.in_strips(short)
-    + Rect { ..whole, top, bottom }.in_strips(tall)
-    + Rect { ..whole, top: bottom }.in_strips(short)
+fn Renderer.header_of(self, area: Rect) -> Header {
+  Header { format: @format, extent: area.extent() }
 }
 
-fn Renderer.draw_page<E>(
-  edit self,
-  strip: Header,
-  placed: PlacedPage,
-  read_rows: fn(Int, Int, edit [u8]) fails E,
-) {
-  page = Header { format: @format, extent: @layout.job.design.bitmap }
-  Placement { target, head, .. } = placed.placement
+fn Renderer.strip_height(self) -> Int {
+  (@sizes.strip_bytes * @layout.grid().columns).ceil_div(
+    @header_of(@layout.job.sheet.rect()).row_bytes()
+  )
+}
 
-  // The rows of a page that's on its side are the strip's columns.
-  width = if head.is_side() {
-    (@sizes.block_bytes / page.row_bytes() + 1).round_up(raster.tile_size(@format))
-  } else {
-    target.right
+fn Renderer.draw_in_strips<E>(
+  edit self,
+  area: Rect,
+  pages: [PlacedPage],
+  read_rows: fn(Int, Int, edit [u8]) fails E,
+  add: fn([u8]) fails E,
+) {
+  page = @header_of(@layout.job.design.bitmap.rect())
+  for strip in area.in_strips(@strip_height()) {
+    size = @header_of(strip).pixel_bytes()
+    make_room(edit @strip, size)
+    draw(edit @strip[..size], strip, pages, page, edit @page_rows, read_rows)
+    add(@strip[..size])
+  }
+}
+
+fn Renderer.draw_by_slats<E>(
+  edit self,
+  area: Rect,
+  pages: [PlacedPage],
+  read_rows: fn(Int, Int, edit [u8]) fails E,
+  add: fn([u8]) fails E,
+) {
+  page = @header_of(@layout.job.design.bitmap.rect())
+  (bits, tile) = (@format.pixel_bits(), raster.tile_size(@format))
+  slat_width = max(@sizes.slat_bytes / page.row_bytes() / tile, 1) * tile
+  lefts = slats_under(pages, slat_width)
+  row_bytes = @header_of(area).row_bytes()
+  @slats.reset(
+    row_bytes,
+    area.height(),
+    slat_width * bits / 8,
+    lefts.map(left => Size(left * bits / 8)),
+  )
+  for index, left in lefts {
+    slat = Rect { ..area, left, right: min(left + slat_width, area.right) }
+    draw(edit @slats.slat(index), slat, pages, page, edit @page_rows, read_rows)
   }
 
-  for left in target.left / width * width..target.right by width {
-    part = placed.placement.target_within(Rect { ..target, left, right: left + width })
-    block = Header { ..page, extent: Extent { ..page.extent, height: part.source.height() } }
-    @block.grow_to(block.pixel_bytes(), 0)
-    edit rows = @block[..block.pixel_bytes()]
-    read_rows(placed.page, part.source.top, edit rows)
-    placement = Placement { ..part, source: part.source.moved(0, -part.source.top) }
-    raster.place(edit @strip[..strip.pixel_bytes()], strip, rows, block, placement)
+  // The paper between the slats is the same in every strip.
+  height = min(@strip_height(), area.height())
+  make_room(edit @strip, height * row_bytes)
+  raster.clear(edit @strip[..height * row_bytes], @format)
+  for strip in area.in_strips(height) {
+    edit canvas = @strip[..strip.height() * row_bytes]
+    @slats.copy_rows(edit canvas, strip.top - area.top)
+    add(canvas)
+  }
+}
+
+// Returns the left edge of each slat that has part of a page.
+fn slats_under(pages: [PlacedPage], slat_width: Int) -> List<Int> {
+  var lefts = List<Int>()
+  for placed in pages {
+    target = placed.placement.target
+    for left in target.left / slat_width * slat_width..target.right by slat_width {
+      lefts.push(left)
+    }
+  }
+
+  lefts.dedup()
+  lefts
+}
+
+// Draws an area of the sheet. `page_rows` is scratch space.
+fn draw<E>(
+  edit canvas: [u8],
+  area: Rect,
+  pages: [PlacedPage],
+  page: Header,
+  edit page_rows: List<u8>,
+  read_rows: fn(Int, Int, edit [u8]) fails E,
+) {
+  header = Header { ..page, extent: area.extent() }
+  parts = pages.filter_map(placed => placed.seen_in(area))
+  raster.clear_around(edit canvas, header, parts.map(part => part.placement.target))
+  for part in parts {
+    source = part.placement.source
+    block = Header { ..page, extent: Extent { ..page.extent, height: source.height() } }
+    make_room(edit page_rows, block.pixel_bytes())
+    edit rows = page_rows[..block.pixel_bytes()]
+    read_rows(part.page, source.top, edit rows)
+    placement = Placement { ..part.placement, source: source.moved(0, -source.top) }
+    raster.place(edit canvas, header, rows, block, placement)
   }
 }

@@ -221,14 +221,26 @@ test "a side is as in the plain version, however the work is divided" (
   page_count: PageCount,
   spare: u8,
   strip: u8,
-  passes: Few,
+  slat: u8,
 ) {
   job = roomy_job(folds, page_count, Extent { width: 11, height: 13 }, spare / 4)
-  check_against_plain(job, kind, Sizes { strip_bytes: 1 + Int(strip), passes: 1 + passes })
+  check_against_plain(job, kind, Sizes {
+    strip_bytes: 1 + Int(strip),
+    slat_bytes: 1 + 16 * Int(slat),
+  })
 }
 
-test "a page that's read in several blocks is as in the plain version" {
-  (kind, height) = each((Kind.rgb8, 150), (Kind.cmyk8, 150), (Kind.bilevel, 1100))
+test "a page that takes many slats is as in the plain version" {
+  (kind, height) =
+    each((Kind.gray16, 70), (Kind.rgb8, 150), (Kind.cmyk8, 150), (Kind.bilevel, 1100))
   job = roomy_job([each(Edge.all)], 3, Extent { width: 19, height }, 5)
-  check_against_plain(job, kind, Sizes { strip_bytes: 100, block_bytes: 1, passes: 2 })
+  check_against_plain(job, kind, Sizes { strip_bytes: 100, slat_bytes: 1 })
+}
+
+test "so are pages that have bare paper or a shared slat between them" {
+  (kind, height, spare) =
+    each((Kind.rgb8, 150, 0), (Kind.gray8, 40, 200), (Kind.bilevel, 300, 1200))
+  job = roomy_job([:right, :bottom], each(7, 8), Extent { width: 9, height }, 0)
+  sheet = Extent { ..job.sheet, width: job.sheet.width + spare }
+  check_against_plain(Job { ..job, sheet }, kind, Sizes { strip_bytes: 500, slat_bytes: 1 })
 }
