@@ -1,8 +1,7 @@
 // Vector code that moves pixels of one or more whole bytes.
 //
-// `size` is a pixel's size in bytes, and `count` is how many pixels a 16-byte vector takes. Work
-// that isn't a whole number of vectors ends with one that overlaps the one before, so no byte
-// outside the target is ever written.
+// `size` is a pixel's size in bytes, and `count` is how many pixels a 16-byte vector takes. No
+// byte outside the target is ever written, even where the work isn't a whole number of vectors.
 
 // Rows of pixels in a buffer: the byte where the first begins, and how far it is to the next. A
 // negative step goes up the bitmap.
@@ -20,37 +19,35 @@ pub fn reverse_row(edit target: [u8], source: [u8], size: Int) {
   require target.size == source.size
 
   match size {
-    1 => reverse_pixels<1, 16>(edit target, source)
-    2 => reverse_pixels<2, 8>(edit target, source)
-    3 => reverse_pixels<3, 4>(edit target, source)
-    4 => reverse_pixels<4, 4>(edit target, source)
-    6 => reverse_pixels<6, 2>(edit target, source)
-    8 => reverse_pixels<8, 2>(edit target, source)
+    1 => reverse_pixels<1>(edit target, source)
+    2 => reverse_pixels<2>(edit target, source)
+    3 => reverse_pixels<3>(edit target, source)
+    4 => reverse_pixels<4>(edit target, source)
+    6 => reverse_pixels<6>(edit target, source)
+    8 => reverse_pixels<8>(edit target, source)
     else => panic("no format has pixels of that size")
   }
 }
 
-simd fn reverse_pixels<size, count>(edit target: [u8], source: [u8]) {
+simd fn reverse_pixels<size>(edit target: [u8], source: [u8]) {
   require target.size == source.size
 
-  block = size * count
-  if source.size < block {
-    for at in 0..source.size by size {
-      target[at..at + size].copy_from(source[source.size - at - size..source.size - at])
-    }
-
-    return
-  }
-
-  for next in 0..source.size by block {
-    at = min(next, source.size - block)
-    vector = load<size, count>(source, source.size - at - block)
+  // If a vector ends with part of a pixel, the next one overwrites that.
+  block = 16 / size * size
+  var at: Size = 0
+  while at + 16 <= source.size {
+    vector = load<1, 16>(source, source.size - at - 16)
     var reversed = [u8(0); 16]
     for k in 0..16 {
-      reversed[k] = vector[if k < block { (count - 1 - k / size) * size + k % size } else { k }]
+      reversed[k] = vector[if k < block { 16 - (k / size + 1) * size + k % size } else { k }]
     }
 
-    store<size, count>(edit target, at, reversed)
+    store<1, 16>(edit target, at, reversed)
+    at += block
+  }
+
+  for rest in at..source.size by size {
+    target[rest..rest + size].copy_from(source[source.size - rest - size..source.size - rest])
   }
 }
 

@@ -83,3 +83,10 @@ test "bare paper is white at an unusual depth too" {
   clear_around(edit canvas, Header { format, extent: Extent { width: 2, height: 1 } }, [])
   expect canvas == [3, 255, 3, 255]
 }
+
+test "long rows of single bits are right at every pair of offsets" {
+  (head, from_left, to_left) = (each(Edge.top, Edge.bottom), each(0..8), each(0..8))
+  from = Gaps { left: from_left, top: false, right: 0, bottom: false }
+  to = Gaps { ..from, left: to_left }
+  for width in [256, 263, 600] { expect matches_plain(:bilevel, head, width, 1, from, to) }
+}
