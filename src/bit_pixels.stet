@@ -1,6 +1,5 @@
 // Vector code that moves pixels of one bit. Every address here counts bits, and a byte's first
 // pixel is its highest bit.
-import hint
 import ./byte_pixels { Rows }
 
 // Copies `count` pixels, and leaves the target's others alone, even in the same byte.
@@ -205,7 +204,6 @@ inline fn load_up_to(source: [u8], at: Int, count: Size) -> [u64; lanes] {
 }
 
 fn load_padded(bytes: [u8]) -> [u64; lanes] {
-  hint.no_inline()
   var padded = [u8(0); tile_bytes]
   padded[..bytes.size].copy_from(bytes)
   load_words(padded)

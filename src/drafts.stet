@@ -30,6 +30,9 @@ pub data Pace { chunk_bytes: ByteCount = 64 << 10, bytes_per_sync: ByteCount = 1
 
 pub type ByteCount = Int where 1 <= it <= 1 << 30
 
+// The task that syncs shares a core with the one that writes, and gets a turn at least this often.
+const bytes_per_turn = 1 << 20
+
 // Writes the pieces that `produce` passes to its function. Meanwhile it finishes `previous`, so
 // that the processor doesn't have to wait for that.
 pub fn Draft.fill<E>(
@@ -44,7 +47,7 @@ pub fn Draft.fill<E>(
       () => {
         var writer = Writer { file: @file, chunk_bytes: pace.chunk_bytes }, requested = 0
         produce(
-          piece => for part in piece.chunks(1 << 20) {
+          piece => for part in piece.chunks(bytes_per_turn) {
             writer.add(part)
             if writer.written - requested >= pace.bytes_per_sync {
               requested = writer.written

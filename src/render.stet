@@ -16,7 +16,7 @@ import ./slats { Slats, make_room }
 // How the work is divided, which never changes the image.
 pub data Sizes {
   strip_bytes: Positive = 128 << 10,  // for each column of panels
-  slat_bytes: Positive = 256 << 10,
+  slat_bytes: Positive = 256 << 10,   // unless one tile's width takes more
 }
 
 pub type Positive = Int where 1 <= it <= 1 << 30
