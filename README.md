@@ -27,7 +27,17 @@ Pages are binary Netpbm files of one size and kind, in reading order: one-bit PB
 
 It exits with 1 if the layout is refused, 2 for a bad option or page, and 3 if the output can't be written.
 
-On four cores, 64 A5 pages in RGB at 300 dpi (0.9 GB) take about 0.7 s and 250 MB, which is about as long as copying them.
+## Speed
+Each of these catalogs has about 2 GB of pages, which were already in the system's cache. The times are on four cores, and include syncing the sheets to a disk that takes about 3 GB a second. bench/catalogs.py runs them.
+
+| Pages | On the sheet | Time | Memory |
+|-|-|-|-|
+| 96 A4, RGB, 300 dpi | upright or upside down | 1.05 s | 8 MB |
+| 96 A5, CMYK, 300 dpi | on their sides | 0.73 s | 147 MB |
+| 32 A4, one bit, 2400 dpi | upright or upside down | 0.79 s | 8 MB |
+| 64 A5, one bit, 2400 dpi | on their sides | 0.87 s | 289 MB |
+
+Each core draws one side of a sheet at a time. If the pages lie on their sides, it holds one row of them. To use less memory, set `STET_CORES` to fewer cores.
 
 ## What's proved
 - No two panels are given the same place in the book, for any folds and any number of sheets. Each page has one place, and the places are in the pages' order.
@@ -38,8 +48,8 @@ On four cores, 64 A5 pages in RGB at 300 dpi (0.9 GB) take about 0.7 s and 250 M
 ## What's only tested
 - That real folding puts each panel in that place and upright, and that the knife keeps that part. A model of paper folds, nests and cuts the printed pixels, for every sequence of up to four folds and some longer ones, and also by reading the guide's own words.
 - How the options become the protected area and the size of the nudge, and that a job which loses nothing isn't refused.
-- That the vector code moves pixels just as a plain version does. test/full_size.py checks that on the built program too.
-- That nothing is overwritten, and that a folder with a guide is complete, when the disk fails or two runs share the folder.
+- That the vector code moves pixels just as a plain version does, however a sheet is divided into strips and slats. test/full_size.py checks that on the built program too.
+- That nothing is overwritten, and that a folder with a guide is complete, when the disk fails or two runs share the folder. A sheet that has its name is whole, even after a power cut.
 
 The pixel code's indexes are checked as it runs.
 
@@ -47,6 +57,6 @@ The pixel code's indexes are checked as it runs.
 | In src/ | Job |
 |-|-|
 | folding, book, trimming, layout | Where each page goes, and what's left of it |
-| byte_pixels, bit_pixels, raster, render | Vector transposes, reversals and shifts, and drawing sheets with them |
+| byte_pixels, bit_pixels, raster, slats, render | Vector transposes, reversals and shifts, and drawing sheets with them |
 | guide, netpbm, measures | The text and formats that go in and out |
-| main, options, page_files, output | The command and its files |
+| main, options, page_files, output, drafts | The command and its files |

@@ -2,7 +2,8 @@
 
 usage: catalogs.py [--runs N] [--only JOB,...] [--out FOLDER] PAGES_FOLDER PROGRAM...
 
-The pages are made in PAGES_FOLDER the first time, and take 9 GB.
+The pages are made in PAGES_FOLDER the first time, and take 9 GB. A peak of about 15 MB is this
+script's own, which its child inherits, so the program's may be less.
 """
 import argparse
 import os
