@@ -43,6 +43,11 @@ pub fn Reader.new(paths: [Path], header: Header) -> Reader { Reader { paths, hea
 // Fills `rows` from the row `top` on. Fails if the file no longer has its header, or isn't the one
 // that earlier rows came from.
 pub fn Reader.read_rows(edit self, page: Int, top: Int, edit rows: [u8]) {
+  // The buffer has an earlier page's rows, so all of it has to be read again.
+  claim if succeeds {
+    last io.File.read_at(_, _, _) returned count and count == rows.size
+  }
+
   {
     index = @open.find_where(open => open.page == page) else @open_page(page)
     open = @open[index]

@@ -50,3 +50,14 @@ test "a page whose header has changed is refused" {
   io.save("p0", "P5 2 1 255\nab")
   expect reader.pixel(0, 0) fails Unreadable { .. }
 }
+
+test "a page that's cut short while it's open is refused, and not printed with stale rows" {
+  all = paths()
+  var reader = Reader(all, header), rows = [u8(0); 2]
+  reader.read_rows(7, 0, edit rows)
+  expect rows == [7, 107]
+
+  io.open_to_write("p7").resize(header.text().size + each(0, 1))
+  expect reader.read_rows(7, 0, edit rows) fails Unreadable { .. }
+  expect reader.pixel(7, 1) fails Unreadable { .. }
+}
