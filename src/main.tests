@@ -1,6 +1,7 @@
 // These tests run the real main on a simulated machine.
+import sim
 import server/scenarios {
-  CommandResult, check_concurrent, power_loss, read_file, read_file_bytes, run_command,
+  CommandResult, check_concurrent, main_host, power_loss, read_file, read_file_bytes, run_command,
   set_disk_fault, write_file,
 }
 import ./geometry { Edge }
@@ -197,6 +198,99 @@ test "whenever the disk fails, a guide has all of its sheets" with scenarios {
   })
 }
 
+// Returns the name and contents of each file in a folder, even a hidden one.
+fn files_in(folder: Str) -> Map<Text, List<u8>> {
+  var found = Map<Text, List<u8>>()
+  for path, contents in main_host().edit_disk(disk => copy disk.files) {
+    if path.strip_prefix("{folder}/") is some(name) { found[name] = contents }
+  }
+
+  found
+}
+
+// Returns the files of a run in which nothing goes wrong.
+fn whole_output() -> Map<Text, List<u8>> {
+  expect impose(14, "--blanks-after 13 --out whole").exit_code == 0
+  files_in("whole")
+}
+
+// What has to be true of the folder, however its run ended.
+fn check_folder(whole: Map<Text, List<u8>>, run: CommandResult) {
+  found = files_in("out")
+  if run.exit_code == 0 { expect found == whole }
+  for name, contents in whole {
+    if found.has(name) or found.has("guide.txt") { expect found.get(name) == contents }
+  }
+}
+
+// A run makes fewer changes to the disk than this.
+const max_changes = 26
+
+test "whenever the power is cut, a guide has all of its sheets, and each sheet is whole"
+    with scenarios {
+  (changes, seed) = (each(0..=max_changes), each(0..8))
+  with_pages(() => {
+    whole = whole_output()
+    main_host().edit_disk(disk => { disk.power_loss_after = changes })
+    run = impose(14, to_folder)
+    if changes == max_changes { expect run.exit_code == 0 }
+    main_host().edit_disk(disk => disk.restart(seed))
+    check_folder(whole, run)
+  })
+}
+
+test "the same is true after a kill, or any other fault" with scenarios {
+  with_pages(() => {
+    whole = whole_output()
+    run = simulate(() => impose(14, to_folder))
+    check_folder(whole, run)
+    power_loss()
+    check_folder(whole, run)
+  })
+}
+
+test "a run that fails removes all that it wrote, and can be repeated" with scenarios {
+  changes = each(0..=max_changes)
+  with_pages(() => {
+    whole = whole_output()
+    main_host().edit_disk(disk => { disk.failing_changes = [changes] })
+    run = impose(14, to_folder)
+    main_host().edit_disk(disk => { disk.failing_changes = [] })
+    if changes == max_changes { expect run.exit_code == 0 }
+    if run.exit_code != 0 {
+      expect run.exit_code == 3 and files_in("out").keys() == []
+      expect impose(14, to_folder).exit_code == 0
+    }
+
+    expect files_in("out") == whole
+  })
+}
+
+// A run makes fewer calls to the disk than this.
+const max_operations = 200
+
+test "a page that's cut short during a run fails it, unless all of it was read before"
+    with scenarios {
+  operation = each(1..=max_operations)
+  with_pages(() => {
+    whole = whole_output()
+    (run, cut) = sim.pause_at_file_operation(
+      operation,
+      1m,
+      () => impose(14, to_folder),
+      _ => main_host().edit_disk(disk => disk.files["p6"].truncate(400)),
+    )
+
+    if operation == max_operations { expect cut is none }
+    if run.exit_code == 0 {
+      expect files_in("out") == whole
+    } else {
+      expect run.exit_code == 2 and run.stderr.starts_with("impose: p6: ")
+      expect files_in("out").keys() == []
+    }
+  })
+}
+
 test "a run that fills the disk can be repeated" with scenarios {
   with_pages(() => {
     set_disk_fault(:full)
@@ -208,7 +302,7 @@ test "a run that fills the disk can be repeated" with scenarios {
 
 test "a disk that can't sync folders can be written to" with scenarios {
   with_pages(() => {
-    scenarios.main_host().edit_disk(disk => { disk.can_sync_folders = false })
+    main_host().edit_disk(disk => { disk.can_sync_folders = false })
     expect impose(14, to_folder).exit_code == 0
     expect follow_guide() == expected_book()
   })
