@@ -26,5 +26,5 @@ SPEC.md is a short brief, so these were decided here.
 - There can be up to 12 folds, and up to 16,777,216 pixels in a length.
 - A page has to be an ordinary file with exactly one image. A PAM file may also be gray or RGB, and then the sheets are PGM or PPM.
 - A page is read a few rows at a time, so it mustn't be edited in place during a run. If its file is replaced, the sheet has one version of it, or the run fails.
-- A run that fails removes what it wrote. One that's killed may leave sheets with no guide, and unfinished ones whose names end in `.part`, and the folder has to be emptied before the next.
+- A run that fails removes what it wrote, and nothing else. It fails if a name that it needs is taken during the run. One that's killed may leave sheets with no guide, and unfinished files whose names end in `.part`, and the folder has to be emptied before the next.
 - Long runs of zeros in a sheet, such as bare paper in PBM or CMYK, are left as holes in its file, so it may take less of the disk than its size.

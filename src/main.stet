@@ -11,6 +11,20 @@ import ./options { Options, TooLong }
 import ./output
 import ./page_files
 
+// No call that could replace a file is made, and the only files that are open for writing are new.
+claim never uses files except [
+  files.read,
+  io.make_folders,
+  io.lock,
+  io.create_new,
+  io.File.write_at,
+  io.File.resize,
+  io.File.sync,
+  io.sync,
+  io.rename_new,
+  io.remove,
+]
+
 const refused: u8 = 1
 const bad_input: u8 = 2
 const output_failed: u8 = 3

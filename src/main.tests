@@ -291,6 +291,32 @@ test "a page that's cut short during a run fails it, unless all of it was read b
   })
 }
 
+test "a file that I put in the folder during a run is neither overwritten nor removed"
+    with scenarios {
+  operation = each(1..=max_operations)
+  name = each("sheet-2-front.pgm", "sheet-2-front.pgm.part", "guide.txt")
+  with_pages(() => {
+    (run, was_put) = sim.pause_at_file_operation(
+      operation,
+      1m,
+      () => impose(14, to_folder),
+      _ => {
+        is_free = not files_in("out").has(name)
+        if is_free { write_file("out/{name}", "mine") }
+        is_free
+      },
+    )
+
+    if was_put != true { return }
+    expect read_file("out/{name}") == "mine"
+    if run.exit_code == 0 {
+      expect name.ends_with(".part") and follow_guide() == expected_book()
+    } else {
+      expect run.exit_code == 3 and files_in("out").keys() == [name]
+    }
+  })
+}
+
 test "a run that fills the disk can be repeated" with scenarios {
   with_pages(() => {
     set_disk_fault(:full)

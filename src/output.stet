@@ -10,16 +10,25 @@ import ./render { Renderer }
 
 data Image { sheet: Int, side: Side, name: Text }
 
-// Deals out the images to the cores, each once.
-locked port Images = Dealer { next }
+// Deals out the images to the cores, each once, and remembers which files are this run's own.
+locked port Work = Progress { next_image, note_draft, drafted }
 
-type Dealer { left: List<Image> }
+type Progress { left: List<Image>, names: List<Text> = [] }
 
-fn Dealer.next(edit self) -> Image? { @left.pop() }
+fn Progress.next_image(edit self) -> Image? { @left.pop() }
 
-// The folder has to be new or empty. That way nothing is overwritten, and no sheet of an earlier
-// layout is printed by mistake. The guide is saved last, so it's only there if all the sheets are.
+fn Progress.note_draft(edit self, name: Str) { @names.push(name) }
+
+fn Progress.drafted(self) -> List<Text> { @names }
+
+// The folder has to be new or empty. That way no sheet of an earlier layout is printed by mistake.
+// The guide is saved last, so it's only there if all the sheets are.
 pub fn write(folder: Path, layout: Layout, format: Format, pages: [Path], guide_text: Str) {
+  // The guide isn't begun until all the sheets are written, and their names are durable.
+  claim before io.sync(_) { write_sheets returned _ }
+  claim before save_guide(_, _) { io.sync(folder) returned _ }
+  claim if succeeds { save_guide returned _ }
+
   io.make_folders(folder)
   _lock = io.lock("{folder}/")
   if not io.list_names(folder).is_empty() { fail io.error(folder, :not_empty) }
@@ -29,30 +38,46 @@ pub fn write(folder: Path, layout: Layout, format: Format, pages: [Path], guide_
     Image { sheet, side, name: guide.image_name(layout, format, sheet, side) }
   })
 
-  {
-    with Images = Dealer { left: images.reversed() } {
-      cores.each(
-        min(cores.count(), min(images.size, 256)),
-        _ => write_images(folder, layout, format, pages),
-      )
+  with Work = Progress { left: images.reversed() } {
+    {
+      write_sheets(folder, layout, format, pages)
+      io.sync(folder)
+      save_guide(folder, guide_text)
+    } catch failure {
+      // Take back all that this run wrote, so that the command can be run again.
+      remove_output(folder) catch e { Log.line("impose: some output is left: {e}") }
+
+      fail failure
     }
-
-    io.sync(folder)
-    io.save("{folder}/{guide.file_name}", guide_text)
-  } catch failure {
-    // Leave the folder empty, so that the command can be run again.
-    remove_output(folder, images) catch e { Log.line("impose: some output is left: {e}") }
-
-    fail failure
   }
+}
+
+fn write_sheets(folder: Path, layout: Layout, format: Format, pages: [Path]) {
+  cores.each(
+    min(cores.count(), min(2 * layout.book.sheet_count, 256)),
+    _ => write_images(folder, layout, format, pages),
+  )
+}
+
+fn save_guide(folder: Path, text: Str) {
+  draft = start_draft(folder, guide.file_name)
+  draft.fill(none, add => add(text))
+  draft.finish()
+  io.sync(folder)
+}
+
+fn start_draft(folder: Path, name: Str) -> Draft {
+  draft = Draft(folder, name)
+  Work.note_draft(name)
+  draft
 }
 
 // One core's share. Writes to one file would wait for each other, so it takes whole images.
 fn write_images(folder: Path, layout: Layout, format: Format, pages: [Path]) {
   var renderer = Renderer(layout, format), previous: Draft? = none
-  while Images.next() is some(image) {
+  while Work.next_image() is some(image) {
     var reader = page_files.Reader(pages, Header { format, extent: layout.job.design.bitmap })
-    draft = Draft(folder, image.name)
+    draft = start_draft(folder, image.name)
     draft.fill(
       previous,
       add => renderer.draw_side(
@@ -69,11 +94,7 @@ fn write_images(folder: Path, layout: Layout, format: Format, pages: [Path]) {
   if previous is some(draft) { draft.finish() }
 }
 
-// The guide goes first, so that it's never there without its sheets.
-fn remove_output(folder: Path, images: [Image]) {
-  io.remove("{folder}/{guide.file_name}")
-  for image in images {
-    io.remove("{folder}/{image.name}")
-    io.remove("{folder}/{drafts.draft_name(image.name)}")
-  }
+// The guide is the latest, and goes first, so that it's never there without its sheets.
+fn remove_output(folder: Path) {
+  for name in reverse Work.drafted() { drafts.remove(folder, name) }
 }
