@@ -51,9 +51,17 @@ pub fn Rect.is_empty(self) -> Bool { @right <= @left or @bottom <= @top }
 
 pub spec fn Rect.has(self, x: Int, y: Int) -> Bool { @left <= x < @right and @top <= y < @bottom }
 
+pub spec data Point { x: Int, y: Int }
+
+pub spec fn Rect.has_point(self, point: Point) -> Bool { @has(point.x, point.y) }
+
 pub fn Rect.contains(self, inner: Rect) -> Bool {
   claim if result {
     every x: Int, y: Int { @has(x, y) or not inner.has(x, y) }
+  }
+
+  claim if inner.has(inner.left, inner.top) {
+    result == (@has(inner.left, inner.top) and @has(inner.right - 1, inner.bottom - 1))
   }
 
   @left <= inner.left and inner.right <= @right and @top <= inner.top and inner.bottom <= @bottom
@@ -81,6 +89,15 @@ pub fn Rect.moved(self, x: Int, y: Int) -> Rect {
 // Divides it from the top down. The last strip may be shorter.
 pub fn Rect.in_strips(self, height: Int) -> List<Rect> {
   require height >= 1
+  claim result.is_empty() == (@bottom <= @top)
+  claim every i, strip in result {
+    strip.left == @left
+      and strip.right == @right
+      and @top <= strip.top < strip.bottom <= min(strip.top + height, @bottom)
+      and strip.top == (if i == 0 { @top } else { result[i - 1].bottom })
+  }
+
+  claim if result.last() is some(last) { last.bottom == @bottom }
 
   var strips = List<Rect>()
   for top in @top..@bottom by height {
@@ -113,10 +130,36 @@ pub fn Placement.is_to_scale(self) -> Bool {
   turned.width() == @target.width() and turned.height() == @target.height()
 }
 
+// Returns the pixel of the source that's shown at a pixel of the target. This is what a placement
+// means, so it's written out for each turn, and shares nothing with the code.
+pub spec fn Placement.shown_at(self, x: Int, y: Int) -> Point {
+  (across, down) = (x - @target.left, y - @target.top)
+  match @head {
+    :top => Point { x: @source.left + across, y: @source.top + down }
+    :right => Point { x: @source.left + down, y: @source.bottom - 1 - across }
+    :bottom => Point { x: @source.right - 1 - across, y: @source.bottom - 1 - down }
+    :left => Point { x: @source.right - 1 - down, y: @source.top + across }
+  }
+}
+
+// A placement that's to scale shows each pixel of its source once, and nothing else.
+pub proof fn each_pixel_is_shown_once(placement: Placement, a: Point, b: Point) {
+  require placement.is_to_scale()
+  claim placement.target.has(a.x, a.y) == placement.source.has_point(placement.shown_at(a.x, a.y))
+  claim if a != b { placement.shown_at(a.x, a.y) != placement.shown_at(b.x, b.y) }
+}
+
+// Whether each pixel lands where it does in `whole`.
+pub spec fn Placement.lines_up_with(self, whole: Placement) -> Bool {
+  every x: Int, y: Int { @shown_at(x, y) == whole.shown_at(x, y) }
+}
+
 // Returns the part of the placement that comes from inside `bounds`.
 pub fn Placement.source_within(self, bounds: Rect) -> Placement {
   claim result.is_to_scale()
   claim if @is_to_scale() { @target.contains(result.target) }
+  claim result.source == @source.overlap(bounds) and result.head == @head
+  claim if @is_to_scale() { result.lines_up_with(self) }
 
   source = @source.overlap(bounds)
   whole = @source.turned(@head)
@@ -128,6 +171,8 @@ pub fn Placement.source_within(self, bounds: Rect) -> Placement {
 pub fn Placement.target_within(self, bounds: Rect) -> Placement {
   claim result.is_to_scale()
   claim if @is_to_scale() { result.target == @target.overlap(bounds) }
+  claim if @is_to_scale() { @source.contains(result.source) and result.head == @head }
+  claim if @is_to_scale() { result.lines_up_with(self) }
 
   @undone().source_within(bounds).undone()
 }
