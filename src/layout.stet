@@ -24,6 +24,7 @@ pub type Refusal =
 // Only `Layout.new` makes one, so what that claims is true of every layout too.
 pub type Layout { pub readonly job: Job, pub readonly book: Book, pub readonly cut: Cut }
   claim 2 * @book.folios_per_sheet == folding.leaf_count(@job.folds)
+  claim @job.smallest_leaf().rect().contains(@cut.finished.rect())
 
 pub fn Layout.new(take job: Job) -> Layout {
   require job.page_count >= 1
@@ -97,7 +98,7 @@ spec fn Panel.has_room_for(self, page: Extent) -> Bool {
 
 pub fn Layout.grid(self) -> Grid { folding.grid_of(@job.folds) }
 
-// Returns how much the knife takes off the head.
+// Returns how much the knife takes off the head. It's the same for a panel that's a pixel taller.
 pub fn Layout.head_cut(self) -> Int { (@job.smallest_leaf().height - @cut.finished.height) / 2 }
 
 // Creases that fall inside a pixel are rounded down, so panels may differ in size by one.
@@ -165,12 +166,12 @@ pub fn Layout.placement(self, panel: Panel) -> Placement {
   claim @job.design.bitmap.rect().contains(result.source)
 
   // All that the knife will leave is printed.
-  claim if panel.has_room_for(@cut.finished) {
+  claim if panel.has_room_for(@job.smallest_leaf()) {
     result.source.contains(@cut.kept(@book, panel.position).overlap(@job.design.bitmap.rect()))
   }
 
   leaf = Extent { width: panel.area.width(), height: panel.area.height() }.turned(panel.head)
-  source = @cut.on_leaf(@book, panel.position, leaf)
+  source = @cut.on_leaf(@book, panel.position, leaf, @head_cut())
   whole = Placement { source, head: panel.head, target: panel.area }
   whole.source_within(@job.design.bitmap.rect())
 }

@@ -108,3 +108,20 @@ test "panels tile an uneven sheet, and each is exactly behind its other side" (
     expect covered == sheet.width
   }
 }
+
+// Exact paper has its creases inside pixels, so this measures in quarters of one.
+test "on an uneven sheet, each page's head is less than a pixel from the knife" {
+  sheet = extent(260, 960 + each(0..8))
+  layout = Layout(Job { ..quarto(), sheet, folds: [:top, :bottom, :left] })
+  for row in 0..4 {
+    panel = layout.panel(0, :front, Cell { column: 0, row })
+    page = layout.placement(panel).target.inset(10)
+    miss = if panel.head is :top {
+      4 * (page.top - layout.head_cut()) - row * sheet.height
+    } else {
+      4 * (page.bottom + layout.head_cut()) - (row + 1) * sheet.height
+    }
+
+    expect miss.abs() < 4
+  }
+}

@@ -58,17 +58,17 @@ pub fn Cut.kept(self, book: Book, position: Int) -> Rect {
 }
 
 // Returns how far an untrimmed leaf reaches, where the page at a position is laid on it. It starts
-// at the spine, and has as much to spare at the head as at the foot.
-pub fn Cut.on_leaf(self, book: Book, position: Int, leaf: Extent) -> Rect {
+// at the spine, and has `head_cut` to spare at the head.
+pub fn Cut.on_leaf(self, book: Book, position: Int, leaf: Extent, head_cut: Int) -> Rect {
   require 0 <= position < book.position_count()
   claim result.width() == leaf.width and result.height() == leaf.height
-  claim if leaf.width >= @finished.width and leaf.height >= @finished.height {
+  claim if leaf.width >= @finished.width and 0 <= head_cut <= leaf.height - @finished.height {
     result.contains(@kept(book, position))
   }
 
   kept = @kept(book, position)
   left = if position % 2 == 0 { kept.left } else { kept.right - leaf.width }
-  top = kept.top - (leaf.height - @finished.height) / 2
+  top = kept.top - head_cut
   Rect { left, top, right: left + leaf.width, bottom: top + leaf.height }
 }
 

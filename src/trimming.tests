@@ -45,8 +45,8 @@ test "a smaller book loses its fore-edge, head and foot" {
 
 test "a page starts at the spine of its leaf" {
   leaf = Extent { width: 130, height: 240 }
-  expect cut_to(100, 200).on_leaf(four_sheets(), 6, leaf) == rect(14, -10, 144, 230)
-  expect cut_to(100, 200).on_leaf(four_sheets(), 7, leaf) == rect(-24, -10, 106, 230)
+  expect cut_to(100, 200).on_leaf(four_sheets(), 6, leaf, 20) == rect(14, -10, 144, 230)
+  expect cut_to(100, 200).on_leaf(four_sheets(), 7, leaf, 20) == rect(-24, -10, 106, 230)
 }
 
 test "all of the margin may be lost, and not a pixel more" {

@@ -49,7 +49,7 @@ class Image:
         ]
 
 
-def check_panel(sheet, area, arrow, page, is_recto, nudge, bleed, width, height):
+def check_panel(sheet, area, arrow, page, is_recto, nudge, bleed, width, height, head_cut):
     left, top, right, bottom = area
     # The leaf's top left pixel as it's read, and the direction of its lines.
     x, y, dx, dy = {
@@ -58,11 +58,11 @@ def check_panel(sheet, area, arrow, page, is_recto, nudge, bleed, width, height)
         "v": (right - 1, bottom - 1, -1, 0),
         "<": (left, bottom - 1, 0, -1),
     }[arrow]
-    across, down = (right - left, bottom - top) if dx else (bottom - top, right - left)
+    across = right - left if dx else bottom - top
     count = width - nudge
     indent = 0 if is_recto else across - count
     for row in range(height):
-        drop = (down - height) // 2 + row
+        drop = head_cut + row
         found = sheet.line(x + dx * indent - dy * drop, y + dy * indent + dx * drop, dx, dy, count)
         assert found == page.line(bleed + (nudge if is_recto else 0), bleed + row, 1, 0, count), row
 
@@ -85,6 +85,7 @@ def check(folder, header, max_value, bits, dpi, page_count, sheet_size, folds):
     sheet_w, sheet_h = (pixels(int(side)) for side in sheet_size[:-2].split("x"))
     seen = []
     guide = (out / "guide.txt").read_text()
+    head_cut = int(re.search(r"\((\d+) px\) off the top", guide)[1])
     for name, drawing in re.findall(r"  (sheet-\S+)\n((?:  [+|].*\n)+)", guide):
         sheet = Image(out / name, sheet_w, sheet_h, bits)
         rows = [re.findall(r"page (\d+) +(\S)", line) for line in drawing.splitlines()[1::2]]
@@ -98,7 +99,8 @@ def check(folder, header, max_value, bits, dpi, page_count, sheet_size, folds):
                 nudge = pixels(0.1 * (min(index, page_count - 1 - index) // 2))
                 area = (xs[i], ys[j], xs[i + 1], ys[j + 1])
                 page = Image(paths[index], w, h, bits)
-                check_panel(sheet, area, arrow, page, index % 2 == 0, nudge, bleed, width, height)
+                is_recto = index % 2 == 0
+                check_panel(sheet, area, arrow, page, is_recto, nudge, bleed, width, height, head_cut)
                 seen.append(index)
     assert sorted(seen) == list(range(page_count))
 
