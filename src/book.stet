@@ -93,9 +93,17 @@ pub proof fn nested_leaves_stay_apart(book: Book, a: (Int, Int), b: (Int, Int)) 
   claim book.leaf_of(a.0, a.1) != book.leaf_of(b.0, b.1)
 }
 
+// Each layer around a leaf has a whole leaf before it, and another after it.
+pub spec fn layers_around(position: Int, position_count: Int) -> Int {
+  min(position, position_count - 1 - position) / 2
+}
+
 // Returns how many thicknesses of paper are wrapped around a position's leaf at the spine.
 pub fn Book.depth_of(self, position: Int) -> Int {
   claim if 0 <= position < @position_count() { 0 <= 2 * result < @leaf_count() }
+  claim if 0 <= position < @position_count() {
+    result == layers_around(position, @position_count())
+  }
 
   leaf = position / 2
   min(leaf, @leaf_count() - 1 - leaf)

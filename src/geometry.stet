@@ -55,6 +55,16 @@ pub spec data Point { x: Int, y: Int }
 
 pub spec fn Rect.has_point(self, point: Point) -> Bool { @has(point.x, point.y) }
 
+// Returns how many pixels are between a pixel and an edge.
+pub spec fn Rect.distance_to(self, edge: Edge, x: Int, y: Int) -> Int {
+  match edge {
+    :top => y - @top
+    :right => @right - 1 - x
+    :bottom => @bottom - 1 - y
+    :left => x - @left
+  }
+}
+
 pub fn Rect.contains(self, inner: Rect) -> Bool {
   claim if result {
     every x: Int, y: Int { @has(x, y) or not inner.has(x, y) }

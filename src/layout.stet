@@ -1,7 +1,7 @@
 // Lays a whole book out: which part of which page goes where on each side of each sheet.
 import ./book { Book }
 import ./folding { Cell, Folds, Grid }
-import ./geometry { Edge, Extent, Pixels, Placement, Rect, clockwise_from }
+import ./geometry { Edge, Extent, Pixels, Placement, Point, Rect, clockwise_from, opposite }
 import ./trimming { Border, Cut, Design, Specks, specks_per_pixel }
 
 // What the organizer asks for.
@@ -25,6 +25,7 @@ pub type Refusal =
 pub type Layout { pub readonly job: Job, pub readonly book: Book, pub readonly cut: Cut }
   claim 2 * @book.folios_per_sheet == folding.leaf_count(@job.folds)
   claim @job.smallest_leaf().rect().contains(@cut.finished.rect())
+  claim @cut.page_area == @job.design.page_area() and @cut.thickness == @job.thickness
 
 pub fn Layout.new(take job: Job) -> Layout {
   require job.page_count >= 1
@@ -96,6 +97,15 @@ spec fn Panel.has_room_for(self, page: Extent) -> Bool {
   @area.width() >= page.turned(@head).width and @area.height() >= page.turned(@head).height
 }
 
+// A right-hand page has the spine on its left, and a left-hand one has it on its right.
+spec fn Panel.spine(self) -> Edge {
+  if @position % 2 == 0 { opposite(clockwise_from(@head)) } else { clockwise_from(@head) }
+}
+
+spec fn Panel.from_spine(self, x: Int, y: Int) -> Int { @area.distance_to(@spine(), x, y) }
+
+spec fn Panel.from_head(self, x: Int, y: Int) -> Int { @area.distance_to(@head, x, y) }
+
 pub fn Layout.grid(self) -> Grid { folding.grid_of(@job.folds) }
 
 // Returns how much the knife takes off the head. It's the same for a panel that's a pixel taller.
@@ -114,11 +124,25 @@ fn Layout.on_front(self, side: Side, cell: Cell) -> Cell {
   if side is :front { cell } else { Cell { ..cell, column: @grid().columns - 1 - cell.column } }
 }
 
+// Whether each edge of the area is less than a pixel from the real crease on that side of the cell.
+spec fn Layout.is_creased_around(self, cell: Cell, area: Rect) -> Bool {
+  (grid, sheet) = (@grid(), @job.sheet)
+  is_near(area.left, cell.column * sheet.width, grid.columns)
+    and is_near(area.right, (cell.column + 1) * sheet.width, grid.columns)
+    and is_near(area.top, cell.row * sheet.height, grid.rows)
+    and is_near(area.bottom, (cell.row + 1) * sheet.height, grid.rows)
+}
+
+spec fn is_near(whole: Int, numerator: Int, denominator: Int) -> Bool {
+  -denominator < whole * denominator - numerator < denominator
+}
+
 // `cell` counts from the top left of the side's own image.
 pub fn Layout.panel(self, sheet: Int, side: Side, cell: Cell) -> Panel {
   require @grid().has(cell)
   claim if 0 <= sheet < @book.sheet_count { 0 <= result.position < @book.position_count() }
   claim result.has_room_for(@job.smallest_leaf())
+  claim @job.sheet.rect().contains(result.area) and @is_creased_around(cell, result.area)
 
   grid = @grid()
   Extent { width, height } = @job.sheet
@@ -141,6 +165,18 @@ pub fn Layout.panel(self, sheet: Int, side: Side, cell: Cell) -> Panel {
   Panel { area: behind, position, head: leaf.head.mirrored() }
 }
 
+// No page spills onto its neighbor, since each stays in its panel.
+pub proof fn panels_never_overlap(layout: Layout, sheet: Int, side: Side, a: Cell, b: Cell) {
+  require layout.grid().has(a), layout.grid().has(b)
+  claim if a.column < b.column {
+    layout.panel(sheet, side, a).area.right <= layout.panel(sheet, side, b).area.left
+  }
+
+  claim if a.row < b.row {
+    layout.panel(sheet, side, a).area.bottom <= layout.panel(sheet, side, b).area.top
+  }
+}
+
 pub proof fn no_position_is_printed_twice(
   layout: Layout,
   a: (Int, Side, Cell),
@@ -157,6 +193,32 @@ pub proof fn no_position_is_printed_twice(
   }
 }
 
+// Returns the pixel of a page's bitmap that belongs this far from its leaf's spine and head. The
+// page is moved toward the spine by as much as the leaf is pushed out. Its head is at the guide's
+// cut, unless the book is too short for it, and then half of the difference is above that.
+spec fn Layout.wanted_at(self, position: Int, from_spine: Int, from_head: Int) -> Point {
+  Design { bitmap, bleed, .. } = @job.design
+  inward = bleed + trimming.creep(position, @book.position_count(), @job.thickness) + from_spine
+  Point {
+    x: if position % 2 == 0 { inward } else { bitmap.width - 1 - inward },
+    y: bleed + (bitmap.height - 2 * bleed - @cut.finished.height) / 2 + from_head - @head_cut(),
+  }
+}
+
+// However deep its leaf is, the last column that the knife leaves is as far from the page's own
+// spine edge as the book is wide.
+pub proof fn all_pages_are_cut_at_the_same_place(layout: Layout, position: Int) {
+  require 0 <= position < layout.book.position_count()
+
+  spec width = layout.cut.finished.width
+  spec pushed_out = trimming.creep(position, layout.book.position_count(), layout.job.thickness)
+  spec corner = layout.wanted_at(position, width - 1 - pushed_out, layout.head_cut())
+  spec page = layout.job.design.page_area()
+  claim page.distance_to(if position % 2 == 0 { :left } else { :right }, corner.x, corner.y)
+    == width - 1
+  claim corner.y == page.top + (page.height() - layout.cut.finished.height) / 2
+}
+
 // Returns the part of its page that a panel shows, which is all that fits, and where that goes.
 pub fn Layout.placement(self, panel: Panel) -> Placement {
   require 0 <= panel.position < @book.position_count()
@@ -164,6 +226,15 @@ pub fn Layout.placement(self, panel: Panel) -> Placement {
   // A page is never stretched, and never spills onto its neighbor.
   claim result.is_to_scale() and panel.area.contains(result.target)
   claim @job.design.bitmap.rect().contains(result.source)
+
+  // Each pixel of the panel shows the one that belongs there, if the bitmap has it.
+  claim result.head == panel.head
+  claim every x: Int, y: Int {
+    wanted = @wanted_at(panel.position, panel.from_spine(x, y), panel.from_head(x, y))
+    result.shown_at(x, y) == wanted
+      and result.target.has(x, y)
+        == (panel.area.has(x, y) and @job.design.bitmap.rect().has_point(wanted))
+  }
 
   // All that the knife will leave is printed.
   claim if panel.has_room_for(@job.smallest_leaf()) {

@@ -11,6 +11,12 @@ import ./geometry { Extent, Pixels, Rect, max_pixels }
 pub const specks_per_pixel = 2_540_000
 pub type Specks = Int where 0 <= it <= max_pixels * specks_per_pixel
 
+// Returns how many pixels the paper around a leaf pushes it out from the spine.
+pub spec fn creep(position: Int, position_count: Int, thickness: Int) -> Int {
+  specks = book.layers_around(position, position_count) * thickness
+  (2 * specks + specks_per_pixel) / (2 * specks_per_pixel)
+}
+
 // Returns the nearest whole number of pixels.
 pub fn nearest_pixels(specks: Int) -> Int {
   require specks >= 0
@@ -37,6 +43,7 @@ pub data Cut { page_area: Rect, finished: Extent, thickness: Specks }
 pub fn Cut.nudge(self, book: Book, position: Int) -> Int {
   require 0 <= position < book.position_count()
   claim result >= 0
+  claim result == creep(position, book.position_count(), @thickness)
 
   nearest_pixels(book.depth_of(position) * @thickness)
 }
