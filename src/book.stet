@@ -2,6 +2,7 @@
 //
 // A *page* is one of the organizer's bitmaps, and a *position* is a place in the finished book,
 // which has a page or a blank. Both count from 0, so even positions are on the right.
+import ./bindery
 
 // The sheets are nested, with sheet 0 outermost. The blanks are together, after `blanks_after`
 // pages.
@@ -91,6 +92,35 @@ pub fn Book.leaf_of(self, sheet: Int, leaf: Int) -> Int {
 pub proof fn nested_leaves_stay_apart(book: Book, a: (Int, Int), b: (Int, Int)) {
   require book.has_leaf(a.0, a.1), book.has_leaf(b.0, b.1), a != b
   claim book.leaf_of(a.0, a.1) != book.leaf_of(b.0, b.1)
+}
+
+pub proof fn nesting_gives_each_leaf(book: Book, leaf: Int) {
+  require 0 <= leaf < book.leaf_count()
+
+  spec source = bindery.unnested(leaf, book.sheet_count, 2 * book.folios_per_sheet)
+  claim book.has_leaf(source.sheet, source.layer)
+  claim book.leaf_of(source.sheet, source.layer) == leaf
+
+  unnest(leaf, book.sheet_count, book.folios_per_sheet)
+}
+
+proof fn unnest(leaf: Int, sheet_count: Int, folios: Int) {
+  require folios >= 1, sheet_count >= 1, 0 <= leaf < 2 * folios * sheet_count
+  decreases sheet_count
+
+  spec source = bindery.unnested(leaf, sheet_count, 2 * folios)
+  spec sheets_before = if source.layer < folios {
+    source.sheet
+  } else {
+    2 * sheet_count - 2 - source.sheet
+  }
+
+  claim 0 <= source.sheet < sheet_count and 0 <= source.layer < 2 * folios
+  claim leaf == sheets_before * folios + source.layer
+
+  if folios <= leaf < folios + (sheet_count - 1) * 2 * folios {
+    unnest(leaf - folios, sheet_count - 1, folios)
+  }
 }
 
 // Each layer around a leaf has a whole leaf before it, and another after it.

@@ -3,7 +3,10 @@
 // The sheet starts front up on a table. A fold is named by an edge: that edge is lifted, and laid
 // on the opposite one. The creases divide the sheet into a grid of panels, and the folded packet is
 // a stack of them. Its last crease is the spine, and each panel is one leaf of the book.
-import ./geometry { Edge, clockwise_from }
+part proofs/folding
+
+import ./bindery { Dot, Packet }
+import ./geometry { Edge, clockwise_from, opposite }
 
 // Nobody has folded a sheet of paper in half more often than this.
 const max_folds = 12
@@ -19,7 +22,8 @@ pub fn Grid.has(self, cell: Cell) -> Bool { 0 <= cell.column < @columns and 0 <=
 
 // Returns the grid of panels that the folds make of the flat sheet.
 pub fn grid_of(folds: [Edge]) -> Grid {
-  claim result.columns >= 1 and result.rows >= 1
+  require folds.size <= max_folds
+  claim 1 <= result.columns <= 1 << folds.size and 1 <= result.rows <= 1 << folds.size
 
   if folds.is_empty() { return Grid { columns: 1, rows: 1 } }
   half = grid_of(folds[1..])
@@ -125,4 +129,58 @@ proof fn spots_stay_apart(a: Spot, b: Spot, folds: [Edge], layers: Int) {
       2 * layers,
     )
   }
+}
+
+// Returns how far a dot is from an edge of the cell, where each is as large as the folded packet.
+pub spec fn Cell.distance_to(self, edge: Edge, packet: Packet, x: Int, y: Int) -> Int {
+  match edge {
+    :top => y - @row * packet.height
+    :right => (@column + 1) * packet.width - 1 - x
+    :bottom => (@row + 1) * packet.height - 1 - y
+    :left => x - @column * packet.width
+  }
+}
+
+// Real folding makes each panel the leaf that `leaf_at` says, and leaves it upright.
+pub proof fn leaves_are_as_paper_folds(
+  folds: Folds,
+  packet: Packet,
+  layer: Int,
+  is_recto: Bool,
+  from_spine: Int,
+  from_head: Int,
+) {
+  spec dot = packet.dot_at(spine_of(folds), layer, is_recto, from_spine, from_head)
+
+  require packet.layers == leaf_count(folds), packet.has(dot)
+
+  spec flat = dot.opened(packet, folds)
+  spec panel = Cell { column: flat.x / packet.width, row: flat.y / packet.height }
+  spec leaf = leaf_at(folds, panel)
+  spec spine = if leaf.front_is_recto {
+    opposite(clockwise_from(leaf.head))
+  } else {
+    clockwise_from(leaf.head)
+  }
+
+  claim packet.opened(folds).width == grid_of(folds).columns * packet.width
+  claim packet.opened(folds).has(flat) and grid_of(folds).has(panel)
+  claim leaf.index == layer and flat.is_face_up == (leaf.front_is_recto == is_recto)
+  claim panel.distance_to(leaf.head, packet, flat.x, flat.y) == from_head
+  claim panel.distance_to(spine, packet, flat.x, flat.y) == from_spine
+
+  opening_makes_the_grid(packet, folds, 1)
+  opening_stays_inside(dot, packet, folds, 1)
+  part_of(flat.x, packet.width, grid_of(folds).columns)
+  part_of(flat.y, packet.height, grid_of(folds).rows)
+  folding_undoes_opening(dot, packet, folds, 1, Spot { cell: panel, layer: 0 })
+}
+
+// A length is made of equal parts, and `at` is in one of them.
+pub proof fn part_of(at: Int, size: Int, count: Int) {
+  require size >= 1, 0 <= at < count * size
+
+  spec index = at / size
+  claim 0 <= index < count and index * size <= at < (index + 1) * size
+  claim (count * size - 1 - at) / size == count - 1 - index
 }

@@ -1,4 +1,5 @@
 // Lays a whole book out: which part of which page goes where on each side of each sheet.
+import ./bindery { Packet }
 import ./book { Book }
 import ./folding { Cell, Folds, Grid }
 import ./geometry { Edge, Extent, Pixels, Placement, Point, Rect, clockwise_from, opposite }
@@ -163,6 +164,41 @@ pub fn Layout.panel(self, sheet: Int, side: Side, cell: Cell) -> Panel {
   // The back mirrors the front's creases, so that the two sides of a leaf line up exactly.
   behind = Rect { ..area, left: width - area.right, right: width - area.left }
   Panel { area: behind, position, head: leaf.head.mirrored() }
+}
+
+// Rule 1. Take any dot of any page of the book that real paper makes, measured in any units. It was
+// printed in a panel that has that page's position, and as far from that panel's spine and head.
+pub proof fn real_paper_reads_upright_and_in_order(
+  layout: Layout,
+  packet: Packet,
+  position: Int,
+  from_spine: Int,
+  from_head: Int,
+) {
+  spec folds = layout.job.folds
+
+  require packet.layers == folding.leaf_count(folds), 0 <= position < layout.book.position_count()
+  require packet.has(packet.dot_at(folding.spine_of(folds), 0, true, from_spine, from_head))
+
+  spec ink =
+    bindery.seen_at(folds, packet, layout.book.sheet_count, position, from_spine, from_head)
+  spec cell = Cell { column: ink.x / packet.width, row: ink.y / packet.height }
+  spec side = if ink.is_on_front { Side.front } else { Side.back }
+  spec panel = layout.panel(ink.sheet, side, cell)
+  claim 0 <= ink.sheet < layout.book.sheet_count and layout.grid().has(cell)
+  claim panel.position == position
+  claim cell.distance_to(panel.spine(), packet, ink.x, ink.y) == from_spine
+  claim cell.distance_to(panel.head, packet, ink.x, ink.y) == from_head
+
+  book.nesting_gives_each_leaf(layout.book, position / 2)
+  layer = bindery.unnested(position / 2, layout.book.sheet_count, packet.layers).layer
+  is_recto = position % 2 == 0
+  folding.leaves_are_as_paper_folds(folds, packet, layer, is_recto, from_spine, from_head)
+  flat = packet.dot_at(folding.spine_of(folds), layer, is_recto, from_spine, from_head)
+    .opened(packet, folds)
+  folding.part_of(flat.x, packet.width, layout.grid().columns)
+  prove layout.on_front(side, cell)
+    == Cell { column: flat.x / packet.width, row: flat.y / packet.height }
 }
 
 // No page spills onto its neighbor, since each stays in its panel.
