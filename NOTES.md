@@ -20,7 +20,7 @@ SPEC.md is a short brief, so these were decided here.
 - A sheet's back is drawn for turning the sheet over from left to right. Sheets have no crop or fold marks, and the guide gives the cuts as measurements.
 - If the sheet has no room for whole pages, the book is made smaller, with a warning, as long as only margins are lost. Width comes off the fore-edge, and height off the head and the foot.
 - The strip of a page that its nudge pushes past the spine isn't printed, and neither is the bleed on that side.
-- Where a fold closes an edge, enough is cut off to open it, even if `--trim` is less.
+- Where a fold closes an edge, enough is cut off to open it, even if `--trim` is less. That's the first whole pixel past the thickness of a quarter of a sheet's leaves, whichever fold it is.
 - The blanks are all together, and `--blanks-after 0` puts them first. An odd number of them moves each later page to the other side of its leaf. Options and messages count only the given pages.
 - Lengths and nudges are rounded to the nearest pixel, and creases down to a whole one, so a page can be up to a pixel from where exact paper would have it. A thickness isn't rounded.
 - There can be up to 12 folds, and up to 16,777,216 pixels in a length.

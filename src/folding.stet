@@ -24,6 +24,8 @@ pub fn Grid.has(self, cell: Cell) -> Bool { 0 <= cell.column < @columns and 0 <=
 pub fn grid_of(folds: [Edge]) -> Grid {
   require folds.size <= max_folds
   claim 1 <= result.columns <= 1 << folds.size and 1 <= result.rows <= 1 << folds.size
+  claim result.columns == 1 << folds.count(edge => edge.is_side())
+  claim result.rows == 1 << folds.count(edge => not edge.is_side())
 
   if folds.is_empty() { return Grid { columns: 1, rows: 1 } }
   half = grid_of(folds[1..])

@@ -1,4 +1,6 @@
 // Lays a whole book out: which part of which page goes where on each side of each sheet.
+part job_rules
+
 import ./bindery { Packet }
 import ./book { Book }
 import ./folding { Cell, Folds, Grid }
@@ -27,9 +29,18 @@ pub type Layout { pub readonly job: Job, pub readonly book: Book, pub readonly c
   claim 2 * @book.folios_per_sheet == folding.leaf_count(@job.folds)
   claim @job.smallest_leaf().rect().contains(@cut.finished.rect())
   claim @cut.page_area == @job.design.page_area() and @cut.thickness == @job.thickness
+  claim @cut.finished.width == @job.book_width() and @cut.finished.height == @job.book_height()
+  claim @book.page_count == @job.page_count and @book.blank_count == @job.blank_count()
+  claim if @book.blank_count > 0 { @job.blanks_after == @book.blanks_after }
+  claim @job.can_be_bound() and @job.loses_nothing()
 
 pub fn Layout.new(take job: Job) -> Layout {
   require job.page_count >= 1
+
+  // A job is refused just when it has to be, and is only said to lose content if it does.
+  claim succeeds == ((old job).can_be_bound() and (old job).loses_nothing())
+  claim if fails Refusal.loses_content(page, _, _, _) { (old job).loses_part_of(page) }
+
   claim if succeeds {
     result.job == old job and result.book.page_count == result.job.page_count
   }
@@ -47,6 +58,12 @@ pub fn Layout.new(take job: Job) -> Layout {
   book = Book(job.page_count, folding.leaf_count(job.folds) / 2, job.blanks_after)
   finished = job.finished_size() else fail Refusal.sheet_too_small
   cut = Cut { page_area: job.design.page_area(), finished, thickness: job.thickness }
+  prove book.blank_count == job.blank_count()
+  prove job.design.safe_area() == job.inside_margins()
+  prove every page in 0..job.page_count {
+    every area: Rect { cut.spares(book, page, area) == job.keeps(page, area) }
+  }
+
   if cut.find_loss(book, job.design) is some(lost) {
     if not (0 <= lost.page < book.page_count) { fail Refusal.no_page_to_protect(lost.page) }
     (border, pixels) = cut.worst_border(book, lost)
@@ -57,6 +74,8 @@ pub fn Layout.new(take job: Job) -> Layout {
 }
 
 fn Job.smallest_leaf(self) -> Extent {
+  claim result.width == @leaf_width() and result.height == @leaf_height()
+
   grid = folding.grid_of(@folds)
   panel = Extent { width: @sheet.width / grid.columns, height: @sheet.height / grid.rows }
   panel.turned(clockwise_from(folding.spine_of(@folds)))
@@ -65,6 +84,11 @@ fn Job.smallest_leaf(self) -> Extent {
 // Returns the pages' own size if the leaves have room for it, and else as much of it as they have.
 // Returns none if the knife would leave nothing.
 fn Job.finished_size(self) -> Extent? {
+  claim match result {
+    some(size) => size.width == @book_width() >= 1 and size.height == @book_height() >= 1
+    none => @book_width() < 1 or @book_height() < 1
+  }
+
   leaf = @smallest_leaf()
   page = @design.page_area()
   width = min(page.width(), leaf.width - @least_cut(is_along_spine: true))
@@ -75,6 +99,8 @@ fn Job.finished_size(self) -> Extent? {
 // Returns the least that has to come off the fore-edge, or else off the head and the foot. Where
 // an earlier fold closes that edge, the knife has to get past all the paper that's inside the fold.
 fn Job.least_cut(self, is_along_spine: Bool) -> Int {
+  claim result == @cut_off(is_along_spine)
+
   spine = folding.spine_of(@folds)
   earlier = @folds[..@folds.size - 1]
   is_closed = earlier.any(fold => (fold.is_side() == spine.is_side()) == is_along_spine)
@@ -239,6 +265,39 @@ spec fn Layout.wanted_at(self, position: Int, from_spine: Int, from_head: Int) -
     x: if position % 2 == 0 { inward } else { bitmap.width - 1 - inward },
     y: bleed + (bitmap.height - 2 * bleed - @cut.finished.height) / 2 + from_head - @head_cut(),
   }
+}
+
+// Rule 4. Each protected pixel of a page is printed on its panel, where the knife leaves it and the
+// spine doesn't hide it.
+pub proof fn protected_pixels_are_in_the_book(
+  layout: Layout,
+  panel: Panel,
+  page: Int,
+  x: Int,
+  y: Int,
+) {
+  spec job = layout.job
+
+  require 0 <= panel.position < layout.book.position_count(),
+    layout.book.page_at(panel.position) == page
+  require panel.has_room_for(job.smallest_leaf()), x.abs() < 1 << 62, y.abs() < 1 << 62
+
+  spec pixel = layout.placement(panel).shown_at(x, y)
+
+  require job.protects(page, pixel)
+
+  spec pushed_out = trimming.creep(panel.position, layout.book.position_count(), job.thickness)
+  claim layout.placement(panel).target.has(x, y)
+  claim 0 <= panel.from_spine(x, y) < layout.cut.finished.width - pushed_out
+  claim 0 <= panel.from_head(x, y) - layout.head_cut() < layout.cut.finished.height
+
+  prove pixel == layout.wanted_at(panel.position, panel.from_spine(x, y), panel.from_head(x, y))
+  prove job.keeps(page, Rect {
+    left: pixel.x,
+    top: pixel.y,
+    right: pixel.x + 1,
+    bottom: pixel.y + 1,
+  })
 }
 
 // However deep its leaf is, the last column that the knife leaves is as far from the page's own

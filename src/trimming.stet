@@ -79,20 +79,42 @@ pub fn Cut.on_leaf(self, book: Book, position: Int, leaf: Extent, head_cut: Int)
   Rect { left, top, right: left + leaf.width, bottom: top + leaf.height }
 }
 
+// Whether an area is between the spine and the knife.
+pub spec fn Cut.spares(self, book: Book, page: Int, area: Rect) -> Bool {
+  position = if page < book.blanks_after { page } else { page + book.blank_count }
+  (near, far) = if position % 2 == 0 {
+    (area.left - @page_area.left, area.right - @page_area.left)
+  } else {
+    (@page_area.right - area.right, @page_area.right - area.left)
+  }
+
+  top = @page_area.top + (@page_area.bottom - @page_area.top - @finished.height) / 2
+  0 <= page < book.page_count
+    and creep(position, book.page_count + book.blank_count, @thickness) <= near
+    and far <= @finished.width
+    and top <= area.top
+    and area.bottom <= top + @finished.height
+}
+
 pub fn Cut.keeps(self, book: Book, protected: Protected) -> Bool {
+  claim result == @spares(book, protected.page, protected.area)
+
   0 <= protected.page < book.page_count
     and @kept(book, book.position_of(protected.page)).contains(protected.area)
 }
 
 pub spec fn Cut.keeps_all(self, book: Book, design: Design) -> Bool {
-  (every page in 0..book.page_count { @keeps(book, Protected { page, area: design.safe_area() }) })
-    and (every box in design.boxes { @keeps(book, box) })
+  (every page in 0..book.page_count { @spares(book, page, design.safe_area()) })
+    and (every box in design.boxes { @spares(book, box.page, box.area) })
 }
 
 // Returns something that's protected and wouldn't be kept, if there is anything.
 pub fn Cut.find_loss(self, book: Book, design: Design) -> Protected? {
   claim (result is none) == @keeps_all(book, design)
-  claim if result is some(lost) { not @keeps(book, lost) }
+  claim if result is some(lost) { not @spares(book, lost.page, lost.area) }
+  claim if result is some(lost) {
+    design.boxes.has(lost) or (0 <= lost.page < book.page_count and lost.area == design.safe_area())
+  }
 
   for page in 0..book.page_count {
     protected = Protected { page, area: design.safe_area() }

@@ -1,0 +1,101 @@
+// Which jobs have to be accepted, in terms of what the organizer asks for. It's only used in
+// claims.
+part of layout
+
+spec fn Job.pages_per_sheet(self) -> Int { 2 << @folds.size }
+
+spec fn Job.blank_count(self) -> Int {
+  @page_count.ceil_div(@pages_per_sheet()) * @pages_per_sheet() - @page_count
+}
+
+spec fn Job.leaf_width(self) -> Int {
+  if folding.spine_of(@folds).is_side() { @panel_width() } else { @panel_height() }
+}
+
+spec fn Job.leaf_height(self) -> Int {
+  if folding.spine_of(@folds).is_side() { @panel_height() } else { @panel_width() }
+}
+
+spec fn Job.panel_width(self) -> Int { @sheet.width / (1 << @folds.count(edge => edge.is_side())) }
+
+spec fn Job.panel_height(self) -> Int {
+  @sheet.height / (1 << @folds.count(edge => not edge.is_side()))
+}
+
+// A fold before the last closes the fore-edge if it runs the same way as the spine, and otherwise
+// the head or the foot. The knife has to get past half of the layers that the spine folds together.
+spec fn Job.cut_off(self, is_fore_edge: Bool) -> Int {
+  last = @folds.size - 1
+  is_closed = any i in 0..last {
+    (@folds[i].is_side() == @folds[last].is_side()) == is_fore_edge
+  }
+
+  specks = (1 << @folds.size) / 4 * @thickness
+  if is_closed and @trim * specks_per_pixel <= specks {
+    specks / specks_per_pixel + 1
+  } else {
+    @trim
+  }
+}
+
+// The book is as large as its pages, or else as large as its leaves allow.
+spec fn Job.book_width(self) -> Int {
+  min(@design.bitmap.width - 2 * @design.bleed, @leaf_width() - @cut_off(is_fore_edge: true))
+}
+
+spec fn Job.book_height(self) -> Int {
+  min(@design.bitmap.height - 2 * @design.bleed, @leaf_height() - 2 * @cut_off(is_fore_edge: false))
+}
+
+// Whether the job makes a book at all, whatever is lost from it.
+spec fn Job.can_be_bound(self) -> Bool {
+  blanks_fit = match @blanks_after {
+    some(count) => 0 <= count <= @page_count
+    none => @blank_count() == 0
+  }
+
+  border = @design.bleed + @design.margin
+  blanks_fit
+    and min(@design.bitmap.width, @design.bitmap.height) > 2 * border
+    and min(@book_width(), @book_height()) >= 1
+    and every box in @design.boxes { 0 <= box.page < @page_count }
+}
+
+// Whether an area of a page's bitmap is clear of both the spine and the knife.
+spec fn Job.keeps(self, page: Int, area: Rect) -> Bool {
+  Design { bitmap, bleed, .. } = @design
+  position = if page < (@blanks_after else @page_count) { page } else { page + @blank_count() }
+  (near, far) = if position % 2 == 0 {
+    (area.left, area.right)
+  } else {
+    (bitmap.width - area.right, bitmap.width - area.left)
+  }
+
+  hidden = trimming.creep(position, @page_count + @blank_count(), @thickness)
+  top = bleed + (bitmap.height - 2 * bleed - @book_height()) / 2
+  bleed + hidden <= near
+    and far <= bleed + @book_width()
+    and top <= area.top
+    and area.bottom <= top + @book_height()
+}
+
+spec fn Job.inside_margins(self) -> Rect {
+  border = @design.bleed + @design.margin
+  Extent { width, height } = @design.bitmap
+  Rect { left: border, top: border, right: width - border, bottom: height - border }
+}
+
+spec fn Job.protects(self, page: Int, pixel: Point) -> Bool {
+  @inside_margins().has_point(pixel)
+    or any box in @design.boxes { box.page == page and box.area.has_point(pixel) }
+}
+
+spec fn Job.loses_part_of(self, page: Int) -> Bool {
+  not @keeps(page, @inside_margins())
+    or any box in @design.boxes { box.page == page and not @keeps(page, box.area) }
+}
+
+spec fn Job.loses_nothing(self) -> Bool {
+  (every page in 0..@page_count { @keeps(page, @inside_margins()) })
+    and (every box in @design.boxes { @keeps(box.page, box.area) })
+}
