@@ -1,9 +1,9 @@
 import ./folding { Folds }
-import ./geometry { Edge }
+import ./geometry { Edge, opposite }
 import ./layout { Job }
 import ./paper { Packet }
 import ./pictures { Kind, Picture, bare_paper, noise }
-import ./trimming { Design, specks_per_pixel }
+import ./trimming { Design, Protected, specks_per_pixel }
 
 fn file_of(edit renderer: Renderer, pages: [List<u8>], sheet: Int, side: Side) -> List<u8> {
   row_bytes = pages[0].size / renderer.layout.job.design.bitmap.height
@@ -94,6 +94,36 @@ data Trial {
   extra_width: Few,  // The leaf is from a little too small to roomy.
   extra_height: Few,
   half_pixels_thick: Few,
+  less_trim: Shortfall,
+  boxes: Boxes,
+}
+
+type Shortfall = Int where 0 <= it <= 8
+
+// A box on one of the pages, as how far inside each of its edges it is, plus one.
+data Inset { page: u8, left: Few, top: Few, right: Few, bottom: Few }
+type Boxes = List<Inset> where it.size <= 2
+
+// Returns the edges of the folded sheet that the folds close, apart from the spine.
+fn closed_edges(folds: Folds) -> Set<Edge> {
+  var closed = Set<Edge>()
+  for edge in folds {
+    if closed.has(edge) { closed.add(opposite(edge)) }
+    closed.add(edge)
+  }
+
+  closed.filter(edge => edge != folds[folds.size - 1])
+}
+
+// Returns the least that the knife takes off the fore-edge, and off the head and the foot.
+fn Trial.cuts(self) -> (Int, Int) {
+  (trim, closed, spine) = (8 - @less_trim, closed_edges(@folds), @folds[@folds.size - 1])
+  var opening = trim
+  while 2 * opening <= (1 << @folds.size) / 4 * @half_pixels_thick { opening += 1 }
+  (
+    if closed.has(opposite(spine)) { opening } else { trim },
+    if closed.any(edge => edge != opposite(spine)) { opening } else { trim },
+  )
 }
 
 // Returns the pages with their blanks, and so with a whole number of sheets.
@@ -103,13 +133,13 @@ fn with_blanks(pages: [Picture], blank: Picture, after: Int, per_sheet: Int) -> 
   book
 }
 
-// Pages are 17 by 18 pixels. The trim is more than any closed fold needs.
-test "a job is refused just when it would lose content, and otherwise reads as designed" (
-  trial: Trial,
-) {
+// Pages are 17 by 18 pixels. A trim of 8 is more than any closed fold needs.
+fn check_trial(trial: Trial) {
   Trial { kind, page_count, bleed, margin, .. } = trial
-  (leaf_width, leaf_height) = (22 + trial.extra_width, 30 + trial.extra_height)
-  (width, height) = (min(17, leaf_width - 8), min(18, leaf_height - 16))
+  (fore_cut, head_cut) = trial.cuts()
+  leaf_width = 14 + fore_cut + trial.extra_width
+  leaf_height = 14 + 2 * head_cut + trial.extra_height
+  (width, height) = (min(17, leaf_width - fore_cut), min(18, leaf_height - 2 * head_cut))
   bitmap = Extent { width: 17 + 2 * bleed, height: 18 + 2 * bleed }
   pages = List.filled_by(page_count, page => noise(kind, bitmap.width, bitmap.height, u64(page)))
   after = max(page_count - trial.blanks_from_end, 0)
@@ -126,13 +156,32 @@ test "a job is refused just when it would lose content, and otherwise reads as d
     if page != blank and hidden[at] > margin { is_safe = false }
   }
 
+  var boxes = List<Protected>()
+  for inset in trial.boxes {
+    page = inset.page % page_count
+    at = if page < after { page } else { page + wanted.size - page_count }
+    (inner, outer) = if at % 2 == 0 { (inset.left, inset.right) } else { (inset.right, inset.left) }
+    lost_above = (18 - height) / 2
+    if inner <= hidden[at] or outer <= 17 - width { is_safe = false }
+    if inset.top <= lost_above or inset.bottom <= 18 - height - lost_above { is_safe = false }
+
+    area = Rect {
+      left: inset.left - 1,
+      top: inset.top - 1,
+      right: 18 - inset.right,
+      bottom: 19 - inset.bottom,
+    }
+
+    boxes.push(Protected { page, area: area.moved(bleed, bleed) })
+  }
+
   job = Job {
     sheet: sheet_for(trial.folds, leaf_width, leaf_height),
     folds: trial.folds,
     page_count,
     blanks_after: after,
-    design: Design { bitmap, bleed, margin, boxes: [] },
-    trim: 8,
+    design: Design { bitmap, bleed, margin, boxes },
+    trim: 8 - trial.less_trim,
     thickness: trial.half_pixels_thick * specks_per_pixel / 2,
   }
 
@@ -150,6 +199,46 @@ test "a job is refused just when it would lose content, and otherwise reads as d
     expect book[at]
       == page.crop(bleed + left, bleed + (18 - height) / 2, width - hidden[at], height)
   }
+}
+
+test "a job is refused just when it would lose content, and otherwise reads as designed" (
+  trial: Trial,
+) {
+  check_trial(trial)
+}
+
+// Most generated boxes are far from the limit, or well over it.
+fn tight_trial() -> Trial {
+  Trial {
+    kind: :gray8,
+    folds: [:top, :left],
+    page_count: 7,
+    blanks_from_end: 2,
+    bleed: 1,
+    margin: 7,
+    extra_width: 1,
+    extra_height: 1,
+    half_pixels_thick: 3,
+    less_trim: 8,
+    boxes: [],
+  }
+}
+
+test "a box is refused just when one of its edges is lost" {
+  (by, roomy) = (each(0..6), Inset { page: u8(each(0..7)), left: 7, top: 7, right: 7, bottom: 7 })
+  box = each(
+    Inset { ..roomy, left: by },
+    Inset { ..roomy, top: by },
+    Inset { ..roomy, right: by },
+    Inset { ..roomy, bottom: by },
+  )
+  check_trial(Trial { ..tight_trial(), boxes: [roomy, box] })
+}
+
+test "with no trim, a job is refused just when opening its folds would lose content" {
+  folds = List.filled_by(each(1..4), _ => each(Edge.all))
+  trial = Trial { ..tight_trial(), folds, page_count: 2, margin: each(1, 2) }
+  check_trial(trial)
 }
 
 test "a page that's taller than a tile is whole" {
