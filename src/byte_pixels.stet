@@ -14,9 +14,21 @@ pub fn Rows.moved(self, along: Int, rows: Int) -> Rows { Rows { ..self, start: @
 // For rows that were measured in bits.
 pub fn Rows.in_bytes(self) -> Rows { Rows { start: @start / 8, step: @step / 8 } }
 
+pub spec fn is_pixel_size(size: Int) -> Bool { size is 1 | 2 | 3 | 4 | 6 | 8 }
+
+// Returns where a byte of a row is, once the row's pixels are in reverse order.
+pub spec fn reversed_at(at: Int, row_size: Int, size: Int) -> Int {
+  require size >= 1
+
+  row_size - (at / size + 1) * size + at % size
+}
+
 // Copies `source` to `target`, last pixel first.
 pub fn reverse_row(edit target: [u8], source: [u8], size: Int) {
   require target.size == source.size
+  proved require is_pixel_size(size) and source.size % size == 0
+  claim never panics
+  claim every i in 0..target.size { target[i] == source[reversed_at(i, source.size, size)] }
 
   match size {
     1 => reverse_pixels<1>(edit target, source)
@@ -31,24 +43,39 @@ pub fn reverse_row(edit target: [u8], source: [u8], size: Int) {
 
 simd fn reverse_pixels<size>(edit target: [u8], source: [u8]) {
   require target.size == source.size
+  proved require source.size % size == 0
+  claim never panics
+  claim every i in 0..target.size { target[i] == source[reversed_at(i, source.size, size)] }
 
   // If a vector ends with part of a pixel, the next one overwrites that.
   block = 16 / size * size
   var at: Size = 0
   while at + 16 <= source.size {
-    vector = load<1, 16>(source, source.size - at - 16)
-    var reversed = [u8(0); 16]
-    for k in 0..16 {
-      reversed[k] = vector[if k < block { 16 - (k / size + 1) * size + k % size } else { k }]
-    }
+    invariant at % size == 0 and at <= source.size
+    invariant every i in 0..at { target[i] == source[reversed_at(i, source.size, size)] }
 
-    store<1, 16>(edit target, at, reversed)
+    vector = load<1, 16>(source, source.size - at - 16)
+    store<1, 16>(edit target, at, reverse_vector<size>(vector))
     at += block
   }
 
   for rest in at..source.size by size {
+    invariant every i in 0..rest { target[i] == source[reversed_at(i, source.size, size)] }
+
     target[rest..rest + size].copy_from(source[source.size - rest - size..source.size - rest])
   }
+}
+
+inline fn reverse_vector<size>(vector: [u8; 16]) -> [u8; 16] {
+  claim every k in 0..16 / size * size { result[k] == vector[reversed_at(k, 16, size)] }
+
+  var reversed = [u8(0); 16]
+  for k in 0..16 {
+    reversed[k] =
+      vector[if k < 16 / size * size { 16 - (k / size + 1) * size + k % size } else { k }]
+  }
+
+  reversed
 }
 
 // Copies each of the source's `width` columns of `height` pixels to a row of the target. It's
@@ -159,6 +186,8 @@ inline fn pack<size, count>(padded: [u8; 16]) -> [u8; 16] {
 }
 
 inline fn load<size, count>(source: [u8], at: Int) -> [u8; 16] {
+  claim every k in 0..size * count { result[k] == source[at + k] }
+
   bytes = source[at..at + size * count]
   var vector = [u8(0); 16]
   for k in 0..size * count { vector[k] = bytes[k] }
@@ -166,6 +195,10 @@ inline fn load<size, count>(source: [u8], at: Int) -> [u8; 16] {
 }
 
 inline fn store<size, count>(edit target: [u8], at: Int, vector: [u8; 16]) {
+  claim every i in 0..target.size {
+    target[i] == if at <= i < at + size * count { vector[i - at] } else { (old target)[i] }
+  }
+
   edit bytes = target[at..at + size * count]
   for k in 0..size * count { bytes[k] = vector[k] }
 }
