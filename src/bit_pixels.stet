@@ -1,39 +1,109 @@
 // Vector code that moves pixels of one bit. Every address here counts bits, and a byte's first
 // pixel is its highest bit.
-import ./byte_pixels { Rows }
+import ./byte_pixels { Rows, byte_at }
+
+// Returns one of a byte's eight pixels.
+pub spec fn bit_of(byte: u8, index: Int) -> Bool {
+  opaque
+
+  0 <= index < 8 and (byte >> (7 - index)) & 1 == 1
+}
+
+pub spec fn bit_at(bytes: [u8], at: Int) -> Bool { bit_of(byte_at(bytes, at / 8), at % 8) }
 
 // Copies `count` pixels, and leaves the target's others alone, even in the same byte.
 pub simd fn copy_row(edit target: [u8], to: Size, source: [u8], from: Size, count: Size) {
+  proved require to + count <= 8 * target.size and from + count <= 8 * source.size
+  claim never panics
+  claim every i in 0..8 * target.size {
+    bit_at(target, i)
+      == if to <= i < to + count { bit_at(source, from + i - to) } else { bit_at(old target, i) }
+  }
+
   leading = min((8 - to % 8) % 8, count)
   if leading > 0 { copy_within_byte(edit target, to, source, from, leading) }
 
   whole = (count - leading) / 8
   (first_to, first_from) = ((to + leading) / 8, (from + leading) / 8)
   shift = (from + leading) % 8
-  edit middle = target[first_to..first_to + whole]
-  if shift == 0 {
-    middle.copy_from(source[first_from..first_from + whole])
-  } else {
-    bytes = source[first_from..first_from + whole + 1]
-    for i in 0..whole {
-      middle[i] = (bytes[i] <<% shift) | (bytes[i + 1] >> (8 - shift))
+  spec before = target
+  copy_shifted(edit target[first_to..first_to + whole], source[first_from..], shift)
+
+  done = leading + 8 * whole
+  prove every i in 0..8 * target.size {
+    bit_at(target, i)
+      == if to + leading <= i < to + done {
+        bit_at(source, from + i - to)
+      } else {
+        bit_at(before, i)
+      }
+  } by {
+    if to + leading <= i < to + done {
+      prove bit_at(target, i) == bit_at(target[first_to..first_to + whole], i - 8 * first_to)
+      prove bit_at(source, from + i - to) == bit_at(source[first_from..], shift + i - 8 * first_to)
     }
   }
 
-  done = leading + 8 * whole
   if done < count {
     copy_within_byte(edit target, to + done, source, from + done, count - done)
   }
 }
 
+// Fills the target with the source's pixels, from the one at `shift` on.
+inline fn copy_shifted(edit target: [u8], source: [u8], shift: Int) {
+  require 0 <= shift < 8
+  proved require shift + 8 * target.size <= 8 * source.size
+  claim never panics
+  claim every i in 0..8 * target.size { bit_at(target, i) == bit_at(source, shift + i) }
+
+  if shift == 0 {
+    target.copy_from(source[..target.size])
+  } else {
+    bytes = source[..target.size + 1]
+    for i in 0..target.size {
+      invariant every at in 0..8 * i { bit_at(target, at) == bit_at(source, shift + at) }
+
+      target[i] = shifted(bytes[i], bytes[i + 1], shift)
+    }
+  }
+}
+
+inline fn shifted(first: u8, second: u8, shift: Int) -> u8 {
+  require 1 <= shift < 8
+  claim every k in 0..8 { bit_of(result, k) == pair_bit(first, second, shift + k) }
+
+  (first <<% shift) | (second >> (8 - shift))
+}
+
+spec fn pair_bit(first: u8, second: u8, index: Int) -> Bool {
+  if index < 8 { bit_of(first, index) } else { bit_of(second, index - 8) }
+}
+
 // The pixels go in one byte of the target, but may come from two of the source.
 inline fn copy_within_byte(edit target: [u8], to: Size, source: [u8], from: Size, count: Size) {
   require 1 <= count <= 8 - to % 8
+  proved require to + count <= 8 * target.size and from + count <= 8 * source.size
+  claim never panics
+  claim every i in 0..8 * target.size {
+    bit_at(target, i)
+      == if to <= i < to + count { bit_at(source, from + i - to) } else { bit_at(old target, i) }
+  }
 
-  pair = (u16(source[from / 8]) << 8) | u16(source[(from + count - 1) / 8])
-  pixels = u8((pair <<% (from % 8)) >> 8) >> (to % 8)
-  mask = (u8(0xff) <<% (8 - count)) >> (to % 8)
-  target[to / 8] = (target[to / 8] & ~mask) | (pixels & mask)
+  (first, second) = (source[from / 8], source[(from + count - 1) / 8])
+  target[to / 8] = merged(target[to / 8], to % 8, first, second, from % 8, count)
+}
+
+inline fn merged(byte: u8, to: Int, first: u8, second: u8, from: Int, count: Int) -> u8 {
+  require 0 <= to < 8, 0 <= from < 8, 1 <= count <= 8 - to
+  claim every k in 0..8 {
+    bit_of(result, k)
+      == if to <= k < to + count { pair_bit(first, second, from + k - to) } else { bit_of(byte, k) }
+  }
+
+  pair = (u16(first) << 8) | u16(second)
+  pixels = u8((pair <<% from) >> 8) >> to
+  mask = (u8(0xff) <<% (8 - count)) >> to
+  (byte & ~mask) | (pixels & mask)
 }
 
 // Copies rows of `width` pixels, each with its last pixel first.
@@ -45,24 +115,59 @@ pub fn reverse_rows(
   width: Size,
   height: Size,
 ) {
+  proved require from.fit(height, width, 8 * source.size) and to.fit(height, width, 8 * target.size)
+  claim never panics
+  claim every i in 0..8 * target.size {
+    bit_at(target, i)
+      == if to.covers(i, height, width) {
+        bit_at(source, from.address(to.row_of(i)) + width - 1 - to.along(i))
+      } else {
+        bit_at(old target, i)
+      }
+  }
+
   var reversed = List<u8>()
   for y in 0..height {
+    invariant every i in 0..8 * target.size {
+      bit_at(target, i)
+        == if to.covers(i, y, width) {
+          bit_at(source, from.address(to.row_of(i)) + width - 1 - to.along(i))
+        } else {
+          bit_at(old target, i)
+        }
+    }
+
+    proof byte_pixels.locate_row(to, y)
     end = from.at(y) + width
     bytes = source[from.at(y) / 8..end.ceil_div(8)]
     reversed.grow_to(bytes.size, 0)
     reverse_bytes_and_bits(edit reversed[..bytes.size], bytes)
+    prove every i in 0..width {
+      bit_at(reversed, end.round_up(8) - end + i) == bit_at(source, end - 1 - i)
+    }
+
     copy_row(edit target, to.at(y), reversed, end.round_up(8) - end, width)
   }
 }
 
 simd fn reverse_bytes_and_bits(edit target: [u8], source: [u8]) {
   require target.size == source.size
+  claim every i in 0..8 * source.size {
+    bit_at(target, i) == bit_at(source, 8 * source.size - 1 - i)
+  }
 
-  for i in 0..source.size { target[i] = reverse_bits(source[source.size - 1 - i]) }
+  for i in 0..source.size {
+    invariant every at in 0..8 * i {
+      bit_at(target, at) == bit_at(source, 8 * source.size - 1 - at)
+    }
+
+    target[i] = reverse_bits(source[source.size - 1 - i])
+  }
 }
 
 inline fn reverse_bits(byte: u8) -> u8 {
   claim every bit in 0..8 { (result >> bit) & 1 == (byte >> (7 - bit)) & 1 }
+  claim every k in 0..8 { bit_of(result, k) == bit_of(byte, 7 - k) }
 
   nibbles = (byte >> 4) | (byte <<% 4)
   pairs = ((nibbles >> 2) & 0x33) | ((nibbles & 0x33) << 2)
