@@ -1,5 +1,7 @@
 // Vector code that moves pixels of one bit. Every address here counts bits, and a byte's first
 // pixel is its highest bit.
+part proofs/bit_pixels
+
 import ./byte_pixels { Rows, byte_at }
 
 // Returns one of a byte's eight pixels.
@@ -179,55 +181,95 @@ pub const tile_height = 256
 const tile_bytes = 32
 const plane_bytes = tile_bytes * tile_height / 8
 
+// Returns the pixel of the source that a transpose puts at an address.
+pub spec fn transposed(source: [u8], from: Rows, to: Rows, at: Int) -> Bool {
+  bit_at(source, from.address(to.along(at)) + to.row_of(at))
+}
+
 // Copies each of the source's `width` columns of `height` pixels to a row of the target. Both
 // bitmaps' rows are a whole number of bytes apart.
 pub fn transpose(edit target: [u8], to: Rows, source: [u8], from: Rows, width: Size, height: Size) {
   require to.step % 8 == 0, from.step % 8 == 0
+  proved require from.fit(height, width, 8 * source.size) and to.fit(width, height, 8 * target.size)
+  proved require width >= 1 and height >= 1
+  claim never panics
+  claim every i in 0..8 * target.size {
+    bit_at(target, i)
+      == if to.covers(i, width, height) {
+        transposed(source, from, to, i)
+      } else {
+        bit_at(old target, i)
+      }
+  }
 
   // Between a few rows at each end, every eight rows make whole bytes, so nothing has to be
   // shifted.
   leading = min((8 - to.start % 8) % 8, height)
   end = height - (height - leading) % 8
-  transpose_whole_bytes(
-    edit target,
-    to.moved(leading, 0),
-    source,
-    from.moved(0, leading),
-    width,
-    end - leading,
-  )
-  transpose_within_byte(edit target, to, source, from, width, leading)
-  transpose_within_byte(
-    edit target,
-    to.moved(end, 0),
-    source,
-    from.moved(0, end),
-    width,
-    height - end,
-  )
+  if end > leading {
+    transpose_whole_bytes(edit target, to, source, from, width, leading, end)
+  }
+
+  transpose_within_byte(edit target, to, source, from, width, 0, leading)
+  transpose_within_byte(edit target, to, source, from, width, end, height)
 }
 
-// Each column goes in one byte of the target.
+// Moves the source's rows from `top` up to `bottom`. Each column goes in one byte of the target.
 fn transpose_within_byte(
   edit target: [u8],
   to: Rows,
   source: [u8],
   from: Rows,
   width: Size,
-  height: Size,
+  top: Size,
+  bottom: Size,
 ) {
-  if height == 0 { return }
+  proved require from.fit(bottom, width, 8 * source.size) and to.fit(width, bottom, 8 * target.size)
+  proved require to.step % 8 == 0
+    and top <= bottom
+    and (top == bottom or (to.start + top) % 8 + bottom - top <= 8)
+  claim never panics
+  claim every i in 0..8 * target.size {
+    is_done = to.covers(i, width, bottom) and to.along(i) >= top
+    bit_at(target, i)
+      == if is_done { transposed(source, from, to, i) } else { bit_at(old target, i) }
+  }
+
+  if top == bottom { return }
   for x in 0..width {
-    var column = [u8(0)]
-    for y in 0..height {
-      at = from.at(y) + x
-      column[0] |= ((source[at / 8] <<% (at % 8)) & 0x80) >> y
+    invariant every i in 0..8 * target.size {
+      is_done = to.covers(i, x, bottom) and to.along(i) >= top
+      bit_at(target, i)
+        == if is_done { transposed(source, from, to, i) } else { bit_at(old target, i) }
     }
 
-    copy_within_byte(edit target, to.at(x), column, 0, height)
+    var column = [u8(0)]
+    for y in top..bottom {
+      invariant every k in 0..8 {
+        bit_of(column[0], k) == (top + k < y and bit_at(source, from.address(top + k) + x))
+      }
+
+      at = from.at(y) + x
+      column[0] = with_bit(column[0], y - top, source[at / 8], at % 8)
+    }
+
+    proof byte_pixels.locate_row(to, x)
+    proof whole_bytes_apart(to, x)
+    copy_within_byte(edit target, to.at(x) + top, column, 0, bottom - top)
   }
 }
 
+inline fn with_bit(byte: u8, to: Int, source: u8, from: Int) -> u8 {
+  require 0 <= to < 8, 0 <= from < 8
+  claim every k in 0..8 {
+    bit_of(result, k) == (bit_of(byte, k) or (k == to and bit_of(source, from)))
+  }
+
+  byte | (((source <<% from) & 0x80) >> to)
+}
+
+// Moves the source's rows from `start` up to `end`, which make whole bytes of the target.
+//
 // A tile is split into eight planes. Plane k has every eighth column from column k on, with eight
 // rows to a byte. What's left is to transpose each plane's bytes.
 fn transpose_whole_bytes(
@@ -236,36 +278,158 @@ fn transpose_whole_bytes(
   source: [u8],
   from: Rows,
   width: Size,
-  height: Size,
+  start: Size,
+  end: Size,
 ) {
+  proved require from.fit(end, width, 8 * source.size) and to.fit(width, end, 8 * target.size)
+  proved require to.step % 8 == 0 and from.step % 8 == 0 and width >= 1
+  proved require start < end and (to.start + start) % 8 == 0 and (end - start) % 8 == 0
+  claim never panics
+  claim every i in 0..8 * target.size {
+    is_done = to.covers(i, width, end) and to.along(i) >= start
+    bit_at(target, i)
+      == if is_done { transposed(source, from, to, i) } else { bit_at(old target, i) }
+  }
+
   var planes = [u8(0); 8 * plane_bytes]
   for left in -(from.start % 8)..width by 8 * tile_bytes {
-    right = min(left + 8 * tile_bytes, width)
-    for top in 0..height by tile_height {
-      groups = min(tile_height, height - top) / 8
-      split_into_planes(
-        edit planes,
-        source,
-        from.moved(left, top).in_bytes(),
-        (right - left).ceil_div(8),
-        groups,
-      )
-      for plane in 0..8 {
-        // The first byte may begin before the first column.
-        skipped = Int(left + plane < 0)
-        first = left + plane + 8 * skipped
-        if first >= right { continue }
-        byte_pixels.transpose(
-          edit target,
-          Rows { start: (to.at(first) + top) / 8, step: to.step },
-          planes,
-          Rows { start: plane * plane_bytes + skipped, step: tile_bytes },
-          (right - first).ceil_div(8),
-          groups,
-          1,
-        )
-      }
+    invariant every i in 0..8 * target.size {
+      is_done = to.covers(i, left, end) and to.along(i) >= start
+      bit_at(target, i)
+        == if is_done { transposed(source, from, to, i) } else { bit_at(old target, i) }
     }
+
+    right = min(left + 8 * tile_bytes, width)
+    for top in start..end by tile_height {
+      invariant every i in 0..8 * target.size {
+        is_done = (to.covers(i, left, end) or to.covers(i, right, top)) and to.along(i) >= start
+        bit_at(target, i)
+          == if is_done { transposed(source, from, to, i) } else { bit_at(old target, i) }
+      }
+
+      tile = Tile { left, right, top, groups: min(tile_height, end - top) / 8 }
+      split_tile(edit planes, source, from, tile)
+      copy_planes(edit target, to, planes, tile)
+    }
+  }
+}
+
+// The source's columns from `left` up to `right`, in `groups` of eight rows from `top` on. `left`
+// is at the start of a byte, so it may be before the first column.
+data Tile { left: Int, right: Int, top: Int, groups: Int }
+
+spec fn Tile.is_valid(self) -> Bool {
+  -8 < @left < @right <= @left + 8 * tile_bytes
+    and @right >= 1
+    and @top >= 0
+    and 1 <= @groups <= tile_height / 8
+}
+
+spec fn Tile.bottom(self) -> Int { @top + 8 * @groups }
+
+// Whether the address is where one of the tile's pixels goes.
+spec fn Tile.goes_to(self, to: Rows, at: Int) -> Bool {
+  max(@left, 0) <= to.row_of(at) < @right and @top <= to.along(at) < @bottom()
+}
+
+// Returns the pixel that the planes have for a column and a row of their tile.
+spec fn in_planes(planes: [u8], x: Int, y: Int) -> Bool {
+  bit_of(byte_at(planes, x % 8 * plane_bytes + y / 8 * tile_bytes + x / 8), y % 8)
+}
+
+spec fn Tile.is_in(self, planes: [u8], source: [u8], from: Rows) -> Bool {
+  every x in @left..@right {
+    every y in @top..@bottom() {
+      in_planes(planes, x - @left, y - @top) == bit_at(source, from.address(y) + x)
+    }
+  }
+}
+
+inline fn split_tile(edit planes: [u8; 8 * plane_bytes], source: [u8], from: Rows, tile: Tile) {
+  proved require tile.is_valid() and from.fit(tile.bottom(), tile.right, 8 * source.size)
+  proved require from.step % 8 == 0 and (from.start + tile.left) % 8 == 0
+  claim never panics
+  claim tile.is_in(planes, source, from)
+
+  Tile { left, right, top, groups } = tile
+  bytes = from.moved(left, top).in_bytes()
+  prove every row in 0..8 * groups { 8 * bytes.address(row) == from.address(top + row) + left } by {
+    bytes_of_rows(from, left, top, row)
+  }
+
+  split_into_planes(edit planes, source, bytes, (right - left).ceil_div(8), groups)
+}
+
+inline fn copy_planes(edit target: [u8], to: Rows, planes: [u8; 8 * plane_bytes], tile: Tile) {
+  proved require tile.is_valid() and to.fit(tile.right, tile.bottom(), 8 * target.size)
+  proved require to.step % 8 == 0 and (to.start + tile.top) % 8 == 0
+  claim never panics
+  claim every i in 0..8 * target.size {
+    bit_at(target, i)
+      == if tile.goes_to(to, i) {
+        in_planes(planes, to.row_of(i) - tile.left, to.along(i) - tile.top)
+      } else {
+        bit_at(old target, i)
+      }
+  }
+
+  for plane in 0..8 {
+    invariant every i in 0..8 * target.size {
+      is_done = tile.goes_to(to, i) and (to.row_of(i) - tile.left) % 8 < plane
+      bit_at(target, i)
+        == if is_done {
+          in_planes(planes, to.row_of(i) - tile.left, to.along(i) - tile.top)
+        } else {
+          bit_at(old target, i)
+        }
+    }
+
+    copy_plane(edit target, to, planes, tile, plane)
+  }
+}
+
+inline fn copy_plane(
+  edit target: [u8],
+  to: Rows,
+  planes: [u8; 8 * plane_bytes],
+  tile: Tile,
+  plane: Int,
+) {
+  proved require tile.is_valid() and to.fit(tile.right, tile.bottom(), 8 * target.size)
+  proved require to.step % 8 == 0 and (to.start + tile.top) % 8 == 0 and 0 <= plane < 8
+  claim never panics
+  claim every i in 0..8 * target.size {
+    is_done = tile.goes_to(to, i) and (to.row_of(i) - tile.left) % 8 == plane
+    bit_at(target, i)
+      == if is_done {
+        in_planes(planes, to.row_of(i) - tile.left, to.along(i) - tile.top)
+      } else {
+        bit_at(old target, i)
+      }
+  }
+
+  // The first byte may begin before the first column.
+  skipped = Int(tile.left + plane < 0)
+  first = tile.left + plane + 8 * skipped
+  if first >= tile.right { return }
+
+  count = (tile.right - first).ceil_div(8)
+  eighths = Rows { start: (to.at(first) + tile.top) / 8, step: to.step }
+  in_plane = Rows { start: plane * plane_bytes + skipped, step: tile_bytes }
+  proof whole_bytes_apart(to, first)
+  prove every row in 0..count {
+    8 * eighths.address(row) == to.address(first + 8 * row) + tile.top
+  }
+
+  byte_pixels.transpose(edit target, eighths, planes, in_plane, count, tile.groups, 1)
+  prove every i in 0..8 * target.size {
+    is_done = tile.goes_to(to, i) and (to.row_of(i) - tile.left) % 8 == plane
+    eighths.covers(i / 8, count, tile.groups) == is_done
+      and (not is_done
+        or (to.row_of(i) == first + 8 * eighths.row_of(i / 8)
+          and to.along(i) == tile.top + 8 * eighths.along(i / 8) + i % 8))
+  } by {
+    every_eighth_row(to, eighths, first, tile.top, tile.groups, i)
   }
 }
 
@@ -281,34 +445,117 @@ simd fn split_into_planes(
   groups: Size,
 ) {
   require count <= tile_bytes, groups <= tile_height / 8
+  proved require from.step.abs() <= 1 << 34
+    and every y in 0..8 * groups { 0 <= from.address(y) <= source.size - count }
+  claim never panics
+  claim every x in 0..8 * count {
+    every y in 0..8 * groups {
+      in_planes(planes, x, y) == bit_of(byte_at(source, from.address(y) + x / 8), x % 8)
+    }
+  }
 
   var here = from.start
   for group in 0..groups {
+    invariant here == from.address(8 * group)
+    invariant every x in 0..8 * count {
+      every y in 0..8 * group {
+        in_planes(planes, x, y) == bit_of(byte_at(source, from.address(y) + x / 8), x % 8)
+      }
+    }
+
     var rows = [[u64(0); lanes]; 8]
     for row in 0..8 {
+      invariant here == from.address(8 * group + row)
+      invariant every r in 0..row {
+        every k in 0..count {
+          byte_of(rows[r], k) == byte_at(source, from.address(8 * group + r) + k)
+        }
+      }
+
       rows[row] = load_up_to(source, here, count)
       source.prefetch(here + byte_pixels.prefetch_bytes)
       here += from.step
     }
 
-    swap_corners<4>(edit rows, 0x0f0f_0f0f_0f0f_0f0f)
-    swap_corners<2>(edit rows, 0x3333_3333_3333_3333)
-    swap_corners<1>(edit rows, 0x5555_5555_5555_5555)
-    for plane in 0..8 {
-      for lane in 0..lanes {
-        planes.store_le64(plane * plane_bytes + group * tile_bytes + 8 * lane, rows[plane][lane])
+    transpose_squares(edit rows)
+    store_group(edit planes, group, rows)
+  }
+}
+
+spec fn byte_of(words: [u64; lanes], index: Int) -> u8 {
+  if 0 <= index < tile_bytes { byte_of_word(words[index / 8], index % 8) } else { 0 }
+}
+
+spec fn byte_of_word(word: u64, index: Int) -> u8 {
+  opaque
+
+  if 0 <= index < 8 { u8.wrap(word >> (8 * index)) } else { 0 }
+}
+
+inline fn transpose_squares(edit rows: [[u64; lanes]; 8]) {
+  claim every row in 0..8 {
+    every k in 0..tile_bytes {
+      every bit in 0..8 {
+        bit_of(byte_of(rows[row], k), bit) == bit_of(byte_of((old rows)[bit], k), row)
       }
     }
+  }
+
+  swap_corners<4>(edit rows, 0x0f0f_0f0f_0f0f_0f0f)
+  swap_corners<2>(edit rows, 0x3333_3333_3333_3333)
+  swap_corners<1>(edit rows, 0x5555_5555_5555_5555)
+}
+
+inline fn store_group(edit planes: [u8; 8 * plane_bytes], group: Int, rows: [[u64; lanes]; 8]) {
+  require 0 <= group < tile_height / 8
+  claim every i in 0..8 * plane_bytes {
+    planes[i]
+      == if i % plane_bytes / tile_bytes == group {
+        byte_of(rows[i / plane_bytes], i % tile_bytes)
+      } else {
+        (old planes)[i]
+      }
+  }
+
+  for plane in 0..8 {
+    invariant every i in 0..8 * plane_bytes {
+      is_done = i % plane_bytes / tile_bytes == group and i < plane * plane_bytes
+      planes[i]
+        == if is_done { byte_of(rows[i / plane_bytes], i % tile_bytes) } else { (old planes)[i] }
+    }
+
+    store_words(edit planes, plane * plane_bytes + group * tile_bytes, rows[plane])
+  }
+}
+
+inline fn store_words(edit bytes: [u8; 8 * plane_bytes], at: Int, words: [u64; lanes]) {
+  require 0 <= at <= bytes.size - tile_bytes
+  claim every i in 0..bytes.size {
+    bytes[i] == if at <= i < at + tile_bytes { byte_of(words, i - at) } else { (old bytes)[i] }
+  }
+
+  for lane in 0..lanes {
+    invariant every i in 0..bytes.size {
+      bytes[i] == if at <= i < at + 8 * lane { byte_of(words, i - at) } else { (old bytes)[i] }
+    }
+
+    bytes.store_le64(at + 8 * lane, words[lane])
+    proof word_has_its_bytes(bytes, at + 8 * lane)
   }
 }
 
 // What it returns after the first `count` bytes is never copied out.
 inline fn load_up_to(source: [u8], at: Int, count: Size) -> [u64; lanes] {
+  proved require count <= tile_bytes and 0 <= at <= source.size - count
+  claim every k in 0..count { byte_of(result, k) == source[at + k] }
+
   if at > source.size - tile_bytes { return load_padded(source[at..at + count]) }
   load_words(source[at..at + tile_bytes])
 }
 
 fn load_padded(bytes: [u8]) -> [u64; lanes] {
+  claim every k, byte in bytes { byte_of(result, k) == byte }
+
   var padded = [u8(0); tile_bytes]
   padded[..bytes.size].copy_from(bytes)
   load_words(padded)
@@ -316,14 +563,40 @@ fn load_padded(bytes: [u8]) -> [u64; lanes] {
 
 inline fn load_words(bytes: [u8]) -> [u64; lanes] {
   require bytes.size == tile_bytes
+  claim every k, byte in bytes { byte_of(result, k) == byte }
 
   var words = [u64(0); lanes]
-  for lane in 0..lanes { words[lane] = bytes.load_le64(8 * lane) }
+  for lane in 0..lanes {
+    invariant every k in 0..8 * lane { byte_of(words, k) == bytes[k] }
+
+    proof word_has_its_bytes(bytes, 8 * lane)
+    words[lane] = bytes.load_le64(8 * lane)
+  }
+
   words
 }
 
 // Swaps the top right and bottom left quarters of every square whose quarters are `half` wide.
 inline fn swap_corners<half>(edit rows: [[u64; lanes]; 8], right_halves: u64) {
+  proved require right_halves
+    == if half == 4 {
+      0x0f0f_0f0f_0f0f_0f0f
+    } else if half == 2 {
+      0x3333_3333_3333_3333
+    } else {
+      0x5555_5555_5555_5555
+    }
+
+  claim every row in 0..8 {
+    every k in 0..tile_bytes {
+      every bit in 0..8 {
+        moved = (bit / half % 2 - row / half % 2) * half
+        bit_of(byte_of(rows[row], k), bit)
+          == bit_of(byte_of((old rows)[row + moved], k), bit - moved)
+      }
+    }
+  }
+
   for pair in 0..4 {
     row = pair / half * 2 * half + pair % half
     for lane in 0..lanes {
