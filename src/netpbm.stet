@@ -19,6 +19,7 @@ pub data Format { color: Color, max_value: MaxValue }
 
 pub fn Format.pixel_bits(self) -> Int {
   claim 1 <= result <= 64
+  claim if @color is :bilevel { result == 1 } else { result is 8 | 16 | 24 | 32 | 48 | 64 }
 
   if @color is :bilevel {
     1

@@ -1,8 +1,11 @@
 // Puts part of one bitmap on another, turned by any number of quarters.
-import ./bit_pixels
-import ./byte_pixels { Rows }
+part proofs/raster
+
+import ./bit_pixels { bit_at }
+import ./byte_pixels { Rows, byte_at }
 import ./geometry { Placement, Rect }
 import ./netpbm { Format, Header }
+import ./pixels { padded_width, pixel }
 
 // Returns a number of rows that's quick to turn on its side, as they then fill whole vectors.
 pub fn tile_size(format: Format) -> Int {
@@ -62,24 +65,75 @@ pub fn place(
   require placement.is_to_scale(), not placement.source.is_empty()
   require canvas_header.extent.rect().contains(placement.target)
   require page_header.extent.rect().contains(placement.source)
+  claim never panics
+
+  // Each pixel of the target is the page's pixel that belongs there, and no other is changed.
+  claim every y in 0..canvas_header.extent.height {
+    every x in 0..padded_width(canvas_header) {
+      shown = placement.shown_at(x, y)
+      pixel(canvas_header, canvas, x, y)
+        == if placement.target.has(x, y) {
+          pixel(page_header, page, shown.x, shown.y)
+        } else {
+          pixel(canvas_header, old canvas, x, y)
+        }
+    }
+  }
 
   // A turn is a reversal or a transposition, with one of the bitmaps taken from the bottom up.
   Placement { source, head, target } = placement
   from = rows_of(page_header, source, is_bottom_up: head is :right | :bottom)
   to = rows_of(canvas_header, target, is_bottom_up: head is :left)
-  (width, height) = (source.width(), source.height())
   bits = page_header.format.pixel_bits()
-
   if bits == 1 {
-    match head {
-      :top => for y in 0..height {
-        bit_pixels.copy_row(edit canvas, to.at(y), page, from.at(y), width)
-      }
-      :bottom => bit_pixels.reverse_rows(edit canvas, to, page, from, width, height)
-      :left | :right => bit_pixels.transpose(edit canvas, to, page, from, width, height)
-    }
+    place_bits(edit canvas, to, page, from, placement)
   } else {
-    place_bytes(edit canvas, to.in_bytes(), page, from.in_bytes(), placement, bits / 8)
+    place_bytes(edit canvas, to, page, from, placement, bits / 8)
+  }
+
+  prove every y in 0..canvas_header.extent.height {
+    every x in 0..padded_width(canvas_header) {
+      is_placed(canvas_header, canvas, old canvas, page_header, page, placement, x, y)
+    }
+  } by {
+    pixels_follow_addresses(
+      canvas_header,
+      canvas,
+      old canvas,
+      to,
+      page_header,
+      page,
+      from,
+      placement,
+      x,
+      y,
+    )
+  }
+}
+
+fn place_bits(edit canvas: [u8], to: Rows, page: [u8], from: Rows, placement: Placement) {
+  proved require have_room(to, 8 * canvas.size, from, 8 * page.size, placement, 1)
+  proved require to.step % 8 == 0 and from.step % 8 == 0
+  claim never panics
+  claim bits_are_placed(canvas, old canvas, to, page, from, placement)
+
+  (width, height) = (placement.source.width(), placement.source.height())
+  match placement.head {
+    :top => for y in 0..height {
+      invariant every i in 0..8 * canvas.size {
+        bit_at(canvas, i)
+          == if to.covers(i, y, width) {
+            bit_at(page, from.address(to.row_of(i)) + to.along(i))
+          } else {
+            bit_at(old canvas, i)
+          }
+      }
+
+      proof byte_pixels.locate_row(to, y)
+      bit_pixels.copy_row(edit canvas, to.at(y), page, from.at(y), width)
+    }
+    :bottom => bit_pixels.reverse_rows(edit canvas, to, page, from, width, height)
+    :left | :right => bit_pixels.transpose(edit canvas, to, page, from, width, height)
   }
 }
 
@@ -91,6 +145,11 @@ fn place_bytes(
   placement: Placement,
   size: Int,
 ) {
+  proved require byte_pixels.is_pixel_size(size)
+  proved require have_room(to, canvas.size, from, page.size, placement, size)
+  claim never panics
+  claim bytes_are_placed(canvas, old canvas, to, page, from, placement, size)
+
   Placement { source, head, .. } = placement
   if head.is_side() {
     byte_pixels.transpose(edit canvas, to, page, from, source.width(), source.height(), size)
@@ -99,16 +158,38 @@ fn place_bytes(
 
   row_bytes = source.width() * size
   for y in 0..source.height() {
+    invariant every i in 0..canvas.size {
+      canvas[i]
+        == if to.covers(i, y, row_bytes) {
+          byte_at(page, comes_from(i, to, from, placement, size))
+        } else {
+          (old canvas)[i]
+        }
+    }
+
+    proof byte_pixels.locate_row(to, y)
     row = page[from.at(y)..from.at(y) + row_bytes]
     edit into = canvas[to.at(y)..to.at(y) + row_bytes]
     if head is :top { into.copy_from(row) } else { byte_pixels.reverse_row(edit into, row, size) }
   }
 }
 
-// Returns where the rows of an area are, in bits.
+// Returns where the rows of an area are, in bits if a pixel is one bit, and otherwise in bytes.
 fn rows_of(header: Header, area: Rect, is_bottom_up: Bool) -> Rows {
-  step = 8 * header.row_bytes()
-  offset = area.left * header.format.pixel_bits()
+  proved require lies_in(area, header)
+  spec units = units_in_byte(header.format)
+  spec size = pixels.size_of(header.format)
+  claim never panics
+  claim are_rows_of(result, area, units * header.row_bytes(), size, is_bottom_up)
+  claim result.fit(
+    area.bottom - area.top,
+    (area.right - area.left) * size,
+    units * header.pixel_bytes(),
+  )
+
+  bits = header.format.pixel_bits()
+  step = if bits == 1 { 8 * header.row_bytes() } else { header.row_bytes() }
+  offset = area.left * bits.ceil_div(8)
   if is_bottom_up {
     Rows { start: (area.bottom - 1) * step + offset, step: -step }
   } else {
