@@ -28,9 +28,23 @@ pub fn Format.pixel_bits(self) -> Int {
   }
 }
 
+// Returns a byte of a row of bare paper.
+pub spec fn Format.paper_byte(self, at: Int) -> u8 {
+  if @color is :bilevel | :cmyk { return 0 }
+  u8(if @max_value > 255 and at % 2 == 0 { @max_value / 256 } else { @max_value % 256 })
+}
+
+pub spec fn Format.is_paper(self, sample: [u8]) -> Bool {
+  sample.size == (if @color is :gray | :rgb and @max_value > 255 { 2 } else { 1 })
+    and sample[0] == @paper_byte(0)
+    and sample[sample.size - 1] == @paper_byte(1)
+}
+
 // Returns the bytes that, repeated, leave the paper bare. PBM and CMYK count ink, and the others
 // count light.
 pub fn Format.paper(self) -> List<u8> {
+  claim @is_paper(result)
+
   if @color is :bilevel | :cmyk { return [0] }
   if @max_value > 255 { copy u16(@max_value).be_bytes()[..] } else { [u8(@max_value)] }
 }

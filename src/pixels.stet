@@ -1,6 +1,7 @@
 // What a bitmap's bytes mean. It's only used in claims, and is their plain version of a pixel.
 import ./bit_pixels { bit_at }
 import ./byte_pixels { byte_at }
+import ./geometry { Rect }
 import ./netpbm { Format, Header }
 
 // A pixel of one bit counts as one byte here, which is 0 or 1.
@@ -62,4 +63,47 @@ pub proof fn same_pixel(
 
   unfold in_row(format, a, a_start, a_x)
   unfold in_row(format, b, b_start, b_x)
+}
+
+pub spec fn bare(format: Format) -> [u8] {
+  opaque
+
+  range_list(0, size_of(format)).map(k => format.paper_byte(k))
+}
+
+// The bytes of a row that have part of the pixel at `x` are from this one on, for its size.
+pub spec fn first_byte(format: Format, x: Int) -> Int {
+  if format.color is :bilevel { x / 8 } else { x * size_of(format) }
+}
+
+pub proof fn bare_pixel(format: Format, bytes: [u8], start: Int, x: Int) {
+  spec first = first_byte(format, x)
+
+  require start >= 0, x >= 0
+  require every at in first..first + size_of(format) {
+    byte_at(bytes, start + at) == format.paper_byte(at)
+  }
+
+  claim in_row(format, bytes, start, x) == bare(format)
+
+  unfold in_row(format, bytes, start, x)
+  unfold bare(format)
+  cases size_of(format)
+}
+
+pub spec fn lies_in(area: Rect, header: Header) -> Bool {
+  0 <= area.left < area.right <= header.extent.width
+    and 0 <= area.top < area.bottom <= header.extent.height
+}
+
+// Whether this many bytes leave no sample of two bytes cut in half.
+pub spec fn is_whole_samples(size: Int, format: Format) -> Bool {
+  size % 2 == 0 or format.color is :bilevel or format.max_value <= 255
+}
+
+pub proof fn rows_are_whole_samples(header: Header) {
+  claim is_whole_samples(header.row_bytes(), header.format)
+  claim every y in 0..=header.extent.height {
+    is_whole_samples(y * header.row_bytes(), header.format)
+  }
 }

@@ -5,50 +5,106 @@ import ./bit_pixels { bit_at }
 import ./byte_pixels { Rows, byte_at }
 import ./geometry { Placement, Rect }
 import ./netpbm { Format, Header }
-import ./pixels { padded_width, pixel }
+import ./pixels { bare, is_whole_samples, lies_in, padded_width, pixel }
 
 // Returns a number of rows that's quick to turn on its side, as they then fill whole vectors.
 pub fn tile_size(format: Format) -> Int {
   if format.color is :bilevel { bit_pixels.tile_height } else { 32 }
 }
 
-pub fn clear(edit canvas: [u8], format: Format) { fill_with(edit canvas, format.paper()) }
+pub fn clear(edit canvas: [u8], format: Format) {
+  proved require is_whole_samples(canvas.size, format)
+  claim every i, byte in canvas { byte == format.paper_byte(i) }
+
+  fill_with(edit canvas, format.paper())
+}
 
 // Leaves bare paper everywhere but in `areas`, which are side by side from left to right. What it
 // leaves in those is unspecified.
 pub fn clear_around(edit canvas: [u8], header: Header, areas: [Rect]) {
   require canvas.size == header.pixel_bytes()
+  proved require are_side_by_side(areas, header)
+  claim never panics
+
+  // Nothing that the canvas had is left outside the areas.
+  claim every y in 0..header.extent.height {
+    every x in 0..padded_width(header) {
+      pixel(header, canvas, x, y) == bare(header.format) or any area in areas { area.has(x, y) }
+    }
+  }
 
   (bits, row_bytes, paper) = (header.format.pixel_bits(), header.row_bytes(), header.format.paper())
+  proof pixels.rows_are_whole_samples(header)
 
   // Most slats are like this, and they have many rows.
   if areas is [only] and only.width() * bits == 8 * row_bytes {
     fill_with(edit canvas[..only.top * row_bytes], paper)
     fill_with(edit canvas[only.bottom * row_bytes..], paper)
-    return
+    prove every y in 0..header.extent.height { row_is_clear(canvas, header, areas, y) }
+  } else {
+    for y in 0..header.extent.height {
+      invariant every done in 0..y { row_is_clear(canvas, header, areas, done) }
+
+      clear_row(edit canvas[y * row_bytes..(y + 1) * row_bytes], header, areas, y, paper)
+    }
   }
 
-  for y in 0..header.extent.height {
-    edit row = canvas[y * row_bytes..(y + 1) * row_bytes]
-    var from = 0
-    for area in areas {
-      if area.top <= y < area.bottom {
-        fill_with(edit row[from..(area.left * bits).ceil_div(8)], paper)
-        from = area.right * bits / 8
-      }
+  prove every y in 0..header.extent.height {
+    every x in 0..padded_width(header) { is_bare_or_in(canvas, header, areas, x, y) }
+  } by {
+    clear_bytes_are_bare(canvas, header, areas, x, y)
+  }
+}
+
+inline fn clear_row(edit row: [u8], header: Header, areas: [Rect], y: Int, paper: [u8]) {
+  proved require row.size == header.row_bytes() and are_side_by_side(areas, header)
+  proved require header.format.is_paper(paper)
+  claim never panics
+  claim every at, byte in row {
+    byte == header.format.paper_byte(at) or is_all_in(at, y, areas, header.format)
+  }
+
+  bits = header.format.pixel_bits()
+  var from = 0
+  for index, area in areas {
+    invariant 0 <= from <= row.size and is_whole_samples(from, header.format)
+    invariant index == areas.size or 8 * from <= areas[index].left * bits
+    invariant every at in 0..from {
+      row[at] == header.format.paper_byte(at) or is_all_in(at, y, areas, header.format)
     }
 
-    fill_with(edit row[from..], paper)
+    if area.top <= y < area.bottom {
+      fill_with(edit row[from..(area.left * bits).ceil_div(8)], paper)
+      from = area.right * bits / 8
+    }
   }
+
+  fill_with(edit row[from..], paper)
 }
 
 // `sample` has one byte or two.
 fn fill_with(edit bytes: [u8], sample: [u8]) {
+  proved require sample.size == 1 or (sample.size == 2 and bytes.size % 2 == 0)
+  claim never panics
+  claim every i, byte in bytes {
+    byte == sample[if i % 2 == 0 { 0 } else { sample.size - 1 }]
+  }
+
   if sample.all(byte => byte == sample[0]) {
     bytes.fill(sample[0])
   } else {
     pair = sample.load_le16(0)
-    for i in 0..bytes.size / 2 { bytes.store_le16(2 * i, pair) }
+    for i in 0..bytes.size / 2 {
+      invariant every at in 0..2 * i { bytes[at] == sample[at % 2] }
+
+      bytes.store_le16(2 * i, pair)
+    }
+  }
+}
+
+pub spec fn are_side_by_side(areas: [Rect], header: Header) -> Bool {
+  every j, area in areas {
+    lies_in(area, header) and every i in 0..j { areas[i].right <= area.left }
   }
 }
 

@@ -8,11 +8,6 @@ spec fn units_in_byte(format: Format) -> Int {
   if format.color is :bilevel { 8 } else { 1 }
 }
 
-spec fn lies_in(area: Rect, header: Header) -> Bool {
-  0 <= area.left < area.right <= header.extent.width
-    and 0 <= area.top < area.bottom <= header.extent.height
-}
-
 spec fn are_rows_of(rows: Rows, area: Rect, step: Int, size: Int, is_bottom_up: Bool) -> Bool {
   rows.start == (if is_bottom_up { area.bottom - 1 } else { area.top }) * step + area.left * size
     and rows.step == (if is_bottom_up { -step } else { step })
@@ -220,5 +215,37 @@ proof fn pixels_follow_addresses(
     pixels.same_pixel(format, canvas, start, x, page, shown.y * page_header.row_bytes(), shown.x)
   } else {
     pixels.same_pixel(format, canvas, start, x, before, start, x)
+  }
+}
+
+// Whether all of a row's byte is inside one of the areas.
+spec fn is_all_in(at: Int, y: Int, areas: [Rect], format: Format) -> Bool {
+  bits = format.pixel_bits()
+  any area in areas {
+    area.top <= y < area.bottom and area.left * bits <= 8 * at and 8 * at + 8 <= area.right * bits
+  }
+}
+
+spec fn row_is_clear(canvas: [u8], header: Header, areas: [Rect], y: Int) -> Bool {
+  every at in 0..header.row_bytes() {
+    byte_at(canvas, y * header.row_bytes() + at) == header.format.paper_byte(at)
+      or is_all_in(at, y, areas, header.format)
+  }
+}
+
+spec fn is_bare_or_in(canvas: [u8], header: Header, areas: [Rect], x: Int, y: Int) -> Bool {
+  pixel(header, canvas, x, y) == bare(header.format) or any area in areas { area.has(x, y) }
+}
+
+proof fn clear_bytes_are_bare(canvas: [u8], header: Header, areas: [Rect], x: Int, y: Int) {
+  require row_is_clear(canvas, header, areas, y), y >= 0, 0 <= x < padded_width(header)
+  claim is_bare_or_in(canvas, header, areas, x, y)
+
+  (format, size) = (header.format, pixels.size_of(header.format))
+  if not (any area in areas { area.has(x, y) }) {
+    first = pixels.first_byte(format, x)
+    prove 0 <= first and first + size <= header.row_bytes() by { cases size }
+    prove every at in first..first + size { not is_all_in(at, y, areas, format) } by { cases size }
+    pixels.bare_pixel(format, canvas, y * header.row_bytes(), x)
   }
 }
