@@ -107,3 +107,20 @@ pub proof fn rows_are_whole_samples(header: Header) {
     is_whole_samples(y * header.row_bytes(), header.format)
   }
 }
+
+// Two rows that have the same bytes have the same pixels.
+pub proof fn same_row(header: Header, a: [u8], a_start: Int, b: [u8], b_start: Int, x: Int) {
+  require a_start >= 0, b_start >= 0, 0 <= x < padded_width(header)
+  require every at in 0..header.row_bytes() { byte_at(a, a_start + at) == byte_at(b, b_start + at) }
+  claim in_row(header.format, a, a_start, x) == in_row(header.format, b, b_start, x)
+
+  pixel_is_in_its_row(header, x)
+  same_pixel(header.format, a, a_start, x, b, b_start, x)
+}
+
+pub proof fn pixel_is_in_its_row(header: Header, x: Int) {
+  require 0 <= x < padded_width(header)
+  claim 0 <= first_byte(header.format, x) <= header.row_bytes() - size_of(header.format)
+
+  cases size_of(header.format)
+}

@@ -6,10 +6,14 @@
 // But every row of a page that's on its side is in every strip. So a row of such pages is first
 // drawn on upright slats, each of which needs only a few rows of a page, and the strips are copied
 // from those.
+part plain_sides, proofs/render
+
+import ./byte_pixels { byte_at }
 import ./folding { Cell }
 import ./geometry { Extent, Placement, Rect }
 import ./layout { Layout, Side }
 import ./netpbm { Format, Header }
+import ./pixels { bare, in_row, lies_in, padded_width, pixel }
 import ./raster
 import ./slats { Slats, make_room }
 
@@ -83,6 +87,13 @@ fn Renderer.pages_in_row(self, sheet: Int, side: Side, row: Int) -> List<PlacedP
 
 // Returns the part of the page that's in an area, measured from that area's corner.
 fn PlacedPage.seen_in(self, area: Rect) -> PlacedPage? {
+  proved require is_area(area) and is_area(@placement.source) and is_area(@placement.target)
+  proved require @placement.is_to_scale()
+  claim match result {
+    some(part) => part.page == @page and is_part(part.placement, @placement, area)
+    none => every x: Int, y: Int { not (area.has(x, y) and @placement.target.has(x, y)) }
+  }
+
   part = @placement.target_within(area)
   if part.target.is_empty() { return none }
   PlacedPage {
@@ -165,6 +176,43 @@ fn slats_under(pages: [PlacedPage], slat_width: Int) -> List<Int> {
   lefts
 }
 
+// Returns the parts of the pages that are in an area, measured from that area's corner.
+fn parts_in(area: Rect, pages: [PlacedPage], page: Header) -> List<PlacedPage> {
+  proved require is_area(area) and are_in_a_row(pages, page)
+  claim are_in_a_row(result, page)
+  claim every part in result {
+    part.placement.target.right <= area.right - area.left
+      and part.placement.target.bottom <= area.bottom - area.top
+  }
+
+  claim every y in 0..area.bottom - area.top {
+    every x in 0..area.right - area.left {
+      origin(result, x, y) == origin(pages, area.left + x, area.top + y)
+    }
+  }
+
+  var parts = List<PlacedPage>()
+  for done, placed in pages {
+    invariant are_in_a_row(parts, page)
+    invariant every part in parts {
+      part.placement.target.right <= area.right - area.left
+        and part.placement.target.bottom <= area.bottom - area.top
+        and (done == pages.size
+          or area.left + part.placement.target.right <= pages[done].placement.target.left)
+    }
+
+    invariant every y in 0..area.bottom - area.top {
+      every x in 0..area.right - area.left {
+        origin(parts, x, y) == origin(pages[..done], area.left + x, area.top + y)
+      }
+    }
+
+    if placed.seen_in(area) is some(part) { parts.push(part) }
+  }
+
+  parts
+}
+
 // Draws an area of the sheet. `page_rows` is scratch space.
 fn draw<E>(
   edit canvas: [u8],
@@ -174,16 +222,66 @@ fn draw<E>(
   edit page_rows: List<u8>,
   read_rows: fn(Int, Int, edit [u8]) fails E,
 ) {
-  header = Header { ..page, extent: area.extent() }
-  parts = pages.filter_map(placed => placed.seen_in(area))
-  raster.clear_around(edit canvas, header, parts.map(part => part.placement.target))
-  for part in parts {
-    source = part.placement.source
-    block = Header { ..page, extent: Extent { ..page.extent, height: source.height() } }
-    make_room(edit page_rows, block.pixel_bytes())
-    edit rows = page_rows[..block.pixel_bytes()]
-    read_rows(part.page, source.top, edit rows)
-    placement = Placement { ..part.placement, source: source.moved(0, -source.top) }
-    raster.place(edit canvas, header, rows, block, placement)
+  proved require is_area(area) and are_in_a_row(pages, page) and ends_cleanly(area, pages, page)
+  claim if succeeds { canvas.size == header_for(area, page).pixel_bytes() }
+  claim every bitmaps: Bitmaps {
+    if succeeds and reads_agree(bitmaps, page) { is_drawn(canvas, area, pages, page, bitmaps) }
   }
+
+  header = Header { ..page, extent: area.extent() }
+  parts = parts_in(area, pages, page)
+  raster.clear_around(edit canvas, header, parts.map(part => part.placement.target))
+  spec cleared = canvas
+  for done, part in parts {
+    invariant every bitmaps: Bitmaps {
+      if reads_agree(bitmaps, page) {
+        has_parts(canvas, cleared, header, parts[..done], page, bitmaps)
+      }
+    }
+
+    spec before = canvas
+    draw_part(edit canvas, header, part, page, edit page_rows, read_rows)
+    prove every bitmaps: Bitmaps {
+      if reads_agree(bitmaps, page) {
+        has_parts(canvas, cleared, header, parts[..done + 1], page, bitmaps)
+      }
+    }
+  }
+}
+
+fn draw_part<E>(
+  edit canvas: [u8],
+  header: Header,
+  part: PlacedPage,
+  page: Header,
+  edit page_rows: List<u8>,
+  read_rows: fn(Int, Int, edit [u8]) fails E,
+) {
+  proved require part.is_valid(page)
+  claim every bitmaps: Bitmaps {
+    if succeeds and reads_agree(bitmaps, page) {
+      has_part(canvas, old canvas, header, part, page, bitmaps)
+    }
+  }
+
+  source = part.placement.source
+  block = Header { ..page, extent: Extent { ..page.extent, height: source.height() } }
+  make_room(edit page_rows, block.pixel_bytes())
+  edit rows = page_rows[..block.pixel_bytes()]
+  read_page(part.page, source.top, edit rows, read_rows)
+  placement = Placement { ..part.placement, source: source.moved(0, -source.top) }
+  raster.place(edit canvas, header, rows, block, placement)
+  prove every bitmaps: Bitmaps {
+    if reads_agree(bitmaps, page) { has_part(canvas, old canvas, header, part, page, bitmaps) }
+  } by {
+    if reads_agree(bitmaps, page) {
+      prove appears_at(bitmap_of(bitmaps, part.page), rows, source.top * page.row_bytes())
+      block_has_its_pixels(bitmap_of(bitmaps, part.page), page, rows, block, source.top)
+    }
+  }
+}
+
+// All reads go through this, since a claim can't name the calls of a parameter.
+fn read_page<E>(page: Int, top: Int, edit rows: [u8], read_rows: fn(Int, Int, edit [u8]) fails E) {
+  read_rows(page, top, edit rows)
 }
