@@ -151,6 +151,19 @@ fn Layout.on_front(self, side: Side, cell: Cell) -> Cell {
   if side is :front { cell } else { Cell { ..cell, column: @grid().columns - 1 - cell.column } }
 }
 
+// Where a row of panels begins in either side's image.
+pub spec fn Layout.crease_above(self, row: Int) -> Int { row * @job.sheet.height / @grid().rows }
+
+// Where a column of panels begins in a side's image.
+pub spec fn Layout.crease_before(self, side: Side, column: Int) -> Int {
+  (width, columns) = (@job.sheet.width, @grid().columns)
+  if side is :front {
+    column * width / columns
+  } else {
+    width - (columns - column) * width / columns
+  }
+}
+
 // Whether each edge of the area is less than a pixel from the real crease on that side of the cell.
 spec fn Layout.is_creased_around(self, cell: Cell, area: Rect) -> Bool {
   (grid, sheet) = (@grid(), @job.sheet)
@@ -170,6 +183,12 @@ pub fn Layout.panel(self, sheet: Int, side: Side, cell: Cell) -> Panel {
   claim if 0 <= sheet < @book.sheet_count { 0 <= result.position < @book.position_count() }
   claim result.has_room_for(@job.smallest_leaf())
   claim @job.sheet.rect().contains(result.area) and @is_creased_around(cell, result.area)
+
+  // So the panels tile the side.
+  claim result.area.top == @crease_above(cell.row)
+    and result.area.bottom == @crease_above(cell.row + 1)
+  claim result.area.left == @crease_before(side, cell.column)
+    and result.area.right == @crease_before(side, cell.column + 1)
 
   grid = @grid()
   Extent { width, height } = @job.sheet

@@ -40,3 +40,56 @@ spec fn ink(shown: Origin?, page: Header, bitmaps: Bitmaps) -> [u8] {
     none => bare(page.format)
   }
 }
+
+spec fn page_header(layout: Layout, format: Format) -> Header {
+  Header { format, extent: layout.job.design.bitmap }
+}
+
+// Whether `bytes` are the row at `y` of a sheet of that width, down to the bits that pad it.
+spec fn is_row(
+  bytes: [u8],
+  y: Int,
+  width: Pixels,
+  pages: [PlacedPage],
+  page: Header,
+  bitmaps: Bitmaps,
+) -> Bool {
+  opaque
+
+  row = Header { ..page, extent: Extent { width, height: 1 } }
+  bytes.size == row.row_bytes() and every x in 0..padded_width(row) {
+    pixel(row, bytes, x, 0) == ink(origin(pages, x, y), page, bitmaps)
+  }
+}
+
+spec fn has_rows(
+  rows: [List<u8>],
+  top: Int,
+  bottom: Int,
+  width: Pixels,
+  pages: [PlacedPage],
+  page: Header,
+  bitmaps: Bitmaps,
+) -> Bool {
+  0 <= top
+    and bottom <= rows.size
+    and every y in top..bottom { is_row(rows[y], y, width, pages, page, bitmaps) }
+}
+
+// Whether a side's `rows` have one row of its panels.
+spec fn has_band(
+  rows: [List<u8>],
+  layout: Layout,
+  format: Format,
+  sheet: Int,
+  side: Side,
+  row: Int,
+  bitmaps: Bitmaps,
+) -> Bool {
+  require 0 <= sheet < layout.book.sheet_count, 0 <= row < layout.grid().rows
+
+  (top, bottom) = (layout.crease_above(row), layout.crease_above(row + 1))
+  if pages_in_row(layout, sheet, side, row) returns pages {
+    has_rows(rows, top, bottom, layout.job.sheet.width, pages, page_header(layout, format), bitmaps)
+  }
+}

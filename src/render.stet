@@ -10,12 +10,12 @@ part plain_sides, proofs/render
 
 import ./byte_pixels { byte_at }
 import ./folding { Cell }
-import ./geometry { Extent, Placement, Rect }
+import ./geometry { Extent, Pixels, Placement, Rect }
 import ./layout { Layout, Side }
 import ./netpbm { Format, Header }
-import ./pixels { bare, in_row, lies_in, padded_width, pixel }
+import ./pixels { bare, first_byte, in_row, padded_width, pixel }
 import ./raster
-import ./slats { Slats, make_room }
+import ./slats { Slats, columns_of_slat, make_room }
 
 // How the work is divided, which never changes the image.
 pub data Sizes {
@@ -33,6 +33,7 @@ pub type Renderer {
   strip: List<u8> = [],
   slats: Slats = Slats(),
   page_rows: List<u8> = [],
+  sent: ProofOnly<List<List<u8>>> = proof_only([]),  // the rows of this side that `add` has had
 }
 
 pub fn Renderer.new(layout: Layout, format: Format, sizes: Sizes = Sizes {}) -> Renderer {
@@ -50,35 +51,93 @@ pub fn Renderer.draw_side<E>(
   read_rows: fn(Int, Int, edit [u8]) fails E,
   add: fn([u8]) fails E,
 ) {
+  spec layout = old @layout
+  spec format = old @format
+  require 0 <= sheet < @layout.book.sheet_count
+  claim if succeeds { @sent.size == layout.job.sheet.height }
+
+  // Each row of the image is the plain version's, for whatever bitmaps the rows were read from.
+  claim every bitmaps: Bitmaps {
+    if succeeds and reads_agree(bitmaps, page_header(layout, format)) {
+      every row in 0..layout.grid().rows {
+        has_band(@sent, layout, format, sheet, side, row, bitmaps)
+      }
+    }
+  }
+
   add(Header { format: @format, extent: @layout.job.sheet }.text())
+  @sent = proof_only([])
   for row in 0..@layout.grid().rows {
-    pages = @pages_in_row(sheet, side, row)
+    invariant @sent.size == layout.crease_above(row)
+    invariant every bitmaps: Bitmaps {
+      if reads_agree(bitmaps, page_header(layout, format)) {
+        every done in 0..row { has_band(@sent, layout, format, sheet, side, done, bitmaps) }
+      }
+    }
+
+    pages = pages_in_row(@layout, sheet, side, row)
     panel = @layout.panel(sheet, side, Cell { column: 0, row })
     band = Rect { ..panel.area, left: 0, right: @layout.job.sheet.width }
+    spec before = @sent
     if pages.is_empty() or not panel.head.is_side() {
       @draw_in_strips(band, pages, read_rows, add)
-      continue
+    } else {
+      @draw_sideways(band, pages, read_rows, add)
     }
 
-    var top = band.bottom, bottom = band.top
-    for placed in pages {
-      top = min(top, placed.placement.target.top)
-      bottom = max(bottom, placed.placement.target.bottom)
+    prove every bitmaps: Bitmaps {
+      if reads_agree(bitmaps, page_header(layout, format)) {
+        every done in 0..row + 1 { has_band(@sent, layout, format, sheet, side, done, bitmaps) }
+      }
+    } by {
+      if reads_agree(bitmaps, page_header(layout, format)) {
+        prove every done in 0..row {
+          has_band(@sent, layout, format, sheet, side, done, bitmaps)
+        } by {
+          bands_stay(before, @sent, layout, format, sheet, side, done, bitmaps)
+        }
+      }
     }
-
-    @draw_in_strips(Rect { ..band, bottom: top }, [], read_rows, add)
-    @draw_by_slats(Rect { ..band, top, bottom }, pages, read_rows, add)
-    @draw_in_strips(Rect { ..band, top: bottom }, [], read_rows, add)
   }
 }
 
 // Returns them from left to right, without the blanks.
-fn Renderer.pages_in_row(self, sheet: Int, side: Side, row: Int) -> List<PlacedPage> {
+fn pages_in_row(layout: Layout, sheet: Int, side: Side, row: Int) -> List<PlacedPage> {
+  spec band = Rect {
+    left: 0,
+    top: layout.crease_above(row),
+    right: layout.job.sheet.width,
+    bottom: layout.crease_above(row + 1),
+  }
+
+  require 0 <= sheet < layout.book.sheet_count, 0 <= row < layout.grid().rows
+  claim are_in_a_row(result, layout.job.design.bitmap) and are_inside(result, band)
+
+  // They're just the panels' own pages, each with its panel's placement.
+  claim every column in 0..layout.grid().columns {
+    panel = layout.panel(sheet, side, Cell { column, row })
+    if layout.book.page_at(panel.position) is some(page)
+        and not layout.placement(panel).target.is_empty() {
+      result.has(PlacedPage { page, placement: layout.placement(panel) })
+    }
+  }
+
+  claim every placed in result {
+    any column in 0..layout.grid().columns {
+      panel = layout.panel(sheet, side, Cell { column, row })
+      layout.book.page_at(panel.position) == placed.page
+        and layout.placement(panel) == placed.placement
+    }
+  }
+
   var pages = List<PlacedPage>()
-  for column in 0..@layout.grid().columns {
-    panel = @layout.panel(sheet, side, Cell { column, row })
-    page = @layout.book.page_at(panel.position) else continue
-    placement = @layout.placement(panel)
+  for column in 0..layout.grid().columns {
+    invariant are_in_a_row(pages, layout.job.design.bitmap) and are_inside(pages, band)
+    invariant end_by(pages, layout.crease_before(side, column))
+
+    panel = layout.panel(sheet, side, Cell { column, row })
+    page = layout.book.page_at(panel.position) else continue
+    placement = layout.placement(panel)
     if not placement.target.is_empty() { pages.push(PlacedPage { page, placement }) }
   }
 
@@ -119,13 +178,101 @@ fn Renderer.draw_in_strips<E>(
   read_rows: fn(Int, Int, edit [u8]) fails E,
   add: fn([u8]) fails E,
 ) {
-  page = @header_of(@layout.job.design.bitmap.rect())
-  for strip in area.in_strips(@strip_height()) {
+  spec page = page_header(old @layout, old @format)
+  spec width = old @layout.job.sheet.width
+  proved require is_next(area, @sent, @layout)
+    and are_in_a_row(pages, @layout.job.design.bitmap)
+    and end_by(pages, area.right)
+  claim if succeeds {
+    @sent.size == area.bottom and (old @sent).is_prefix_of(@sent)
+  }
+
+  claim every bitmaps: Bitmaps {
+    if succeeds and reads_agree(bitmaps, page) {
+      has_rows(@sent, area.top, area.bottom, width, pages, page, bitmaps)
+    }
+  }
+
+  header = @header_of(@layout.job.design.bitmap.rect())
+  strips = area.in_strips(@strip_height())
+  for done, strip in strips {
+    invariant (old @sent).is_prefix_of(@sent)
+      and @sent.size == if done == 0 { area.top } else { strips[done - 1].bottom }
+    invariant every bitmaps: Bitmaps {
+      if reads_agree(bitmaps, page) {
+        has_rows(@sent, area.top, @sent.size, width, pages, page, bitmaps)
+      }
+    }
+
     size = @header_of(strip).pixel_bytes()
     make_room(edit @strip, size)
-    draw(edit @strip[..size], strip, pages, page, edit @page_rows, read_rows)
-    add(@strip[..size])
+    edit canvas = @strip[..size]
+    draw(edit canvas, strip, pages, header, edit @page_rows, read_rows)
+    spec before = @sent
+    send(canvas, proof_only(header_for(strip, page)), edit @sent, add)
+    prove every bitmaps: Bitmaps {
+      if reads_agree(bitmaps, page) {
+        has_rows(@sent, area.top, @sent.size, width, pages, page, bitmaps)
+      }
+    } by {
+      if reads_agree(bitmaps, page) {
+        strip_adds_its_rows(before, @sent, canvas, strip, area.top, pages, page, bitmaps)
+      }
+    }
   }
+}
+
+// All pixels go out through this, which notes them for the claims.
+fn send<E>(
+  strip: [u8],
+  header: ProofOnly<Header>,
+  edit sent: ProofOnly<List<List<u8>>>,
+  add: fn([u8]) fails E,
+) {
+  proved require strip.size == header.pixel_bytes()
+  claim if succeeds { sent == old sent + rows_in(strip, header) }
+
+  add(strip)
+  sent = proof_only(sent + rows_in(strip, header))
+}
+
+// Only the rows that have part of a page need slats.
+fn Renderer.draw_sideways<E>(
+  edit self,
+  area: Rect,
+  pages: [PlacedPage],
+  read_rows: fn(Int, Int, edit [u8]) fails E,
+  add: fn([u8]) fails E,
+) {
+  spec page = page_header(old @layout, old @format)
+  spec width = old @layout.job.sheet.width
+  proved require is_next(area, @sent, @layout)
+    and are_in_a_row(pages, @layout.job.design.bitmap)
+    and end_by(pages, area.right)
+  proved require not pages.is_empty() and are_inside(pages, area)
+  claim if succeeds {
+    @sent.size == area.bottom and (old @sent).is_prefix_of(@sent)
+  }
+
+  claim every bitmaps: Bitmaps {
+    if succeeds and reads_agree(bitmaps, page) {
+      has_rows(@sent, area.top, area.bottom, width, pages, page, bitmaps)
+    }
+  }
+
+  var top = area.bottom, bottom = area.top
+  for done, placed in pages {
+    invariant area.top <= top <= area.bottom
+      and area.top <= bottom <= area.bottom
+      and (done == 0 or top < bottom)
+
+    top = min(top, placed.placement.target.top)
+    bottom = max(bottom, placed.placement.target.bottom)
+  }
+
+  @draw_in_strips(Rect { ..area, bottom: top }, pages, read_rows, add)
+  @draw_by_slats(Rect { ..area, top, bottom }, pages, read_rows, add)
+  @draw_in_strips(Rect { ..area, top: bottom }, pages, read_rows, add)
 }
 
 fn Renderer.draw_by_slats<E>(
@@ -135,51 +282,204 @@ fn Renderer.draw_by_slats<E>(
   read_rows: fn(Int, Int, edit [u8]) fails E,
   add: fn([u8]) fails E,
 ) {
-  page = @header_of(@layout.job.design.bitmap.rect())
-  (bits, tile) = (@format.pixel_bits(), raster.tile_size(@format))
-  slat_width = max(@sizes.slat_bytes / page.row_bytes() / tile, 1) * tile
+  spec page = page_header(old @layout, old @format)
+  spec width = old @layout.job.sheet.width
+  proved require is_next(area, @sent, @layout)
+    and are_in_a_row(pages, @layout.job.design.bitmap)
+    and end_by(pages, area.right)
+  proved require area.top < area.bottom
+  claim if succeeds {
+    @sent.size == area.bottom and (old @sent).is_prefix_of(@sent)
+  }
+
+  claim every bitmaps: Bitmaps {
+    if succeeds and reads_agree(bitmaps, page) {
+      has_rows(@sent, area.top, area.bottom, width, pages, page, bitmaps)
+    }
+  }
+
+  header = @header_of(@layout.job.design.bitmap.rect())
+  tile = raster.tile_size(@format)
+  slat_width = max(@sizes.slat_bytes / header.row_bytes() / tile, 1) * tile
+  draw_slats(edit @slats, area, slat_width, pages, header, edit @page_rows, read_rows)
+  @send_slats(area, add)
+}
+
+fn draw_slats<E>(
+  edit slats: Slats,
+  area: Rect,
+  slat_width: Int,
+  pages: [PlacedPage],
+  page: Header,
+  edit page_rows: List<u8>,
+  read_rows: fn(Int, Int, edit [u8]) fails E,
+) {
+  proved require is_area(area)
+    and area.left == 0
+    and are_in_a_row(pages, page.extent)
+    and end_by(pages, area.right)
+  proved require is_slat_width(slat_width, page.format)
+  spec sheet = header_for(area, page)
+  claim if succeeds { slats.are_in_order() and slats.width == sheet.row_bytes() }
+  claim every bitmaps: Bitmaps {
+    if succeeds and reads_agree(bitmaps, page) {
+      every y in 0..area.bottom - area.top {
+        is_row(row_of_slats(slats, page.format, y), area.top + y, area.right, pages, page, bitmaps)
+      }
+    }
+  }
+
+  bits = page.format.pixel_bits()
   lefts = slats_under(pages, slat_width)
-  row_bytes = @header_of(area).row_bytes()
-  @slats.reset(
-    row_bytes,
+  slats.reset(
+    Header { ..page, extent: area.extent() }.row_bytes(),
     area.height(),
     slat_width * bits / 8,
     lefts.map(left => Size(left * bits / 8)),
   )
+  proof slats_are_in_order(slats, lefts, slat_width, pages, sheet)
   for index, left in lefts {
-    slat = Rect { ..area, left, right: min(left + slat_width, area.right) }
-    draw(edit @slats.slat(index), slat, pages, page, edit @page_rows, read_rows)
+    invariant are_slats_of(slats, lefts, slat_width, sheet)
+    invariant every bitmaps: Bitmaps {
+      if reads_agree(bitmaps, page) {
+        every done in 0..index {
+          slat_is_drawn(slats.contents(done), area, lefts[done], slat_width, pages, page, bitmaps)
+        }
+      }
+    }
+
+    draw_slat(
+      edit slats,
+      index,
+      Rect { ..area, left, right: min(left + slat_width, area.right) },
+      pages,
+      page,
+      edit page_rows,
+      read_rows,
+    )
+  }
+
+  prove every bitmaps: Bitmaps {
+    if reads_agree(bitmaps, page) {
+      every y in 0..area.bottom - area.top {
+        is_row(row_of_slats(slats, page.format, y), area.top + y, area.right, pages, page, bitmaps)
+      }
+    }
+  } by {
+    if reads_agree(bitmaps, page) {
+      prove every y in 0..area.bottom - area.top {
+        is_row(row_of_slats(slats, page.format, y), area.top + y, area.right, pages, page, bitmaps)
+      } by {
+        slats_make_rows(slats, lefts, slat_width, area, pages, page, bitmaps, y)
+      }
+    }
+  }
+}
+
+fn draw_slat<E>(
+  edit slats: Slats,
+  index: Int,
+  area: Rect,
+  pages: [PlacedPage],
+  page: Header,
+  edit page_rows: List<u8>,
+  read_rows: fn(Int, Int, edit [u8]) fails E,
+) {
+  proved require is_area(area)
+    and are_in_a_row(pages, page.extent)
+    and ends_cleanly(area, pages, page)
+  claim if succeeds {
+    every other in 0..index { slats.contents(other) == (old slats).contents(other) }
+  }
+
+  claim every bitmaps: Bitmaps {
+    if succeeds and reads_agree(bitmaps, page) {
+      is_drawn(slats.contents(index), area, pages, page, bitmaps)
+    }
+  }
+
+  draw(edit slats.slat(index), area, pages, page, edit page_rows, read_rows)
+}
+
+fn Renderer.send_slats<E>(edit self, area: Rect, add: fn([u8]) fails E) {
+  spec header = header_for(area, page_header(old @layout, old @format))
+  proved require is_next(area, @sent, @layout) and area.top < area.bottom
+  proved require @slats.are_in_order()
+    and @slats.width == header_for(area, page_header(@layout, @format)).row_bytes()
+  claim if succeeds {
+    @sent.size == area.bottom and (old @sent).is_prefix_of(@sent)
+  }
+
+  claim if succeeds {
+    every y in area.top..area.bottom { @sent[y] == row_of_slats(@slats, @format, y - area.top) }
   }
 
   // The paper between the slats is the same in every strip.
-  height = min(@strip_height(), area.height())
+  (row_bytes, height) = (@header_of(area).row_bytes(), min(@strip_height(), area.height()))
   make_room(edit @strip, height * row_bytes)
+  proof pixels.rows_are_whole_samples(header)
   raster.clear(edit @strip[..height * row_bytes], @format)
-  for strip in area.in_strips(height) {
+  strips = area.in_strips(height)
+  for done, strip in strips {
+    invariant (old @sent).is_prefix_of(@sent)
+      and @sent.size == if done == 0 { area.top } else { strips[done - 1].bottom }
+    invariant every y in area.top..@sent.size {
+      @sent[y] == row_of_slats(@slats, @format, y - area.top)
+    }
+
+    invariant is_bare_between(@strip, height, @slats, @format)
+
+    spec (before, stale) = (@sent, @strip)
     edit canvas = @strip[..strip.height() * row_bytes]
     @slats.copy_rows(edit canvas, strip.top - area.top)
-    add(canvas)
+    send(canvas, proof_only(header_for(strip, header)), edit @sent, add)
+    proof strip_of_slats(
+      @strip,
+      stale,
+      height,
+      header_for(strip, header),
+      @slats,
+      strip.top - area.top,
+    )
   }
 }
 
 // Returns the left edge of each slat that has part of a page.
 fn slats_under(pages: [PlacedPage], slat_width: Int) -> List<Int> {
-  var lefts = List<Int>()
-  for placed in pages {
+  proved require slat_width >= 8 and slat_width % 8 == 0 and are_side_by_side(pages)
+  claim are_under(result, slat_width, pages)
+
+  var lefts = List<Int>(), covered = 0
+  for done, placed in pages {
+    spec reached = if done == 0 { 0 } else { pages[done - 1].placement.target.right }
+
+    invariant are_apart(lefts, slat_width, covered) and every left in lefts { left < reached }
+    invariant every i in 0..done {
+      cover(lefts, slat_width, pages[i].placement.target.left, pages[i].placement.target.right)
+    }
+
+    invariant cover(lefts, slat_width, reached, covered)
+
     target = placed.placement.target
-    for left in target.left / slat_width * slat_width..target.right by slat_width {
-      lefts.push(left)
+    covered = max(covered, target.left / slat_width * slat_width)
+    spec earlier = lefts
+    while covered < target.right {
+      invariant are_apart(lefts, slat_width, covered)
+        and every left in lefts { left < target.right }
+      invariant earlier.is_prefix_of(lefts) and cover(lefts, slat_width, target.left, covered)
+
+      lefts.push(covered)
+      covered += slat_width
     }
   }
 
-  lefts.dedup()
   lefts
 }
 
 // Returns the parts of the pages that are in an area, measured from that area's corner.
 fn parts_in(area: Rect, pages: [PlacedPage], page: Header) -> List<PlacedPage> {
-  proved require is_area(area) and are_in_a_row(pages, page)
-  claim are_in_a_row(result, page)
+  proved require is_area(area) and are_in_a_row(pages, page.extent)
+  claim are_in_a_row(result, page.extent)
   claim every part in result {
     part.placement.target.right <= area.right - area.left
       and part.placement.target.bottom <= area.bottom - area.top
@@ -193,7 +493,7 @@ fn parts_in(area: Rect, pages: [PlacedPage], page: Header) -> List<PlacedPage> {
 
   var parts = List<PlacedPage>()
   for done, placed in pages {
-    invariant are_in_a_row(parts, page)
+    invariant are_in_a_row(parts, page.extent)
     invariant every part in parts {
       part.placement.target.right <= area.right - area.left
         and part.placement.target.bottom <= area.bottom - area.top
@@ -222,7 +522,9 @@ fn draw<E>(
   edit page_rows: List<u8>,
   read_rows: fn(Int, Int, edit [u8]) fails E,
 ) {
-  proved require is_area(area) and are_in_a_row(pages, page) and ends_cleanly(area, pages, page)
+  proved require is_area(area)
+    and are_in_a_row(pages, page.extent)
+    and ends_cleanly(area, pages, page)
   claim if succeeds { canvas.size == header_for(area, page).pixel_bytes() }
   claim every bitmaps: Bitmaps {
     if succeeds and reads_agree(bitmaps, page) { is_drawn(canvas, area, pages, page, bitmaps) }
@@ -257,7 +559,7 @@ fn draw_part<E>(
   edit page_rows: List<u8>,
   read_rows: fn(Int, Int, edit [u8]) fails E,
 ) {
-  proved require part.is_valid(page)
+  proved require part.is_valid(page.extent)
   claim every bitmaps: Bitmaps {
     if succeeds and reads_agree(bitmaps, page) {
       has_part(canvas, old canvas, header, part, page, bitmaps)

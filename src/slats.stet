@@ -51,6 +51,10 @@ pub spec fn Slats.width_of(self, index: Int) -> Int { min(@slat_width, @width - 
 
 pub spec fn Slats.start_of(self, index: Int) -> Int { index * @slat_width * @height }
 
+pub spec fn Slats.contents(self, index: Int) -> [u8] {
+  @bytes.slice(@start_of(index), @start_of(index) + @width_of(index) * @height) else []
+}
+
 // Returns the index of the slat that has a column of bytes, or -1 if none does.
 pub spec fn Slats.index_at(self, column: Int) -> Int {
   opaque

@@ -15,23 +15,48 @@ spec fn header_for(area: Rect, page: Header) -> Header {
   }
 }
 
-spec fn PlacedPage.is_valid(self, page: Header) -> Bool {
-  lies_in(@placement.source, page) and is_area(@placement.target) and @placement.is_to_scale()
+spec fn PlacedPage.is_valid(self, bitmap: Extent) -> Bool {
+  Placement { source, target, .. } = @placement
+  is_area(source)
+    and is_area(target)
+    and not source.is_empty()
+    and bitmap.rect().contains(source)
+    and @placement.is_to_scale()
 }
 
-spec fn are_in_a_row(pages: [PlacedPage], page: Header) -> Bool {
+spec fn are_side_by_side(pages: [PlacedPage]) -> Bool {
   every j, placed in pages {
-    placed.is_valid(page) and every i in 0..j {
+    0 <= placed.placement.target.left < placed.placement.target.right and every i in 0..j {
       pages[i].placement.target.right <= placed.placement.target.left
     }
   }
+}
+
+spec fn are_in_a_row(pages: [PlacedPage], bitmap: Extent) -> Bool {
+  are_side_by_side(pages) and every placed in pages { placed.is_valid(bitmap) }
+}
+
+spec fn are_inside(pages: [PlacedPage], area: Rect) -> Bool {
+  every placed in pages { area.contains(placed.placement.target) }
+}
+
+spec fn end_by(pages: [PlacedPage], right: Int) -> Bool {
+  every placed in pages { placed.placement.target.right <= right }
+}
+
+// Whether the area is as wide as the sheet, and begins with the next row to be sent.
+spec fn is_next(area: Rect, sent: [List<u8>], layout: Layout) -> Bool {
+  is_area(area)
+    and area.left == 0
+    and area.right == layout.job.sheet.width
+    and area.top == sent.size
 }
 
 // Whether no page is where the area's rows are padded to whole bytes.
 spec fn ends_cleanly(area: Rect, pages: [PlacedPage], page: Header) -> Bool {
   page.format.color is not :bilevel
     or (area.right - area.left) % 8 == 0
-    or every placed in pages { placed.placement.target.right <= area.right }
+    or end_by(pages, area.right)
 }
 
 // Whether `part` is all of `whole` that's in the area, measured from the area's corner.
@@ -56,12 +81,14 @@ spec fn is_drawn(
   page: Header,
   bitmaps: Bitmaps,
 ) -> Bool {
-  is_area(area) and every y in 0..area.bottom - area.top {
-    every x in 0..padded_width(header_for(area, page)) {
-      pixel(header_for(area, page), canvas, x, y)
-        == ink(origin(pages, area.left + x, area.top + y), page, bitmaps)
+  is_area(area)
+    and canvas.size == header_for(area, page).pixel_bytes()
+    and every y in 0..area.bottom - area.top {
+      every x in 0..padded_width(header_for(area, page)) {
+        pixel(header_for(area, page), canvas, x, y)
+          == ink(origin(pages, area.left + x, area.top + y), page, bitmaps)
+      }
     }
-  }
 }
 
 spec fn has_parts(
@@ -110,5 +137,316 @@ proof fn block_has_its_pixels(bitmap: [u8], page: Header, rows: [u8], block: Hea
     size = page.row_bytes()
     prove 0 <= y * size <= rows.size - size
     pixels.same_row(page, rows, y * size, bitmap, (top + y) * size, x)
+  }
+}
+
+spec fn rows_in(strip: [u8], header: Header) -> [List<u8>] {
+  size = header.row_bytes()
+  range_list(0, header.extent.height)
+    .map(y => range_list(0, size).map(at => byte_at(strip, y * size + at)))
+}
+
+proof fn strip_adds_its_rows(
+  before: [List<u8>],
+  sent: [List<u8>],
+  canvas: [u8],
+  strip: Rect,
+  top: Int,
+  pages: [PlacedPage],
+  page: Header,
+  bitmaps: Bitmaps,
+) {
+  require is_drawn(canvas, strip, pages, page, bitmaps), strip.left == 0, strip.top == before.size
+
+  spec header = header_for(strip, page)
+
+  require sent == before + rows_in(canvas, header)
+  require has_rows(before, top, before.size, strip.right, pages, page, bitmaps)
+
+  claim has_rows(sent, top, sent.size, strip.right, pages, page, bitmaps)
+
+  prove every y in strip.top..strip.bottom {
+    is_row(sent[y], y, strip.right, pages, page, bitmaps)
+  } by {
+    row_of_strip(sent[y], canvas, strip, y - strip.top, pages, page, bitmaps)
+  }
+}
+
+proof fn row_of_strip(
+  row: [u8],
+  canvas: [u8],
+  strip: Rect,
+  y: Int,
+  pages: [PlacedPage],
+  page: Header,
+  bitmaps: Bitmaps,
+) {
+  require is_drawn(canvas, strip, pages, page, bitmaps),
+    strip.left == 0,
+    0 <= y < strip.bottom - strip.top
+
+  spec header = header_for(strip, page)
+
+  require row == rows_in(canvas, header)[y]
+
+  claim is_row(row, strip.top + y, strip.right, pages, page, bitmaps)
+
+  prove every x in 0..padded_width(header) {
+    in_row(page.format, row, 0, x) == pixel(header, canvas, x, y)
+  } by {
+    pixels.same_row(header, row, 0, canvas, y * header.row_bytes(), x)
+  }
+
+  unfold is_row(row, strip.top + y, strip.right, pages, page, bitmaps)
+}
+
+proof fn bands_stay(
+  before: [List<u8>],
+  sent: [List<u8>],
+  layout: Layout,
+  format: Format,
+  sheet: Int,
+  side: Side,
+  row: Int,
+  bitmaps: Bitmaps,
+) {
+  require 0 <= sheet < layout.book.sheet_count, 0 <= row < layout.grid().rows
+  require before.is_prefix_of(sent), has_band(before, layout, format, sheet, side, row, bitmaps)
+  claim has_band(sent, layout, format, sheet, side, row, bitmaps)
+}
+
+spec fn is_slat_width(slat_width: Int, format: Format) -> Bool {
+  slat_width >= 32 and slat_width % (if format.color is :bilevel { 256 } else { 32 }) == 0
+}
+
+// Whether slats at the `lefts` begin on whole bytes, don't overlap, and stop by `end`.
+spec fn are_apart(lefts: [Int], slat_width: Int, end: Int) -> Bool {
+  end >= 0 and end % 8 == 0 and every j, left in lefts {
+    left >= 0
+      and left % 8 == 0
+      and left + slat_width <= end
+      and every i in 0..j { lefts[i] + slat_width <= left }
+  }
+}
+
+spec fn cover(lefts: [Int], slat_width: Int, from: Int, to: Int) -> Bool {
+  every x in from..to {
+    any j in 0..lefts.size { lefts[j] <= x < lefts[j] + slat_width }
+  }
+}
+
+spec fn are_under(lefts: [Int], slat_width: Int, pages: [PlacedPage]) -> Bool {
+  (every j, left in lefts {
+    left >= 0
+      and left % 8 == 0
+      and not end_by(pages, left)
+      and every i in 0..j { lefts[i] + slat_width <= left }
+  })
+    and every placed in pages {
+      cover(lefts, slat_width, placed.placement.target.left, placed.placement.target.right)
+    }
+}
+
+// `lefts` and `slat_width` count pixels, where the slats count bytes.
+spec fn are_slats_of(slats: Slats, lefts: [Int], slat_width: Int, sheet: Header) -> Bool {
+  format = sheet.format
+  slats.width == sheet.row_bytes()
+    and slats.height == sheet.extent.height
+    and slats.slat_width == first_byte(format, slat_width)
+    and slats.lefts.size == lefts.size
+    and every j, left in lefts { slats.lefts[j] == first_byte(format, left) }
+}
+
+proof fn slats_are_in_order(
+  slats: Slats,
+  lefts: [Int],
+  slat_width: Int,
+  pages: [PlacedPage],
+  sheet: Header,
+) {
+  require are_slats_of(slats, lefts, slat_width, sheet), is_slat_width(slat_width, sheet.format)
+  require are_under(lefts, slat_width, pages), end_by(pages, sheet.extent.width)
+  claim slats.are_in_order() and every left in lefts { left < sheet.extent.width }
+
+  cases pixels.size_of(sheet.format)
+}
+
+spec fn slat_is_drawn(
+  canvas: [u8],
+  area: Rect,
+  left: Int,
+  slat_width: Int,
+  pages: [PlacedPage],
+  page: Header,
+  bitmaps: Bitmaps,
+) -> Bool {
+  0 <= left < area.right
+    and slat_width >= 0
+    and is_drawn(
+      canvas,
+      Rect { ..area, left, right: min(left + slat_width, area.right) },
+      pages,
+      page,
+      bitmaps,
+    )
+}
+
+// Returns a row of the wide bitmap, with bare paper between the slats.
+spec fn row_of_slats(slats: Slats, format: Format, y: Int) -> [u8] {
+  range_list(0, slats.width).map(column => if slats.index_at(column) >= 0 {
+    slats.byte(column, y)
+  } else {
+    format.paper_byte(column)
+  })
+}
+
+proof fn slats_make_rows(
+  slats: Slats,
+  lefts: [Int],
+  slat_width: Int,
+  area: Rect,
+  pages: [PlacedPage],
+  page: Header,
+  bitmaps: Bitmaps,
+  y: Int,
+) {
+  require is_area(area),
+    area.left == 0,
+    0 <= y < area.bottom - area.top,
+    is_slat_width(slat_width, page.format)
+
+  spec sheet = header_for(area, page)
+
+  require are_slats_of(slats, lefts, slat_width, sheet),
+    slats.are_in_order(),
+    are_under(lefts, slat_width, pages)
+  require every j, left in lefts {
+    slat_is_drawn(slats.contents(j), area, left, slat_width, pages, page, bitmaps)
+  }
+
+  spec row = row_of_slats(slats, page.format, y)
+  claim is_row(row, area.top + y, area.right, pages, page, bitmaps)
+
+  prove every x in 0..padded_width(sheet) {
+    in_row(page.format, row, 0, x) == ink(origin(pages, x, area.top + y), page, bitmaps)
+  } by {
+    if lefts.find_where(left => left <= x < left + slat_width) is some(j) {
+      pixel_in_slat(slats, lefts, slat_width, area, pages, page, bitmaps, j, x, y)
+    } else {
+      prove origin(pages, x, area.top + y) is none
+      pixel_between_slats(slats, lefts, slat_width, sheet, x, y)
+    }
+  }
+
+  unfold is_row(row, area.top + y, area.right, pages, page, bitmaps)
+}
+
+proof fn pixel_in_slat(
+  slats: Slats,
+  lefts: [Int],
+  slat_width: Int,
+  area: Rect,
+  pages: [PlacedPage],
+  page: Header,
+  bitmaps: Bitmaps,
+  j: Int,
+  x: Int,
+  y: Int,
+) {
+  require is_area(area),
+    area.left == 0,
+    0 <= y < area.bottom - area.top,
+    is_slat_width(slat_width, page.format)
+
+  spec sheet = header_for(area, page)
+
+  require are_slats_of(slats, lefts, slat_width, sheet), slats.are_in_order(), 0 <= j < lefts.size
+  require lefts[j] % 8 == 0, lefts[j] <= x < lefts[j] + slat_width, x < padded_width(sheet)
+  require slat_is_drawn(slats.contents(j), area, lefts[j], slat_width, pages, page, bitmaps)
+
+  spec row = row_of_slats(slats, page.format, y)
+  claim in_row(page.format, row, 0, x) == ink(origin(pages, x, area.top + y), page, bitmaps)
+
+  (format, left, width) = (page.format, lefts[j], slats.width_of(j))
+  slat = header_for(Rect { ..area, left, right: min(left + slat_width, area.right) }, page)
+  prove slat.row_bytes() == width >= 1 and x - left < padded_width(slat) by {
+    cases pixels.size_of(format)
+  }
+
+  prove 0 <= y * width <= width * slats.height - width
+    and slats.contents(j).size == width * slats.height
+  columns_of_slat(slats, j)
+  prove every at in 0..width {
+    byte_at(row, slats.lefts[j] + at) == byte_at(slats.contents(j), y * width + at)
+  } by {
+    prove slats.index_at(slats.lefts[j] + at) == j
+  }
+
+  pixels.same_row(slat, row, slats.lefts[j], slats.contents(j), y * width, x - left)
+  pixels.same_pixel(format, row, 0, x, row, slats.lefts[j], x - left)
+}
+
+proof fn pixel_between_slats(
+  slats: Slats,
+  lefts: [Int],
+  slat_width: Int,
+  sheet: Header,
+  x: Int,
+  y: Int,
+) {
+  require are_slats_of(slats, lefts, slat_width, sheet),
+    is_slat_width(slat_width, sheet.format),
+    0 <= x < padded_width(sheet)
+  require every left in lefts {
+    left >= 0 and left % 8 == 0 and not (left <= x < left + slat_width)
+  }
+
+  spec row = row_of_slats(slats, sheet.format, y)
+  claim in_row(sheet.format, row, 0, x) == bare(sheet.format)
+
+  (first, size) = (first_byte(sheet.format, x), pixels.size_of(sheet.format))
+  pixels.pixel_is_in_its_row(sheet, x)
+  prove every at in first..first + size { slats.index_at(at) < 0 } by { cases size }
+  pixels.bare_pixel(sheet.format, row, 0, x)
+}
+
+spec fn is_bare_between(strip: [u8], height: Int, slats: Slats, format: Format) -> Bool {
+  height * slats.width <= strip.size and every y in 0..height {
+    every column in 0..slats.width {
+      slats.index_at(column) >= 0
+        or byte_at(strip, y * slats.width + column) == format.paper_byte(column)
+    }
+  }
+}
+
+proof fn strip_of_slats(
+  strip: [u8],
+  stale: [u8],
+  height: Int,
+  header: Header,
+  slats: Slats,
+  top: Int,
+) {
+  spec size = header.pixel_bytes()
+
+  require is_bare_between(stale, height, slats, header.format),
+    slats.width == header.row_bytes(),
+    header.extent.height <= height
+  require strip.size == stale.size, size <= strip.size, strip[size..] == stale[size..]
+  require every y in 0..header.extent.height {
+    every column in 0..slats.width {
+      at = y * slats.width + column
+      byte_at(strip[..size], at)
+        == if slats.index_at(column) >= 0 {
+          slats.byte(column, top + y)
+        } else {
+          byte_at(stale[..size], at)
+        }
+    }
+  }
+
+  claim is_bare_between(strip, height, slats, header.format)
+  claim every y in 0..header.extent.height {
+    rows_in(strip[..size], header)[y] == row_of_slats(slats, header.format, top + y)
   }
 }
