@@ -80,8 +80,23 @@ pub fn Draft.fill<E>(
 type Writer { file: read io.File, chunk_bytes: ByteCount, written: Size = 0, held: List<u8> = [] }
 
 fn Writer.add(edit self, piece: [u8]) {
+  spec start = old @written
+  spec bytes = old @held + piece
+  require @held.size < @chunk_bytes
+
+  // Each byte is written where it belongs, unless it's a zero or is held for later.
+  claim before io.File.write_at(_, at, data) { appears_at(bytes, data, at - start) }
+  claim if succeeds {
+    is_written(bytes, start, @written) and @held == bytes[@written - start..]
+  }
+
+  claim if succeeds { @held.size < @chunk_bytes }
+
   var rest = piece
   while not rest.is_empty() {
+    invariant is_written(bytes, start, @written) and @held + rest == bytes[@written - start..]
+    invariant @held.size < @chunk_bytes
+
     next = rest.first_items(@chunk_bytes - @held.size)
     rest = rest[next.size..]
     if next.size == @chunk_bytes {
@@ -97,12 +112,22 @@ fn Writer.add(edit self, piece: [u8]) {
   }
 }
 
+// Whether `bytes`, which belong at `start`, have all been written up to `end`, apart from zeros.
+spec fn is_written(bytes: [u8], start: Int, end: Int) -> Bool {
+  start <= end <= start + bytes.size and every i in start..end {
+    bytes[i - start] == 0
+      or any io.File.write_at(_, at, data) returned _ { at <= i < at + data.size }
+  }
+}
+
 // What's never written reads as zeros, so paper that has no ink costs the disk nothing.
 fn Writer.write_chunk(self, chunk: [u8]) {
   if has_nonzero(chunk) { @file.write_at(@written, chunk) }
 }
 
 simd fn has_nonzero(bytes: [u8]) -> Bool {
+  claim result == any byte in bytes { byte != 0 }
+
   for byte in bytes {
     if byte != 0 { return true }
   }
@@ -111,5 +136,11 @@ simd fn has_nonzero(bytes: [u8]) -> Bool {
 }
 
 fn Writer.end(self) {
+  // What's held is written, and the file gets its whole size even if it ends with a hole.
+  claim if succeeds and @held.is_empty() { io.File.resize(size: @written) returned _ }
+  claim if succeeds and not @held.is_empty() {
+    io.File.write_at(at: @written, data: @held) returned _
+  }
+
   if @held.is_empty() { @file.resize(@written) } else { @file.write_at(@written, @held) }
 }
