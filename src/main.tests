@@ -62,6 +62,29 @@ test "a layout that can't be made is refused, with the reason" with scenarios {
   })
 }
 
+test "each box is protected, wherever it is among the others" with scenarios {
+  with_pages(() => {
+    (safe, lost) = ("--protect 1:5x5+2+2", "--protect 3:5x5+2+2")
+    expect impose(8, "{safe} {safe}").exit_code == 0
+    expect impose(8, each("{safe} {lost}", "{lost} {safe}")).stderr
+      .contains("page 3 would lose 0.1 mm (1 px)")
+  })
+}
+
+// At 300 dpi, the margin is 59 pixels, the trim 35, and a sheet's thickness 1.18.
+test "the defaults are the README's" with scenarios {
+  scenarios.run(main, autostart: false, () => {
+    write_file("p", concat(["P4\n200 200\n", List.filled(25 * 200, u8(0))]))
+    pages = "--folds left{" p".repeat(16)}"
+    run = run_command("--sheet 352x270px {pages}")
+    expect run.stdout.contains("The book is 11.9 mm (141 px) wide and 16.9 mm (200 px) high.")
+    expect run.stdout.contains("Print at 300 dpi")
+      and run.stdout.contains("page 8   p, nudged 4 px")
+    expect run_command("--sheet 350x270px {pages}").stderr
+      .contains("(1 px) of protected content at the fore-edge")
+  })
+}
+
 test "an option that makes no sense is named" with scenarios {
   with_pages(() => {
     expect impose(7, "--blanks-after 8") == failure(2, "--blanks-after: there's no page 8")
@@ -79,6 +102,9 @@ test "a bad page is named" with scenarios {
     write_file("p5", "P4 8 1\nx")
     expect impose(8)
       == failure(2, "p5: it's 8x1 black and white, but the first page is 24x34 gray up to 255")
+    write_file("p5", concat(["P5\n24 34\n254\n", page(5).bytes(:gray8)]))
+    expect impose(8)
+      == failure(2, "p5: it's 24x34 gray up to 254, but the first page is 24x34 gray up to 255")
     write_file("p5", page_header + "abc")
     expect impose(8) == failure(2, "p5: it's cut short")
     write_file("p5", "GIF89a")

@@ -45,8 +45,19 @@ pub Length is FromText {
   }
 }
 
+// Whether the length is exactly this many specks. An amount counts ten-thousandths of its unit.
+pub spec fn Length.is_exactly(self, specks: Int, dpi: Int) -> Bool {
+  match @unit {
+    :px => specks * 10_000 == @amount.units * specks_per_pixel
+    :inch => specks * 10_000 == @amount.units * specks_per_pixel * dpi
+    :mm => specks * 10_000 * 254 == @amount.units * specks_per_pixel * dpi * 10
+  }
+}
+
 // The result is exact. It's none if the length is too great.
 pub fn Length.specks(self, dpi: Dpi) -> Specks? {
+  claim if result is some(specks) { @is_exactly(specks, dpi) }
+
   // An amount counts ten-thousandths, and an inch is 25.4 mm.
   scale = match @unit {
     :px => specks_per_pixel / 10_000

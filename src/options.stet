@@ -3,7 +3,7 @@ import cli
 import ./geometry { Extent, Pixels }
 import ./layout { Job }
 import ./measures { Dpi, FoldList, Length, PageBox, SheetSize, millimeters }
-import ./trimming { Design }
+import ./trimming { Design, specks_per_pixel }
 
 // Lays page bitmaps out on sheets that fold, nest and trim into a book. Lengths end in mm, in or
 // px.
@@ -41,6 +41,18 @@ pub type TooLong { pub readonly option: Text }
 
 // `bitmap` is the size of the pages' files.
 pub fn Options.job(self, bitmap: Extent) -> Job {
+  // Each length is its own option's, and no box is left out.
+  claim if succeeds {
+    @is_nearest(result.sheet.width, @sheet.width)
+      and @is_nearest(result.sheet.height, @sheet.height)
+      and @is_nearest(result.design.bleed, @bleed)
+      and @is_nearest(result.design.margin, @margin)
+      and @is_nearest(result.trim, @trim)
+      and @thickness.is_exactly(result.thickness, @dpi)
+  }
+
+  claim if succeeds { result.design.boxes == @protect.map(box => box.protected) }
+
   Job {
     sheet: Extent {
       width: @pixels(@sheet.width, "--sheet"),
@@ -58,6 +70,11 @@ pub fn Options.job(self, bitmap: Extent) -> Job {
     trim: @pixels(@trim, "--trim"),
     thickness: @thickness.specks(@dpi) else fail TooLong { option: "--thickness" },
   }
+}
+
+spec fn Options.is_nearest(self, pixels: Int, length: Length) -> Bool {
+  length.specks(@dpi) is some(specks)
+    and 2 * (pixels * specks_per_pixel - specks).abs() <= specks_per_pixel
 }
 
 fn Options.pixels(self, length: Length, option: Str) -> Pixels {
