@@ -24,6 +24,10 @@ fn Progress.drafted(self) -> List<Text> { @names }
 // The folder has to be new or empty. That way no sheet of an earlier layout is printed by mistake.
 // The guide is saved last, so it's only there if all the sheets are.
 pub fn write(folder: Path, layout: Layout, format: Format, pages: [Path], guide_text: Str) {
+  // Nothing is written until this run has had its turn, and has seen that the folder is empty.
+  claim before io.list_names(_) { io.lock returned _ }
+  claim before io.create_new(_, _) { last io.list_names(_) returned names and names.is_empty() }
+
   // The guide isn't begun until all the sheets are written, and their names are durable.
   claim before io.sync(_) { write_sheets returned _ }
   claim before save_guide(_, _) { io.sync(folder) returned _ }

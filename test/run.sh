@@ -28,6 +28,13 @@ expect_exit 0 impose --out sheets p1 p2 p3 p4
 printf 'P5\n4 1\n255\n2.3.' | cmp - sheets/sheet-1-front.pgm
 printf 'P5\n4 1\n255\n4.1.' | cmp - sheets/sheet-1-back.pgm
 
+# Bare paper is left as holes, before the pages and after them. The file is ten whole chunks, so it
+# ends with one.
+printf 'P4 8 1\n\377' > ink
+expect_exit 0 impose --sheet 24x218449px --out holes ink ink ink ink
+paper() { head -c $((3 * 109224)) /dev/zero; }
+{ printf 'P4\n24 218449\n'; paper; printf '\017\377\360'; paper; } | cmp - holes/sheet-1-front.pbm
+
 expect_exit 3 impose --out sheets p1 p2 p3 p4
 expect_text err 'sheets: '
 
