@@ -53,7 +53,5 @@ pub proof fn locate_row(rows: Rows, row: Int) {
   claim every at: Int {
     (rows.row_of(at) == row) == (0 <= at - rows.address(row) < rows.step.abs())
       and (rows.row_of(at) != row or rows.along(at) == at - rows.address(row))
-  } by {
-    locate(rows, at, row)
   }
 }

@@ -41,7 +41,6 @@ pub simd fn copy_row(edit target: [u8], to: Size, source: [u8], from: Size, coun
       }
   } by {
     if to + leading <= i < to + done {
-      prove bit_at(target, i) == bit_at(target[first_to..first_to + whole], i - 8 * first_to)
       prove bit_at(source, from + i - to) == bit_at(source[first_from..], shift + i - 8 * first_to)
     }
   }
@@ -62,11 +61,7 @@ inline fn copy_shifted(edit target: [u8], source: [u8], shift: Int) {
     target.copy_from(source[..target.size])
   } else {
     bytes = source[..target.size + 1]
-    for i in 0..target.size {
-      invariant every at in 0..8 * i { bit_at(target, at) == bit_at(source, shift + at) }
-
-      target[i] = shifted(bytes[i], bytes[i + 1], shift)
-    }
+    for i in 0..target.size { target[i] = shifted(bytes[i], bytes[i + 1], shift) }
   }
 }
 
@@ -130,15 +125,6 @@ pub fn reverse_rows(
 
   var reversed = List<u8>()
   for y in 0..height {
-    invariant every i in 0..8 * target.size {
-      bit_at(target, i)
-        == if to.covers(i, y, width) {
-          bit_at(source, from.address(to.row_of(i)) + width - 1 - to.along(i))
-        } else {
-          bit_at(old target, i)
-        }
-    }
-
     proof byte_pixels.locate_row(to, y)
     end = from.at(y) + width
     bytes = source[from.at(y) / 8..end.ceil_div(8)]
@@ -158,13 +144,7 @@ simd fn reverse_bytes_and_bits(edit target: [u8], source: [u8]) {
     bit_at(target, i) == bit_at(source, 8 * source.size - 1 - i)
   }
 
-  for i in 0..source.size {
-    invariant every at in 0..8 * i {
-      bit_at(target, at) == bit_at(source, 8 * source.size - 1 - at)
-    }
-
-    target[i] = reverse_bits(source[source.size - 1 - i])
-  }
+  for i in 0..source.size { target[i] = reverse_bits(source[source.size - 1 - i]) }
 }
 
 inline fn reverse_bits(byte: u8) -> u8 {
@@ -237,12 +217,6 @@ fn transpose_within_byte(
 
   if top == bottom { return }
   for x in 0..width {
-    invariant every i in 0..8 * target.size {
-      is_done = to.covers(i, x, bottom) and to.along(i) >= top
-      bit_at(target, i)
-        == if is_done { transposed(source, from, to, i) } else { bit_at(old target, i) }
-    }
-
     var column = [u8(0)]
     for y in top..bottom {
       invariant every k in 0..8 {
@@ -254,7 +228,6 @@ fn transpose_within_byte(
     }
 
     proof byte_pixels.locate_row(to, x)
-    proof whole_bytes_apart(to, x)
     copy_within_byte(edit target, to.at(x) + top, column, 0, bottom - top)
   }
 }
@@ -353,10 +326,6 @@ inline fn split_tile(edit planes: [u8; 8 * plane_bytes], source: [u8], from: Row
 
   Tile { left, right, top, groups } = tile
   bytes = from.moved(left, top).in_bytes()
-  prove every row in 0..8 * groups { 8 * bytes.address(row) == from.address(top + row) + left } by {
-    bytes_of_rows(from, left, top, row)
-  }
-
   split_into_planes(edit planes, source, bytes, (right - left).ceil_div(8), groups)
 }
 
@@ -416,7 +385,6 @@ inline fn copy_plane(
   count = (tile.right - first).ceil_div(8)
   eighths = Rows { start: (to.at(first) + tile.top) / 8, step: to.step }
   in_plane = Rows { start: plane * plane_bytes + skipped, step: tile_bytes }
-  proof whole_bytes_apart(to, first)
   prove every row in 0..count {
     8 * eighths.address(row) == to.address(first + 8 * row) + tile.top
   }
@@ -456,7 +424,6 @@ simd fn split_into_planes(
 
   var here = from.start
   for group in 0..groups {
-    invariant here == from.address(8 * group)
     invariant every x in 0..8 * count {
       every y in 0..8 * group {
         in_planes(planes, x, y) == bit_of(byte_at(source, from.address(y) + x / 8), x % 8)
@@ -534,14 +501,7 @@ inline fn store_words(edit bytes: [u8; 8 * plane_bytes], at: Int, words: [u64; l
     bytes[i] == if at <= i < at + tile_bytes { byte_of(words, i - at) } else { (old bytes)[i] }
   }
 
-  for lane in 0..lanes {
-    invariant every i in 0..bytes.size {
-      bytes[i] == if at <= i < at + 8 * lane { byte_of(words, i - at) } else { (old bytes)[i] }
-    }
-
-    bytes.store_le64(at + 8 * lane, words[lane])
-    proof word_has_its_bytes(bytes, at + 8 * lane)
-  }
+  for lane in 0..lanes { bytes.store_le64(at + 8 * lane, words[lane]) }
 }
 
 // What it returns after the first `count` bytes is never copied out.
@@ -569,7 +529,6 @@ inline fn load_words(bytes: [u8]) -> [u64; lanes] {
   for lane in 0..lanes {
     invariant every k in 0..8 * lane { byte_of(words, k) == bytes[k] }
 
-    proof word_has_its_bytes(bytes, 8 * lane)
     words[lane] = bytes.load_le64(8 * lane)
   }
 

@@ -151,13 +151,10 @@ simd fn transpose_pixels<size, count>(
   }
 
   for next_x in 0..width by count {
+    // The last tile in each direction overlaps the one before it, and writes the same bytes again.
     invariant every i in 0..target.size {
-      target[i]
-        == if to.covers(i, next_x, height * size) {
-          transposed(source, from, to, i, size)
-        } else {
-          (old target)[i]
-        }
+      is_done = to.covers(i, next_x, height * size)
+      target[i] == if is_done { transposed(source, from, to, i, size) } else { (old target)[i] }
     }
 
     x = min(next_x, width - count)
@@ -194,15 +191,6 @@ inline fn transpose_singly<size>(
   }
 
   for y in 0..height {
-    invariant every i in 0..target.size {
-      target[i]
-        == if to.covers(i, width, y * size) {
-          transposed(source, from, to, i, size)
-        } else {
-          (old target)[i]
-        }
-    }
-
     for x in 0..width {
       invariant every i in 0..target.size {
         is_done = to.covers(i, width, y * size) or to.covers(i, x, (y + 1) * size)

@@ -95,7 +95,6 @@ fn Writer.add(edit self, piece: [u8]) {
   var rest = piece
   while not rest.is_empty() {
     invariant is_written(bytes, start, @written) and @held + rest == bytes[@written - start..]
-    invariant @held.size < @chunk_bytes
 
     next = rest.first_items(@chunk_bytes - @held.size)
     rest = rest[next.size..]

@@ -60,9 +60,6 @@ pub proof fn same_pixel(
 ) {
   require same_bytes(format, a, a_start, a_x, b, b_start, b_x)
   claim in_row(format, a, a_start, a_x) == in_row(format, b, b_start, b_x)
-
-  unfold in_row(format, a, a_start, a_x)
-  unfold in_row(format, b, b_start, b_x)
 }
 
 pub spec fn bare(format: Format) -> [u8] {
@@ -86,9 +83,7 @@ pub proof fn bare_pixel(format: Format, bytes: [u8], start: Int, x: Int) {
 
   claim in_row(format, bytes, start, x) == bare(format)
 
-  unfold in_row(format, bytes, start, x)
   unfold bare(format)
-  cases size_of(format)
 }
 
 pub spec fn lies_in(area: Rect, header: Header) -> Bool {
@@ -113,14 +108,4 @@ pub proof fn same_row(header: Header, a: [u8], a_start: Int, b: [u8], b_start: I
   require a_start >= 0, b_start >= 0, 0 <= x < padded_width(header)
   require every at in 0..header.row_bytes() { byte_at(a, a_start + at) == byte_at(b, b_start + at) }
   claim in_row(header.format, a, a_start, x) == in_row(header.format, b, b_start, x)
-
-  pixel_is_in_its_row(header, x)
-  same_pixel(header.format, a, a_start, x, b, b_start, x)
-}
-
-pub proof fn pixel_is_in_its_row(header: Header, x: Int) {
-  require 0 <= x < padded_width(header)
-  claim 0 <= first_byte(header.format, x) <= header.row_bytes() - size_of(header.format)
-
-  cases size_of(header.format)
 }

@@ -43,8 +43,6 @@ pub fn clear_around(edit canvas: [u8], header: Header, areas: [Rect]) {
     prove every y in 0..header.extent.height { row_is_clear(canvas, header, areas, y) }
   } else {
     for y in 0..header.extent.height {
-      invariant every done in 0..y { row_is_clear(canvas, header, areas, done) }
-
       clear_row(edit canvas[y * row_bytes..(y + 1) * row_bytes], header, areas, y, paper)
     }
   }
@@ -94,11 +92,7 @@ fn fill_with(edit bytes: [u8], sample: [u8]) {
     bytes.fill(sample[0])
   } else {
     pair = sample.load_le16(0)
-    for i in 0..bytes.size / 2 {
-      invariant every at in 0..2 * i { bytes[at] == sample[at % 2] }
-
-      bytes.store_le16(2 * i, pair)
-    }
+    for i in 0..bytes.size / 2 { bytes.store_le16(2 * i, pair) }
   }
 }
 

@@ -15,7 +15,7 @@ import ./layout { Layout, Side }
 import ./netpbm { Format, Header }
 import ./pixels { bare, first_byte, in_row, padded_width, pixel }
 import ./raster
-import ./slats { Slats, columns_of_slat, make_room }
+import ./slats { Slats, make_room }
 
 // How the work is divided, which never changes the image.
 pub data Sizes {
@@ -78,25 +78,10 @@ pub fn Renderer.draw_side<E>(
     pages = pages_in_row(@layout, sheet, side, row)
     panel = @layout.panel(sheet, side, Cell { column: 0, row })
     band = Rect { ..panel.area, left: 0, right: @layout.job.sheet.width }
-    spec before = @sent
     if pages.is_empty() or not panel.head.is_side() {
       @draw_in_strips(band, pages, read_rows, add)
     } else {
       @draw_sideways(band, pages, read_rows, add)
-    }
-
-    prove every bitmaps: Bitmaps {
-      if reads_agree(bitmaps, page_header(layout, format)) {
-        every done in 0..row + 1 { has_band(@sent, layout, format, sheet, side, done, bitmaps) }
-      }
-    } by {
-      if reads_agree(bitmaps, page_header(layout, format)) {
-        prove every done in 0..row {
-          has_band(@sent, layout, format, sheet, side, done, bitmaps)
-        } by {
-          bands_stay(before, @sent, layout, format, sheet, side, done, bitmaps)
-        }
-      }
     }
   }
 }
@@ -132,7 +117,6 @@ fn pages_in_row(layout: Layout, sheet: Int, side: Side, row: Int) -> List<Placed
 
   var pages = List<PlacedPage>()
   for column in 0..layout.grid().columns {
-    invariant are_in_a_row(pages, layout.job.design.bitmap) and are_inside(pages, band)
     invariant end_by(pages, layout.crease_before(side, column))
 
     panel = layout.panel(sheet, side, Cell { column, row })
@@ -305,6 +289,7 @@ fn Renderer.draw_by_slats<E>(
   @send_slats(area, add)
 }
 
+// Draws an area on slats that are `slat_width` pixels wide, wherever it has part of a page.
 fn draw_slats<E>(
   edit slats: Slats,
   area: Rect,
@@ -339,7 +324,6 @@ fn draw_slats<E>(
   )
   proof slats_are_in_order(slats, lefts, slat_width, pages, sheet)
   for index, left in lefts {
-    invariant are_slats_of(slats, lefts, slat_width, sheet)
     invariant every bitmaps: Bitmaps {
       if reads_agree(bitmaps, page) {
         every done in 0..index {
@@ -401,6 +385,7 @@ fn draw_slat<E>(
   draw(edit slats.slat(index), area, pages, page, edit page_rows, read_rows)
 }
 
+// Sends the area that the slats have, a strip at a time.
 fn Renderer.send_slats<E>(edit self, area: Rect, add: fn([u8]) fails E) {
   spec header = header_for(area, page_header(old @layout, old @format))
   proved require is_next(area, @sent, @layout) and area.top < area.bottom
@@ -429,7 +414,7 @@ fn Renderer.send_slats<E>(edit self, area: Rect, add: fn([u8]) fails E) {
 
     invariant is_bare_between(@strip, height, @slats, @format)
 
-    spec (before, stale) = (@sent, @strip)
+    spec stale = @strip
     edit canvas = @strip[..strip.height() * row_bytes]
     @slats.copy_rows(edit canvas, strip.top - area.top)
     send(canvas, proof_only(header_for(strip, header)), edit @sent, add)
@@ -450,16 +435,7 @@ fn slats_under(pages: [PlacedPage], slat_width: Int) -> List<Int> {
   claim are_under(result, slat_width, pages)
 
   var lefts = List<Int>(), covered = 0
-  for done, placed in pages {
-    spec reached = if done == 0 { 0 } else { pages[done - 1].placement.target.right }
-
-    invariant are_apart(lefts, slat_width, covered) and every left in lefts { left < reached }
-    invariant every i in 0..done {
-      cover(lefts, slat_width, pages[i].placement.target.left, pages[i].placement.target.right)
-    }
-
-    invariant cover(lefts, slat_width, reached, covered)
-
+  for placed in pages {
     target = placed.placement.target
     covered = max(covered, target.left / slat_width * slat_width)
     spec earlier = lefts
@@ -493,7 +469,6 @@ fn parts_in(area: Rect, pages: [PlacedPage], page: Header) -> List<PlacedPage> {
 
   var parts = List<PlacedPage>()
   for done, placed in pages {
-    invariant are_in_a_row(parts, page.extent)
     invariant every part in parts {
       part.placement.target.right <= area.right - area.left
         and part.placement.target.bottom <= area.bottom - area.top
@@ -541,7 +516,6 @@ fn draw<E>(
       }
     }
 
-    spec before = canvas
     draw_part(edit canvas, header, part, page, edit page_rows, read_rows)
     prove every bitmaps: Bitmaps {
       if reads_agree(bitmaps, page) {
@@ -551,6 +525,7 @@ fn draw<E>(
   }
 }
 
+// Reads just the rows that the part needs, and puts it on the canvas.
 fn draw_part<E>(
   edit canvas: [u8],
   header: Header,
@@ -577,7 +552,6 @@ fn draw_part<E>(
     if reads_agree(bitmaps, page) { has_part(canvas, old canvas, header, part, page, bitmaps) }
   } by {
     if reads_agree(bitmaps, page) {
-      prove appears_at(bitmap_of(bitmaps, part.page), rows, source.top * page.row_bytes())
       block_has_its_pixels(bitmap_of(bitmaps, part.page), page, rows, block, source.top)
     }
   }

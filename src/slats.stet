@@ -2,8 +2,6 @@
 //
 // It's written a slat at a time and read a strip of rows at a time, and both use main memory in
 // long runs. Stored as one bitmap, it would be written a cache line here and a cache line there.
-part proofs/slats
-
 import ./byte_pixels { Rows, byte_at }
 
 // A slat's rows are a whole number of these, unless the bitmap's right edge cuts them short.
@@ -99,16 +97,8 @@ pub simd fn Slats.copy_rows(self, edit strip: [u8], top: Size) {
   (width, slat_width) = (@width, @slat_width)
   row_count = strip.size / width
   whole = @lefts.partition_point(left => left + slat_width <= width)
-  prove every j, left in @lefts { (j < whole) == (left + slat_width <= width) }
   prove every i in 0..strip.size { 0 <= rows.row_of(i) < row_count }
   for first in 0..whole by slats_at_once {
-    invariant every i in 0..strip.size {
-      (at_y, column) = (rows.row_of(i), rows.along(i))
-      index = @index_at(column)
-      strip[i]
-        == if index >= 0 and (index < first) { @byte(column, top + at_y) } else { (old strip)[i] }
-    }
-
     end = min(first + slats_at_once, whole)
     for y in 0..row_count {
       invariant every i in 0..strip.size {
@@ -129,11 +119,6 @@ pub simd fn Slats.copy_rows(self, edit strip: [u8], top: Size) {
 
   if @lefts.get(whole) is some(left) {
     (last, rest) = (@slat(whole), width - left)
-    proof columns_of_slat(self, whole)
-    prove whole == @lefts.size - 1 by {
-      if whole + 1 < @lefts.size { prove left + slat_width <= @lefts[whole + 1] }
-    }
-
     for y in 0..row_count {
       invariant every i in 0..strip.size {
         (at_y, column) = (rows.row_of(i), rows.along(i))
@@ -164,12 +149,6 @@ inline fn Slats.copy_row(self, edit row: [u8], y: Int, first: Int, end: Int) {
   slat_bytes = slat_width * @height
   ahead = slats_at_once * slat_bytes
   for x in 0..slat_width by vector_bytes {
-    invariant every column, byte in row {
-      index = @index_at(column)
-      is_done = first <= index < end and column < @left_of(index) + x
-      byte == if is_done { @byte(column, y) } else { (old row)[column] }
-    }
-
     prove x % vector_bytes == 0
       and slat_width % vector_bytes == 0
       and x + vector_bytes <= slat_width
@@ -181,13 +160,6 @@ inline fn Slats.copy_row(self, edit row: [u8], y: Int, first: Int, end: Int) {
         reach = if index < first + count { x + vector_bytes } else { x }
         is_done = first <= index < end and column < @left_of(index) + reach
         byte == if is_done { @byte(column, y) } else { (old row)[column] }
-      }
-
-      proof columns_of_slat(self, first + count)
-      prove left == @left_of(first + count)
-      prove every column in left + x..left + x + vector_bytes {
-        @index_at(column) == first + count
-          and @byte(column, y) == byte_at(bytes, from + column - left - x)
       }
 
       bytes.prefetch(from + ahead)

@@ -99,8 +99,8 @@ def check(folder, header, max_value, bits, dpi, page_count, sheet_size, folds):
                 nudge = pixels(0.1 * (min(index, page_count - 1 - index) // 2))
                 area = (xs[i], ys[j], xs[i + 1], ys[j + 1])
                 page = Image(paths[index], w, h, bits)
-                is_recto = index % 2 == 0
-                check_panel(sheet, area, arrow, page, is_recto, nudge, bleed, width, height, head_cut)
+                sizes = bleed, width, height, head_cut
+                check_panel(sheet, area, arrow, page, index % 2 == 0, nudge, *sizes)
                 seen.append(index)
     assert sorted(seen) == list(range(page_count))
 

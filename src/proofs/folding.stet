@@ -29,11 +29,6 @@ proof fn opening_makes_the_grid(packet: Packet, folds: [Edge], layers: Int) {
   if not folds.is_empty() { opening_makes_the_grid(packet, folds[1..], 2 * layers) }
 }
 
-proof fn unfolding_stays_inside(dot: Dot, packet: Packet, edge: Edge) {
-  require packet.has(dot), packet.layers % 2 == 0
-  claim packet.unfolded(edge).has(dot.unfolded(packet, edge))
-}
-
 proof fn opening_stays_inside(dot: Dot, packet: Packet, folds: [Edge], layers: Int) {
   require folds.size <= max_folds, packet.layers == layers * leaf_count(folds), packet.has(dot)
   claim packet.opened(folds).has(dot.opened(packet, folds))
@@ -41,7 +36,6 @@ proof fn opening_stays_inside(dot: Dot, packet: Packet, folds: [Edge], layers: I
   if not folds.is_empty() {
     opening_makes_the_grid(packet, folds[1..], 2 * layers)
     opening_stays_inside(dot, packet, folds[1..], 2 * layers)
-    unfolding_stays_inside(dot.opened(packet, folds[1..]), packet.opened(folds[1..]), folds[0])
   }
 }
 

@@ -134,15 +134,7 @@ proof fn addresses_follow_placement(
   if target.has(x, y) {
     column = x - target.left
     prove to.row_of(at) == row and to.along(at) == column * size + k
-    prove to.along(at) / size == column and to.along(at) % size == k by { cases size }
-    prove from.address(if head.is_side() { column } else { row })
-        == shown.y * from_step + placement.source.left * size by {
-      cases head
-    }
-
-    cases head
-  } else {
-    cases size
+    prove to.along(at) / size == column and to.along(at) % size == k
   }
 }
 
@@ -197,8 +189,6 @@ proof fn pixels_follow_addresses(
   claim is_placed(header, canvas, before, page_header, page, placement, x, y)
 
   shown = placement.shown_at(x, y)
-  prove padded_width(header) * size == to_step
-  prove (x + 1) * size <= to_step and placement.target.right * size <= to_step
   prove 0 <= y * to_step <= units_in_byte(format) * canvas.size - to_step
   addresses_follow_placement(placement, to, to_step, from, from_step, size, x, y, 0)
   prove every k in 0..size {
@@ -240,12 +230,4 @@ spec fn is_bare_or_in(canvas: [u8], header: Header, areas: [Rect], x: Int, y: In
 proof fn clear_bytes_are_bare(canvas: [u8], header: Header, areas: [Rect], x: Int, y: Int) {
   require row_is_clear(canvas, header, areas, y), y >= 0, 0 <= x < padded_width(header)
   claim is_bare_or_in(canvas, header, areas, x, y)
-
-  (format, size) = (header.format, pixels.size_of(header.format))
-  if not (any area in areas { area.has(x, y) }) {
-    first = pixels.first_byte(format, x)
-    prove 0 <= first and first + size <= header.row_bytes() by { cases size }
-    prove every at in first..first + size { not is_all_in(at, y, areas, format) } by { cases size }
-    pixels.bare_pixel(format, canvas, y * header.row_bytes(), x)
-  }
 }

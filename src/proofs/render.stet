@@ -133,10 +133,6 @@ proof fn block_has_its_pixels(bitmap: [u8], page: Header, rows: [u8], block: Hea
   require rows.size == block.pixel_bytes(), appears_at(bitmap, rows, top * page.row_bytes())
   claim every y in 0..block.extent.height {
     every x in 0..page.extent.width { pixel(block, rows, x, y) == pixel(page, bitmap, x, top + y) }
-  } by {
-    size = page.row_bytes()
-    prove 0 <= y * size <= rows.size - size
-    pixels.same_row(page, rows, y * size, bitmap, (top + y) * size, x)
   }
 }
 
@@ -196,23 +192,6 @@ proof fn row_of_strip(
   } by {
     pixels.same_row(header, row, 0, canvas, y * header.row_bytes(), x)
   }
-
-  unfold is_row(row, strip.top + y, strip.right, pages, page, bitmaps)
-}
-
-proof fn bands_stay(
-  before: [List<u8>],
-  sent: [List<u8>],
-  layout: Layout,
-  format: Format,
-  sheet: Int,
-  side: Side,
-  row: Int,
-  bitmaps: Bitmaps,
-) {
-  require 0 <= sheet < layout.book.sheet_count, 0 <= row < layout.grid().rows
-  require before.is_prefix_of(sent), has_band(before, layout, format, sheet, side, row, bitmaps)
-  claim has_band(sent, layout, format, sheet, side, row, bitmaps)
 }
 
 spec fn is_slat_width(slat_width: Int, format: Format) -> Bool {
@@ -267,8 +246,6 @@ proof fn slats_are_in_order(
   require are_slats_of(slats, lefts, slat_width, sheet), is_slat_width(slat_width, sheet.format)
   require are_under(lefts, slat_width, pages), end_by(pages, sheet.extent.width)
   claim slats.are_in_order() and every left in lefts { left < sheet.extent.width }
-
-  cases pixels.size_of(sheet.format)
 }
 
 spec fn slat_is_drawn(
@@ -333,12 +310,9 @@ proof fn slats_make_rows(
     if lefts.find_where(left => left <= x < left + slat_width) is some(j) {
       pixel_in_slat(slats, lefts, slat_width, area, pages, page, bitmaps, j, x, y)
     } else {
-      prove origin(pages, x, area.top + y) is none
       pixel_between_slats(slats, lefts, slat_width, sheet, x, y)
     }
   }
-
-  unfold is_row(row, area.top + y, area.right, pages, page, bitmaps)
 }
 
 proof fn pixel_in_slat(
@@ -369,18 +343,10 @@ proof fn pixel_in_slat(
 
   (format, left, width) = (page.format, lefts[j], slats.width_of(j))
   slat = header_for(Rect { ..area, left, right: min(left + slat_width, area.right) }, page)
-  prove slat.row_bytes() == width >= 1 and x - left < padded_width(slat) by {
-    cases pixels.size_of(format)
-  }
+  prove slat.row_bytes() == width >= 1 and x - left < padded_width(slat)
 
   prove 0 <= y * width <= width * slats.height - width
     and slats.contents(j).size == width * slats.height
-  columns_of_slat(slats, j)
-  prove every at in 0..width {
-    byte_at(row, slats.lefts[j] + at) == byte_at(slats.contents(j), y * width + at)
-  } by {
-    prove slats.index_at(slats.lefts[j] + at) == j
-  }
 
   pixels.same_row(slat, row, slats.lefts[j], slats.contents(j), y * width, x - left)
   pixels.same_pixel(format, row, 0, x, row, slats.lefts[j], x - left)
@@ -404,9 +370,6 @@ proof fn pixel_between_slats(
   spec row = row_of_slats(slats, sheet.format, y)
   claim in_row(sheet.format, row, 0, x) == bare(sheet.format)
 
-  (first, size) = (first_byte(sheet.format, x), pixels.size_of(sheet.format))
-  pixels.pixel_is_in_its_row(sheet, x)
-  prove every at in first..first + size { slats.index_at(at) < 0 } by { cases size }
   pixels.bare_pixel(sheet.format, row, 0, x)
 }
 
