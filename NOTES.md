@@ -6,6 +6,7 @@ SPEC.md is a short brief, so these were decided here.
 - **Where are blanks allowed?** Nowhere, unless the organizer names the page that they follow.
 - **Which folds are there?** Each fold halves the packet, and the last one is the spine. There are no folds in thirds.
 - **Which bitmaps?** Netpbm files, all of one size and kind. The sheets are of the same kind, so no color is converted.
+- **Does part of a pixel count as lost?** No. Rules 4 and 5 are about whole pixels. A real crease can fall inside one, and so can the edge of a nudged leaf, so on exact paper the knife or the spine may take up to a pixel and a half of what's protected right at the limit.
 
 ## Rules that must always hold
 1. If I follow the guide, my book has every page once, upright and in order.
@@ -22,7 +23,7 @@ SPEC.md is a short brief, so these were decided here.
 - The strip of a page that its nudge pushes past the spine isn't printed, and neither is the bleed on that side.
 - Where a fold closes an edge, enough is cut off to open it, even if `--trim` is less. That's the first whole pixel past the thickness of a quarter of a sheet's leaves, whichever fold it is.
 - The blanks are all together, and `--blanks-after 0` puts them first. An odd number of them moves each later page to the other side of its leaf. Options and messages count only the given pages.
-- Lengths and nudges are rounded to the nearest pixel, and creases down to a whole one, so a page can be up to a pixel from where exact paper would have it. A thickness isn't rounded.
+- Lengths and nudges are rounded to the nearest pixel, and creases down to a whole one. So a page's head is less than a pixel from where exact paper would have it, and so is its spine edge, apart from the half pixel that its nudge may be rounded by. A thickness isn't rounded.
 - There can be up to 12 folds, and up to 16,777,216 pixels in a length.
 - A page has to be an ordinary file with exactly one image. A PAM file may also be gray or RGB, and then the sheets are PGM or PPM.
 - A page is read a few rows at a time, so it mustn't be edited in place during a run. If its file is replaced, the sheet has one version of it, or the run fails.

@@ -40,18 +40,27 @@ Each of these catalogs has about 2 GB of pages, which were already in the system
 Each core draws one side of a sheet at a time. If the pages lie on their sides, it holds one row of them. To use less memory, set `STET_CORES` to fewer cores.
 
 ## What's proved
-- No two panels are given the same place in the book, for any folds and any number of sheets. Each page has one place, and the places are in the pages' order.
-- Blanks are only where they were allowed, and are fewer than a sheet's worth.
-- In any layout that's accepted, all protected content is inside the part of its page that's worked out to be kept. Each of the bitmap's pixels in that part is assigned to the sheet, with no scaling and inside its own panel.
-- No file can crash the parser of headers.
+These hold for every job, in any call that doesn't crash. The numbers are those of the rules in NOTES.md.
+
+- **Order (1).** Folding, nesting and reading the sheets gives each panel once, upright and in its place in the book, for any folds and any number of sheets. Each page has one place, and the places are in the pages' order. The proof is about the model of paper in src/bindery.stet. That the guide's words describe the same folds, turn and cuts is only tested.
+- **Blanks (2)** are only where they were allowed, and are fewer than a sheet's worth.
+- **Pixels (3).** Each row of a side is the plain version's, in src/plain_sides.stet. Every pixel is the page's pixel that belongs there, unchanged, or else bare paper. That covers the vector code for every kind of page, any division into strips and slats, and anything that the buffers held before. It supposes that the rows which are read are the page's, and it ends where the rows are handed to the writer.
+- **Protected content (4).** A job that can be bound at all is accepted just when nothing protected is lost, as src/job_rules.stet defines it, with any boxes and any trim. Each protected pixel is then printed on its panel, between the spine and the knife. A page that's said to lose content does. Each length and box of the job is its own option's.
+- **Position (5).** Each page is nudged by the paper around it, to the nearest pixel. It starts at its panel's spine, with its head at the guide's cut, so all pages are cut at the same place. It stays inside its panel, and panels don't overlap. A panel's edges are less than a pixel from the real creases.
+- **Files (6).** The program makes no call that replaces a file. It creates none until it has locked the folder and found it empty. A file is synced before it gets its name, and the guide is begun only after the sheets are written and the folder is synced. A short read of a page is a failure. Of each piece that the writer is given, every byte is written at its place, held for the next write, or a zero.
+- **Crashes.** No file can crash the parser of headers. Placing a page and clearing around it never go outside their buffers, or crash in any other way, once their arguments have passed the checks below.
+
+## What's checked as it runs
+- That a part of a page and its place fit their bitmaps, and that the buffers have the right sizes, on each call of `raster.place` and `raster.clear_around`.
+- The indexes of the slats, the strips and the writer, and overflow in the layout's arithmetic. A slip there would stop the run.
 
 ## What's only tested
-- That real folding puts each panel in that place and upright, and that the knife keeps that part. A model of paper folds, nests and cuts the printed pixels, for every sequence of up to four folds and some longer ones, and also by reading the guide's own words.
-- How the options become the protected area and the size of the nudge, and that a job which loses nothing isn't refused.
-- That the vector code moves pixels just as a plain version does, however a sheet is divided into strips and slats. test/full_size.py checks that on the built program too.
-- That nothing is overwritten, and that a folder with a guide is complete, when the disk fails or two runs share the folder. A sheet that has its name is whole, even after a power cut.
-
-The pixel code's indexes are checked as it runs.
+- That following the guide's own words gives the book. A second model of paper folds, nests and cuts the printed pixels. It also does that without the guide, for every sequence of up to four folds and some longer ones, and for generated jobs with boxes and small trims.
+- Reading the options' text, their defaults, and the wording and amounts in messages.
+- What a header says, and how many bytes a pixel and a row take, which the proofs take from the code.
+- The path between the files and the drawing: that the rows come from the right place in the right page, and that a side's header and all its rows reach the file with its name, with zeros in the holes. test/full_size.py checks that on the built program, for every kind of page, and test/run.sh checks real holes.
+- What's on the disk after a power cut, a kill or a failure, at each point of a run. A folder with a guide is complete, a sheet that has its name is whole, and a run that fails removes what it wrote.
+- That a page which is cut short during a run is never printed in part, that a file which turns up in the folder is left alone, and that two runs never mix their sheets. On a disk that has neither hard links nor a rename that refuses a taken name, a file that arrives at the very moment of a rename could still be replaced.
 
 ## The source
 | In src/ | Job |
@@ -60,3 +69,5 @@ The pixel code's indexes are checked as it runs.
 | byte_pixels, bit_pixels, raster, slats, render | Vector transposes, reversals and shifts, and drawing sheets with them |
 | guide, netpbm, measures | The text and formats that go in and out |
 | main, options, page_files, output, drafts | The command and its files |
+| bindery, job_rules, pixels, plain_sides | The models that the claims are about, which aren't built into the program |
+| addresses, proofs/ | The words and lemmas that the proofs need on the way |
