@@ -1,4 +1,5 @@
 // These tests run the real main on a simulated machine.
+import io
 import sim
 import server/scenarios {
   CommandResult, check_concurrent, main_host, power_loss, read_file, read_file_bytes, run_command,
@@ -340,6 +341,25 @@ test "a file that I put in the folder during a run is neither overwritten nor re
     } else {
       expect run.exit_code == 3 and files_in("out").keys() == [name]
     }
+  })
+}
+
+test "if I remove the folder and start again, the first run leaves the new sheets alone"
+    with scenarios {
+  operation = each(1..=max_operations)
+  with_pages(() => {
+    whole = whole_output()
+    (_, second) = sim.pause_at_file_operation(
+      operation,
+      1m,
+      () => impose(14, "{to_folder} --folds bottom,left"),
+      _ => {
+        main_host().run_function(() => io.remove_tree("out"))
+        impose(14, to_folder)
+      },
+    )
+
+    if second is some(run) { expect run.exit_code == 0 and files_in("out") == whole }
   })
 }
 
