@@ -12,17 +12,18 @@ import ./output
 import ./page_files
 
 // No call that could replace a file is made, and the only files that are open for writing are new.
+// None is changed by its path, which may lead to another folder by then.
 claim never uses files except [
   files.read,
-  io.make_folders,
-  io.lock,
-  io.create_new,
+  io.Folder.open_or_create,
+  io.Folder.lock,
+  io.Folder.create_new,
   io.File.write_at,
   io.File.resize,
   io.File.sync,
-  io.sync,
-  io.rename_new,
-  io.remove,
+  io.Folder.sync,
+  io.Folder.rename_new,
+  io.Folder.remove,
 ]
 
 const refused: u8 = 1
