@@ -7,28 +7,28 @@ import queue
 import tasks
 
 // A file that only gets its name once all of it is durable.
-pub type Draft { file: io.File, folder: Path, name: Text }
+pub type Draft { file: io.File, folder: read io.Folder, name: Text }
 
 // Returns what a file is called until it's finished.
 fn draft_name(name: Str) -> Text { "{name}.part" }
 
-pub fn Draft.new(folder: Path, name: Str) -> Draft {
-  Draft { file: io.create_new("{folder}/{draft_name(name)}", replacing: none), folder, name }
+pub fn Draft.new(folder: io.Folder, name: Str) -> Draft {
+  Draft { file: folder.create_new(draft_name(name), replacing: none), folder, name }
 }
 
 // Fails if the name has been taken meanwhile. The name isn't durable until its folder is synced.
 pub fn Draft.finish(self) {
-  claim before io.rename_new(_, _, _) { io.File.sync returned _ }
+  claim before io.Folder.rename_new(_) { io.File.sync returned _ }
 
   @file.sync()
-  io.rename_new("{@folder}/{draft_name(@name)}", "{@folder}/{@name}", durable: false)
+  @folder.rename_new(draft_name(@name), @name, durable: false)
 }
 
 // Removes a file that this run began as a draft. If it's still one, then any file that has its
 // final name is somebody else's.
-pub fn remove(folder: Path, name: Str) {
-  unfinished: Path = "{folder}/{draft_name(name)}"
-  if io.exists(unfinished) { io.remove(unfinished) } else { io.remove("{folder}/{name}") }
+pub fn remove(folder: io.Folder, name: Str) {
+  unfinished = draft_name(name)
+  if folder.exists(unfinished) { folder.remove(unfinished) } else { folder.remove(name) }
 }
 
 // `chunk_bytes` is the size of a write. The system caches a file most cheaply if writes are

@@ -5,15 +5,16 @@ with Fs, Disk, FileInfo, FileControl = FakeDisk.new()
 
 // Writes the files a and b, one behind the other, with the same contents.
 fn write_two(pieces: [List<u8>], pace: Pace) {
+  folder = io.Folder.open_to_edit(".")
   var previous: Draft? = none
   for name in ["a", "b"] {
-    draft = Draft(".", name)
+    draft = Draft(folder, name)
     draft.fill(previous, pace: pace, add => for piece in pieces { add(piece) })
     previous = draft
   }
 
   if previous is some(draft) { draft.finish() }
-  io.sync(".")
+  folder.sync()
 }
 
 type Few = Int where 1 <= it <= 9

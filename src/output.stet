@@ -23,19 +23,22 @@ fn Progress.drafted(self) -> List<Text> { @names }
 
 // The folder has to be new or empty. That way no sheet of an earlier layout is printed by mistake.
 // The guide is saved last, so it's only there if all the sheets are.
-pub fn write(folder: Path, layout: Layout, format: Format, pages: [Path], guide_text: Str) {
+pub fn write(path: Path, layout: Layout, format: Format, pages: [Path], guide_text: Str) {
   // Nothing is written until this run has had its turn, and has seen that the folder is empty.
-  claim before io.list_names(_) { io.lock returned _ }
-  claim before io.create_new(_, _) { last io.list_names(_) returned names and names.is_empty() }
+  claim io.Folder.open_or_create.calls.size <= 1
+  claim before io.Folder.list_names(_) { io.Folder.lock returned _ }
+  claim before io.Folder.create_new(_) {
+    last io.Folder.list_names(path: "") returned names and names.is_empty()
+  }
 
   // The guide isn't begun until all the sheets are written, and their names are durable.
-  claim before io.sync(_) { write_sheets returned _ }
-  claim before save_guide(_, _) { io.sync(folder) returned _ }
+  claim before io.Folder.sync(_) { write_sheets returned _ }
+  claim before save_guide(_, _) { io.Folder.sync(path: "") returned _ }
   claim if succeeds { save_guide returned _ }
 
-  io.make_folders(folder)
-  _lock = io.lock("{folder}/")
-  if not io.list_names(folder).is_empty() { fail io.error(folder, :not_empty) }
+  folder = io.Folder.open_or_create(path)
+  _lock = folder.lock()
+  if not folder.list_names().is_empty() { fail io.error(path, :not_empty) }
 
   images = List.filled_by(2 * layout.book.sheet_count, index => {
     (sheet, side) = (index / 2, Side.all[index % 2])
@@ -45,7 +48,7 @@ pub fn write(folder: Path, layout: Layout, format: Format, pages: [Path], guide_
   with Work = Progress { left: images.reversed() } {
     {
       write_sheets(folder, layout, format, pages)
-      io.sync(folder)
+      folder.sync()
       save_guide(folder, guide_text)
     } catch failure {
       // Take back all that this run wrote, so that the command can be run again.
@@ -56,28 +59,28 @@ pub fn write(folder: Path, layout: Layout, format: Format, pages: [Path], guide_
   }
 }
 
-fn write_sheets(folder: Path, layout: Layout, format: Format, pages: [Path]) {
+fn write_sheets(folder: io.Folder, layout: Layout, format: Format, pages: [Path]) {
   cores.each(
     min(cores.count(), min(2 * layout.book.sheet_count, 256)),
     _ => write_images(folder, layout, format, pages),
   )
 }
 
-fn save_guide(folder: Path, text: Str) {
+fn save_guide(folder: io.Folder, text: Str) {
   draft = start_draft(folder, guide.file_name)
   draft.fill(none, add => add(text))
   draft.finish()
-  io.sync(folder)
+  folder.sync()
 }
 
-fn start_draft(folder: Path, name: Str) -> Draft {
+fn start_draft(folder: io.Folder, name: Str) -> Draft {
   draft = Draft(folder, name)
   Work.note_draft(name)
   draft
 }
 
 // One core's share. Writes to one file would wait for each other, so it takes whole images.
-fn write_images(folder: Path, layout: Layout, format: Format, pages: [Path]) {
+fn write_images(folder: io.Folder, layout: Layout, format: Format, pages: [Path]) {
   var renderer = Renderer(layout, format), previous: Draft? = none
   while Work.next_image() is some(image) {
     var reader = page_files.Reader(pages, Header { format, extent: layout.job.design.bitmap })
@@ -99,6 +102,6 @@ fn write_images(folder: Path, layout: Layout, format: Format, pages: [Path]) {
 }
 
 // The guide is the latest, and goes first, so that it's never there without its sheets.
-fn remove_output(folder: Path) {
+fn remove_output(folder: io.Folder) {
   for name in reverse Work.drafted() { drafts.remove(folder, name) }
 }
