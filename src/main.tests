@@ -293,6 +293,23 @@ test "a run that fails removes all that it wrote, and can be repeated" with scen
   })
 }
 
+// There a rename is a new link and then a removal, so a failure can leave a file with both names.
+test "on a disk like NFS, two failures in a row never leave a guide without its sheets"
+    with scenarios {
+  (changes, last) = (each(0..=max_changes + 10), max_changes + 10)
+  with_pages(() => {
+    whole = whole_output()
+    main_host().edit_disk(disk => {
+      disk.supports_new_renames = false
+      disk.failing_changes = [changes, 0]
+    })
+
+    run = impose(14, to_folder)
+    if changes == last { expect run.exit_code == 0 }
+    check_folder(whole, run)
+  })
+}
+
 // A run makes fewer calls to the disk than this.
 const max_operations = 200
 
@@ -341,6 +358,27 @@ test "a file that I put in the folder during a run is neither overwritten nor re
     } else {
       expect run.exit_code == 3 and files_in("out").keys() == [name]
     }
+  })
+}
+
+test "a run that fails leaves a sheet that I've retouched meanwhile" with scenarios {
+  operation = each(1..=max_operations)
+  with_pages(() => {
+    (run, was_saved) = sim.pause_at_file_operation(
+      operation,
+      1m,
+      () => impose(14, to_folder),
+      _ => {
+        found = files_in("out")
+        if not found.has("sheet-1-front.pgm") or found.has("guide.txt") { return false }
+        main_host().run_function(() => io.save("out/sheet-1-front.pgm", "mine"))
+        write_file("out/guide.txt", "in the way")
+        true
+      },
+    )
+
+    if was_saved != true { return }
+    expect run.exit_code == 3 and read_file("out/sheet-1-front.pgm") == "mine"
   })
 }
 
