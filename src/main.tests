@@ -382,6 +382,44 @@ test "a run that fails leaves a sheet that I've retouched meanwhile" with scenar
   })
 }
 
+type Saving = by_rename | in_place | after_removing
+
+fn save_mine(name: Str, how: Saving) {
+  path: Path = "out/{name}"
+  if how is :by_rename { return io.save(path, "mine") }
+  if how is :after_removing { io.remove(path) }
+  file = io.open_to_write(path)
+  file.resize(0)
+  file.add("mine")
+}
+
+// I take every name that the run has any use for, apart from the drafts that it's still writing.
+test "whatever I save during a run, and however, a failure leaves just my files" with scenarios {
+  (operation, how) = (each(1..=max_operations), each(Saving.all))
+  with_pages(() => {
+    names = whole_output().keys().flat_map(name => [copy name, "{name}.part"])
+    (run, saved) = sim.pause_at_file_operation(
+      operation,
+      1m,
+      () => impose(14, to_folder),
+      _ => {
+        found = files_in("out")
+        mine = names.filter(name => not (name.ends_with(".part") and found.has(name)))
+        main_host().run_function(() => {
+          io.make_folders("out")
+          for name in mine { save_mine(name, how) }
+        })
+
+        (mine, found.has("guide.txt"))
+      },
+    )
+
+    (mine, was_complete) = saved else return
+    expect run.exit_code == if was_complete { 0 } else { 3 }
+    expect files_in("out") == Map.of(mine, name => (copy name, copy "mine".bytes))
+  })
+}
+
 test "if I remove the folder and start again, the first run leaves the new sheets alone"
     with scenarios {
   operation = each(1..=max_operations)
