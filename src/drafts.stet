@@ -24,11 +24,16 @@ pub fn Draft.finish(self) {
   @folder.rename_new(draft_name(@name), @name, durable: false)
 }
 
-// Removes a file that this run began as a draft. If it's still one, then any file that has its
-// final name is somebody else's.
-pub fn remove(folder: io.Folder, name: Str) {
-  unfinished = draft_name(name)
-  if folder.exists(unfinished) { folder.remove(unfinished) } else { folder.remove(name) }
+// Tells a draft's file, as it was last written, from any other that has one of its names.
+pub type Version { name: Text, stat: io.Stat }
+
+pub fn Draft.version(self) -> Version { Version { name: @name, stat: @file.stat() } }
+
+// Leaves a file that somebody has replaced or edited. After a failed rename it may have both names.
+pub fn Version.remove_from(self, folder: io.Folder) {
+  for name in [copy @name, draft_name(@name)] {
+    if folder.stat(name) == @stat { folder.remove(name) }
+  }
 }
 
 // `chunk_bytes` is the size of a write. The system caches a file most cheaply if writes are

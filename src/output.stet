@@ -1,7 +1,7 @@
 // Writes the sheets and their guide to a folder.
 import cores
 import io
-import ./drafts { Draft }
+import ./drafts { Draft, Version }
 import ./guide
 import ./layout { Layout, Side }
 import ./netpbm { Format, Header }
@@ -13,13 +13,13 @@ data Image { sheet: Int, side: Side, name: Text }
 // Deals out the images to the cores, each once, and remembers which files are this run's own.
 locked port Work = Progress { next_image, note_draft, drafted }
 
-type Progress { left: List<Image>, names: List<Text> = [] }
+type Progress { left: List<Image>, versions: List<Version> = [] }
 
 fn Progress.next_image(edit self) -> Image? { @left.pop() }
 
-fn Progress.note_draft(edit self, name: Str) { @names.push(name) }
+fn Progress.note_draft(edit self, take version: Version) { @versions.push(version) }
 
-fn Progress.drafted(self) -> List<Text> { @names }
+fn Progress.drafted(self) -> List<Version> { @versions }
 
 // The folder has to be new or empty. That way no sheet of an earlier layout is printed by mistake.
 // The guide is saved last, so it's only there if all the sheets are.
@@ -67,16 +67,24 @@ fn write_sheets(folder: io.Folder, layout: Layout, format: Format, pages: [Path]
 }
 
 fn save_guide(folder: io.Folder, text: Str) {
-  draft = start_draft(folder, guide.file_name)
-  draft.fill(none, add => add(text))
+  draft = Draft(folder, guide.file_name)
+  fill_and_note(draft, none, add => add(text))
   draft.finish()
   folder.sync()
 }
 
-fn start_draft(folder: io.Folder, name: Str) -> Draft {
-  draft = Draft(folder, name)
-  Work.note_draft(name)
-  draft
+// Notes the file once it won't be written any more, whether or not it's whole.
+fn fill_and_note<E>(
+  draft: Draft,
+  previous: Draft?,
+  produce: fn(fn([u8]) fails io.Error) fails E | io.Error,
+) {
+  draft.fill(previous, produce) catch failure {
+    Work.note_draft(draft.version())
+    fail failure
+  }
+
+  Work.note_draft(draft.version())
 }
 
 // One core's share. Writes to one file would wait for each other, so it takes whole images.
@@ -84,8 +92,9 @@ fn write_images(folder: io.Folder, layout: Layout, format: Format, pages: [Path]
   var renderer = Renderer(layout, format), previous: Draft? = none
   while Work.next_image() is some(image) {
     var reader = page_files.Reader(pages, Header { format, extent: layout.job.design.bitmap })
-    draft = start_draft(folder, image.name)
-    draft.fill(
+    draft = Draft(folder, image.name)
+    fill_and_note(
+      draft,
       previous,
       add => renderer.draw_side(
         image.sheet,
@@ -103,5 +112,5 @@ fn write_images(folder: io.Folder, layout: Layout, format: Format, pages: [Path]
 
 // The guide is the latest, and goes first, so that it's never there without its sheets.
 fn remove_output(folder: io.Folder) {
-  for name in reverse Work.drafted() { drafts.remove(folder, name) }
+  for version in reverse Work.drafted() { version.remove_from(folder) }
 }

@@ -38,6 +38,11 @@ paper() { head -c $((3 * 109224)) /dev/zero; }
 expect_exit 3 impose --out sheets p1 p2 p3 p4
 expect_text err 'sheets: '
 
+# These sheets fit in one block and their guide doesn't, so the run has to know them again.
+(ulimit -f 1; expect_exit 3 impose --out cramped p1 p2 p3 p4)
+expect_text err 'guide.txt.part: '
+rmdir cramped
+
 expect_exit 1 impose p1 p2 p3
 expect_text err '1 page short'
 
