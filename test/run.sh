@@ -43,6 +43,11 @@ expect_text err 'sheets: '
 expect_text err 'guide.txt.part: '
 rmdir cramped
 
+# A run that can't print its summary has failed, so it has to be possible to repeat it.
+unheard() { impose "$@" >&-; }
+expect_exit 3 unheard --out again p1 p2 p3 p4
+expect_exit 0 impose --out again p1 p2 p3 p4
+
 expect_exit 1 impose p1 p2 p3
 expect_text err '1 page short'
 
