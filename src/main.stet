@@ -31,6 +31,9 @@ const bad_input: u8 = 2
 const output_failed: u8 = 3
 
 fn run(options: Options) {
+  // Nothing can fail the run once it's too late to take the sheets back.
+  claim if output.write returned _ { succeeds }
+
   paths = options.pages.map(file => file.path())
   header = page_files.common_header(paths)
   layout = Layout(options.job(header.extent))
