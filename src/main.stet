@@ -41,8 +41,8 @@ fn run(options: Options) {
   names = options.pages.map(file => printf.replace_control_chars(file.text()))
   guide_text = guide.text(layout, header.format, options.dpi, names)
   if options.out is some(folder) {
-    output.write(folder.path(), layout, header.format, paths, guide_text)
     io.write_stdout(guide.summary(layout, options.dpi))
+    output.write(folder.path(), layout, header.format, paths, guide_text)
   } else {
     io.write_stdout(guide_text)
   }

@@ -201,7 +201,9 @@ test "following the guide gives the book" with scenarios {
 test "a folder that has anything in it is left alone" with scenarios {
   with_pages(() => {
     write_file("out/sheet-1-front.pgm", "mine")
-    expect impose(14, to_folder) == failure(3, "out: the folder isn't empty")
+    summary = "14 pages and 2 blanks, on 2 sheets.\nThe book is 2.0 mm (20 px) wide and 3.0 mm (30 px) high.\n"
+    expect impose(14, to_folder)
+      == CommandResult { ..failure(3, "out: the folder isn't empty"), stdout: summary }
     expect read_file("out/sheet-1-front.pgm") == "mine"
     expect read_file("out/sheet-1-back.pgm") is none
   })
