@@ -1,4 +1,5 @@
 import system { FakeDisk }
+import tasks
 import ./geometry { Extent }
 import ./netpbm { Format }
 
@@ -41,6 +42,15 @@ test "a page's rows never come from two versions of it" {
   var reader = Reader(all, header)
   for page in 0..page_count { _ = reader.pixel(page, 0) }
   io.save("p0", concat([header.text(), "ab"]))
+  expect reader.pixel(0, 1) fails Unreadable { .. }
+}
+
+test "nor do they if it's written again while it's open" {
+  all = paths()
+  var reader = Reader(all, header)
+  _ = reader.pixel(0, 0)
+  _ = tasks.sleep(1s)
+  io.open_to_write("p0").write_at(0, concat([header.text(), "ab"]))
   expect reader.pixel(0, 1) fails Unreadable { .. }
 }
 
