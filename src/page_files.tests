@@ -71,3 +71,45 @@ test "a page that's cut short while it's open is refused, and not printed with s
   expect reader.read_rows(7, 0, edit rows) fails Unreadable { .. }
   expect reader.pixel(7, 1) fails Unreadable { .. }
 }
+
+type Export = by_rename | in_place | with_a_comment
+type Step = look(row: Row) | look_at_others | export(Export)
+type Row = Int where 0 <= it <= 1
+
+// Each pixel of page 0 is the number of its version.
+fn export(version: u8, how: Export) {
+  contents =
+    concat([if how is :with_a_comment { "P5 #\n1 2 255\n" } else { header.text() }, [version; 2]])
+  _ = tasks.sleep(1s)
+  if how is :by_rename { return io.save("p0", contents) }
+  file = io.open_to_write("p0")
+  file.resize(0)
+  file.add(contents)
+}
+
+test "however a page is changed, it's read from one version, and only refused if it has changed" (
+  steps: List<Step>,
+) {
+  all = paths()
+  var reader = Reader(all, header), latest = u8(0), first_seen: u8? = none
+  export(latest, :by_rename)
+  for step in steps {
+    match step {
+      :look(row) => {
+        wanted = first_seen else latest
+        pixel = reader.pixel(0, row) catch Unreadable(_) {
+          expect wanted != latest
+          return
+        }
+
+        expect pixel == wanted
+        first_seen = wanted
+      }
+      :look_at_others => for page in 1..page_count { _ = reader.pixel(page, 0) }
+      :export(how) => {
+        latest = latest +% 1
+        export(latest, how)
+      }
+    }
+  }
+}
