@@ -35,13 +35,13 @@ pub type Reader {
   versions: Map<Int, io.Stat> = Map(),
 }
 
-type OpenPage { page: Int, file: io.File, pixels_start: Int }
+type OpenPage { page: Int, file: io.File, version: io.Stat }
 
 // `header` is the one that the layout was made for.
 pub fn Reader.new(paths: [Path], header: Header) -> Reader { Reader { paths, header } }
 
-// Fills `rows` from the row `top` on. Fails if the file no longer has its header, or isn't the one
-// that earlier rows came from.
+// Fills `rows` from the row `top` on. Fails if the file no longer has its header, or has changed
+// since its first rows were read.
 pub fn Reader.read_rows(edit self, page: Int, top: Int, edit rows: [u8]) {
   // The buffer has an earlier page's rows, so all of it has to be read again.
   claim if succeeds {
@@ -51,9 +51,9 @@ pub fn Reader.read_rows(edit self, page: Int, top: Int, edit rows: [u8]) {
   {
     index = @open.find_where(open => open.page == page) else @open_page(page)
     open = @open[index]
-    if open.file.read_at(open.pixels_start + top * @header.row_bytes(), edit rows) < rows.size {
-      fail open.file.error(:changed)
-    }
+    pixels_start = open.version.size - @header.pixel_bytes()
+    filled = open.file.read_at(pixels_start + top * @header.row_bytes(), edit rows)
+    if filled < rows.size or open.file.stat() != open.version { fail open.file.error(:changed) }
   } catch io.Error(e) {
     fail Unreadable { message: e.unquoted() }
   }
@@ -68,7 +68,7 @@ fn Reader.open_page(edit self, page: Int) -> Int {
     fail file.error(:changed)
   }
 
-  @open.insert(0, OpenPage { page, file, pixels_start: version.size - @header.pixel_bytes() })
+  @open.insert(0, OpenPage { page, file, version })
   0
 }
 
