@@ -125,3 +125,22 @@ test "on an uneven sheet, each page's head is less than a pixel from the knife" 
     expect miss.abs() < 4
   }
 }
+
+// The crease is three quarters of the way through a pixel, and the paper is 0.4 of one thick. This
+// measures in twentieths of one, as far as the near side of the page's last column.
+test "on an uneven sheet, the knife doesn't take a whole column of what's protected" {
+  layout = Layout(Job {
+    ..quarto(),
+    sheet: extent(523, 240),
+    folds: [:left, :left],
+    page_count: 8,
+    design: Design { bitmap: extent(100, 200), bleed: 0, margin: 0, boxes: [] },
+    thickness: specks_per_pixel * 2 / 5,
+  })
+
+  panel = layout.panel(0, each(Side.all), Cell { column: each(0..4), row: 0 })
+  (page, crease) =
+    (layout.placement(panel).target, if panel.area.left < 260 { 523 } else { 3 * 523 })
+  reach = max(5 * crease - 20 * (page.left + 1), 20 * (page.right - 1) - 5 * crease)
+  expect reach + 8 * layout.book.depth_of(panel.position) < 20 * layout.cut.finished.width
+}
