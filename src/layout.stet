@@ -319,6 +319,51 @@ pub proof fn protected_pixels_are_in_the_book(
   })
 }
 
+// Returns how many specks are between a pixel of a side's image and a real crease or edge of its
+// cell. It's negative if the pixel reaches over that.
+spec fn Layout.specks_to(self, edge: Edge, cell: Cell, x: Int, y: Int) -> Int {
+  (grid, sheet) = (@grid(), @job.sheet)
+  match edge {
+    :top => y * specks_per_pixel - real_crease(sheet.height, grid.rows, cell.row)
+    :right => real_crease(sheet.width, grid.columns, cell.column + 1) - (x + 1) * specks_per_pixel
+    :bottom => real_crease(sheet.height, grid.rows, cell.row + 1) - (y + 1) * specks_per_pixel
+    :left => x * specks_per_pixel - real_crease(sheet.width, grid.columns, cell.column)
+  }
+}
+
+spec fn real_crease(length: Int, panels: Int, index: Int) -> Int {
+  index * length * specks_per_pixel / panels
+}
+
+// Real paper has no rounding in its creases, or in how far a leaf is pushed out. Even so, neither
+// the spine nor the knife takes all of a protected pixel.
+pub proof fn exact_paper_loses_no_protected_pixel(
+  layout: Layout,
+  sheet: Int,
+  side: Side,
+  cell: Cell,
+  page: Int,
+  x: Int,
+  y: Int,
+) {
+  require 0 <= sheet < layout.book.sheet_count, layout.grid().has(cell)
+  require x.abs() < 1 << 62, y.abs() < 1 << 62
+
+  spec panel = layout.panel(sheet, side, cell)
+
+  require layout.book.page_at(panel.position) == page
+  require layout.job.protects(page, layout.placement(panel).shown_at(x, y))
+
+  spec pushed_out =
+    book.layers_around(panel.position, layout.book.position_count()) * layout.job.thickness
+  spec from_spine = layout.specks_to(panel.spine(), cell, x, y)
+  spec from_head = layout.specks_to(panel.head, cell, x, y) - layout.head_cut() * specks_per_pixel
+  claim -specks_per_pixel < from_spine < layout.cut.finished.width * specks_per_pixel - pushed_out
+  claim -specks_per_pixel < from_head < layout.cut.finished.height * specks_per_pixel
+
+  protected_pixels_are_in_the_book(layout, panel, page, x, y)
+}
+
 // However deep its leaf is, the last column that the knife leaves is as far from the page's own
 // spine edge as the book is wide.
 pub proof fn all_pages_are_cut_at_the_same_place(layout: Layout, position: Int) {
