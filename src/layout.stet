@@ -138,12 +138,12 @@ pub fn Layout.grid(self) -> Grid { folding.grid_of(@job.folds) }
 // Returns how much the knife takes off the head. It's the same for a panel that's a pixel taller.
 pub fn Layout.head_cut(self) -> Int { (@job.smallest_leaf().height - @cut.finished.height) / 2 }
 
-// Creases that fall inside a pixel are rounded down, so panels may differ in size by one.
+// Creases are rounded to the nearest pixel, so panels may differ in size by one.
 fn crease(length: Pixels, panels: Int, index: Int) -> Int {
   require panels >= 1, 0 <= index <= panels
   claim 0 <= result <= length
 
-  index * length / panels
+  (index * length + panels / 2) / panels
 }
 
 // Returns the front's cell that is the same piece of paper as a side's cell.
@@ -152,19 +152,21 @@ fn Layout.on_front(self, side: Side, cell: Cell) -> Cell {
 }
 
 // Where a row of panels begins in either side's image.
-pub spec fn Layout.crease_above(self, row: Int) -> Int { row * @job.sheet.height / @grid().rows }
+pub spec fn Layout.crease_above(self, row: Int) -> Int {
+  (row * @job.sheet.height + @grid().rows / 2) / @grid().rows
+}
 
 // Where a column of panels begins in a side's image.
 pub spec fn Layout.crease_before(self, side: Side, column: Int) -> Int {
   (width, columns) = (@job.sheet.width, @grid().columns)
   if side is :front {
-    column * width / columns
+    (column * width + columns / 2) / columns
   } else {
-    width - (columns - column) * width / columns
+    width - ((columns - column) * width + columns / 2) / columns
   }
 }
 
-// Whether each edge of the area is less than a pixel from the real crease on that side of the cell.
+// Whether each edge of the area is within half a pixel of the real crease on that side of the cell.
 spec fn Layout.is_creased_around(self, cell: Cell, area: Rect) -> Bool {
   (grid, sheet) = (@grid(), @job.sheet)
   is_near(area.left, cell.column * sheet.width, grid.columns)
@@ -174,7 +176,7 @@ spec fn Layout.is_creased_around(self, cell: Cell, area: Rect) -> Bool {
 }
 
 spec fn is_near(whole: Int, numerator: Int, denominator: Int) -> Bool {
-  -denominator < whole * denominator - numerator < denominator
+  -denominator <= 2 * (whole * denominator - numerator) <= denominator
 }
 
 // `cell` counts from the top left of the side's own image.
@@ -362,6 +364,25 @@ pub proof fn exact_paper_loses_no_protected_pixel(
   claim -specks_per_pixel < from_head < layout.cut.finished.height * specks_per_pixel
 
   protected_pixels_are_in_the_book(layout, panel, page, x, y)
+  (grid, size) = (layout.grid(), layout.job.sheet)
+  near_in_specks(panel.area.left, size.width, grid.columns, cell.column)
+  near_in_specks(panel.area.right, size.width, grid.columns, cell.column + 1)
+  near_in_specks(panel.area.top, size.height, grid.rows, cell.row)
+  near_in_specks(panel.area.bottom, size.height, grid.rows, cell.row + 1)
+  prove 2
+      * (
+        layout.specks_to(panel.spine(), cell, x, y) - panel.from_spine(x, y) * specks_per_pixel
+      ).abs()
+    <= specks_per_pixel
+  prove 2
+      * (layout.specks_to(panel.head, cell, x, y) - panel.from_head(x, y) * specks_per_pixel).abs()
+    <= specks_per_pixel
+}
+
+proof fn near_in_specks(whole: Int, length: Pixels, panels: Int, index: Int) {
+  require panels >= 1, index >= 0, is_near(whole, index * length, panels)
+  claim 2 * (whole * specks_per_pixel - real_crease(length, panels, index)).abs()
+    <= specks_per_pixel
 }
 
 // However deep its leaf is, the last column that the knife leaves is as far from the page's own

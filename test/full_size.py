@@ -89,8 +89,8 @@ def check(folder, header, max_value, bits, dpi, page_count, sheet_size, folds):
     for name, drawing in re.findall(r"  (sheet-\S+)\n((?:  [+|].*\n)+)", guide):
         sheet = Image(out / name, sheet_w, sheet_h, bits)
         rows = [re.findall(r"page (\d+) +(\S)", line) for line in drawing.splitlines()[1::2]]
-        xs = [i * sheet_w // len(rows[0]) for i in range(len(rows[0]) + 1)]
-        ys = [i * sheet_h // len(rows) for i in range(len(rows) + 1)]
+        xs = [int(i * sheet_w / len(rows[0]) + 0.5) for i in range(len(rows[0]) + 1)]
+        ys = [int(i * sheet_h / len(rows) + 0.5) for i in range(len(rows) + 1)]
         if "back" in name:
             xs = [sheet_w - x for x in reversed(xs)]
         for j, row in enumerate(rows):
