@@ -40,3 +40,9 @@ test "images' names sort in order" {
   thick = Layout(Job { ..catalog(), page_count: 80 })
   expect image_name(thick, gray, 8, :back) == "sheet-09-back.pgm"
 }
+
+test length_text {
+  100, 100     => "25.4 mm (100 px)"
+  35, 300      => "3.0 mm (35 px)"
+  19_843, 2400 => "210.0 mm (19843 px)"
+}

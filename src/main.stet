@@ -4,6 +4,7 @@ import io
 import printf
 import system
 import ./book
+import ./drafts
 import ./geometry { max_pixels }
 import ./guide { length_text }
 import ./layout { Layout }
@@ -25,6 +26,11 @@ claim never uses files except [
   io.Folder.rename_new,
   io.Folder.remove,
 ]
+
+// So the rules for making, naming and removing a file hold throughout the program.
+claim never uses io.Folder.create_new except [output.write]
+claim never uses io.Folder.rename_new except [drafts.Draft.finish]
+claim never uses io.Folder.remove except [drafts.Version.remove_from]
 
 const refused: u8 = 1
 const bad_input: u8 = 2

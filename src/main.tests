@@ -463,3 +463,26 @@ test "two runs never mix their sheets in one folder" with scenarios {
     () => check_concurrent(command(8, "--out out"), command(8, "--out out --folds top,right"))
   )
 }
+
+// Only the lock keeps these apart, since no sheet of one has the name of a sheet of the other.
+test "nor do two runs whose pages are of different kinds" with scenarios {
+  operation = each(1..=max_operations)
+  with_pages(() => {
+    write_file("color", concat(["P6\n24 34\n255\n", noise(:rgb8, 24, 34, 0).bytes(:rgb8)]))
+    (first, started) = sim.pause_at_file_operation(
+      operation,
+      1m,
+      () => impose(8, "--out out"),
+      _ => {
+        process = scenarios.start_command(command(0, "--out out{" color".repeat(8)}"))
+        _ = process.wait_for_exit(1s)
+        process
+      },
+    )
+
+    second = started else return
+    expect second.wait_for_exit(1m) == if first.exit_code == 0 { 3 } else { 0 }
+    expect (first.stderr + second.stderr()) == "impose: out: the folder isn't empty\n"
+    expect files_in("out").size == 3
+  })
+}

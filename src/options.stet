@@ -53,6 +53,14 @@ pub fn Options.job(self, bitmap: Extent) -> Job {
 
   claim if succeeds { result.design.boxes == @protect.map(box => box.protected) }
 
+  // The folds and the pages are the ones that were given, and blanks are only allowed on request.
+  claim if succeeds {
+    result.folds == @folds.folds
+      and result.page_count == @pages.size
+      and result.design.bitmap == bitmap
+      and result.blanks_after == @blanks_after
+  }
+
   Job {
     sheet: Extent {
       width: @pixels(@sheet.width, "--sheet"),
