@@ -64,7 +64,7 @@ fn steps(layout: Layout, dpi: Int) -> Text {
   nesting = if layout.book.sheet_count == 1 {
     "There's only one sheet, so there's nothing to nest."
   } else {
-    "Open sheet 1 at its middle and put sheet 2 in it, spine to spine. Go on until the last sheet is innermost."
+    "Open sheet 1 at its middle and put sheet 2 in it, spine to spine and top to top. Go on until the last sheet is innermost."
   }
 
   """

@@ -15,7 +15,7 @@ Lay a sheet front up, as it's drawn below, with its top edge away from you. Don'
 The last fold is the spine, and is now on your left. Do the same with each sheet.
 
 3. NEST
-Open sheet 1 at its middle and put sheet 2 in it, spine to spine. Go on until the last sheet is innermost.
+Open sheet 1 at its middle and put sheet 2 in it, spine to spine and top to top. Go on until the last sheet is innermost.
 Stitch through the spine.
 
 4. TRIM
