@@ -6,7 +6,11 @@ SPEC.md is a short brief, so these were decided here.
 - **Where are blanks allowed?** Nowhere, unless the organizer names the page that they follow.
 - **Which folds are there?** Each fold halves the packet, and the last one is the spine. There are no folds in thirds.
 - **Which bitmaps?** Netpbm files, all of one size and kind. The sheets are of the same kind, so no color is converted.
-- **Does part of a pixel count as lost?** No. Rules 4 and 5 are about whole pixels. A real crease can fall inside one, and so can the edge of a nudged leaf, so on exact paper the knife or the spine may take up to a pixel and a half of what's protected right at the limit.
+- **Does part of a pixel count as lost?** No. Rules 4 and 5 are about whole pixels. A real crease can fall inside one, and so can the edge of a nudged leaf, so on exact paper the knife or the spine may take part of a protected pixel right at the limit, but never all of it.
+- **Should protected content have an allowance for the knife?** It has none but the margin. Exact paper is just the size that the guide gives in pixels, and is cut at the guide's pixels. Its millimeters are rounded to a tenth, which can be out by nearly 5 pixels at 2,400 dpi. The alternative is to refuse a job that comes within some tolerance.
+- **Should only the edge that's closed be cut open, and only as far as it needs?** The cut is sized for the thickest fold, and the head and the foot get the same. So with a very small `--trim`, a job can be refused that a finer cut would allow.
+- **Should pages be nudged at the head too?** They're only nudged toward the spine. A fold that closes the head also pushes out the layers inside it, by up to 0.1 mm with 16 pages to a sheet of the default paper, and 0.3 mm with 32.
+- **Should Ctrl-C clean up?** It doesn't, and is like a kill, below. The alternative is to remove what the run wrote, as a failure does.
 
 ## Rules that must always hold
 1. If I follow the guide, my book has every page once, upright and in order.
@@ -23,9 +27,11 @@ SPEC.md is a short brief, so these were decided here.
 - The strip of a page that its nudge pushes past the spine isn't printed, and neither is the bleed on that side.
 - Where a fold closes an edge, enough is cut off to open it, even if `--trim` is less. That's the first whole pixel past the thickness of a quarter of a sheet's leaves, whichever fold it is.
 - The blanks are all together, and `--blanks-after 0` puts them first. An odd number of them moves each later page to the other side of its leaf. Options and messages count only the given pages.
-- Lengths and nudges are rounded to the nearest pixel, and creases down to a whole one. So a page's head is less than a pixel from where exact paper would have it, and so is its spine edge, apart from the half pixel that its nudge may be rounded by. A thickness isn't rounded.
+- Lengths, nudges and creases are rounded to the nearest pixel. So a page is within half a pixel of where exact paper would have it from head to foot, and within one from side to side. A thickness isn't rounded.
 - There can be up to 12 folds, and up to 16,777,216 pixels in a length.
 - A page has to be an ordinary file with exactly one image. A PAM file may also be gray or RGB, and then the sheets are PGM or PPM.
-- A page is read a few rows at a time, so it mustn't be edited in place during a run. If its file is replaced, the sheet has one version of it, or the run fails.
-- A run that fails removes what it wrote, and nothing else. It fails if a name that it needs is taken during the run. One that's killed may leave sheets with no guide, and unfinished files whose names end in `.part`, and the folder has to be emptied before the next.
+- If a page's file is edited or replaced during a run, the sheet has one version of it, or the run fails. An edit that keeps both its size and its time isn't noticed.
+- With `--out`, the book's size and any warning are printed before the sheets are written. If they can't be, nothing is written.
+- A run keeps to the folder that it opened. It finishes there if that's moved, and fails if it's removed. Another run for the same folder waits its turn.
+- A run that fails removes the files that it wrote, unless they've been edited or replaced since, and nothing else. The folder stays. It fails if a name that it needs is taken during the run. One that's killed may leave sheets with no guide, and unfinished files whose names end in `.part`, and the folder has to be emptied before the next.
 - Long runs of zeros in a sheet, such as bare paper in PBM or CMYK, are left as holes in its file, so it may take less of the disk than its size.

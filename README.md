@@ -45,9 +45,9 @@ These hold for every job, in any call that doesn't crash. The numbers are those 
 - **Order (1).** Folding, nesting and reading the sheets gives each panel once, upright and in its place in the book, for any folds and any number of sheets. Each page has one place, and the places are in the pages' order. The proof is about the model of paper in src/bindery.stet. That the guide's words describe the same folds, turn and cuts is only tested.
 - **Blanks (2)** are only where they were allowed, and are fewer than a sheet's worth.
 - **Pixels (3).** Each row of a side is the plain version's, in src/plain_sides.stet. Every pixel is the page's pixel that belongs there, unchanged, or else bare paper. That covers the vector code for every kind of page, any division into strips and slats, and anything that the buffers held before. It supposes that the rows which are read are the page's, and it ends where the rows are handed to the writer.
-- **Protected content (4).** A job that can be bound at all is accepted just when nothing protected is lost, as src/job_rules.stet defines it, with any boxes and any trim. Each protected pixel is then printed on its panel, between the spine and the knife. A page that's said to lose content does. Each length and box of the job is its own option's.
-- **Position (5).** Each page is nudged by the paper around it, to the nearest pixel. It starts at its panel's spine, with its head at the guide's cut, so all pages are cut at the same place. It stays inside its panel, and panels don't overlap. A panel's edges are less than a pixel from the real creases.
-- **Files (6).** The program makes no call that replaces a file. It creates none until it has locked the folder and found it empty. A file is synced before it gets its name, and the guide is begun only after the sheets are written and the folder is synced. A short read of a page is a failure. Of each piece that the writer is given, every byte is written at its place, held for the next write, or a zero.
+- **Protected content (4).** A job that can be bound at all is accepted just when nothing protected is lost, as src/job_rules.stet defines it, with any boxes and any trim. Each protected pixel is then printed on its panel, between the spine and the knife. Even with the creases and the paper's thickness unrounded, neither of those takes the whole of one. A page that's said to lose content does. The job's lengths, boxes, folds and blanks are each their own option's.
+- **Position (5).** Each page is nudged by the paper around it, to the nearest pixel. It starts at its panel's spine, with its head at the guide's cut, so all pages are cut at the same place. It stays inside its panel, and panels don't overlap. A panel's edges are within half a pixel of the real creases.
+- **Files (6).** The program makes no call that replaces a file. It opens one folder for its output, and changes nothing by a path. It creates no file until it has locked that folder and found it empty. A file is synced before it gets its name, and the guide is begun only after the sheets are written and the folder is synced. Nothing fails a run once its output is complete. A short read of a page is a failure. Of each piece that the writer is given, every byte is written at its place, held for the next write, or a zero.
 - **Crashes.** No file can crash the parser of headers. Placing a page and clearing around it never go outside their buffers, or crash in any other way, once their arguments have passed the checks below.
 
 ## What's checked as it runs
@@ -59,8 +59,8 @@ These hold for every job, in any call that doesn't crash. The numbers are those 
 - Reading the options' text, their defaults, and the wording and amounts in messages.
 - What a header says, and how many bytes a pixel and a row take, which the proofs take from the code.
 - The path between the files and the drawing: that the rows come from the right place in the right page, and that a side's header and all its rows reach the file with its name, with zeros in the holes. test/full_size.py checks that on the built program, for every kind of page, and test/run.sh checks real holes.
-- What's on the disk after a power cut, a kill or a failure, at each point of a run. A folder with a guide is complete, a sheet that has its name is whole, and a run that fails removes what it wrote.
-- That a page which is cut short during a run is never printed in part, that a file which turns up in the folder is left alone, and that two runs never mix their sheets. On a disk that has neither hard links nor a rename that refuses a taken name, a file that arrives at the very moment of a rename could still be replaced.
+- What's on the disk after a power cut, a kill or a failure, at each point of a run. A folder with a guide is complete, a sheet that has its name is whole, and a run that fails removes what it wrote and none of anyone else's files.
+- That a page which is cut short or written again during a run is never printed in part, that a file which turns up in the folder is left alone, and that the lock is held to the end, so that two runs never mix their sheets. On a disk that has neither hard links nor a rename that refuses a taken name, a file that arrives at the very moment of a rename could still be replaced.
 
 ## The source
 | In src/ | Job |
