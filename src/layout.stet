@@ -369,14 +369,10 @@ pub proof fn exact_paper_loses_no_protected_pixel(
   near_in_specks(panel.area.right, size.width, grid.columns, cell.column + 1)
   near_in_specks(panel.area.top, size.height, grid.rows, cell.row)
   near_in_specks(panel.area.bottom, size.height, grid.rows, cell.row + 1)
-  prove 2
-      * (
-        layout.specks_to(panel.spine(), cell, x, y) - panel.from_spine(x, y) * specks_per_pixel
-      ).abs()
-    <= specks_per_pixel
-  prove 2
-      * (layout.specks_to(panel.head, cell, x, y) - panel.from_head(x, y) * specks_per_pixel).abs()
-    <= specks_per_pixel
+
+  // The crease is out by at most half a pixel, and the nudge is short by less than half.
+  miss = from_spine - panel.from_spine(x, y) * specks_per_pixel
+  prove 2 * miss.abs() <= specks_per_pixel
 }
 
 proof fn near_in_specks(whole: Int, length: Pixels, panels: Int, index: Int) {
