@@ -47,7 +47,7 @@ These hold for every job, in any call that doesn't crash. The numbers are those 
 - **Pixels (3).** Each row of a side is the plain version's, in src/plain_sides.stet. Every pixel is the page's pixel that belongs there, unchanged, or else bare paper. That covers the vector code for every kind of page, any division into strips and slats, and anything that the buffers held before. It supposes that the rows which are read are the page's, and it ends where the rows are handed to the writer.
 - **Protected content (4).** A job that can be bound at all is accepted just when nothing protected is lost, as src/job_rules.stet defines it, with any boxes and any trim. Each protected pixel is then printed on its panel, between the spine and the knife. Even with the creases and the paper's thickness unrounded, neither of those takes the whole of one. A page that's said to lose content does. The job's lengths, boxes, folds and blanks are each their own option's.
 - **Position (5).** Each page is nudged by the paper around it, to the nearest pixel. It starts at its panel's spine, with its head at the guide's cut, so all pages are cut at the same place. It stays inside its panel, and panels don't overlap. A panel's edges are within half a pixel of the real creases.
-- **Files (6).** The program makes no call that replaces a file. It opens one folder for its output, and changes nothing by a path. It creates no file until it has locked that folder and found it empty. A file is synced before it gets its name, and the guide is begun only after the sheets are written and the folder is synced. Nothing fails a run once its output is complete. A short read of a page is a failure. Of each piece that the writer is given, every byte is written at its place, held for the next write, or a zero.
+- **Files (6).** The program makes no call that replaces a file. It opens one folder for its output, and changes no file by its path. It creates no file until it has locked that folder and found it empty. A file is synced before it gets its name, and the guide is begun only after the sheets are written and the folder is synced. Nothing fails a run once all of its output is written and synced. A short read of a page is a failure. Of each piece that the writer is given, every byte is written at its place, held for the next write, or a zero.
 - **Crashes.** No file can crash the parser of headers. Placing a page and clearing around it never go outside their buffers, or crash in any other way, once their arguments have passed the checks below.
 
 ## What's checked as it runs

@@ -24,8 +24,11 @@ fn Progress.drafted(self) -> List<Version> { @versions }
 // The folder has to be new or empty. That way no sheet of an earlier layout is printed by mistake.
 // The guide is saved last, so it's only there if all the sheets are.
 pub fn write(path: Path, layout: Layout, format: Format, pages: [Path], guide_text: Str) {
-  // Nothing is written until this run has had its turn, and has seen that the folder is empty.
+  // There's only one folder for the claims below to be about.
   claim io.Folder.open_or_create.calls.size <= 1
+  claim io.Folder.open_to_read never called and io.Folder.subfolder never called
+
+  // Nothing is written until this run has had its turn, and has seen that the folder is empty.
   claim before io.Folder.list_names(_) { io.Folder.lock returned _ }
   claim before io.Folder.create_new(_) {
     last io.Folder.list_names(path: "") returned names and names.is_empty()
