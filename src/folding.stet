@@ -9,7 +9,7 @@ import ./bindery { Dot, Packet }
 import ./geometry { Edge, clockwise_from, opposite }
 
 // Nobody has folded a sheet of paper in half more often than this.
-const max_folds = 12
+pub const max_folds = 12
 
 pub type Folds = List<Edge> where 1 <= it.size <= max_folds, "has to have from 1 to 12 folds"
 
