@@ -65,7 +65,9 @@ pub fn Renderer.draw_side<E>(
     }
   }
 
-  add(Header { format: @format, extent: @layout.job.sheet }.text())
+  header = Header { format: @format, extent: @layout.job.sheet }
+  strip_height = (@sizes.strip_bytes * @layout.grid().columns).ceil_div(header.row_bytes())
+  add(header.text())
   @sent = proof_only([])
   for row in 0..@layout.grid().rows {
     invariant @sent.size == layout.crease_above(row)
@@ -77,11 +79,11 @@ pub fn Renderer.draw_side<E>(
 
     pages = pages_in_row(@layout, sheet, side, row)
     panel = @layout.panel(sheet, side, Cell { column: 0, row })
-    band = Rect { ..panel.area, left: 0, right: @layout.job.sheet.width }
+    band = Rect { ..panel.area, left: 0, right: header.extent.width }
     if pages.is_empty() or not panel.head.is_side() {
-      @draw_in_strips(band, pages, read_rows, add)
+      @draw_in_strips(band, strip_height, pages, read_rows, add)
     } else {
-      @draw_sideways(band, pages, read_rows, add)
+      @draw_sideways(band, strip_height, pages, read_rows, add)
     }
   }
 }
@@ -149,22 +151,16 @@ fn Renderer.header_of(self, area: Rect) -> Header {
   Header { format: @format, extent: area.extent() }
 }
 
-fn Renderer.strip_height(self) -> Int {
-  (@sizes.strip_bytes * @layout.grid().columns).ceil_div(
-    @header_of(@layout.job.sheet.rect()).row_bytes()
-  )
-}
-
 fn Renderer.draw_in_strips<E>(
   edit self,
   area: Rect,
+  strip_height: Int,
   pages: [PlacedPage],
   read_rows: fn(Int, Int, edit [u8]) fails E,
   add: fn([u8]) fails E,
 ) {
   spec page = page_header(old @layout, old @format)
-  spec width = old @layout.job.sheet.width
-  proved require is_next(area, @sent, @layout)
+  proved require is_next(area, @sent)
     and are_in_a_row(pages, @layout.job.design.bitmap)
     and end_by(pages, area.right)
   claim if succeeds {
@@ -173,18 +169,18 @@ fn Renderer.draw_in_strips<E>(
 
   claim every bitmaps: Bitmaps {
     if succeeds and reads_agree(bitmaps, page) {
-      has_rows(@sent, area.top, area.bottom, width, pages, page, bitmaps)
+      has_rows(@sent, area.top, area.bottom, area.right, pages, page, bitmaps)
     }
   }
 
   header = @header_of(@layout.job.design.bitmap.rect())
-  strips = area.in_strips(@strip_height())
+  strips = area.in_strips(strip_height)
   for done, strip in strips {
     invariant (old @sent).is_prefix_of(@sent)
       and @sent.size == if done == 0 { area.top } else { strips[done - 1].bottom }
     invariant every bitmaps: Bitmaps {
       if reads_agree(bitmaps, page) {
-        has_rows(@sent, area.top, @sent.size, width, pages, page, bitmaps)
+        has_rows(@sent, area.top, @sent.size, area.right, pages, page, bitmaps)
       }
     }
 
@@ -196,7 +192,7 @@ fn Renderer.draw_in_strips<E>(
     send(canvas, proof_only(header_for(strip, page)), edit @sent, add)
     prove every bitmaps: Bitmaps {
       if reads_agree(bitmaps, page) {
-        has_rows(@sent, area.top, @sent.size, width, pages, page, bitmaps)
+        has_rows(@sent, area.top, @sent.size, area.right, pages, page, bitmaps)
       }
     } by {
       if reads_agree(bitmaps, page) {
@@ -224,13 +220,13 @@ fn send<E>(
 fn Renderer.draw_sideways<E>(
   edit self,
   area: Rect,
+  strip_height: Int,
   pages: [PlacedPage],
   read_rows: fn(Int, Int, edit [u8]) fails E,
   add: fn([u8]) fails E,
 ) {
   spec page = page_header(old @layout, old @format)
-  spec width = old @layout.job.sheet.width
-  proved require is_next(area, @sent, @layout)
+  proved require is_next(area, @sent)
     and are_in_a_row(pages, @layout.job.design.bitmap)
     and end_by(pages, area.right)
   proved require not pages.is_empty() and are_inside(pages, area)
@@ -240,7 +236,7 @@ fn Renderer.draw_sideways<E>(
 
   claim every bitmaps: Bitmaps {
     if succeeds and reads_agree(bitmaps, page) {
-      has_rows(@sent, area.top, area.bottom, width, pages, page, bitmaps)
+      has_rows(@sent, area.top, area.bottom, area.right, pages, page, bitmaps)
     }
   }
 
@@ -254,21 +250,21 @@ fn Renderer.draw_sideways<E>(
     bottom = max(bottom, placed.placement.target.bottom)
   }
 
-  @draw_in_strips(Rect { ..area, bottom: top }, pages, read_rows, add)
-  @draw_by_slats(Rect { ..area, top, bottom }, pages, read_rows, add)
-  @draw_in_strips(Rect { ..area, top: bottom }, pages, read_rows, add)
+  @draw_in_strips(Rect { ..area, bottom: top }, strip_height, pages, read_rows, add)
+  @draw_by_slats(Rect { ..area, top, bottom }, strip_height, pages, read_rows, add)
+  @draw_in_strips(Rect { ..area, top: bottom }, strip_height, pages, read_rows, add)
 }
 
 fn Renderer.draw_by_slats<E>(
   edit self,
   area: Rect,
+  strip_height: Int,
   pages: [PlacedPage],
   read_rows: fn(Int, Int, edit [u8]) fails E,
   add: fn([u8]) fails E,
 ) {
   spec page = page_header(old @layout, old @format)
-  spec width = old @layout.job.sheet.width
-  proved require is_next(area, @sent, @layout)
+  proved require is_next(area, @sent)
     and are_in_a_row(pages, @layout.job.design.bitmap)
     and end_by(pages, area.right)
   proved require area.top < area.bottom
@@ -278,7 +274,7 @@ fn Renderer.draw_by_slats<E>(
 
   claim every bitmaps: Bitmaps {
     if succeeds and reads_agree(bitmaps, page) {
-      has_rows(@sent, area.top, area.bottom, width, pages, page, bitmaps)
+      has_rows(@sent, area.top, area.bottom, area.right, pages, page, bitmaps)
     }
   }
 
@@ -286,7 +282,7 @@ fn Renderer.draw_by_slats<E>(
   tile = raster.tile_size(@format)
   slat_width = max(@sizes.slat_bytes / header.row_bytes() / tile, 1) * tile
   draw_slats(edit @slats, area, slat_width, pages, header, edit @page_rows, read_rows)
-  @send_slats(area, add)
+  @send_slats(area, strip_height, add)
 }
 
 // Draws an area on slats that are `slat_width` pixels wide, wherever it has part of a page.
@@ -386,9 +382,9 @@ fn draw_slat<E>(
 }
 
 // Sends the area that the slats have, a strip at a time.
-fn Renderer.send_slats<E>(edit self, area: Rect, add: fn([u8]) fails E) {
+fn Renderer.send_slats<E>(edit self, area: Rect, strip_height: Int, add: fn([u8]) fails E) {
   spec header = header_for(area, page_header(old @layout, old @format))
-  proved require is_next(area, @sent, @layout) and area.top < area.bottom
+  proved require is_next(area, @sent) and area.top < area.bottom
   proved require @slats.are_in_order()
     and @slats.width == header_for(area, page_header(@layout, @format)).row_bytes()
   claim if succeeds {
@@ -400,7 +396,7 @@ fn Renderer.send_slats<E>(edit self, area: Rect, add: fn([u8]) fails E) {
   }
 
   // The paper between the slats is the same in every strip.
-  (row_bytes, height) = (@header_of(area).row_bytes(), min(@strip_height(), area.height()))
+  (row_bytes, height) = (@header_of(area).row_bytes(), min(strip_height, area.height()))
   make_room(edit @strip, height * row_bytes)
   proof pixels.rows_are_whole_samples(header)
   raster.clear(edit @strip[..height * row_bytes], @format)

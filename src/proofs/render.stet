@@ -44,12 +44,9 @@ spec fn end_by(pages: [PlacedPage], right: Int) -> Bool {
   every placed in pages { placed.placement.target.right <= right }
 }
 
-// Whether the area is as wide as the sheet, and begins with the next row to be sent.
-spec fn is_next(area: Rect, sent: [List<u8>], layout: Layout) -> Bool {
-  is_area(area)
-    and area.left == 0
-    and area.right == layout.job.sheet.width
-    and area.top == sent.size
+// Whether the area begins at the left of the next row to be sent.
+spec fn is_next(area: Rect, sent: [List<u8>]) -> Bool {
+  is_area(area) and area.left == 0 and area.top == sent.size
 }
 
 // Whether no page is where the area's rows are padded to whole bytes.
