@@ -78,37 +78,47 @@ pub spec fn Packet.dot_at(
 // One layer of one folded sheet.
 pub spec data Source { sheet: Int, layer: Int }
 
-// Returns where a book's leaf comes from. The first sheet is opened at its middle, and the others
-// are nested there in the same way.
-pub spec fn unnested(leaf: Int, sheet_count: Int, layers: Int) -> Source {
-  decreases sheet_count
-
-  (half, nested) = (layers / 2, (sheet_count - 1) * layers)
-  if leaf < half or sheet_count <= 1 { return Source { sheet: 0, layer: leaf } }
+// Returns where a section's leaf comes from, given how many layers each of its sheets has. The
+// first sheet is opened at its middle, and the others are nested there in the same way.
+pub spec fn unnested(leaf: Int, layers: [Int]) -> Source {
+  if layers.size <= 1 or leaf < layers[0] / 2 { return Source { sheet: 0, layer: leaf } }
+  (half, nested) = (layers[0] / 2, layers[1..].sum())
   if leaf >= half + nested { return Source { sheet: 0, layer: leaf - nested } }
-  inner = unnested(leaf - half, sheet_count - 1, layers)
+  inner = unnested(leaf - half, layers[1..])
   Source { ..inner, sheet: inner.sheet + 1 }
 }
 
-// A dot of one side's image.
-pub spec data Ink { sheet: Int, is_on_front: Bool, x: Int, y: Int }
+// Returns where a book's leaf comes from. Each section takes the next few sheets, and lies on top
+// of the later ones.
+pub spec fn unstacked(leaf: Int, sheet_counts: [Int], layers: [Int]) -> Source {
+  if sheet_counts.is_empty() or not (0 <= sheet_counts[0] <= layers.size) {
+    return Source { sheet: -1, layer: leaf }
+  }
 
-// Returns the ink that a reader sees on the page at a position, this far from its spine and its
-// head. Each sheet was printed, turned over from left to right, printed again, and laid front up to
-// be folded into `packet`.
+  (top, rest) = (layers[..sheet_counts[0]], layers[sheet_counts[0]..])
+  if leaf < top.sum() { return unnested(leaf, top) }
+  lower = unstacked(leaf - top.sum(), sheet_counts[1..], rest)
+  Source { ..lower, sheet: lower.sheet + top.size }
+}
+
+// A dot of one side's image.
+pub spec data Ink { is_on_front: Bool, x: Int, y: Int }
+
+// Returns the ink that a reader sees on one layer of a sheet, this far from its spine and its head.
+// The sheet was printed, turned over from left to right, printed again, and laid front up to be
+// folded into `packet`.
 pub spec fn seen_at(
   folds: [Edge],
   packet: Packet,
-  sheet_count: Int,
-  position: Int,
+  layer: Int,
+  is_recto: Bool,
   from_spine: Int,
   from_head: Int,
 ) -> Ink {
   require not folds.is_empty()
 
-  Source { sheet, layer } = unnested(position / 2, sheet_count, packet.layers)
-  in_packet = packet.dot_at(folds[folds.size - 1], layer, position % 2 == 0, from_spine, from_head)
+  in_packet = packet.dot_at(folds[folds.size - 1], layer, is_recto, from_spine, from_head)
   Dot { x, y, is_face_up, .. } = in_packet.opened(packet, folds)
   flat = packet.opened(folds)
-  Ink { sheet, is_on_front: is_face_up, x: if is_face_up { x } else { flat.width - 1 - x }, y }
+  Ink { is_on_front: is_face_up, x: if is_face_up { x } else { flat.width - 1 - x }, y }
 }

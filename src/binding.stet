@@ -1,6 +1,7 @@
 // How a book is made up: its sections, and the sheets that are nested in each.
 //
 // A *position* is a place in the finished book, and counts from 0. A leaf has two.
+import ./bindery
 import ./folding { max_folds }
 
 // The sections' sizes in pages, from the front of the book. The last one repeats as needed.
@@ -68,9 +69,50 @@ pub fn Sheet.in_book(self, leaf: Int) -> Int {
   if 2 * leaf < @leaf_count() { @start / 2 + leaf } else { @end / 2 - @leaf_count() + leaf }
 }
 
+pub spec fn Binding.has_leaf(self, sheet: Int, leaf: Int) -> Bool {
+  0 <= sheet < @sheets.size and 0 <= leaf < @sheets[sheet].leaf_count()
+}
+
+pub proof fn nested_leaves_stay_apart(binding: Binding, a: (Int, Int), b: (Int, Int)) {
+  require binding.has_leaf(a.0, a.1), binding.has_leaf(b.0, b.1), a != b
+  claim binding.sheets[a.0].in_book(a.1) != binding.sheets[b.0].in_book(b.1)
+}
+
+// Returns the layer of a sheet that real paper has at a leaf of the book.
+pub spec fn Binding.source_of(self, leaf: Int) -> bindery.Source {
+  sheet_counts = @sections.map(section => section.end_sheet - section.first_sheet)
+  bindery.unstacked(leaf, sheet_counts, @sheets.map(sheet => sheet.leaf_count()))
+}
+
+pub proof fn nesting_gives_each_leaf(binding: Binding, leaf: Int) {
+  require 0 <= 2 * leaf < binding.position_count
+
+  spec source = binding.source_of(leaf)
+  claim binding.has_leaf(source.sheet, source.layer)
+  claim binding.sheets[source.sheet].in_book(source.layer) == leaf
+}
+
+// Each layer around a leaf has a whole leaf before it in its own section, and another after it.
+pub spec fn layers_around(position: Int, position_count: Int, sizes: [SectionSize]) -> Int {
+  decreases position
+
+  size = min(sizes.first() else position_count, position_count)
+  if position < size or size < 1 { return min(position, size - 1 - position) / 2 }
+  layers_around(
+    position - size,
+    position_count - size,
+    if sizes.size > 1 { sizes[1..] } else { sizes },
+  )
+}
+
+pub spec fn Binding.layers_at(self, position: Int) -> Int {
+  layers_around(position, @position_count, @sizes)
+}
+
 // Returns how many thicknesses of paper are wrapped around a position's leaf at the spine.
 pub fn Binding.depth_of(self, position: Int) -> Int {
   require 0 <= position < @position_count
+  claim 0 <= 4 * result < @position_count and result == @layers_at(position)
 
   section = @sections[@sections.partition_point(each => each.end <= position)]
   leaf = position / 2

@@ -1,53 +1,81 @@
-// The order of a book's pages: where the blanks go, and which nested sheet has each leaf.
+// The order of a book's pages, and where the blanks go.
 //
 // A *page* is one of the organizer's bitmaps, and a *position* is a place in the finished book,
 // which has a page or a blank. Both count from 0, so even positions are on the right.
-import ./bindery
+import ./binding { Binding, SectionSizes }
+import ./folding { max_folds }
 
-// The sheets are nested, with sheet 0 outermost. The blanks are together, after `blanks_after`
-// pages.
+// The blanks are together, after `blanks_after` pages.
 pub type Book {
   pub readonly page_count: Int,
   pub readonly blank_count: Int,
   pub readonly blanks_after: Int,
-  pub readonly sheet_count: Int,
-  pub readonly folios_per_sheet: Int,  // A folio is two leaves that are joined at the spine.
+  pub readonly binding: Binding,
 }
-  claim @page_count >= 1 and @sheet_count >= 1 and @folios_per_sheet >= 1
-  claim 0 <= @blanks_after <= @page_count
-  // The pages and blanks fill the sheets, and the blanks don't waste a whole one.
-  claim @page_count + @blank_count == 4 * @folios_per_sheet * @sheet_count
-  claim 0 <= @blank_count < 4 * @folios_per_sheet
+  claim @page_count >= 1 and @blank_count >= 0 and 0 <= @blanks_after <= @page_count
+  // The pages and blanks fill the sheets.
+  claim @page_count + @blank_count == @binding.position_count
 
-pub type Refusal = needs_blanks(page_count: Int, blank_count: Int) | no_such_page(number: Int)
+pub type Refusal =
+  | needs_blanks(page_count: Int, blank_count: Int)
+  | no_such_page(number: Int)
+  | too_many_sections(reached: Int)
 
-// `blanks_after` is the number of pages before the blanks, or none if blanks aren't allowed.
-pub fn Book.new(page_count: Int, folios_per_sheet: Int, blanks_after: Int?) -> Book {
-  require page_count >= 1, folios_per_sheet >= 1
-  claim succeeds == match blanks_after {
+// `blanks_after` is the number of pages before the blanks, or none if blanks aren't allowed. With
+// no `sections`, the book is one section of whole sheets.
+pub fn Book.new(
+  page_count: Int,
+  fold_count: Int,
+  blanks_after: Int?,
+  sections: SectionSizes? = none,
+) -> Book {
+  require page_count >= 1, 1 <= fold_count <= max_folds
+
+  spec multiple = if sections is none { 2 << fold_count } else { 4 }
+  spec blanks_fit = match blanks_after {
     some(count) => 0 <= count <= page_count
-    none => page_count % (4 * folios_per_sheet) == 0
+    none => page_count % multiple == 0
+  }
+
+  claim succeeds == (blanks_fit and reaches_all(page_count, sections))
+  claim if not reaches_all(page_count, sections) { fails Refusal.too_many_sections(_) }
+  claim if succeeds {
+    result.page_count == page_count and result.binding.fold_count == fold_count
   }
 
   claim if succeeds {
-    result.page_count == page_count and result.folios_per_sheet == folios_per_sheet
+    result.binding.sizes == (sections else [result.position_count()])
+  }
+
+  // There are no more blanks than it takes.
+  claim if succeeds {
+    result.position_count() % multiple == 0 and result.blank_count < multiple
   }
 
   claim if succeeds and result.blank_count > 0 { blanks_after == result.blanks_after }
 
-  pages_per_sheet = 4 * folios_per_sheet
-  sheet_count = page_count.ceil_div(pages_per_sheet)
-  blank_count = sheet_count * pages_per_sheet - page_count
+  position_count = page_count.round_up(if sections is none { 2 << fold_count } else { 4 })
+  made_up = Binding(position_count, fold_count, sections else [position_count])
+  reached = made_up.sections.size
+  if reached < made_up.sizes.size { fail Refusal.too_many_sections(reached) }
+
+  blank_count = position_count - page_count
   if blanks_after is none and blank_count > 0 { fail Refusal.needs_blanks(page_count, blank_count) }
 
   after = blanks_after else page_count
   if not (0 <= after <= page_count) { fail Refusal.no_such_page(after) }
-  Book { page_count, blank_count, blanks_after: after, sheet_count, folios_per_sheet }
+  Book { page_count, blank_count, blanks_after: after, binding: made_up }
+}
+
+// Whether the book has pages left for the last section that's listed.
+pub spec fn reaches_all(page_count: Int, sections: SectionSizes?) -> Bool {
+  sizes = sections else return true
+  sizes[..sizes.size - 1].sum() < page_count
 }
 
 pub fn Book.position_count(self) -> Int { @page_count + @blank_count }
 
-pub fn Book.leaf_count(self) -> Int { 2 * @folios_per_sheet * @sheet_count }
+pub fn Book.sheet_count(self) -> Int { @binding.sheets.size }
 
 pub fn Book.position_of(self, page: Int) -> Int {
   if page < @blanks_after { page } else { page + @blank_count }
@@ -70,71 +98,4 @@ pub proof fn pages_come_once_and_in_order(book: Book, page: Int) {
   claim 0 <= book.position_of(page) < book.position_count()
   claim book.page_at(book.position_of(page)) == page
   claim book.position_of(page) < book.position_of(page + 1)
-}
-
-pub spec fn Book.has_leaf(self, sheet: Int, leaf: Int) -> Bool {
-  0 <= sheet < @sheet_count and 0 <= leaf < 2 * @folios_per_sheet
-}
-
-// Returns which of the book's leaves a sheet's leaf is. The sheets that are nested in it come
-// between its two halves.
-pub fn Book.leaf_of(self, sheet: Int, leaf: Int) -> Int {
-  claim if @has_leaf(sheet, leaf) { 0 <= result < @leaf_count() }
-
-  outside = sheet * @folios_per_sheet
-  if leaf < @folios_per_sheet {
-    outside + leaf
-  } else {
-    @leaf_count() - outside - (2 * @folios_per_sheet - leaf)
-  }
-}
-
-pub proof fn nested_leaves_stay_apart(book: Book, a: (Int, Int), b: (Int, Int)) {
-  require book.has_leaf(a.0, a.1), book.has_leaf(b.0, b.1), a != b
-  claim book.leaf_of(a.0, a.1) != book.leaf_of(b.0, b.1)
-}
-
-pub proof fn nesting_gives_each_leaf(book: Book, leaf: Int) {
-  require 0 <= leaf < book.leaf_count()
-
-  spec source = bindery.unnested(leaf, book.sheet_count, 2 * book.folios_per_sheet)
-  claim book.has_leaf(source.sheet, source.layer)
-  claim book.leaf_of(source.sheet, source.layer) == leaf
-
-  unnest(leaf, book.sheet_count, book.folios_per_sheet)
-}
-
-proof fn unnest(leaf: Int, sheet_count: Int, folios: Int) {
-  require folios >= 1, sheet_count >= 1, 0 <= leaf < 2 * folios * sheet_count
-  decreases sheet_count
-
-  spec source = bindery.unnested(leaf, sheet_count, 2 * folios)
-  spec sheets_before = if source.layer < folios {
-    source.sheet
-  } else {
-    2 * sheet_count - 2 - source.sheet
-  }
-
-  claim 0 <= source.sheet < sheet_count and 0 <= source.layer < 2 * folios
-  claim leaf == sheets_before * folios + source.layer
-
-  if folios <= leaf < folios + (sheet_count - 1) * 2 * folios {
-    unnest(leaf - folios, sheet_count - 1, folios)
-  }
-}
-
-// Each layer around a leaf has a whole leaf before it, and another after it.
-pub spec fn layers_around(position: Int, position_count: Int) -> Int {
-  min(position, position_count - 1 - position) / 2
-}
-
-// Returns how many thicknesses of paper are wrapped around a position's leaf at the spine.
-pub fn Book.depth_of(self, position: Int) -> Int {
-  claim if 0 <= position < @position_count() { 0 <= 2 * result < @leaf_count() }
-  claim if 0 <= position < @position_count() {
-    result == layers_around(position, @position_count())
-  }
-
-  leaf = position / 2
-  min(leaf, @leaf_count() - 1 - leaf)
 }

@@ -8,7 +8,7 @@ pub const file_name = "guide.txt"
 
 // The names sort in the order of the sheets.
 pub fn image_name(layout: Layout, format: Format, sheet: Int, side: Side) -> Text {
-  digits = "{layout.book.sheet_count}".size
+  digits = "{layout.book.sheet_count()}".size
   "sheet-{(sheet + 1).zero_pad(digits)}-{side.name}.{format.color.extension}"
 }
 
@@ -23,7 +23,7 @@ pub fn summary(layout: Layout, dpi: Int) -> Text {
   designed = layout.cut.page_area
   var text = "{book.page_count.with_noun("page", "pages")} and "
   text += "{book.blank_count.with_noun("blank", "blanks")}, on "
-  text += "{book.sheet_count.with_noun("sheet", "sheets")}.\n"
+  text += "{book.sheet_count().with_noun("sheet", "sheets")}.\n"
   text += "The book is {length_text(finished.width, dpi)} wide and "
   text += "{length_text(finished.height, dpi)} high.\n"
   if finished.width < designed.width() or finished.height < designed.height() {
@@ -38,8 +38,8 @@ pub fn summary(layout: Layout, dpi: Int) -> Text {
 pub fn text(layout: Layout, format: Format, dpi: Int, page_names: [Text]) -> Text {
   var guide = "FOLDING GUIDE\n\n{summary(layout, dpi)}\n{steps(layout, dpi)}"
   guide += "\nTHE SHEETS\nEach arrow points to the top of its page.\n"
-  for sheet in 0..layout.book.sheet_count {
-    on_top = label(layout, 2 * layout.book.leaf_of(sheet, 0))
+  for sheet in 0..layout.book.sheet_count() {
+    on_top = label(layout, layout.book.binding.sheets[sheet].start)
     guide += "\nSheet {sheet + 1}. On top when it's folded: {on_top}\n"
     for side in Side.all {
       guide += "  {image_name(layout, format, sheet, side)}\n{diagram(layout, sheet, side)}"
@@ -61,7 +61,7 @@ fn steps(layout: Layout, dpi: Int) -> Text {
   folds = job.folds.map(
     edge => "  Lift the {edge.name} edge, and lay it on the {opposite(edge).name} edge."
   )
-  nesting = if layout.book.sheet_count == 1 {
+  nesting = if layout.book.sheet_count() == 1 {
     "There's only one sheet, so there's nothing to nest."
   } else {
     "Open sheet 1 at its middle and put sheet 2 in it, spine to spine and top to top. Go on until the last sheet is innermost."

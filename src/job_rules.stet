@@ -8,6 +8,10 @@ spec fn Job.blank_count(self) -> Int {
   @page_count.ceil_div(@pages_per_sheet()) * @pages_per_sheet() - @page_count
 }
 
+spec fn Job.layers_at(self, position: Int) -> Int {
+  binding.layers_around(position, @page_count + @blank_count(), [])
+}
+
 spec fn Job.leaf_width(self) -> Int {
   if folding.spine_of(@folds).is_side() { @panel_width() } else { @panel_height() }
 }
@@ -71,7 +75,7 @@ spec fn Job.keeps(self, page: Int, area: Rect) -> Bool {
     (bitmap.width - area.right, bitmap.width - area.left)
   }
 
-  hidden = trimming.creep(position, @page_count + @blank_count(), @thickness)
+  hidden = trimming.creep(@layers_at(position), @thickness)
   top = bleed + (bitmap.height - 2 * bleed - @book_height()) / 2
   bleed + hidden <= near
     and far <= bleed + @book_width()

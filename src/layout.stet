@@ -2,6 +2,7 @@
 part job_rules
 
 import ./bindery { Packet }
+import ./binding
 import ./book { Book }
 import ./folding { Cell, Folds, Grid }
 import ./geometry { Edge, Extent, Pixels, Placement, Point, Rect, clockwise_from, opposite }
@@ -26,7 +27,7 @@ pub type Refusal =
 
 // Only `Layout.new` makes one, so what that claims is true of every layout too.
 pub type Layout { pub readonly job: Job, pub readonly book: Book, pub readonly cut: Cut }
-  claim 2 * @book.folios_per_sheet == folding.leaf_count(@job.folds)
+  claim @book.binding.fold_count == @job.folds.size
   claim @job.smallest_leaf().rect().contains(@cut.finished.rect())
   claim @cut.page_area == @job.design.page_area() and @cut.thickness == @job.thickness
   claim @cut.finished.width == @job.book_width() and @cut.finished.height == @job.book_height()
@@ -55,7 +56,7 @@ pub fn Layout.new(take job: Job) -> Layout {
   }
 
   if job.design.safe_area().is_empty() { fail Refusal.empty_design }
-  book = Book(job.page_count, folding.leaf_count(job.folds) / 2, job.blanks_after)
+  book = Book(job.page_count, job.folds.size, job.blanks_after)
   finished = job.finished_size() else fail Refusal.sheet_too_small
   cut = Cut { page_area: job.design.page_area(), finished, thickness: job.thickness }
   prove book.blank_count == job.blank_count()
@@ -182,7 +183,7 @@ spec fn is_near(whole: Int, numerator: Int, denominator: Int) -> Bool {
 // `cell` counts from the top left of the side's own image.
 pub fn Layout.panel(self, sheet: Int, side: Side, cell: Cell) -> Panel {
   require @grid().has(cell)
-  claim if 0 <= sheet < @book.sheet_count { 0 <= result.position < @book.position_count() }
+  claim if 0 <= sheet < @book.sheet_count() { 0 <= result.position < @book.position_count() }
   claim result.has_room_for(@job.smallest_leaf())
   claim @job.sheet.rect().contains(result.area) and @is_creased_around(cell, result.area)
 
@@ -196,7 +197,7 @@ pub fn Layout.panel(self, sheet: Int, side: Side, cell: Cell) -> Panel {
   Extent { width, height } = @job.sheet
   Cell { column, row } = @on_front(side, cell)
   leaf = folding.leaf_at(@job.folds, Cell { column, row })
-  recto = 2 * @book.leaf_of(sheet, leaf.index)
+  recto = 2 * @book.binding.sheets[sheet].in_book(leaf.index)
   position = if leaf.front_is_recto == (side is :front) { recto } else { recto + 1 }
 
   area = Rect {
@@ -227,19 +228,19 @@ pub proof fn real_paper_reads_upright_and_in_order(
   require packet.layers == folding.leaf_count(folds), 0 <= position < layout.book.position_count()
   require packet.has(packet.dot_at(folding.spine_of(folds), 0, true, from_spine, from_head))
 
-  spec ink =
-    bindery.seen_at(folds, packet, layout.book.sheet_count, position, from_spine, from_head)
+  spec source = layout.book.binding.source_of(position / 2)
+  spec is_recto = position % 2 == 0
+  spec ink = bindery.seen_at(folds, packet, source.layer, is_recto, from_spine, from_head)
   spec cell = Cell { column: ink.x / packet.width, row: ink.y / packet.height }
   spec side = if ink.is_on_front { Side.front } else { Side.back }
-  spec panel = layout.panel(ink.sheet, side, cell)
-  claim 0 <= ink.sheet < layout.book.sheet_count and layout.grid().has(cell)
+  spec panel = layout.panel(source.sheet, side, cell)
+  claim 0 <= source.sheet < layout.book.sheet_count() and layout.grid().has(cell)
   claim panel.position == position
   claim cell.distance_to(panel.spine(), packet, ink.x, ink.y) == from_spine
   claim cell.distance_to(panel.head, packet, ink.x, ink.y) == from_head
 
-  book.nesting_gives_each_leaf(layout.book, position / 2)
-  layer = bindery.unnested(position / 2, layout.book.sheet_count, packet.layers).layer
-  is_recto = position % 2 == 0
+  binding.nesting_gives_each_leaf(layout.book.binding, position / 2)
+  layer = source.layer
   folding.leaves_are_as_paper_folds(folds, packet, layer, is_recto, from_spine, from_head)
   flat = packet.dot_at(folding.spine_of(folds), layer, is_recto, from_spine, from_head)
     .opened(packet, folds)
@@ -265,8 +266,8 @@ pub proof fn no_position_is_printed_twice(
   a: (Int, Side, Cell),
   b: (Int, Side, Cell),
 ) {
-  require 0 <= a.0 < layout.book.sheet_count, layout.grid().has(a.2)
-  require 0 <= b.0 < layout.book.sheet_count, layout.grid().has(b.2), a != b
+  require 0 <= a.0 < layout.book.sheet_count(), layout.grid().has(a.2)
+  require 0 <= b.0 < layout.book.sheet_count(), layout.grid().has(b.2), a != b
   claim layout.panel(a.0, a.1, a.2).position != layout.panel(b.0, b.1, b.2).position
 
   first = layout.on_front(a.1, a.2)
@@ -281,7 +282,7 @@ pub proof fn no_position_is_printed_twice(
 // cut, unless the book is too short for it, and then half of the difference is above that.
 spec fn Layout.wanted_at(self, position: Int, from_spine: Int, from_head: Int) -> Point {
   Design { bitmap, bleed, .. } = @job.design
-  inward = bleed + trimming.creep(position, @book.position_count(), @job.thickness) + from_spine
+  inward = bleed + trimming.creep(@book.binding.layers_at(position), @job.thickness) + from_spine
   Point {
     x: if position % 2 == 0 { inward } else { bitmap.width - 1 - inward },
     y: bleed + (bitmap.height - 2 * bleed - @cut.finished.height) / 2 + from_head - @head_cut(),
@@ -307,7 +308,7 @@ pub proof fn protected_pixels_are_in_the_book(
 
   require job.protects(page, pixel)
 
-  spec pushed_out = trimming.creep(panel.position, layout.book.position_count(), job.thickness)
+  spec pushed_out = trimming.creep(layout.book.binding.layers_at(panel.position), job.thickness)
   claim layout.placement(panel).target.has(x, y)
   claim 0 <= panel.from_spine(x, y) < layout.cut.finished.width - pushed_out
   claim 0 <= panel.from_head(x, y) - layout.head_cut() < layout.cut.finished.height
@@ -348,7 +349,7 @@ pub proof fn exact_paper_loses_no_protected_pixel(
   x: Int,
   y: Int,
 ) {
-  require 0 <= sheet < layout.book.sheet_count, layout.grid().has(cell)
+  require 0 <= sheet < layout.book.sheet_count(), layout.grid().has(cell)
   require x.abs() < 1 << 62, y.abs() < 1 << 62
 
   spec panel = layout.panel(sheet, side, cell)
@@ -356,8 +357,7 @@ pub proof fn exact_paper_loses_no_protected_pixel(
   require layout.book.page_at(panel.position) == page
   require layout.job.protects(page, layout.placement(panel).shown_at(x, y))
 
-  spec pushed_out =
-    book.layers_around(panel.position, layout.book.position_count()) * layout.job.thickness
+  spec pushed_out = layout.book.binding.layers_at(panel.position) * layout.job.thickness
   spec from_spine = layout.specks_to(panel.spine(), cell, x, y)
   spec from_head = layout.specks_to(panel.head, cell, x, y) - layout.head_cut() * specks_per_pixel
   claim -specks_per_pixel < from_spine < layout.cut.finished.width * specks_per_pixel - pushed_out
@@ -387,7 +387,7 @@ pub proof fn all_pages_are_cut_at_the_same_place(layout: Layout, position: Int) 
   require 0 <= position < layout.book.position_count()
 
   spec width = layout.cut.finished.width
-  spec pushed_out = trimming.creep(position, layout.book.position_count(), layout.job.thickness)
+  spec pushed_out = trimming.creep(layout.book.binding.layers_at(position), layout.job.thickness)
   spec corner = layout.wanted_at(position, width - 1 - pushed_out, layout.head_cut())
   spec page = layout.job.design.page_area()
   claim page.distance_to(if position % 2 == 0 { :left } else { :right }, corner.x, corner.y)

@@ -142,5 +142,5 @@ test "on an uneven sheet, the knife doesn't take a whole column of what's protec
   (page, crease) =
     (layout.placement(panel).target, if panel.area.left < 260 { 523 } else { 3 * 523 })
   reach = max(5 * crease - 20 * (page.left + 1), 20 * (page.right - 1) - 5 * crease)
-  expect reach + 8 * layout.book.depth_of(panel.position) < 20 * layout.cut.finished.width
+  expect reach + 8 * layout.book.binding.depth_of(panel.position) < 20 * layout.cut.finished.width
 }

@@ -54,7 +54,7 @@ fn run(options: Options) {
   }
 }
 
-fn explain_blanks(refusal: book.Refusal) -> (u8, Text) {
+fn explain_book(refusal: book.Refusal) -> (u8, Text) {
   match refusal {
     :needs_blanks(page_count, blank_count) => {
       shortfall = blank_count.with_noun("page", "pages")
@@ -64,6 +64,8 @@ fn explain_blanks(refusal: book.Refusal) -> (u8, Text) {
       )
     }
     :no_such_page(number) => (bad_input, "--blanks-after: there's no page {number}")
+    :too_many_sections(reached) =>
+      (bad_input, "--sections: the book ends in section {reached}, and more are listed")
   }
 }
 
@@ -87,7 +89,7 @@ fn main() -> u8 {
     (code, message) = match failure {
       page_files.Unreadable(page) => (bad_input, copy page.message)
       TooLong(length) => (bad_input, "{length.option} is over {max_pixels.with_commas()} pixels")
-      book.Refusal(refusal) => explain_blanks(refusal)
+      book.Refusal(refusal) => explain_book(refusal)
       layout.Refusal(refusal) => explain_layout(refusal, options.dpi)
       io.Error(e) => (output_failed, e.unquoted())
     }

@@ -43,7 +43,7 @@ pub fn write(path: Path, layout: Layout, format: Format, pages: [Path], guide_te
   _lock = folder.lock()
   if not folder.list_names().is_empty() { fail io.error(path, :not_empty) }
 
-  images = List.filled_by(2 * layout.book.sheet_count, index => {
+  images = List.filled_by(2 * layout.book.sheet_count(), index => {
     (sheet, side) = (index / 2, Side.all[index % 2])
     Image { sheet, side, name: guide.image_name(layout, format, sheet, side) }
   })
@@ -64,7 +64,7 @@ pub fn write(path: Path, layout: Layout, format: Format, pages: [Path], guide_te
 
 fn write_sheets(folder: io.Folder, layout: Layout, format: Format, pages: [Path]) {
   cores.each(
-    min(cores.count(), min(2 * layout.book.sheet_count, 256)),
+    min(cores.count(), min(2 * layout.book.sheet_count(), 256)),
     _ => write_images(folder, layout, format, pages),
   )
 }

@@ -86,7 +86,7 @@ spec fn has_band(
   row: Int,
   bitmaps: Bitmaps,
 ) -> Bool {
-  require 0 <= sheet < layout.book.sheet_count, 0 <= row < layout.grid().rows
+  require 0 <= sheet < layout.book.sheet_count(), 0 <= row < layout.grid().rows
 
   (top, bottom) = (layout.crease_above(row), layout.crease_above(row + 1))
   if pages_in_row(layout, sheet, side, row) returns pages {

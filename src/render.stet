@@ -53,7 +53,7 @@ pub fn Renderer.draw_side<E>(
 ) {
   spec layout = old @layout
   spec format = old @format
-  require 0 <= sheet < @layout.book.sheet_count
+  require 0 <= sheet < @layout.book.sheet_count()
   claim if succeeds { @sent.size == layout.job.sheet.height }
 
   // Each row of the image is the plain version's, for whatever bitmaps the rows were read from.
@@ -97,7 +97,7 @@ fn pages_in_row(layout: Layout, sheet: Int, side: Side, row: Int) -> List<Placed
     bottom: layout.crease_above(row + 1),
   }
 
-  require 0 <= sheet < layout.book.sheet_count, 0 <= row < layout.grid().rows
+  require 0 <= sheet < layout.book.sheet_count(), 0 <= row < layout.grid().rows
   claim are_in_a_row(result, layout.job.design.bitmap) and are_inside(result, band)
 
   // They're just the panels' own pages, each with its panel's placement.

@@ -29,7 +29,7 @@ fn drawn(layout: Layout, kind: Kind, pages: [Picture], sheet: Int, side: Side) -
 // Prints, folds and nests all of the sheets. The spine ends up on the left.
 fn bound(layout: Layout, kind: Kind, pages: [Picture]) -> Packet {
   var book: Packet? = none
-  for sheet in reverse 0..layout.book.sheet_count {
+  for sheet in reverse 0..layout.book.sheet_count() {
     var packet = paper.printed(
       drawn(layout, kind, pages, sheet, :front),
       drawn(layout, kind, pages, sheet, :back),

@@ -12,9 +12,8 @@ pub const specks_per_pixel = 2_540_000
 pub type Specks = Int where 0 <= it <= max_pixels * specks_per_pixel
 
 // Returns how many pixels the paper around a leaf pushes it out from the spine.
-pub spec fn creep(position: Int, position_count: Int, thickness: Int) -> Int {
-  specks = book.layers_around(position, position_count) * thickness
-  (2 * specks + specks_per_pixel) / (2 * specks_per_pixel)
+pub spec fn creep(layers_around: Int, thickness: Int) -> Int {
+  (2 * layers_around * thickness + specks_per_pixel) / (2 * specks_per_pixel)
 }
 
 // Returns the nearest whole number of pixels.
@@ -43,9 +42,9 @@ pub data Cut { page_area: Rect, finished: Extent, thickness: Specks }
 pub fn Cut.nudge(self, book: Book, position: Int) -> Int {
   require 0 <= position < book.position_count()
   claim result >= 0
-  claim result == creep(position, book.position_count(), @thickness)
+  claim result == creep(book.binding.layers_at(position), @thickness)
 
-  nearest_pixels(book.depth_of(position) * @thickness)
+  nearest_pixels(book.binding.depth_of(position) * @thickness)
 }
 
 // Returns the part of the page at a position that a reader gets. It's empty if the nudge is wider
@@ -90,7 +89,7 @@ pub spec fn Cut.spares(self, book: Book, page: Int, area: Rect) -> Bool {
 
   top = @page_area.top + (@page_area.bottom - @page_area.top - @finished.height) / 2
   0 <= page < book.page_count
-    and creep(position, book.page_count + book.blank_count, @thickness) <= near
+    and creep(book.binding.layers_at(position), @thickness) <= near
     and far <= @finished.width
     and top <= area.top
     and area.bottom <= top + @finished.height
