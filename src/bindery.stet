@@ -3,7 +3,19 @@
 //
 // The program works forward from a sheet's panels. This works backward from what a reader sees: it
 // takes the book apart, and unfolds a sheet, to find where a dot of ink was printed.
-import ./geometry { Edge }
+import ./geometry { Edge, Extent }
+
+// Returns what's left of a sheet once it's been cut in two in place of each of these folds. Part of
+// a pixel is wasted.
+pub spec fn cut_down(sheet: Extent, skipped: [Edge]) -> Extent {
+  first = skipped.first() else return sheet
+  half = match first {
+    :left | :right => Extent { ..sheet, width: sheet.width / 2 }
+    :top | :bottom => Extent { ..sheet, height: sheet.height / 2 }
+  }
+
+  cut_down(half, skipped[1..])
+}
 
 // A packet of paper on the table, in any units.
 pub spec data Packet { width: Int, height: Int, layers: Int }

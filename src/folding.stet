@@ -95,9 +95,14 @@ pub data Leaf {
 }
 
 // The edge of the packet that has the last crease, while the packet still lies as it was folded.
-pub fn spine_of(folds: Folds) -> Edge { folds[folds.size - 1] }
+pub fn spine_of(folds: [Edge]) -> Edge {
+  require not folds.is_empty()
 
-pub fn leaf_at(folds: Folds, panel: Cell) -> Leaf {
+  folds[folds.size - 1]
+}
+
+pub fn leaf_at(folds: [Edge], panel: Cell) -> Leaf {
+  require 1 <= folds.size <= max_folds
   claim if grid_of(folds).has(panel) { 0 <= result.index < leaf_count(folds) }
 
   spot = follow(Spot { cell: panel, layer: 0 }, folds, 1)
@@ -109,7 +114,8 @@ pub fn leaf_at(folds: Folds, panel: Cell) -> Leaf {
   Leaf { index: spot.layer, front_is_recto: spot.is_mirrored == spot.is_flipped, head }
 }
 
-pub proof fn each_panel_is_a_different_leaf(folds: Folds, a: Cell, b: Cell) {
+pub proof fn each_panel_is_a_different_leaf(folds: [Edge], a: Cell, b: Cell) {
+  require 1 <= folds.size <= max_folds
   require grid_of(folds).has(a), grid_of(folds).has(b), a != b
   claim leaf_at(folds, a).index != leaf_at(folds, b).index
 
@@ -145,13 +151,15 @@ pub spec fn Cell.distance_to(self, edge: Edge, packet: Packet, x: Int, y: Int) -
 
 // Real folding makes each panel the leaf that `leaf_at` says, and leaves it upright.
 pub proof fn leaves_are_as_paper_folds(
-  folds: Folds,
+  folds: [Edge],
   packet: Packet,
   layer: Int,
   is_recto: Bool,
   from_spine: Int,
   from_head: Int,
 ) {
+  require 1 <= folds.size <= max_folds
+
   spec dot = packet.dot_at(spine_of(folds), layer, is_recto, from_spine, from_head)
 
   require packet.layers == leaf_count(folds), packet.has(dot)

@@ -103,7 +103,7 @@ table arrow(head: Edge) -> Str {
 }
 
 fn diagram(layout: Layout, sheet: Int, side: Side) -> Text {
-  grid = layout.grid()
+  grid = layout.grid(sheet)
   width = "page {layout.book.page_count}".size
   rule = "  +" + ("-".repeat(width + 4) + "+").repeat(grid.columns) + "\n"
   var drawing = copy rule

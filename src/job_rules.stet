@@ -2,14 +2,21 @@
 // claims.
 part of layout
 
-spec fn Job.pages_per_sheet(self) -> Int { 2 << @folds.size }
+// A book fills whole sheets, unless it has sections. The smallest part sheet has 4 pages.
+spec fn Job.page_multiple(self) -> Int {
+  if @sections is none { 2 << @folds.size } else { 4 }
+}
 
 spec fn Job.blank_count(self) -> Int {
-  @page_count.ceil_div(@pages_per_sheet()) * @pages_per_sheet() - @page_count
+  @page_count.ceil_div(@page_multiple()) * @page_multiple() - @page_count
 }
 
 spec fn Job.layers_at(self, position: Int) -> Int {
-  binding.layers_around(position, @page_count + @blank_count(), [])
+  count = @page_count + @blank_count()
+  match @sections {
+    some(sizes) => binding.layers_around(position, count, sizes)
+    none => min(position, count - 1 - position) / 2
+  }
 }
 
 spec fn Job.leaf_width(self) -> Int {
@@ -60,6 +67,7 @@ spec fn Job.can_be_bound(self) -> Bool {
 
   border = @design.bleed + @design.margin
   blanks_fit
+    and book.reaches_all(@page_count, @sections)
     and min(@design.bitmap.width, @design.bitmap.height) > 2 * border
     and min(@book_width(), @book_height()) >= 1
     and every box in @design.boxes { 0 <= box.page < @page_count }

@@ -2,7 +2,7 @@
 part job_rules
 
 import ./bindery { Packet }
-import ./binding
+import ./binding { SectionSizes }
 import ./book { Book }
 import ./folding { Cell, Folds, Grid }
 import ./geometry { Edge, Extent, Pixels, Placement, Point, Rect, clockwise_from, opposite }
@@ -14,6 +14,7 @@ pub data Job {
   folds: Folds,
   page_count: Int,
   blanks_after: Int?,
+  sections: SectionSizes? = none,
   design: Design,
   trim: Pixels,  // the least that the knife takes off an edge
   thickness: Specks,
@@ -33,6 +34,7 @@ pub type Layout { pub readonly job: Job, pub readonly book: Book, pub readonly c
   claim @cut.finished.width == @job.book_width() and @cut.finished.height == @job.book_height()
   claim @book.page_count == @job.page_count and @book.blank_count == @job.blank_count()
   claim if @book.blank_count > 0 { @job.blanks_after == @book.blanks_after }
+  claim @book.binding.sizes == (@job.sections else [@book.position_count()])
   claim @job.can_be_bound() and @job.loses_nothing()
 
 pub fn Layout.new(take job: Job) -> Layout {
@@ -56,7 +58,7 @@ pub fn Layout.new(take job: Job) -> Layout {
   }
 
   if job.design.safe_area().is_empty() { fail Refusal.empty_design }
-  book = Book(job.page_count, job.folds.size, job.blanks_after)
+  book = Book(job.page_count, job.folds.size, job.blanks_after, job.sections)
   finished = job.finished_size() else fail Refusal.sheet_too_small
   cut = Cut { page_area: job.design.page_area(), finished, thickness: job.thickness }
   prove book.blank_count == job.blank_count()
@@ -134,7 +136,21 @@ spec fn Panel.from_spine(self, x: Int, y: Int) -> Int { @area.distance_to(@spine
 
 spec fn Panel.from_head(self, x: Int, y: Int) -> Int { @area.distance_to(@head, x, y) }
 
-pub fn Layout.grid(self) -> Grid { folding.grid_of(@job.folds) }
+// Returns how many of the first folds a sheet skips, since it's been cut in two there instead.
+pub fn Layout.skipped_folds(self, sheet: Int) -> Int {
+  @job.folds.size - @book.binding.sheets[sheet].fold_count
+}
+
+pub fn Layout.folds(self, sheet: Int) -> [Edge] { @job.folds[@skipped_folds(sheet)..] }
+
+pub fn Layout.grid(self, sheet: Int) -> Grid { folding.grid_of(@folds(sheet)) }
+
+pub fn Layout.size(self, sheet: Int) -> Extent {
+  claim result == bindery.cut_down(@job.sheet, @job.folds[..@skipped_folds(sheet)])
+
+  pieces = folding.grid_of(@job.folds[..@skipped_folds(sheet)])
+  Extent { width: @job.sheet.width / pieces.columns, height: @job.sheet.height / pieces.rows }
+}
 
 // Returns how much the knife takes off the head. It's the same for a panel that's a pixel taller.
 pub fn Layout.head_cut(self) -> Int { (@job.smallest_leaf().height - @cut.finished.height) / 2 }
@@ -148,18 +164,22 @@ fn crease(length: Pixels, panels: Int, index: Int) -> Int {
 }
 
 // Returns the front's cell that is the same piece of paper as a side's cell.
-fn Layout.on_front(self, side: Side, cell: Cell) -> Cell {
-  if side is :front { cell } else { Cell { ..cell, column: @grid().columns - 1 - cell.column } }
+fn Layout.on_front(self, sheet: Int, side: Side, cell: Cell) -> Cell {
+  if side is :front {
+    cell
+  } else {
+    Cell { ..cell, column: @grid(sheet).columns - 1 - cell.column }
+  }
 }
 
 // Where a row of panels begins in either side's image.
-pub spec fn Layout.crease_above(self, row: Int) -> Int {
-  (row * @job.sheet.height + @grid().rows / 2) / @grid().rows
+pub spec fn Layout.crease_above(self, sheet: Int, row: Int) -> Int {
+  (row * @size(sheet).height + @grid(sheet).rows / 2) / @grid(sheet).rows
 }
 
 // Where a column of panels begins in a side's image.
-pub spec fn Layout.crease_before(self, side: Side, column: Int) -> Int {
-  (width, columns) = (@job.sheet.width, @grid().columns)
+pub spec fn Layout.crease_before(self, sheet: Int, side: Side, column: Int) -> Int {
+  (width, columns) = (@size(sheet).width, @grid(sheet).columns)
   if side is :front {
     (column * width + columns / 2) / columns
   } else {
@@ -168,12 +188,12 @@ pub spec fn Layout.crease_before(self, side: Side, column: Int) -> Int {
 }
 
 // Whether each edge of the area is within half a pixel of the real crease on that side of the cell.
-spec fn Layout.is_creased_around(self, cell: Cell, area: Rect) -> Bool {
-  (grid, sheet) = (@grid(), @job.sheet)
-  is_near(area.left, cell.column * sheet.width, grid.columns)
-    and is_near(area.right, (cell.column + 1) * sheet.width, grid.columns)
-    and is_near(area.top, cell.row * sheet.height, grid.rows)
-    and is_near(area.bottom, (cell.row + 1) * sheet.height, grid.rows)
+spec fn Layout.is_creased_around(self, sheet: Int, cell: Cell, area: Rect) -> Bool {
+  (grid, size) = (@grid(sheet), @size(sheet))
+  is_near(area.left, cell.column * size.width, grid.columns)
+    and is_near(area.right, (cell.column + 1) * size.width, grid.columns)
+    and is_near(area.top, cell.row * size.height, grid.rows)
+    and is_near(area.bottom, (cell.row + 1) * size.height, grid.rows)
 }
 
 spec fn is_near(whole: Int, numerator: Int, denominator: Int) -> Bool {
@@ -182,21 +202,21 @@ spec fn is_near(whole: Int, numerator: Int, denominator: Int) -> Bool {
 
 // `cell` counts from the top left of the side's own image.
 pub fn Layout.panel(self, sheet: Int, side: Side, cell: Cell) -> Panel {
-  require @grid().has(cell)
-  claim if 0 <= sheet < @book.sheet_count() { 0 <= result.position < @book.position_count() }
+  require 0 <= sheet < @book.sheet_count(), @grid(sheet).has(cell)
+  claim 0 <= result.position < @book.position_count()
   claim result.has_room_for(@job.smallest_leaf())
-  claim @job.sheet.rect().contains(result.area) and @is_creased_around(cell, result.area)
+  claim @size(sheet).rect().contains(result.area) and @is_creased_around(sheet, cell, result.area)
 
   // So the panels tile the side.
-  claim result.area.top == @crease_above(cell.row)
-    and result.area.bottom == @crease_above(cell.row + 1)
-  claim result.area.left == @crease_before(side, cell.column)
-    and result.area.right == @crease_before(side, cell.column + 1)
+  claim result.area.top == @crease_above(sheet, cell.row)
+    and result.area.bottom == @crease_above(sheet, cell.row + 1)
+  claim result.area.left == @crease_before(sheet, side, cell.column)
+    and result.area.right == @crease_before(sheet, side, cell.column + 1)
 
-  grid = @grid()
-  Extent { width, height } = @job.sheet
-  Cell { column, row } = @on_front(side, cell)
-  leaf = folding.leaf_at(@job.folds, Cell { column, row })
+  grid = @grid(sheet)
+  Extent { width, height } = @size(sheet)
+  Cell { column, row } = @on_front(sheet, side, cell)
+  leaf = folding.leaf_at(@folds(sheet), Cell { column, row })
   recto = 2 * @book.binding.sheets[sheet].in_book(leaf.index)
   position = if leaf.front_is_recto == (side is :front) { recto } else { recto + 1 }
 
@@ -223,18 +243,20 @@ pub proof fn real_paper_reads_upright_and_in_order(
   from_spine: Int,
   from_head: Int,
 ) {
-  spec folds = layout.job.folds
-
-  require packet.layers == folding.leaf_count(folds), 0 <= position < layout.book.position_count()
-  require packet.has(packet.dot_at(folding.spine_of(folds), 0, true, from_spine, from_head))
+  require 0 <= position < layout.book.position_count()
 
   spec source = layout.book.binding.source_of(position / 2)
+  spec folds = layout.folds(source.sheet)
+
+  require packet.layers == folding.leaf_count(folds)
+  require packet.has(packet.dot_at(folding.spine_of(folds), 0, true, from_spine, from_head))
+
   spec is_recto = position % 2 == 0
   spec ink = bindery.seen_at(folds, packet, source.layer, is_recto, from_spine, from_head)
   spec cell = Cell { column: ink.x / packet.width, row: ink.y / packet.height }
   spec side = if ink.is_on_front { Side.front } else { Side.back }
   spec panel = layout.panel(source.sheet, side, cell)
-  claim 0 <= source.sheet < layout.book.sheet_count() and layout.grid().has(cell)
+  claim 0 <= source.sheet < layout.book.sheet_count() and layout.grid(source.sheet).has(cell)
   claim panel.position == position
   claim cell.distance_to(panel.spine(), packet, ink.x, ink.y) == from_spine
   claim cell.distance_to(panel.head, packet, ink.x, ink.y) == from_head
@@ -244,14 +266,16 @@ pub proof fn real_paper_reads_upright_and_in_order(
   folding.leaves_are_as_paper_folds(folds, packet, layer, is_recto, from_spine, from_head)
   flat = packet.dot_at(folding.spine_of(folds), layer, is_recto, from_spine, from_head)
     .opened(packet, folds)
-  folding.part_of(flat.x, packet.width, layout.grid().columns)
-  prove layout.on_front(side, cell)
+  folding.part_of(flat.x, packet.width, layout.grid(source.sheet).columns)
+  prove layout.on_front(source.sheet, side, cell)
     == Cell { column: flat.x / packet.width, row: flat.y / packet.height }
 }
 
 // No page spills onto its neighbor, since each stays in its panel.
 pub proof fn panels_never_overlap(layout: Layout, sheet: Int, side: Side, a: Cell, b: Cell) {
-  require layout.grid().has(a), layout.grid().has(b)
+  require 0 <= sheet < layout.book.sheet_count(),
+    layout.grid(sheet).has(a),
+    layout.grid(sheet).has(b)
   claim if a.column < b.column {
     layout.panel(sheet, side, a).area.right <= layout.panel(sheet, side, b).area.left
   }
@@ -266,14 +290,14 @@ pub proof fn no_position_is_printed_twice(
   a: (Int, Side, Cell),
   b: (Int, Side, Cell),
 ) {
-  require 0 <= a.0 < layout.book.sheet_count(), layout.grid().has(a.2)
-  require 0 <= b.0 < layout.book.sheet_count(), layout.grid().has(b.2), a != b
+  require 0 <= a.0 < layout.book.sheet_count(), layout.grid(a.0).has(a.2)
+  require 0 <= b.0 < layout.book.sheet_count(), layout.grid(b.0).has(b.2), a != b
   claim layout.panel(a.0, a.1, a.2).position != layout.panel(b.0, b.1, b.2).position
 
-  first = layout.on_front(a.1, a.2)
-  second = layout.on_front(b.1, b.2)
-  if first != second {
-    folding.each_panel_is_a_different_leaf(layout.job.folds, first, second)
+  first = layout.on_front(a.0, a.1, a.2)
+  second = layout.on_front(b.0, b.1, b.2)
+  if a.0 == b.0 and first != second {
+    folding.each_panel_is_a_different_leaf(layout.folds(a.0), first, second)
   }
 }
 
@@ -324,13 +348,13 @@ pub proof fn protected_pixels_are_in_the_book(
 
 // Returns how many specks are between a pixel of a side's image and a real crease or edge of its
 // cell. It's negative if the pixel reaches over that.
-spec fn Layout.specks_to(self, edge: Edge, cell: Cell, x: Int, y: Int) -> Int {
-  (grid, sheet) = (@grid(), @job.sheet)
+spec fn Layout.specks_to(self, sheet: Int, edge: Edge, cell: Cell, x: Int, y: Int) -> Int {
+  (grid, size) = (@grid(sheet), @size(sheet))
   match edge {
-    :top => y * specks_per_pixel - real_crease(sheet.height, grid.rows, cell.row)
-    :right => real_crease(sheet.width, grid.columns, cell.column + 1) - (x + 1) * specks_per_pixel
-    :bottom => real_crease(sheet.height, grid.rows, cell.row + 1) - (y + 1) * specks_per_pixel
-    :left => x * specks_per_pixel - real_crease(sheet.width, grid.columns, cell.column)
+    :top => y * specks_per_pixel - real_crease(size.height, grid.rows, cell.row)
+    :right => real_crease(size.width, grid.columns, cell.column + 1) - (x + 1) * specks_per_pixel
+    :bottom => real_crease(size.height, grid.rows, cell.row + 1) - (y + 1) * specks_per_pixel
+    :left => x * specks_per_pixel - real_crease(size.width, grid.columns, cell.column)
   }
 }
 
@@ -349,7 +373,7 @@ pub proof fn exact_paper_loses_no_protected_pixel(
   x: Int,
   y: Int,
 ) {
-  require 0 <= sheet < layout.book.sheet_count(), layout.grid().has(cell)
+  require 0 <= sheet < layout.book.sheet_count(), layout.grid(sheet).has(cell)
   require x.abs() < 1 << 62, y.abs() < 1 << 62
 
   spec panel = layout.panel(sheet, side, cell)
@@ -358,13 +382,14 @@ pub proof fn exact_paper_loses_no_protected_pixel(
   require layout.job.protects(page, layout.placement(panel).shown_at(x, y))
 
   spec pushed_out = layout.book.binding.layers_at(panel.position) * layout.job.thickness
-  spec from_spine = layout.specks_to(panel.spine(), cell, x, y)
-  spec from_head = layout.specks_to(panel.head, cell, x, y) - layout.head_cut() * specks_per_pixel
+  spec from_spine = layout.specks_to(sheet, panel.spine(), cell, x, y)
+  spec from_head =
+    layout.specks_to(sheet, panel.head, cell, x, y) - layout.head_cut() * specks_per_pixel
   claim -specks_per_pixel < from_spine < layout.cut.finished.width * specks_per_pixel - pushed_out
   claim -specks_per_pixel < from_head < layout.cut.finished.height * specks_per_pixel
 
   protected_pixels_are_in_the_book(layout, panel, page, x, y)
-  (grid, size) = (layout.grid(), layout.job.sheet)
+  (grid, size) = (layout.grid(sheet), layout.size(sheet))
   near_in_specks(panel.area.left, size.width, grid.columns, cell.column)
   near_in_specks(panel.area.right, size.width, grid.columns, cell.column + 1)
   near_in_specks(panel.area.top, size.height, grid.rows, cell.row)

@@ -61,6 +61,38 @@ test "too many sheets push protected content into the spine" {
   expect Layout(Job { ..quarto(), page_count: 24 }) fails Refusal.loses_content(8, :spine, 2, _)
 }
 
+test "thin sections don't" {
+  thick = Job { ..quarto(), page_count: 100, sections: [16] }
+  expect Layout(thick).book.binding.sections.size == 7
+  expect Layout(Job { ..thick, sections: [16, 24] }) fails Refusal.loses_content(24, :spine, 2, _)
+}
+
+test "a part sheet is halved where its first folds would be, and rounded down" {
+  job = Job { ..quarto(), sheet: extent(523, 481), folds: [:right, :top, :left], thickness: 0 }
+  layout = Layout(Job { ..job, page_count: 28, sections: [28] })
+  expect List.filled_by(3, sheet => layout.size(sheet))
+    == [extent(261, 240), extent(261, 481), extent(523, 481)]
+  expect layout.folds(0) == [Edge.left] and layout.folds(1) == [Edge.top, :left]
+}
+
+test "a part sheet has the panels of a whole one of its size" (extra_width: u8, extra_height: u8) {
+  sheet = extent(1040 + Int(extra_width), 480 + Int(extra_height))
+  job = Job { ..quarto(), sheet, folds: [:left, :right, :top, :left], thickness: 0 }
+  half = Layout(Job { ..job, sections: [16] })
+  whole = Layout(Job {
+    ..job,
+    sheet: extent(sheet.width / 2, sheet.height),
+    folds: [:right, :top, :left],
+  })
+
+  for side in Side.all {
+    for at in 0..8 {
+      cell = Cell { column: at % 4, row: at / 4 }
+      expect half.panel(0, side, cell) == whole.panel(0, side, cell)
+    }
+  }
+}
+
 test "the knife opens closed folds even if no trim is asked for" {
   job = Job { ..quarto(), sheet: extent(200, 400), trim: 0 }
   expect Layout(job).cut.finished == extent(100, 194)

@@ -61,7 +61,7 @@ pub fn Packet.around(self, inner: Packet) -> Packet {
   Packet { layers: @layers[..middle] + inner.layers + @layers[middle..] }
 }
 
-// Cuts a book whose spine is on the left, and returns its pages as a reader sees them. Each leaf
+// Cuts a section whose spine is on the left, and returns its pages as a reader sees them. Each leaf
 // starts further out than the one around it, by `thickness` pixels.
 pub fn Packet.trimmed(self, width: Int, head: Int, height: Int, thickness: F64) -> List<Picture> {
   var pages = List<Picture>()
@@ -74,4 +74,15 @@ pub fn Packet.trimmed(self, width: Int, head: Int, height: Int, thickness: F64) 
   }
 
   pages
+}
+
+// Stacks the sections, and gives them all the same cuts.
+pub fn sewn(
+  sections: [Packet],
+  width: Int,
+  head: Int,
+  height: Int,
+  thickness: F64,
+) -> List<Picture> {
+  sections.flat_map(section => section.trimmed(width, head, height, thickness))
 }

@@ -86,10 +86,18 @@ spec fn has_band(
   row: Int,
   bitmaps: Bitmaps,
 ) -> Bool {
-  require 0 <= sheet < layout.book.sheet_count(), 0 <= row < layout.grid().rows
+  require 0 <= sheet < layout.book.sheet_count(), 0 <= row < layout.grid(sheet).rows
 
-  (top, bottom) = (layout.crease_above(row), layout.crease_above(row + 1))
+  (top, bottom) = (layout.crease_above(sheet, row), layout.crease_above(sheet, row + 1))
   if pages_in_row(layout, sheet, side, row) returns pages {
-    has_rows(rows, top, bottom, layout.job.sheet.width, pages, page_header(layout, format), bitmaps)
+    has_rows(
+      rows,
+      top,
+      bottom,
+      layout.size(sheet).width,
+      pages,
+      page_header(layout, format),
+      bitmaps,
+    )
   }
 }

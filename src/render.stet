@@ -54,23 +54,23 @@ pub fn Renderer.draw_side<E>(
   spec layout = old @layout
   spec format = old @format
   require 0 <= sheet < @layout.book.sheet_count()
-  claim if succeeds { @sent.size == layout.job.sheet.height }
+  claim if succeeds { @sent.size == layout.size(sheet).height }
 
   // Each row of the image is the plain version's, for whatever bitmaps the rows were read from.
   claim every bitmaps: Bitmaps {
     if succeeds and reads_agree(bitmaps, page_header(layout, format)) {
-      every row in 0..layout.grid().rows {
+      every row in 0..layout.grid(sheet).rows {
         has_band(@sent, layout, format, sheet, side, row, bitmaps)
       }
     }
   }
 
-  header = Header { format: @format, extent: @layout.job.sheet }
-  strip_height = (@sizes.strip_bytes * @layout.grid().columns).ceil_div(header.row_bytes())
+  header = Header { format: @format, extent: @layout.size(sheet) }
+  strip_height = (@sizes.strip_bytes * @layout.grid(sheet).columns).ceil_div(header.row_bytes())
   add(header.text())
   @sent = proof_only([])
-  for row in 0..@layout.grid().rows {
-    invariant @sent.size == layout.crease_above(row)
+  for row in 0..@layout.grid(sheet).rows {
+    invariant @sent.size == layout.crease_above(sheet, row)
     invariant every bitmaps: Bitmaps {
       if reads_agree(bitmaps, page_header(layout, format)) {
         every done in 0..row { has_band(@sent, layout, format, sheet, side, done, bitmaps) }
@@ -90,18 +90,19 @@ pub fn Renderer.draw_side<E>(
 
 // Returns them from left to right, without the blanks.
 fn pages_in_row(layout: Layout, sheet: Int, side: Side, row: Int) -> List<PlacedPage> {
+  require 0 <= sheet < layout.book.sheet_count(), 0 <= row < layout.grid(sheet).rows
+
   spec band = Rect {
     left: 0,
-    top: layout.crease_above(row),
-    right: layout.job.sheet.width,
-    bottom: layout.crease_above(row + 1),
+    top: layout.crease_above(sheet, row),
+    right: layout.size(sheet).width,
+    bottom: layout.crease_above(sheet, row + 1),
   }
 
-  require 0 <= sheet < layout.book.sheet_count(), 0 <= row < layout.grid().rows
   claim are_in_a_row(result, layout.job.design.bitmap) and are_inside(result, band)
 
   // They're just the panels' own pages, each with its panel's placement.
-  claim every column in 0..layout.grid().columns {
+  claim every column in 0..layout.grid(sheet).columns {
     panel = layout.panel(sheet, side, Cell { column, row })
     if layout.book.page_at(panel.position) is some(page)
         and not layout.placement(panel).target.is_empty() {
@@ -110,7 +111,7 @@ fn pages_in_row(layout: Layout, sheet: Int, side: Side, row: Int) -> List<Placed
   }
 
   claim every placed in result {
-    any column in 0..layout.grid().columns {
+    any column in 0..layout.grid(sheet).columns {
       panel = layout.panel(sheet, side, Cell { column, row })
       layout.book.page_at(panel.position) == placed.page
         and layout.placement(panel) == placed.placement
@@ -118,8 +119,8 @@ fn pages_in_row(layout: Layout, sheet: Int, side: Side, row: Int) -> List<Placed
   }
 
   var pages = List<PlacedPage>()
-  for column in 0..layout.grid().columns {
-    invariant end_by(pages, layout.crease_before(side, column))
+  for column in 0..layout.grid(sheet).columns {
+    invariant end_by(pages, layout.crease_before(sheet, side, column))
 
     panel = layout.panel(sheet, side, Cell { column, row })
     page = layout.book.page_at(panel.position) else continue

@@ -1,3 +1,5 @@
+import ./binding { SectionSize, SectionSizes }
+import ./book { Refusal }
 import ./folding { Folds }
 import ./geometry { Edge, opposite }
 import ./layout { Job }
@@ -21,27 +23,29 @@ fn file_of(edit renderer: Renderer, pages: [List<u8>], sheet: Int, side: Side) -
 fn drawn(layout: Layout, kind: Kind, pages: [Picture], sheet: Int, side: Side) -> Picture {
   var renderer = Renderer(layout, kind.format)
   file = file_of(edit renderer, pages.map(page => page.bytes(kind)), sheet, side)
-  header = Header { format: kind.format, extent: layout.job.sheet }
+  header = Header { format: kind.format, extent: layout.size(sheet) }
   expect netpbm.read_header(file, file.size) == header
   pictures.from_file(file, kind, header.extent.width, header.extent.height)
 }
 
-// Prints, folds and nests all of the sheets. The spine ends up on the left.
-fn bound(layout: Layout, kind: Kind, pages: [Picture]) -> Packet {
-  var book: Packet? = none
-  for sheet in reverse 0..layout.book.sheet_count() {
-    var packet = paper.printed(
-      drawn(layout, kind, pages, sheet, :front),
-      drawn(layout, kind, pages, sheet, :back),
-    )
-    for edge in layout.job.folds { packet = packet.folded(edge) }
-    packet = packet.turned_clockwise(
-      paper.quarters_to_the_left(layout.job.folds[layout.job.folds.size - 1])
-    )
-    book = if book is some(inner) { packet.around(inner) } else { packet }
-  }
+// Prints, folds and nests the sheets of each section. The spine ends up on the left.
+fn bound(layout: Layout, kind: Kind, pages: [Picture]) -> List<Packet> {
+  layout.book.binding.sections.map(section => {
+    var nest: Packet? = none
+    for sheet in reverse section.first_sheet..section.end_sheet {
+      var packet = paper.printed(
+        drawn(layout, kind, pages, sheet, :front),
+        drawn(layout, kind, pages, sheet, :back),
+      )
+      for edge in layout.job.folds[layout.skipped_folds(sheet)..] { packet = packet.folded(edge) }
+      packet = packet.turned_clockwise(
+        paper.quarters_to_the_left(layout.job.folds[layout.job.folds.size - 1])
+      )
+      nest = if nest is some(inner) { packet.around(inner) } else { packet }
+    }
 
-  book else panic("a book has a sheet")
+    nest else panic("a section has a sheet")
+  })
 }
 
 // Returns the size of sheet that folds down to leaves of this size.
@@ -55,20 +59,21 @@ fn sheet_for(folds: Folds, leaf_width: Int, leaf_height: Int) -> Extent {
   Extent { width, height }
 }
 
-// Two sheets of small pages, with nothing to nudge.
-fn check_order(folds: Folds) {
+// Two sheets' worth of small pages, with nothing to nudge.
+fn check_order(folds: Folds, sections: SectionSizes? = none) {
   pages = List.filled_by(4 << folds.size, page => noise(:rgb8, 2, 2, u64(page)))
   layout = Layout(Job {
     sheet: sheet_for(folds, 3, 4),
     folds,
     page_count: pages.size,
     blanks_after: none,
+    sections,
     design: Design { bitmap: Extent { width: 2, height: 2 }, bleed: 0, margin: 0, boxes: [] },
     trim: 1,
     thickness: 0,
   })
 
-  expect bound(layout, :rgb8, pages).trimmed(2, 1, 2, 0.0) == pages
+  expect paper.sewn(bound(layout, :rgb8, pages), 2, 1, 2, 0.0) == pages
 }
 
 test "every sequence of up to four folds gives the pages upright and in order" {
@@ -78,6 +83,11 @@ test "every sequence of up to four folds gives the pages upright and in order" {
 test "so do longer sequences" {
   check_order([:right, :top, :left, :bottom, :right, :top])
   check_order([:top, :top, :right, :bottom, :left, :left, :right])
+}
+
+test "so does a section that has a sheet of every size" {
+  folds: Folds = List.filled_by(each(1..5), _ => each(Edge.all))
+  check_order(folds, [(4 << folds.size) - 4])
 }
 
 type Few = Int where 0 <= it <= 7
@@ -133,8 +143,19 @@ fn with_blanks(pages: [Picture], blank: Picture, after: Int, per_sheet: Int) -> 
   book
 }
 
+// Returns how many pages each section has.
+fn section_lengths(page_count: Int, sizes: SectionSizes) -> List<Int> {
+  var lengths = List<Int>()
+  while lengths.sum() < page_count {
+    size = sizes.get(lengths.size) else sizes[sizes.size - 1]
+    lengths.push(min(size, page_count - lengths.sum()))
+  }
+
+  lengths
+}
+
 // Pages are 17 by 18 pixels. A trim of 8 is more than any closed fold needs.
-fn check_trial(trial: Trial) {
+fn check_trial(trial: Trial, sections: SectionSizes? = none) {
   Trial { kind, page_count, bleed, margin, .. } = trial
   (fore_cut, head_cut) = trial.cuts()
   leaf_width = 14 + fore_cut + trial.extra_width
@@ -144,11 +165,13 @@ fn check_trial(trial: Trial) {
   pages = List.filled_by(page_count, page => noise(kind, bitmap.width, bitmap.height, u64(page)))
   after = max(page_count - trial.blanks_from_end, 0)
   blank = bare_paper(kind, bitmap.width, bitmap.height)
-  wanted = with_blanks(pages, blank, after, 2 << trial.folds.size)
+  wanted =
+    with_blanks(pages, blank, after, if sections is none { 2 << trial.folds.size } else { 4 })
+  lengths = section_lengths(wanted.size, sections else [wanted.size])
 
   // The columns of each page that are in the spine, and whether the margin covers all that's lost.
-  hidden = List.filled_by(wanted.size, at => {
-    (min(at, wanted.size - 1 - at) / 2 * trial.half_pixels_thick + 1) / 2
+  hidden = lengths.flat_map(length => {
+    List.filled_by(length, at => (min(at, length - 1 - at) / 2 * trial.half_pixels_thick + 1) / 2)
   })
 
   var is_safe = 17 - width <= margin and 18 - height <= 2 * margin
@@ -180,9 +203,15 @@ fn check_trial(trial: Trial) {
     folds: trial.folds,
     page_count,
     blanks_after: after,
+    sections,
     design: Design { bitmap, bleed, margin, boxes },
     trim: 8 - trial.less_trim,
     thickness: trial.half_pixels_thick * specks_per_pixel / 2,
+  }
+
+  if sections is some(listed) and listed.size > lengths.size {
+    expect Layout(job) fails Refusal.too_many_sections(_)
+    return
   }
 
   if not is_safe {
@@ -191,8 +220,13 @@ fn check_trial(trial: Trial) {
   }
 
   thickness = F64(trial.half_pixels_thick) / 2.0
-  book =
-    bound(Layout(job), kind, pages).trimmed(width, (leaf_height - height) / 2, height, thickness)
+  book = paper.sewn(
+    bound(Layout(job), kind, pages),
+    width,
+    (leaf_height - height) / 2,
+    height,
+    thickness,
+  )
   expect book.size == wanted.size
   for at, page in wanted {
     left = if at % 2 == 0 { hidden[at] } else { 17 - width }
@@ -205,6 +239,13 @@ test "a job is refused just when it would lose content, and otherwise reads as d
   trial: Trial,
 ) {
   check_trial(trial)
+}
+
+type Third = Int where 1 <= it <= 3
+type Quads = List<Third> where 1 <= it.size <= 3
+
+test "so is a job with sections" (trial: Trial, quads: Quads) {
+  check_trial(trial, quads.map(count => SectionSize(4 * count)))
 }
 
 // Most generated boxes are far from the limit, or well over it.
@@ -235,10 +276,22 @@ test "a box is refused just when one of its edges is lost" {
   check_trial(Trial { ..tight_trial(), boxes: [roomy, box] })
 }
 
+test "a box by the spine is judged by the nudge in its own section" {
+  roomy = Inset { page: u8(each(0..18)), left: 7, top: 7, right: 7, bottom: 7 }
+  by = each(1..6)
+  trial = Trial { ..tight_trial(), page_count: 18, boxes: [Inset { ..roomy, left: by, right: by }] }
+  check_trial(trial, [4, 12])
+}
+
 test "with no trim, a job is refused just when opening its folds would lose content" {
   folds = List.filled_by(each(1..4), _ => each(Edge.all))
   trial = Trial { ..tight_trial(), folds, page_count: 2, margin: each(1, 2) }
   check_trial(trial)
+}
+
+test "the cuts are those of whole sheets, even if none is used" {
+  folds = List.filled_by(each(2..4), _ => each(Edge.all))
+  check_trial(Trial { ..tight_trial(), folds, page_count: 2, margin: each(1, 2) }, [4])
 }
 
 test "a page that's taller than a tile is whole" {
@@ -257,14 +310,14 @@ test "a page that's taller than a tile is whole" {
     thickness: 0,
   })
 
-  expect bound(layout, kind, pages).trimmed(page_width, 1, page_height, 0.0) == pages
+  expect paper.sewn(bound(layout, kind, pages), page_width, 1, page_height, 0.0) == pages
 }
 
 // The plain version of a side, which pastes whole pages on a whole sheet.
 fn plain_side(layout: Layout, kind: Kind, pages: [Picture], sheet: Int, side: Side) -> Picture {
-  var picture = bare_paper(kind, layout.job.sheet.width, layout.job.sheet.height)
-  for row in 0..layout.grid().rows {
-    for column in 0..layout.grid().columns {
+  var picture = bare_paper(kind, layout.size(sheet).width, layout.size(sheet).height)
+  for row in 0..layout.grid(sheet).rows {
+    for column in 0..layout.grid(sheet).columns {
       panel = layout.panel(sheet, side, Cell { column, row })
       page = layout.book.page_at(panel.position) else continue
       Placement { source, head, target } = layout.placement(panel)
@@ -276,17 +329,20 @@ fn plain_side(layout: Layout, kind: Kind, pages: [Picture], sheet: Int, side: Si
   picture
 }
 
-// One renderer draws both sides, so anything that's left in its buffers shows too.
-fn check_against_plain(job: Job, kind: Kind, sizes: Sizes) {
+// One renderer draws both sides of the sheets, so anything that's left in its buffers shows too.
+fn check_against_plain(job: Job, kind: Kind, sizes: Sizes, sheets: [Int] = [0]) {
   layout = Layout(job)
   Extent { width, height } = job.design.bitmap
   pages = List.filled_by(job.page_count, page => noise(kind, width, height, u64(page)))
   files = pages.map(page => page.bytes(kind))
-  header = Header { format: kind.format, extent: job.sheet }.text()
   var renderer = Renderer(layout, kind.format, sizes)
-  for side in Side.all {
-    plain = plain_side(layout, kind, pages, 0, side)
-    expect file_of(edit renderer, files, 0, side) == concat([header, plain.bytes(kind)])
+  for sheet in sheets {
+    extent = if job.sections is none { job.sheet } else { layout.size(sheet) }
+    header = Header { format: kind.format, extent }.text()
+    for side in Side.all {
+      plain = plain_side(layout, kind, pages, sheet, side)
+      expect file_of(edit renderer, files, sheet, side) == concat([header, plain.bytes(kind)])
+    }
   }
 }
 
@@ -317,6 +373,17 @@ test "a side is as in the plain version, however the work is divided" (
     strip_bytes: 1 + Int(strip),
     slat_bytes: 1 + 16 * Int(slat),
   })
+}
+
+test "so are part sheets, before and after larger ones" (
+  kind: Kind,
+  folds: [Edge; 3],
+  spare: u8,
+  strip: u8,
+) {
+  job = roomy_job(copy folds[..], 27, Extent { width: 11, height: 13 }, spare / 4)
+  sizes = Sizes { strip_bytes: 1 + Int(strip), slat_bytes: 1 }
+  check_against_plain(Job { ..job, sections: [28] }, kind, sizes, [0, 2, 1, 0])
 }
 
 test "a page that takes many slats is as in the plain version" {
