@@ -1,6 +1,6 @@
 // The folding guide, which is plain text. It counts pages and sheets from 1.
 import ./folding { Cell }
-import ./geometry { Edge, opposite }
+import ./geometry { Edge, Extent, opposite }
 import ./layout { Layout, Panel, Side }
 import ./netpbm { Format }
 
@@ -16,6 +16,10 @@ pub fn length_text(pixels: Int, dpi: Int) -> Text {
   "{(F64(pixels) * 25.4 / F64(dpi)).to_fixed(1)} mm ({pixels} px)"
 }
 
+fn size_text(size: Extent, dpi: Int) -> Text {
+  "{length_text(size.width, dpi)} wide and {length_text(size.height, dpi)} high"
+}
+
 // Says how large the book is, and warns if that's less than its pages were designed for.
 pub fn summary(layout: Layout, dpi: Int) -> Text {
   book = layout.book
@@ -23,9 +27,12 @@ pub fn summary(layout: Layout, dpi: Int) -> Text {
   designed = layout.cut.page_area
   var text = "{book.page_count.with_noun("page", "pages")} and "
   text += "{book.blank_count.with_noun("blank", "blanks")}, on "
-  text += "{book.sheet_count().with_noun("sheet", "sheets")}.\n"
-  text += "The book is {length_text(finished.width, dpi)} wide and "
-  text += "{length_text(finished.height, dpi)} high.\n"
+  text += book.sheet_count().with_noun("sheet", "sheets")
+  if layout.job.sections is not none {
+    text += ", in {book.binding.sections.size.with_noun("section", "sections")}"
+  }
+
+  text += ".\nThe book is {size_text(finished, dpi)}.\n"
   if finished.width < designed.width() or finished.height < designed.height() {
     text += "Warning: the sheet has no room for whole pages of {length_text(designed.width(), dpi)} "
     text += "by {length_text(designed.height(), dpi)}, so their margins are cut.\n"
@@ -58,18 +65,22 @@ table turn_for(spine: Edge) -> Str {
 
 fn steps(layout: Layout, dpi: Int) -> Text {
   job = layout.job
-  folds = job.folds.map(
-    edge => "  Lift the {edge.name} edge, and lay it on the {opposite(edge).name} edge."
-  )
-  nesting = if layout.book.sheet_count() == 1 {
-    "There's only one sheet, so there's nothing to nest."
-  } else {
-    "Open sheet 1 at its middle and put sheet 2 in it, spine to spine and top to top. Go on until the last sheet is innermost."
+  var sizes: List<Text> = ["The sheets are {size_text(job.sheet, dpi)}."], folds = List<Text>()
+  for sheet in 0..layout.book.sheet_count() {
+    skipped = layout.skipped_folds(sheet)
+    if skipped == 0 { continue }
+    sizes.push("  Cut the paper for sheet {sheet + 1} to {size_text(layout.size(sheet), dpi)}.")
+    first = if skipped == 1 { "fold" } else { "{skipped} folds" }
+    folds.push("  For sheet {sheet + 1}, skip the first {first}.")
+  }
+
+  for edge in job.folds {
+    folds.push("  Lift the {edge.name} edge, and lay it on the {opposite(edge).name} edge.")
   }
 
   """
     1. PRINT
-    The sheets are {length_text(job.sheet.width, dpi)} wide and {length_text(job.sheet.height, dpi)} high.
+    {sizes.join("\n")}
     Print at {dpi} dpi, with no scaling. Turn each sheet over from left to right, and print its back.
 
     2. FOLD
@@ -79,8 +90,7 @@ fn steps(layout: Layout, dpi: Int) -> Text {
     The last fold is the spine, and is now on your left. Do the same with each sheet.
 
     3. NEST
-    {nesting}
-    Stitch through the spine.
+    {nesting(layout)}
 
     4. TRIM
     Keep the spine on your left.
@@ -88,6 +98,33 @@ fn steps(layout: Layout, dpi: Int) -> Text {
       Cut the bottom, to leave a height of {length_text(layout.cut.finished.height, dpi)}.
       Cut the right, to leave a width of {length_text(layout.cut.finished.width, dpi)}.
 
+    """
+}
+
+fn nesting(layout: Layout) -> Text {
+  sections = layout.book.binding.sections
+  if sections.size == 1 {
+    how = if layout.book.sheet_count() == 1 {
+      "There's only one sheet, so there's nothing to nest."
+    } else {
+      "Open sheet 1 at its middle and put sheet 2 in it, spine to spine and top to top. Go on until the last sheet is innermost."
+    }
+
+    return "{how}\nStitch through the spine."
+  }
+
+  var list = List<Text>()
+  for index, section in sections {
+    (first, last) = (section.first_sheet + 1, section.end_sheet)
+    sheets = if first == last { "sheet {first}" } else { "sheets {first} to {last}" }
+    list.push("  Section {index + 1} is {sheets}. On top: {label(layout, section.start)}")
+  }
+
+  """
+    In each section, open the first sheet at its middle and put the next in it, spine to spine and top to top. Go on until its last sheet is innermost.
+    {list.join("\n")}
+    Stack the sections in order, with section 1 on top, every spine on your left and every top away from you.
+    Sew each section through its spine, and to the one before it.
     """
 }
 
