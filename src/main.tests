@@ -97,6 +97,67 @@ test "an option that makes no sense is named" with scenarios {
   })
 }
 
+// Runs a job whose pages are a.pgm and b.pgm in turn, and are 20 by 26 pixels inside their bleed.
+fn sew(page_count: Int, options: Str) -> CommandResult {
+  for name in ["a.pgm", "b.pgm"] {
+    write_file(name, concat(["P5\n24 30\n255\n", noise(:gray8, 24, 30, 0).bytes(:gray8)]))
+  }
+
+  names = " a.pgm b.pgm".repeat(page_count / 2)
+  run_command("--dpi 254 --bleed 0.2mm --margin 0.5mm --trim 0.3mm {options}{names}")
+}
+
+const folio = "--sheet 50x36px --folds left --thickness 0.15mm"
+const quarto = "--sheet 70x50px --folds right,bottom --thickness 0.15mm"
+const octavo = "--sheet 103x71px --folds right,bottom,left --thickness 0.05mm"
+
+const two_sections: [u8] = embed "../test/expected/two_sections.txt"
+const part_sheets: [u8] = embed "../test/expected/part_sheets.txt"
+const one_fold: [u8] = embed "../test/expected/one_fold.txt"
+
+fn printing(text: [u8]) -> CommandResult {
+  CommandResult { exit_code: 0, stdout: text.utf8_lossy() }
+}
+
+test "the guides of books with sections" with scenarios {
+  scenarios.run(main, autostart: false, () => {
+    expect sew(18, "{quarto} --sections 8,12 --blanks-after 17") == printing(two_sections)
+    expect sew(28, "{octavo} --sections 100") == printing(part_sheets)
+    expect sew(28, "{octavo} --sections 1{"0".repeat(30)}") == printing(part_sheets)
+    expect sew(20, "{folio} --sections 4,12") == printing(one_fold)
+  })
+}
+
+test "a thick catalog is sewn" with scenarios {
+  scenarios.run(main, autostart: false, () => {
+    expect sew(200, "{octavo} --sections 32 --out sheets") == printing(
+      "200 pages and 0 blanks, on 13 sheets, in 7 sections.\nThe book is 2.0 mm (20 px) wide and 2.6 mm (26 px) high.\n"
+    )
+    expect files_in("sheets").size == 27
+    expect read_file_bytes("sheets/sheet-13-back.pgm")?.starts_with("P5\n51 71\n") == true
+  })
+}
+
+test "sections that can't be made are refused, with the reason" with scenarios {
+  scenarios.run(main, autostart: false, () => {
+    expect sew(32, "{quarto} --sections 16 --protect 23:3x3+6+10") == failure(
+      1,
+      "page 23 would lose 0.1 mm (1 px) of protected content in the spine, in a book of 2.0 mm (20 px) by 2.6 mm (26 px)",
+    )
+    expect sew(18, "{quarto} --sections 8") == failure(
+      1,
+      "the book is 2 pages short of filling its sheets. Add to it, or allow blanks, as with --blanks-after 18",
+    )
+    expect sew(16, "{quarto} --sections 8,8,8")
+      == failure(2, "--sections: the book ends in section 2, and more are listed")
+    expect sew(16, "{quarto} --sections {"9223372036854775804,".repeat(200)}4")
+      == failure(2, "--sections: the book ends in section 1, and more are listed")
+
+    run = sew(24, "{quarto} --sections 8,6")
+    expect run.exit_code == 2 and run.stdout == "" and run.stderr.contains("--sections")
+  })
+}
+
 test "a bad page is named" with scenarios {
   with_pages(() => {
     expect impose(7, "lost") == failure(2, "lost: no such file or folder")

@@ -1,4 +1,5 @@
-// Lengths, sheet sizes, folds and boxes, as they're written on the command line.
+// Lengths, sheet sizes, folds, sections and boxes, as they're written on the command line.
+import ./binding { SectionSize, SectionSizes }
 import ./folding { Folds }
 import ./geometry { Edge, Pixels, Rect }
 import ./trimming { Protected, Specks, specks_per_pixel }
@@ -100,6 +101,29 @@ pub FoldList is FromText {
     for name in text.split(',') { edges.push(try Edge.from_name(name)) }
     FoldList { folds: try Folds.of(edges) }
   }
+}
+
+pub data SectionList { sizes: SectionSizes }
+
+pub SectionList is Shown {
+  fn text(self) -> Text { @sizes.map(size => "{size}").join(",") }
+}
+
+pub SectionList is FromText {
+  misfit = "must be positive multiples of 4 with commas between them, such as 16 or 8,32"
+
+  fn read(text: Str) -> SectionList? {
+    var sizes = List<SectionSize>()
+    for digits in text.split(',') { sizes.push(try section_size(digits)) }
+    SectionList { sizes: try SectionSizes.of(sizes) }
+  }
+}
+
+// No size is too large. All that are past 2^56 mean the rest of the book, so they're read as that,
+// and only their last two digits can say whether they're multiples of 4.
+fn section_size(digits: Str) -> SectionSize? {
+  if (try digits.last_bytes(2).parse_digits(10)) % 4 != 0 { return none }
+  SectionSize.of(try digits.parse_size_clamped())
 }
 
 // A box in pixels, from the top left of a page's bitmap. Its page is written counting from 1.

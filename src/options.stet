@@ -2,7 +2,7 @@
 import cli
 import ./geometry { Extent, Pixels }
 import ./layout { Job }
-import ./measures { Dpi, FoldList, Length, PageBox, SheetSize, millimeters }
+import ./measures { Dpi, FoldList, Length, PageBox, SectionList, SheetSize, millimeters }
 import ./trimming { Design, specks_per_pixel }
 
 // Lays page bitmaps out on sheets that fold, nest and trim into a book. Lengths end in mm, in or
@@ -20,6 +20,8 @@ pub data Options {
   trim: Length = millimeters(3),  // the least that's cut off the head, foot and fore-edge
   thickness: Length = millimeters(0.1),  // the thickness of the paper
   blanks_after: Int?,  // allow blanks after this page, to fill the last sheet
+  // sew the book from sections of these sizes, such as 8,32; the last one repeats
+  sections: SectionList?,
 }
 
 pub Options is cli.Cli {
@@ -32,7 +34,8 @@ pub Options is cli.Cli {
   protect as "--protect PAGE:WxH+X+Y",
   trim as "--trim LENGTH",
   thickness as "--thickness LENGTH",
-  blanks_after as "--blanks-after PAGE"
+  blanks_after as "--blanks-after PAGE",
+  sections as "--sections PAGES,..."
 }
 
 pub type PageFiles = List<cli.File> where it.size > 0
@@ -53,9 +56,11 @@ pub fn Options.job(self, bitmap: Extent) -> Job {
 
   claim if succeeds { result.design.boxes == @protect.map(box => box.protected) }
 
-  // The folds and the pages are the ones that were given, and blanks are only allowed on request.
+  // The folds, sections and pages are the ones that were given, and blanks are only allowed on
+  // request.
   claim if succeeds {
     result.folds == @folds.folds
+      and result.sections == @sections?.sizes
       and result.page_count == @pages.size
       and result.design.bitmap == bitmap
       and result.blanks_after == @blanks_after
@@ -69,6 +74,7 @@ pub fn Options.job(self, bitmap: Extent) -> Job {
     folds: @folds.folds,
     page_count: @pages.size,
     blanks_after: @blanks_after,
+    sections: @sections?.sizes,
     design: Design {
       bitmap,
       bleed: @pixels(@bleed, "--bleed"),
