@@ -191,23 +191,30 @@ fn measure(text: Str, before: Str) -> Int {
   between(between(text, before, "\n"), "(", " px").to_int() else panic("a number")
 }
 
-fn image(text: Str, name: Str) -> Picture {
+// Sheets count from 1 here, as they do in the guide.
+fn image(text: Str, sheet: Int, name: Str) -> Picture {
   file = read_file_bytes("out/{name}") else panic("{name} is missing")
-  pictures.from_file(
-    file,
-    :gray8,
-    measure(text, "The sheets are"),
-    measure(text.cut_text("The sheets are").1 else "", "wide and"),
-  )
+  own_size = text.cut_text("Cut the paper for sheet {sheet} to").1
+  size = own_size else (text.cut_text("The sheets are").1 else panic("the sheets have no size"))
+  (width, height) = (measure(size, " "), measure(size, "wide and"))
+  header = "P5\n{width} {height}\n255\n"
+  expect file.starts_with(header) and file.size == header.size + width * height
+  pictures.from_file(file, :gray8, width, height)
 }
 
-fn fold_as_told(text: Str, take sheet: Packet) -> Packet {
-  var packet = sheet
-  for line in text.lines() {
-    if line.contains("Lift the") {
-      packet = packet.folded(Edge.from_name(between(line, "Lift the ", " ")) else panic("an edge"))
-    }
+fn folds_to_skip(text: Str, sheet: Int) -> Int {
+  rest = text.cut_text("For sheet {sheet}, skip the first ").1 else return 0
+  if rest.starts_with("fold.") { 1 } else { rest.cut(' ').0.to_int() else panic("a number") }
+}
 
+fn fold_as_told(text: Str, sheet: Int, take flat: Packet) -> Packet {
+  var packet = flat
+  lifts = text.lines().filter(line => line.contains("Lift the"))
+  for line in lifts[folds_to_skip(text, sheet)..] {
+    packet = packet.folded(Edge.from_name(between(line, "Lift the ", " ")) else panic("an edge"))
+  }
+
+  for line in text.lines() {
     if line.contains("quarter turn clockwise") { packet = packet.turned_clockwise(1) }
     if line.contains("half turn") { packet = packet.turned_clockwise(2) }
     if line.contains("quarter turn counterclockwise") { packet = packet.turned_clockwise(3) }
@@ -216,27 +223,43 @@ fn fold_as_told(text: Str, take sheet: Packet) -> Packet {
   packet
 }
 
+// Returns the first and last sheet of each section.
+fn sections_as_told(text: Str, sheet_count: Int) -> List<(Int, Int)> {
+  lines = text.lines().filter(line => line.starts_with("  Section "))
+  if lines.is_empty() { return [(1, sheet_count)] }
+  lines.map(line => {
+    numbers = between(line, " is ", ".").words().filter_map(word => word.to_int())
+    (numbers[0], numbers[numbers.size - 1])
+  })
+}
+
 // Makes a book out of the folder, knowing only what its guide says and how thick the paper is.
 fn follow_guide() -> List<Picture> {
   text = read_file("out/guide.txt") else panic("there's no guide")
   names = text.lines().filter(line => line.ends_with(".pgm")).map(line => copy line.trim())
-  var book: Packet? = none
-  for sheet in reverse 0..names.size / 2 {
-    flat = paper.printed(image(text, names[2 * sheet]), image(text, names[2 * sheet + 1]))
-    packet = fold_as_told(text, flat)
-    book = if book is some(inner) { packet.around(inner) } else { packet }
-  }
+  sections = sections_as_told(text, names.size / 2).map(((first, last)) => {
+    var nest: Packet? = none
+    for sheet in reverse first..=last {
+      (front, back) = (names[2 * sheet - 2], names[2 * sheet - 1])
+      flat = paper.printed(image(text, sheet, front), image(text, sheet, back))
+      packet = fold_as_told(text, sheet, flat)
+      nest = if nest is some(inner) { packet.around(inner) } else { packet }
+    }
+
+    nest else panic("no sheets")
+  })
 
   (width, height) = (measure(text, "leave a width"), measure(text, "leave a height"))
-  (book else panic("no sheets")).trimmed(width, measure(text, "  Cut "), height, 1.0)
+  paper.sewn(sections, width, measure(text, "on your left.\n  Cut "), height, 1.0)
 }
 
-// 14 pages, with two blanks before the back cover.
-fn expected_book() -> List<Picture> {
-  List.filled_by(16, at => {
-    whole = if at == 13 or at == 14 { bare_paper(:gray8, 24, 34) } else { page(min(at + 1, 14)) }
-    hidden = min(at, 15 - at) / 2
-    whole.crop(if at % 2 == 0 { 2 + hidden } else { 2 }, 2, 20 - hidden, 30)
+// The last page is the back cover, and any blanks are before it. `sections` has each one's size.
+fn expected_book(page_count: Int = 14, sections: [Int] = [16]) -> List<Picture> {
+  var pages = List.filled_by(page_count, at => page(at + 1))
+  while pages.size < sections.sum() { pages.insert(page_count - 1, bare_paper(:gray8, 24, 34)) }
+  hidden = sections.flat_map(size => List.filled_by(size, at => min(at, size - 1 - at) / 2))
+  List.filled_by(pages.size, at => {
+    pages[at].crop(if at % 2 == 0 { 2 + hidden[at] } else { 2 }, 2, 20 - hidden[at], 30)
   })
 }
 
@@ -256,6 +279,24 @@ test "following the guide gives the book" with scenarios {
     expect run.exit_code == 0 and run.stdout.starts_with("14 pages and 2 blanks")
     power_loss()
     expect follow_guide() == expected_book()
+  })
+}
+
+test "following the guide gives a sewn book, whatever its sheets' sizes" with scenarios {
+  (folds, sheet) = each(
+    ("right", "6x8mm"),
+    ("bottom,right", "6x8mm"),
+    ("left,top", "8x8mm"),
+    ("right,top,left", "12x8mm"),
+    ("top,top,right,bottom", "8x24mm"),
+  )
+  (listed, sizes): (Str, List<Int>) =
+    each(("28", [28]), ("12", [12, 12, 4]), ("4,16", [4, 16, 8]), ("8,400", [8, 20]))
+  with_pages(() => {
+    options = "--margin 0.6mm --blanks-after 24 --out out --folds {folds} --sheet {sheet}"
+    expect impose(25, "{options} --sections {listed}").exit_code == 0
+    power_loss()
+    expect follow_guide() == expected_book(25, sizes)
   })
 }
 
@@ -333,6 +374,18 @@ test "the same is true after a kill, or any other fault" with scenarios {
   with_pages(() => {
     whole = whole_output()
     run = simulate(() => impose(14, to_folder))
+    check_folder(whole, run)
+    power_loss()
+    check_folder(whole, run)
+  })
+}
+
+test "and it's true of a book with sections and part sheets" with scenarios {
+  with_pages(() => {
+    sewn = "--blanks-after 13 --sections 4,12"
+    expect impose(14, "{sewn} --out whole").exit_code == 0
+    whole = files_in("whole")
+    run = simulate(() => impose(14, "{sewn} --out out"))
     check_folder(whole, run)
     power_loss()
     check_folder(whole, run)
