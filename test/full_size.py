@@ -2,13 +2,15 @@
 """Runs the built program, with its real vector code, on A5 pages of every kind.
 
 Each page is then read back from where the guide's drawings say that it is, and compared with the
-original. The sheets' sizes aren't multiples of their panels'.
+original. The sheets' sizes aren't multiples of their panels'. The sewn books have every size of
+part sheet, and the largest has 12 folds.
 """
 import os
 import random
 import re
 import subprocess
 import tempfile
+from math import log2
 from pathlib import Path
 
 CMYK = "P7\nWIDTH {w}\nHEIGHT {h}\nDEPTH 4\nMAXVAL {max}\nTUPLTYPE CMYK\nENDHDR\n"
@@ -67,7 +69,7 @@ def check_panel(sheet, area, arrow, page, is_recto, nudge, bleed, width, height,
         assert found == page.line(bleed + (nudge if is_recto else 0), bleed + row, 1, 0, count), row
 
 
-def check(folder, header, max_value, bits, dpi, page_count, sheet_size, folds):
+def check(folder, header, max_value, bits, dpi, page_count, sheet_size, folds, section=None):
     def pixels(millimeters):
         return int(millimeters * dpi / 25.4 + 0.5)
 
@@ -80,15 +82,22 @@ def check(folder, header, max_value, bits, dpi, page_count, sheet_size, folds):
 
     out = folder / "out"
     options = ["--dpi", str(dpi), "--bleed", "3mm", "-s", sheet_size, "-f", folds, "-o", out]
+    if section:
+        options += ["--sections", str(section)]
     subprocess.run([os.environ["PROGRAM"], *options, *paths], check=True, timeout=120)
 
-    sheet_w, sheet_h = (pixels(int(side)) for side in sheet_size[:-2].split("x"))
     seen = []
     guide = (out / "guide.txt").read_text()
     head_cut = int(re.search(r"\((\d+) px\) off the top", guide)[1])
     for name, drawing in re.findall(r"  (sheet-\S+)\n((?:  [+|].*\n)+)", guide):
-        sheet = Image(out / name, sheet_w, sheet_h, bits)
         rows = [re.findall(r"page (\d+) +(\S)", line) for line in drawing.splitlines()[1::2]]
+        sheet_w, sheet_h = (pixels(int(side)) for side in sheet_size[:-2].split("x"))
+        for edge in folds.split(",")[: folds.count(",") + 1 - int(log2(len(rows) * len(rows[0])))]:
+            is_side = edge in ("left", "right")
+            sheet_w, sheet_h = (sheet_w // 2, sheet_h) if is_side else (sheet_w, sheet_h // 2)
+        start = header.format(w=sheet_w, h=sheet_h, max=max_value).encode()
+        assert (out / name).stat().st_size == len(start) + (sheet_w * bits + 7) // 8 * sheet_h
+        sheet = Image(out / name, sheet_w, sheet_h, bits)
         xs = [int(i * sheet_w / len(rows[0]) + 0.5) for i in range(len(rows[0]) + 1)]
         ys = [int(i * sheet_h / len(rows) + 0.5) for i in range(len(rows) + 1)]
         if "back" in name:
@@ -96,7 +105,9 @@ def check(folder, header, max_value, bits, dpi, page_count, sheet_size, folds):
         for j, row in enumerate(rows):
             for i, (number, arrow) in enumerate(row):
                 index = int(number) - 1
-                nudge = pixels(0.1 * (min(index, page_count - 1 - index) // 2))
+                first = index - index % (section or page_count)
+                last = min(first + (section or page_count), page_count) - 1
+                nudge = pixels(0.1 * (min(index - first, last - index) // 2))
                 area = (xs[i], ys[j], xs[i + 1], ys[j + 1])
                 page = Image(paths[index], w, h, bits)
                 sizes = bleed, width, height, head_cut
@@ -105,9 +116,35 @@ def check(folder, header, max_value, bits, dpi, page_count, sheet_size, folds):
     assert sorted(seen) == list(range(page_count))
 
 
+def check_largest(folder, sections):
+    """Makes a book of 12 folds from pages of one pixel, which has to be on the sheets once."""
+    page_count = 5 * 8192 - 4
+    for name, pixel in ("a", b"\1"), ("b", b"\2"):
+        (folder / name).write_bytes(b"P5 1 1 255\n" + pixel)
+    options = "--margin 0px --trim 1px --thickness 0px -s 129x193px -o out".split()
+    options += ["-f", ",".join(["top", "left"] * 6), "--sections", sections]
+    command = [os.path.abspath(os.environ["PROGRAM"]), *options, *"ab" * (page_count // 2)]
+    subprocess.run(command, check=True, timeout=120, cwd=folder)
+
+    drawn = re.findall(r"\| page (\d+)", (folder / "out/guide.txt").read_text())
+    assert sorted(map(int, drawn)) == list(range(1, page_count + 1))
+    ink = b"".join(path.read_bytes() for path in folder.glob("out/sheet-*"))
+    assert ink.count(1) == ink.count(2) == page_count // 2
+
+
 random.seed(1)
 for kind in KINDS:
     for layout in LAYOUTS:
         print(kind[1:], layout, flush=True)
         with tempfile.TemporaryDirectory(dir=".") as scratch:
             check(Path(scratch), *kind, *layout)
+
+# A section of 28 pages has a quarter sheet, a half and a whole one, and the last has 8.
+for header, max_value, bits, dpi, _ in KINDS:
+    for layout in LAYOUTS:
+        print("sewn", (max_value, bits), layout, flush=True)
+        with tempfile.TemporaryDirectory(dir=".") as scratch:
+            check(Path(scratch), header, max_value, bits, min(dpi, 100), 36, *layout, 28)
+
+with tempfile.TemporaryDirectory(dir=".") as scratch:
+    check_largest(Path(scratch), "4," * 100 + "16380")
