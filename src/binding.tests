@@ -45,7 +45,6 @@ fn plain_sheet_sizes(position_count: Int, per_sheet: Int, sizes: [Int]) -> List<
   [sheets] + plain_sheet_sizes(position_count - size, per_sheet, later)
 }
 
-type FoldCount = Int where 1 <= it <= max_folds
 type Some<T> = List<T> where it.size > 0
 
 test "a book is made up as in the plain version" (quads: u8, folds: FoldCount, sizes: Some<u8>) {

@@ -47,6 +47,10 @@ pub fn Book.new(
     result.binding.sizes == (sections else [result.position_count()])
   }
 
+  claim if succeeds and sections is none {
+    every sheet in result.binding.sheets { sheet.fold_count == fold_count }
+  }
+
   // There are no more blanks than it takes.
   claim if succeeds {
     result.position_count() % multiple == 0 and result.blank_count < multiple
@@ -67,10 +71,8 @@ pub fn Book.new(
   Book { page_count, blank_count, blanks_after: after, binding: made_up }
 }
 
-// Whether the book has pages left for the last section that's listed.
 pub spec fn reaches_all(page_count: Int, sections: SectionSizes?) -> Bool {
-  sizes = sections else return true
-  sizes[..sizes.size - 1].sum() < page_count
+  if sections is some(sizes) { binding.reaches_last(page_count, sizes) } else { true }
 }
 
 pub fn Book.position_count(self) -> Int { @page_count + @blank_count }

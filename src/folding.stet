@@ -6,7 +6,7 @@
 part proofs/folding
 
 import ./bindery { Dot, Packet }
-import ./geometry { Edge, clockwise_from, opposite }
+import ./geometry { Edge, Extent, clockwise_from, opposite }
 
 // Nobody has folded a sheet of paper in half more often than this.
 pub const max_folds = 12
@@ -33,6 +33,28 @@ pub fn grid_of(folds: [Edge]) -> Grid {
     Grid { ..half, columns: 2 * half.columns }
   } else {
     Grid { ..half, rows: 2 * half.rows }
+  }
+}
+
+// Cutting a sheet in two in place of its first folds leaves pieces with panels of the same size.
+pub proof fn cutting_keeps_the_panels(sheet: Extent, folds: [Edge], skipped: Int) {
+  require 0 <= skipped <= folds.size <= max_folds
+  decreases skipped
+
+  spec piece = bindery.cut_down(sheet, folds[..skipped])
+  spec pieces = grid_of(folds[..skipped])
+  claim piece.width == sheet.width / pieces.columns and piece.height == sheet.height / pieces.rows
+  claim piece.width / grid_of(folds[skipped..]).columns == sheet.width / grid_of(folds).columns
+  claim piece.height / grid_of(folds[skipped..]).rows == sheet.height / grid_of(folds).rows
+
+  if skipped > 0 {
+    cutting_keeps_the_panels(bindery.cut_down(sheet, folds[..1]), folds[1..], skipped - 1)
+    prove folds[..skipped][1..] == folds[1..][..skipped - 1]
+    prove folds[1..][skipped - 1..] == folds[skipped..]
+    halve_first(sheet.width, grid_of(folds[1..]).columns)
+    halve_first(sheet.height, grid_of(folds[1..]).rows)
+    halve_first(sheet.width, grid_of(folds[1..][..skipped - 1]).columns)
+    halve_first(sheet.height, grid_of(folds[1..][..skipped - 1]).rows)
   }
 }
 

@@ -35,6 +35,10 @@ pub type Layout { pub readonly job: Job, pub readonly book: Book, pub readonly c
   claim @book.page_count == @job.page_count and @book.blank_count == @job.blank_count()
   claim if @book.blank_count > 0 { @job.blanks_after == @book.blanks_after }
   claim @book.binding.sizes == (@job.sections else [@book.position_count()])
+  claim if @job.sections is none {
+    every sheet in @book.binding.sheets { sheet.fold_count == @job.folds.size }
+  }
+
   claim @job.can_be_bound() and @job.loses_nothing()
 
 pub fn Layout.new(take job: Job) -> Layout {
@@ -138,16 +142,35 @@ spec fn Panel.from_head(self, x: Int, y: Int) -> Int { @area.distance_to(@head, 
 
 // Returns how many of the first folds a sheet skips, since it's been cut in two there instead.
 pub fn Layout.skipped_folds(self, sheet: Int) -> Int {
+  require 0 <= sheet < @book.sheet_count()
+  claim 0 <= result < @job.folds.size
+  claim if @job.sections is none { result == 0 }
+
   @job.folds.size - @book.binding.sheets[sheet].fold_count
 }
 
-pub fn Layout.folds(self, sheet: Int) -> [Edge] { @job.folds[@skipped_folds(sheet)..] }
+pub fn Layout.folds(self, sheet: Int) -> [Edge] {
+  require 0 <= sheet < @book.sheet_count()
+  claim result.size == @book.binding.sheets[sheet].fold_count
 
-pub fn Layout.grid(self, sheet: Int) -> Grid { folding.grid_of(@folds(sheet)) }
+  @job.folds[@skipped_folds(sheet)..]
+}
+
+pub fn Layout.grid(self, sheet: Int) -> Grid {
+  require 0 <= sheet < @book.sheet_count()
+
+  folding.grid_of(@folds(sheet))
+}
 
 pub fn Layout.size(self, sheet: Int) -> Extent {
+  require 0 <= sheet < @book.sheet_count()
   claim result == bindery.cut_down(@job.sheet, @job.folds[..@skipped_folds(sheet)])
 
+  // So one set of cuts suits every sheet.
+  claim result.width / @grid(sheet).columns == @job.panel_width() >= 1
+  claim result.height / @grid(sheet).rows == @job.panel_height() >= 1
+
+  proof folding.cutting_keeps_the_panels(@job.sheet, @job.folds, @skipped_folds(sheet))
   pieces = folding.grid_of(@job.folds[..@skipped_folds(sheet)])
   Extent { width: @job.sheet.width / pieces.columns, height: @job.sheet.height / pieces.rows }
 }
@@ -165,6 +188,8 @@ fn crease(length: Pixels, panels: Int, index: Int) -> Int {
 
 // Returns the front's cell that is the same piece of paper as a side's cell.
 fn Layout.on_front(self, sheet: Int, side: Side, cell: Cell) -> Cell {
+  require 0 <= sheet < @book.sheet_count()
+
   if side is :front {
     cell
   } else {
@@ -212,6 +237,12 @@ pub fn Layout.panel(self, sheet: Int, side: Side, cell: Cell) -> Panel {
     and result.area.bottom == @crease_above(sheet, cell.row + 1)
   claim result.area.left == @crease_before(sheet, side, cell.column)
     and result.area.right == @crease_before(sheet, side, cell.column + 1)
+
+  // It's one face of the leaf that the sheet's own folds make of it.
+  spec folded = folding.leaf_at(@folds(sheet), @on_front(sheet, side, cell))
+  claim result.position / 2 == @book.binding.sheets[sheet].in_book(folded.index)
+  claim (result.position % 2 == 0) == (folded.front_is_recto == (side is :front))
+  claim result.head == if side is :front { folded.head } else { folded.head.mirrored() }
 
   grid = @grid(sheet)
   Extent { width, height } = @size(sheet)
@@ -283,6 +314,27 @@ pub proof fn panels_never_overlap(layout: Layout, sheet: Int, side: Side, a: Cel
   claim if a.row < b.row {
     layout.panel(sheet, side, a).area.bottom <= layout.panel(sheet, side, b).area.top
   }
+
+  (Grid { columns, rows }, Extent { width, height }) = (layout.grid(sheet), layout.size(sheet))
+  creases_are_in_order(width, columns, a.column + 1, b.column)
+  creases_are_in_order(width, columns, columns - b.column, columns - (a.column + 1))
+  creases_are_in_order(height, rows, a.row + 1, b.row)
+  prove if a.column < b.column {
+    layout.crease_before(sheet, side, a.column + 1) <= layout.crease_before(sheet, side, b.column)
+  }
+
+  prove if a.row < b.row {
+    layout.crease_above(sheet, a.row + 1) <= layout.crease_above(sheet, b.row)
+  }
+
+  prove layout.panel(sheet, side, a).area.right == layout.crease_before(sheet, side, a.column + 1)
+}
+
+proof fn creases_are_in_order(length: Pixels, panels: Int, first: Int, second: Int) {
+  require panels >= 1, first >= 0, second >= 0
+  claim if first <= second {
+    (first * length + panels / 2) / panels <= (second * length + panels / 2) / panels
+  }
 }
 
 pub proof fn no_position_is_printed_twice(
@@ -298,6 +350,12 @@ pub proof fn no_position_is_printed_twice(
   second = layout.on_front(b.0, b.1, b.2)
   if a.0 == b.0 and first != second {
     folding.each_panel_is_a_different_leaf(layout.folds(a.0), first, second)
+  }
+
+  leaf_a = (a.0, folding.leaf_at(layout.folds(a.0), first).index)
+  leaf_b = (b.0, folding.leaf_at(layout.folds(b.0), second).index)
+  if leaf_a != leaf_b {
+    binding.nested_leaves_stay_apart(layout.book.binding, leaf_a, leaf_b)
   }
 }
 

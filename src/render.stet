@@ -268,7 +268,7 @@ fn Renderer.draw_by_slats<E>(
   proved require is_next(area, @sent)
     and are_in_a_row(pages, @layout.job.design.bitmap)
     and end_by(pages, area.right)
-  proved require area.top < area.bottom
+  proved require not area.is_empty()
   claim if succeeds {
     @sent.size == area.bottom and (old @sent).is_prefix_of(@sent)
   }
@@ -385,7 +385,7 @@ fn draw_slat<E>(
 // Sends the area that the slats have, a strip at a time.
 fn Renderer.send_slats<E>(edit self, area: Rect, strip_height: Int, add: fn([u8]) fails E) {
   spec header = header_for(area, page_header(old @layout, old @format))
-  proved require is_next(area, @sent) and area.top < area.bottom
+  proved require is_next(area, @sent) and not area.is_empty()
   proved require @slats.are_in_order()
     and @slats.width == header_for(area, page_header(@layout, @format)).row_bytes()
   claim if succeeds {

@@ -72,3 +72,8 @@ proof fn folding_undoes_opening(dot: Dot, packet: Packet, folds: [Edge], layers:
     )
   }
 }
+
+proof fn halve_first(length: Int, parts: Int) {
+  require length >= 0, parts >= 1
+  claim length / 2 / parts == length / (2 * parts)
+}
