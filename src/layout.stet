@@ -186,6 +186,12 @@ fn crease(length: Pixels, panels: Int, index: Int) -> Int {
   (index * length + panels / 2) / panels
 }
 
+proof fn creases_leave_room(length: Pixels, panels: Int, index: Int) {
+  require panels >= 1, index >= 0
+  claim ((index + 1) * length + panels / 2) / panels - (index * length + panels / 2) / panels
+    >= length / panels
+}
+
 // Returns the front's cell that is the same piece of paper as a side's cell.
 fn Layout.on_front(self, sheet: Int, side: Side, cell: Cell) -> Cell {
   require 0 <= sheet < @book.sheet_count()
@@ -256,6 +262,12 @@ pub fn Layout.panel(self, sheet: Int, side: Side, cell: Cell) -> Panel {
     top: crease(height, grid.rows, row),
     right: crease(width, grid.columns, column + 1),
     bottom: crease(height, grid.rows, row + 1),
+  }
+
+  // No panel is smaller than the smallest of a whole sheet.
+  prove area.width() >= @job.panel_width() and area.height() >= @job.panel_height() by {
+    creases_leave_room(width, grid.columns, column)
+    creases_leave_room(height, grid.rows, row)
   }
 
   if side is :front { return Panel { area, position, head: leaf.head } }
@@ -395,6 +407,9 @@ pub proof fn protected_pixels_are_in_the_book(
   claim 0 <= panel.from_spine(x, y) < layout.cut.finished.width - pushed_out
   claim 0 <= panel.from_head(x, y) - layout.head_cut() < layout.cut.finished.height
 
+  // The job's own account of the nudge is the book's.
+  prove job.layers_at(panel.position) == layout.book.binding.layers_at(panel.position)
+  prove job.keeps(page, job.inside_margins())
   prove pixel == layout.wanted_at(panel.position, panel.from_spine(x, y), panel.from_head(x, y))
   prove job.keeps(page, Rect {
     left: pixel.x,

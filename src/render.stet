@@ -122,6 +122,15 @@ fn pages_in_row(layout: Layout, sheet: Int, side: Side, row: Int) -> List<Placed
   for column in 0..layout.grid(sheet).columns {
     invariant end_by(pages, layout.crease_before(sheet, side, column))
 
+    // The prover doesn't always find this one for itself.
+    invariant every done in 0..column {
+      earlier = layout.panel(sheet, side, Cell { column: done, row })
+      if layout.book.page_at(earlier.position) is some(shown)
+          and not layout.placement(earlier).target.is_empty() {
+        pages.has(PlacedPage { page: shown, placement: layout.placement(earlier) })
+      }
+    }
+
     panel = layout.panel(sheet, side, Cell { column, row })
     page = layout.book.page_at(panel.position) else continue
     placement = layout.placement(panel)
