@@ -91,20 +91,16 @@ pub fn Binding.new(position_count: Int, fold_count: Int, take sizes: SectionSize
 
   var sections = List<Section>(), sheets = List<Sheet>(), start = 0
   while start < position_count {
-    invariant 0 <= start <= position_count and start % 4 == 0
     invariant are_runs(sections, start, sheets.size)
       and are_as_asked(sections, sizes, position_count)
-    invariant every section in sections { is_nest(sheets, section, fold_count) }
     invariant are_apart(sheets, 0, start, fold_count)
+
+    // Adding a section's sheets leaves the earlier nests as they were.
+    invariant every section in sections { is_nest(sheets, section, fold_count) }
     invariant if sections.size < sizes.size {
       start == min(sizes[..sections.size].sum(), position_count)
     } else {
       reaches_last(position_count, sizes)
-    }
-
-    invariant if sizes[0] >= position_count and position_count % (2 << fold_count) == 0 {
-      (start == 0 and sections.is_empty() or start == position_count)
-        and every sheet in sheets { sheet.fold_count == fold_count }
     }
 
     end = start + min(sizes[min(sections.size, sizes.size - 1)], position_count - start)
@@ -133,16 +129,7 @@ fn nest(start: Int, end: Int, whole_folds: FoldCount) -> List<Sheet> {
 
   var sheets = List<Sheet>(), from = start, to = end
   while from < to {
-    invariant start <= from <= to <= end and from % 2 == 0 and (to - from) % 4 == 0
-    invariant are_apart(sheets, start, end, whole_folds)
-    invariant every sheet in sheets {
-      sheet.start + sheet.leaf_count() <= from and to <= sheet.end - sheet.leaf_count()
-    }
-
-    invariant every index in 1..sheets.size {
-      sheets[index].is_next_inside(sheets[index - 1], whole_folds)
-    }
-
+    // What's left is inside the last sheet, and is a multiple of the next size up.
     invariant match sheets.last() {
       some(last) => sheets[0].start == start
         and sheets[0].end == end
@@ -150,11 +137,6 @@ fn nest(start: Int, end: Int, whole_folds: FoldCount) -> List<Sheet> {
         and to == last.end - last.leaf_count()
         and (to - from) % (2 << min(last.fold_count + 1, whole_folds)) == 0
       none => from == start and to == end
-    }
-
-    invariant if (end - start) % (2 << whole_folds) == 0 {
-      (to - from) % (2 << whole_folds) == 0
-        and every sheet in sheets { sheet.fold_count == whole_folds }
     }
 
     sheet = Sheet { start: from, end: to, fold_count: outer_folds(to - from, whole_folds) }

@@ -49,8 +49,6 @@ pub proof fn cutting_keeps_the_panels(sheet: Extent, folds: [Edge], skipped: Int
 
   if skipped > 0 {
     cutting_keeps_the_panels(bindery.cut_down(sheet, folds[..1]), folds[1..], skipped - 1)
-    prove folds[..skipped][1..] == folds[1..][..skipped - 1]
-    prove folds[1..][skipped - 1..] == folds[skipped..]
     halve_first(sheet.width, grid_of(folds[1..]).columns)
     halve_first(sheet.height, grid_of(folds[1..]).rows)
     halve_first(sheet.width, grid_of(folds[1..][..skipped - 1]).columns)

@@ -329,17 +329,10 @@ pub proof fn panels_never_overlap(layout: Layout, sheet: Int, side: Side, a: Cel
 
   (Grid { columns, rows }, Extent { width, height }) = (layout.grid(sheet), layout.size(sheet))
   creases_are_in_order(width, columns, a.column + 1, b.column)
-  creases_are_in_order(width, columns, columns - b.column, columns - (a.column + 1))
   creases_are_in_order(height, rows, a.row + 1, b.row)
-  prove if a.column < b.column {
-    layout.crease_before(sheet, side, a.column + 1) <= layout.crease_before(sheet, side, b.column)
-  }
 
-  prove if a.row < b.row {
-    layout.crease_above(sheet, a.row + 1) <= layout.crease_above(sheet, b.row)
-  }
-
-  prove layout.panel(sheet, side, a).area.right == layout.crease_before(sheet, side, a.column + 1)
+  // The back has the front's creases in reverse.
+  creases_are_in_order(width, columns, columns - b.column, columns - (a.column + 1))
 }
 
 proof fn creases_are_in_order(length: Pixels, panels: Int, first: Int, second: Int) {

@@ -44,10 +44,7 @@ proof fn unnest(binding: Binding, section: Section, sheet: Int, leaf: Int) {
       and binding.sheets[sheet + source.sheet].in_book(source.layer) == leaf
   }
 
-  if sheet + 1 < section.end_sheet {
-    unnest(binding, section, sheet + 1, leaf)
-    prove layers[1..] == binding.layer_counts()[sheet + 1..section.end_sheet]
-  }
+  if sheet + 1 < section.end_sheet { unnest(binding, section, sheet + 1, leaf) }
 }
 
 // Takes apart the sections, from this one down.
@@ -64,12 +61,7 @@ proof fn unstack(binding: Binding, index: Int, leaf: Int) {
   claim binding.sheets[section.first_sheet + source.sheet].in_book(source.layer) == leaf
 
   unnest(binding, section, section.first_sheet, leaf)
-  prove layers[..counts[0]] == binding.layer_counts()[section.first_sheet..section.end_sheet]
-  if 2 * leaf >= section.end {
-    unstack(binding, index + 1, leaf)
-    prove counts[1..] == binding.sheet_counts()[index + 1..]
-    prove layers[counts[0]..] == binding.layer_counts()[section.end_sheet..]
-  }
+  if 2 * leaf >= section.end { unstack(binding, index + 1, leaf) }
 }
 
 // Counting from any section's start gives the same layers as counting from the book's.
