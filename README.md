@@ -24,11 +24,30 @@ Pages are binary Netpbm files of one size and kind, in reading order: one-bit PB
 | `--trim LENGTH` | 3mm | The least that's cut off the head, the foot and the fore-edge. |
 | `--thickness LENGTH` | 0.1mm | The paper's thickness. A page is nudged toward the spine by this much for each layer around it. |
 | `--blanks-after PAGE` | no blanks | Allows blanks after that page, to fill the last sheet. |
+| `--sections PAGES,...` | one section of whole sheets | Sews the book from sections of these sizes, in multiples of 4 pages. The last size repeats. |
 
 It exits with 1 if the layout is refused, 2 for a bad option or page, and 3 if the output can't be written.
 
+## A sewn catalog
+In one thick section, the middle pages lose much of their margin to the spine. With `--sections`, a page is nudged only by the paper around it in its own section, and the book is filled only to a multiple of 4 pages. This sews the same pages as a section of 4 and one of 12:
+
+    tmp/impose --dpi 100 --bleed 3mm --sheet 450x320mm --folds right,bottom \
+      --sections 4,12 --blanks-after 13 --out tmp/sewn tmp/pages/*.ppm
+
+The sizes count from the front and include blanks. The book has to reach each section that's listed, and the one in which it ends takes only what's left. What doesn't fill a whole sheet goes on a half sheet, a quarter sheet and so on, outside the larger ones. Here sheets 1 and 2 are halves, and the guide has these lines among its steps:
+
+    14 pages and 2 blanks, on 3 sheets, in 2 sections.
+      Cut the paper for sheet 1 to 225.0 mm (886 px) wide and 320.0 mm (1260 px) high.
+      Cut the paper for sheet 2 to 225.0 mm (886 px) wide and 320.0 mm (1260 px) high.
+      For sheet 1, skip the first fold.
+      For sheet 2, skip the first fold.
+      Section 1 is sheet 1. On top: page 1
+      Section 2 is sheets 2 to 3. On top: page 5
+
+[Here is the whole guide of another sewn book](test/expected/two_sections.txt). At 16 pages to a sheet, `--sections 32` makes 100 pages into three sections of two sheets and a last one of a quarter sheet, with no blanks.
+
 ## Speed
-Each of these catalogs has about 2 GB of pages, which were already in the system's cache. The times are on four cores, and include syncing the sheets to a disk that takes about 3 GB a second. bench/catalogs.py runs them.
+Each of these catalogs has about 2 GB of pages, which were already in the system's cache. The times are on four cores, and include syncing the sheets to a disk that takes about 3 GB a second. bench/catalogs.py runs them, and they take about as long with `--sections`.
 
 | Pages | On the sheet | Time | Memory |
 |-|-|-|-|
@@ -42,11 +61,12 @@ Each core draws one side of a sheet at a time. If the pages lie on their sides, 
 ## What's proved
 These hold for every job, in any call that doesn't crash. The numbers are those of the rules in NOTES.md.
 
-- **Order (1).** Folding, nesting and reading the sheets gives each panel once, upright and in its place in the book, for any folds and any number of sheets. Each page has one place, and the places are in the pages' order. The proof is about the model of paper in src/bindery.stet. That the guide's words describe the same folds, turn and cuts is only tested.
-- **Blanks (2)** are only where they were allowed, and are fewer than a sheet's worth.
+- **Order (1).** Folding and nesting the sheets, stacking the sections and reading them gives each panel once, upright and in its place in the book, for any folds, sections and part sheets. Each page has one place, and the places are in the pages' order. The proof is about the model of paper in src/bindery.stet. That the guide's words describe the same sizes, folds, turn, sections and cuts is only tested.
+- **Sections (1).** Each is an unbroken run of the book, of the size that was asked for unless the book ends first, and no sheet belongs to two. It has as many whole sheets as it can fill, and at most one part sheet of each size, with the smaller outside. A part sheet has the size that halving gives. Without `--sections`, there's one section, and no sheet is cut.
+- **Blanks (2)** are only where they were allowed, and are fewer than a sheet's worth, or fewer than 4 with `--sections`.
 - **Pixels (3).** Each row of a side is the plain version's, in src/plain_sides.stet. Every pixel is the page's pixel that belongs there, unchanged, or else bare paper. That covers the vector code for every kind of page, any division into strips and slats, and anything that the buffers held before. It supposes that the rows which are read are the page's, and it ends where the rows are handed to the writer.
-- **Protected content (4).** A job that can be bound at all is accepted just when nothing protected is lost, as src/job_rules.stet defines it, with any boxes and any trim. Each protected pixel is then printed on its panel, between the spine and the knife. Even with the creases and the paper's thickness unrounded, neither of those takes the whole of one. A page that's said to lose content does. The job's lengths, boxes, folds and blanks are each their own option's.
-- **Position (5).** Each page is nudged by the paper around it, to the nearest pixel. It starts at its panel's spine, with its head at the guide's cut, so all pages are cut at the same place. It stays inside its panel, and panels don't overlap. A panel's edges are within half a pixel of the real creases.
+- **Protected content (4).** A job that can be bound at all is accepted just when nothing protected is lost, as src/job_rules.stet defines it, with any boxes and any trim. Each protected pixel is then printed on its panel, between the spine and the knife. Even with the creases and the paper's thickness unrounded, neither of those takes the whole of one. A page that's said to lose content does. The job's lengths, boxes, folds, sections and blanks are each their own option's.
+- **Position (5).** Each page is nudged by the paper around it in its own section, to the nearest pixel. It starts at its panel's spine, with its head at the guide's cut, so all pages are cut at the same place. The cuts are those of whole sheets, and every part sheet's panels have room for them. It stays inside its panel, and panels don't overlap. A panel's edges are within half a pixel of the real creases.
 - **Files (6).** The program makes no call that replaces a file. It opens one folder for its output, and changes no file by its path. It creates no file until it has locked that folder and found it empty. A file is synced before it gets its name, and the guide is begun only after the sheets are written and the folder is synced. Nothing fails a run once all of its output is written and synced. A short read of a page is a failure. Of each piece that the writer is given, every byte is written at its place, held for the next write, or a zero.
 - **Crashes.** No file can crash the parser of headers. Placing a page and clearing around it never go outside their buffers, or crash in any other way, once their arguments have passed the checks below.
 
@@ -55,17 +75,17 @@ These hold for every job, in any call that doesn't crash. The numbers are those 
 - The indexes of the slats, the strips and the writer, and overflow in the layout's arithmetic. A slip there would stop the run.
 
 ## What's only tested
-- That following the guide's own words gives the book. A second model of paper folds, nests and cuts the printed pixels. It also does that without the guide, for every sequence of up to four folds and some longer ones, and for generated jobs with boxes and small trims.
+- That following the guide's own words gives the book. A second model of paper folds, nests, stacks and cuts the printed pixels. It also does that without the guide, for every sequence of up to four folds and some longer ones, and for generated jobs with boxes, sections and small trims.
 - Reading the options' text, their defaults, and the wording and amounts in messages.
 - What a header says, and how many bytes a pixel and a row take, which the proofs take from the code.
-- The path between the files and the drawing: that the rows come from the right place in the right page, and that a side's header and all its rows reach the file with its name, with zeros in the holes. test/full_size.py checks that on the built program, for every kind of page, and test/run.sh checks real holes.
+- The path between the files and the drawing: that the rows come from the right place in the right page, and that a side's header and all its rows reach the file with its name, with zeros in the holes. test/full_size.py checks that on the built program, for every kind of page, on whole and part sheets, and test/run.sh checks real holes.
 - What's on the disk after a power cut, a kill or a failure, at each point of a run. A folder with a guide is complete, a sheet that has its name is whole, and a run that fails removes what it wrote and none of anyone else's files.
 - That a page which is cut short or written again during a run is never printed in part, that a file which turns up in the folder is left alone, and that the lock is held to the end, so that two runs never mix their sheets. On a disk that has neither hard links nor a rename that refuses a taken name, a file that arrives at the very moment of a rename could still be replaced.
 
 ## The source
 | In src/ | Job |
 |-|-|
-| folding, book, trimming, layout | Where each page goes, and what's left of it |
+| folding, binding, book, trimming, layout | Where each page goes, and what's left of it |
 | byte_pixels, bit_pixels, raster, slats, render | Vector transposes, reversals and shifts, and drawing sheets with them |
 | guide, netpbm, measures | The text and formats that go in and out |
 | main, options, page_files, output, drafts | The command and its files |
