@@ -2,6 +2,7 @@
 
 ## Open questions
 SPEC.md is a short brief, so these were decided here.
+- **May a spine mark cover protected content?** No. The ticket allows a mark as wide as the book, and doesn't speak of protected content, so rule 4 still holds. A job is refused (exit 1) just when a mark would cover a protected pixel. A mark that's no wider than `--margin` can only do that to a `--protect` box.
 - **What is protected content?** All of a page but a margin around it, and any boxes that the organizer names. The command doesn't look at the pixels to guess.
 - **Where are blanks allowed?** Nowhere, unless the organizer names the page that they follow.
 - **Which folds are there?** Each fold halves the packet, and the last one is the spine. There are no folds in thirds.
@@ -10,16 +11,21 @@ SPEC.md is a short brief, so these were decided here.
 ## Rules that must always hold
 1. If I follow the guide, my book has every page once, upright and in order. Each section is an unbroken run of it, of the size that I asked for, and no sheet belongs to two.
 2. Blank pages are only where I allowed them, and there are no more than it takes to fill the last sheet. With `--sections`, that's the next multiple of 4 pages.
-3. My pixels are moved and never changed, and the fast code gives just what a plain version would.
-4. Nothing that I protected is cut off or lost in the spine. Such a layout is refused, and no other is refused for it.
+3. My pixels are moved and never changed, except that a spine mark covers those under it, and the fast code gives just what a plain version would.
+4. Nothing that I protected is cut off or lost in the spine, or under a mark there. Such a layout is refused, and no other is refused for it.
 5. Inner pages are nudged by the paper that's around them in their own section, so one set of cuts trims all pages at the same place, whatever their section or their sheet's size. No page spills onto its neighbor.
 6. None of my files is overwritten, and a folder that has a guide has all of its sheets.
+7. With `--spine-marks` and more than one section, if I fold and stack as the guide says, each section shows its mark on the spine, just where the guide puts it.
+8. Outside the marks, every sheet is just as it is without them.
 
 ## Other rules
 - The book is bound on the left. Without `--sections`, it's one section of whole sheets, and the guide doesn't speak of sections.
 - The last size in `--sections` repeats, and the section in which the book ends takes what's left, so no size is too large. A listed section that the book doesn't reach is a bad option, even if the book also lacks blanks.
 - A section has as many whole sheets as it can fill, and at most one part sheet of each size, with smaller sheets outside larger ones. Sheets are numbered through the book, outermost first.
 - A part sheet is what's left when a sheet is cut in two in place of each of its first folds, with each halved length rounded down to whole pixels. It takes the remaining folds, and is drawn like any sheet of its size. The guide has a line for each one's size, and for the folds that it skips.
+- A spine mark is solid black, which in CMYK is full black ink and no other. It reaches its width from the fold onto its section's first page and its last, blank or not.
+- Section 1's mark starts at the trimmed head, and each later one where the one before ended. One that would pass the trimmed foot starts at the head again, but one may end right at the foot.
+- A mark's size is judged once it's rounded, so half a pixel counts as one. If it's under a pixel, or larger than the trimmed book, it's a bad option, even if the book has one section, lacks blanks or would lose content.
 - The book's size and the three cuts are those that whole sheets give, even if none is used.
 - A sheet's back is drawn for turning the sheet over from left to right. Sheets have no crop or fold marks, and the guide gives the cuts as measurements.
 - If the sheet has no room for whole pages, the book is made smaller, with a warning, as long as only margins are lost. Width comes off the fore-edge, and height off the head and the foot.
