@@ -244,3 +244,12 @@ pub fn Binding.depth_of(self, position: Int) -> Int {
   leaf = position / 2
   min(leaf - section.start / 2, section.end / 2 - 1 - leaf)
 }
+
+// Returns the section whose first or last page is at a position, if there is one.
+pub fn Binding.section_faced_by(self, position: Int) -> Int? {
+  require 0 <= position < @position_count
+
+  index = @sections.partition_point(each => each.end <= position)
+  section = @sections[index]
+  if position == section.start or position == section.end - 1 { index } else { none }
+}

@@ -6,6 +6,7 @@ import ./binding { SectionSizes }
 import ./book { Book }
 import ./folding { Cell, Folds, Grid }
 import ./geometry { Edge, Extent, Pixels, Placement, Point, Rect, clockwise_from, opposite }
+import ./spine_marks
 import ./trimming { Border, Cut, Design, Specks, specks_per_pixel }
 
 // What the organizer asks for.
@@ -18,16 +19,24 @@ pub data Job {
   design: Design,
   trim: Pixels,  // the least that the knife takes off an edge
   thickness: Specks,
+  mark_size: Extent? = none,
 }
 
 pub type Refusal =
   | empty_design
   | sheet_too_small
   | no_page_to_protect(page: Int)
+  | mark_too_small
+  | mark_too_large(finished: Extent)
   | loses_content(page: Int, border: Border, pixels: Int, finished: Extent)
 
 // Only `Layout.new` makes one, so what that claims is true of every layout too.
-pub type Layout { pub readonly job: Job, pub readonly book: Book, pub readonly cut: Cut }
+pub type Layout {
+  pub readonly job: Job,
+  pub readonly book: Book,
+  pub readonly cut: Cut,
+  pub readonly marks: List<Rect>,  // one for each section, or none at all
+}
   claim @book.binding.fold_count == @job.folds.size
   claim @job.smallest_leaf().rect().contains(@cut.finished.rect())
   claim @cut.page_area == @job.design.page_area() and @cut.thickness == @job.thickness
@@ -62,6 +71,7 @@ pub fn Layout.new(take job: Job) -> Layout {
   }
 
   if job.design.safe_area().is_empty() { fail Refusal.empty_design }
+  job.check_mark_size()
   book = Book(job.page_count, job.folds.size, job.blanks_after, job.sections)
   finished = job.finished_size() else fail Refusal.sheet_too_small
   cut = Cut { page_area: job.design.page_area(), finished, thickness: job.thickness }
@@ -77,7 +87,22 @@ pub fn Layout.new(take job: Job) -> Layout {
     fail Refusal.loses_content(lost.page, border, pixels, finished)
   }
 
-  Layout { job, book, cut }
+  section_count = book.binding.sections.size
+  marks: List<Rect> = if section_count > 1 and job.mark_size is some(size) {
+    spine_marks.stepped(size, section_count, finished)
+  } else {
+    []
+  }
+
+  Layout { job, book, cut, marks }
+}
+
+fn Job.check_mark_size(self) {
+  size = @mark_size else return
+  if size.rect().is_empty() { fail Refusal.mark_too_small }
+  if @finished_size() is some(finished) and not finished.rect().contains(size.rect()) {
+    fail Refusal.mark_too_large(finished)
+  }
 }
 
 fn Job.smallest_leaf(self) -> Extent {
@@ -508,8 +533,36 @@ pub fn Layout.placement(self, panel: Panel) -> Placement {
     result.source.contains(@cut.kept(@book, panel.position).overlap(@job.design.bitmap.rect()))
   }
 
+  @whole_leaf(panel).source_within(@job.design.bitmap.rect())
+}
+
+// Returns the placement that would fill the panel, if its page's bitmap had no edges.
+fn Layout.whole_leaf(self, panel: Panel) -> Placement {
+  require 0 <= panel.position < @book.position_count()
+
   leaf = Extent { width: panel.area.width(), height: panel.area.height() }.turned(panel.head)
   source = @cut.on_leaf(@book, panel.position, leaf, @head_cut())
-  whole = Placement { source, head: panel.head, target: panel.area }
-  whole.source_within(@job.design.bitmap.rect())
+  Placement { source, head: panel.head, target: panel.area }
+}
+
+// Returns where a panel's half of a mark is in its side's image, if it has one.
+fn Layout.mark_on(self, panel: Panel) -> Rect? {
+  require 0 <= panel.position < @book.position_count()
+
+  covered = try spine_marks.covered_at(@marks, @cut, @book, panel.position)
+  @whole_leaf(panel).source_within(covered).target
+}
+
+// Returns the areas of a side's image that are black.
+pub fn Layout.marks_on(self, sheet: Int, side: Side) -> List<Rect> {
+  require 0 <= sheet < @book.sheet_count()
+
+  var areas = List<Rect>()
+  for row in 0..@grid(sheet).rows {
+    for column in 0..@grid(sheet).columns {
+      if @mark_on(@panel(sheet, side, Cell { column, row })) is some(area) { areas.push(area) }
+    }
+  }
+
+  areas
 }

@@ -176,3 +176,53 @@ test "on an uneven sheet, the knife doesn't take a whole column of what's protec
   reach = max(5 * crease - 20 * (page.left + 1), 20 * (page.right - 1) - 5 * crease)
   expect reach + 8 * layout.book.binding.depth_of(panel.position) < 20 * layout.cut.finished.width
 }
+
+// Four sections of one sheet each. The book is 100 by 200 pixels, and 20 come off its head.
+fn marked(width: Pixels, height: Pixels) -> Job {
+  Job { ..quarto(), page_count: 32, sections: [8], mark_size: extent(width, height) }
+}
+
+fn mark_tops(job: Job) -> List<Int> { Layout(job).marks.map(mark => mark.top) }
+
+test "marks step down the spine, and start again before one would pass the foot" {
+  expect mark_tops(marked(3, 50)) == [0, 50, 100, 150]
+  expect mark_tops(marked(3, 51)) == [0, 51, 102, 0]
+  expect mark_tops(marked(3, 100)) == [0, 100, 0, 100]
+  expect mark_tops(marked(3, 200)) == [0, 0, 0, 0]
+}
+
+test "a mark is on both sides of the outside of its section's fold" {
+  layout = Layout(marked(3, 50))
+  expect layout.marks_on(1, :back) == [rect(127, 310, 130, 360), rect(130, 310, 133, 360)]
+  expect layout.marks_on(1, :front) == []
+
+  thick = Layout(Job { ..marked(3, 50), sections: [16] })
+  expect thick.marks_on(2, :back) == layout.marks_on(1, :back)
+  expect thick.marks_on(3, each(Side.all)) == []
+}
+
+test "a book of one section has no mark" {
+  job = Job { ..marked(100, 200), page_count: 16 }
+  expect Layout(Job { ..job, sections: [16] }).marks == []
+  expect Layout(Job { ..job, sections: none }).marks == []
+}
+
+test "a mark's size is checked even for one section, or a book that's refused anyway" {
+  job = each(marked(1, 1), quarto(), Job { ..quarto(), page_count: each(15, 24) })
+  expect Layout(Job {
+    ..job,
+    mark_size: each(extent(0, 5), extent(5, 0)),
+  }) fails Refusal.mark_too_small
+
+  expect Layout(Job {
+    ..job,
+    mark_size: each(extent(101, 5), extent(5, 201)),
+  }) fails Refusal.mark_too_large(_)
+}
+
+test "a mark has to fit the trimmed book, even if its pages are larger" {
+  tight = extent(198, 396)
+  expect mark_tops(Job { ..marked(3, 95), sheet: tight }) == [0, 0, 0, 0]
+  expect Layout(Job { ..marked(3, 189), sheet: tight }) fails Refusal.mark_too_large(_)
+  expect Layout(Job { ..marked(95, 1), sheet: tight }) fails Refusal.mark_too_large(_)
+}

@@ -5,7 +5,7 @@ import printf
 import system
 import ./book
 import ./drafts
-import ./geometry { max_pixels }
+import ./geometry { Extent, max_pixels }
 import ./guide { length_text }
 import ./layout { Layout }
 import ./options { Options, TooLong }
@@ -73,14 +73,20 @@ fn explain_layout(refusal: layout.Refusal, dpi: Int) -> (u8, Text) {
   match refusal {
     :empty_design => (bad_input, "--bleed and --margin leave nothing of a page")
     :no_page_to_protect(page) => (bad_input, "--protect: there's no page {page + 1}")
+    :mark_too_small => (bad_input, "--spine-marks has to be at least a pixel wide and high")
+    :mark_too_large(finished) =>
+      (bad_input, "--spine-marks doesn't fit in a book of {book_size(finished, dpi)}")
     :sheet_too_small =>
       (refused, "the sheet is too small to leave anything once it's folded and trimmed")
     :loses_content(page, border, pixels, finished) => {
       loss = "page {page + 1} would lose {length_text(pixels, dpi)} of protected content {border.description}"
-      size = "{length_text(finished.width, dpi)} by {length_text(finished.height, dpi)}"
-      (refused, "{loss}, in a book of {size}")
+      (refused, "{loss}, in a book of {book_size(finished, dpi)}")
     }
   }
+}
+
+fn book_size(finished: Extent, dpi: Int) -> Text {
+  "{length_text(finished.width, dpi)} by {length_text(finished.height, dpi)}"
 }
 
 fn main() -> u8 {
