@@ -29,6 +29,7 @@ pub type Refusal =
   | mark_too_small
   | mark_too_large(finished: Extent)
   | loses_content(page: Int, border: Border, pixels: Int, finished: Extent)
+  | mark_covers_content(page: Int, pixels: Int)
 
 // Only `Layout.new` makes one, so what that claims is true of every layout too.
 pub type Layout {
@@ -92,6 +93,10 @@ pub fn Layout.new(take job: Job) -> Layout {
     spine_marks.stepped(size, section_count, finished)
   } else {
     []
+  }
+
+  if spine_marks.find_covered(marks, cut, book, job.design) is some(covered) {
+    fail Refusal.mark_covers_content(covered.page, covered.area.width())
   }
 
   Layout { job, book, cut, marks }

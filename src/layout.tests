@@ -226,3 +226,32 @@ test "a mark has to fit the trimmed book, even if its pages are larger" {
   expect Layout(Job { ..marked(3, 189), sheet: tight }) fails Refusal.mark_too_large(_)
   expect Layout(Job { ..marked(95, 1), sheet: tight }) fails Refusal.mark_too_large(_)
 }
+
+test "a mark may fill the margin, but not cover what's inside it" {
+  expect mark_tops(marked(6, 200)).size == 4
+  expect Layout(marked(7, 200)) fails Refusal.mark_covers_content(0, 1)
+
+  // The first of these marks is in the margin at the head.
+  expect Layout(marked(100, 6)) fails Refusal.mark_covers_content(8, 88)
+  expect mark_tops(Job { ..marked(100, 3), page_count: 16 }) == [0, 3]
+}
+
+test "a mark covers nothing on a blank" {
+  job = Job { ..marked(7, 200), page_count: 7, sections: [4] }
+  expect Layout(Job { ..job, blanks_after: 1 }) fails Refusal.mark_covers_content(0, 1)
+
+  // The blank is the front cover, so the first page that's on the outside is the third.
+  expect Layout(Job { ..job, blanks_after: 0 }) fails Refusal.mark_covers_content(2, 1)
+}
+
+test "a box is refused just when it's under a mark" {
+  (page, x, y) = (each(7, 8, 9, 15), each(12, 13, 106, 107), each(59, 60, 109, 110))
+  job = Job { ..marked(3, 50), thickness: 0 }
+  boxes: List<Protected> = [Protected { page, area: rect(x, y, x + 1, y + 1) }]
+  boxed = Job { ..job, design: Design { ..job.design, boxes } }
+  if (page, x, y) is (7, 107, 59) | (8, 12, 60 | 109) | (15, 107, 60 | 109) {
+    expect Layout(boxed) fails Refusal.mark_covers_content(named, 1) and named == page
+  } else {
+    expect mark_tops(boxed).size == 4
+  }
+}

@@ -82,6 +82,10 @@ fn explain_layout(refusal: layout.Refusal, dpi: Int) -> (u8, Text) {
       loss = "page {page + 1} would lose {length_text(pixels, dpi)} of protected content {border.description}"
       (refused, "{loss}, in a book of {book_size(finished, dpi)}")
     }
+    :mark_covers_content(page, pixels) => (
+      refused,
+      "--spine-marks would cover {length_text(pixels, dpi)} of protected content on page {page + 1}",
+    )
   }
 }
 

@@ -4,7 +4,7 @@
 // its section's first page and its last.
 import ./book { Book }
 import ./geometry { Extent, Rect }
-import ./trimming { Cut }
+import ./trimming { Cut, Design, Protected }
 
 // Returns how far below the trimmed head a section's mark starts.
 pub spec fn drop_of(section: Int, mark_height: Int, book_height: Int) -> Int {
@@ -45,4 +45,27 @@ pub fn covered_at(marks: [Rect], cut: Cut, book: Book, position: Int) -> Rect? {
   mark = marks[try book.binding.section_faced_by(position)]
   kept = cut.kept(book, position)
   mark.moved(if position % 2 == 0 { kept.left } else { kept.right - mark.right }, kept.top)
+}
+
+// Returns the part of something protected that's under a mark, if any of it is.
+fn covered_part(marks: [Rect], cut: Cut, book: Book, protected: Protected) -> Protected? {
+  require 0 <= protected.page < book.page_count
+
+  covered = try covered_at(marks, cut, book, book.position_of(protected.page))
+  area = covered.overlap(protected.area)
+  if area.is_empty() { none } else { Protected { ..protected, area } }
+}
+
+// Returns something that's protected and under a mark, if there is anything.
+pub fn find_covered(marks: [Rect], cut: Cut, book: Book, design: Design) -> Protected? {
+  for page in 0..book.page_count {
+    inside_margins = Protected { page, area: design.safe_area() }
+    if covered_part(marks, cut, book, inside_margins) is some(part) { return part }
+  }
+
+  for box in design.boxes {
+    if covered_part(marks, cut, book, box) is some(part) { return part }
+  }
+
+  none
 }
