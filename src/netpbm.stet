@@ -49,6 +49,16 @@ pub fn Format.paper(self) -> List<u8> {
   if @max_value > 255 { copy u16(@max_value).be_bytes()[..] } else { [u8(@max_value)] }
 }
 
+// Returns the bytes that, repeated, make a row solid black. In CMYK that's black ink alone.
+pub fn Format.black(self) -> List<u8> {
+  match @color {
+    :bilevel => [0xff]
+    :gray | :rgb => [0]
+    :cmyk if @max_value > 255 => [0, 0, 0, 0, 0, 0, u8(@max_value / 256), u8(@max_value % 256)]
+    :cmyk => [0, 0, 0, u8(@max_value)]
+  }
+}
+
 pub data Header { format: Format, extent: Extent }
 
 pub fn Header.row_bytes(self) -> Size { (@extent.width * @format.pixel_bits() + 7) / 8 }

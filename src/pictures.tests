@@ -76,6 +76,18 @@ pub fn bare_paper(kind: Kind, width: Int, height: Int) -> Picture {
   Picture { rows: List.filled(height, List.filled(width, white)) }
 }
 
+// The last of CMYK's four channels is black.
+pub fn solid_black(kind: Kind, width: Int, height: Int) -> Picture {
+  black: u64 = match kind {
+    :bilevel => 1
+    :cmyk8 => 0xff
+    :cmyk16 => 0xffff
+    else => 0
+  }
+
+  Picture { rows: List.filled(height, List.filled(width, black)) }
+}
+
 // Reads a Netpbm file that's known to have this kind and size. Its pixels are its last bytes.
 pub fn from_file(file: [u8], kind: Kind, width: Int, height: Int) -> Picture {
   row_bytes = (width * kind.bits).ceil_div(8)

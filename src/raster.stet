@@ -161,6 +161,15 @@ pub fn place(
   }
 }
 
+// Changes only the pixels in `area`.
+pub fn blacken(edit canvas: [u8], header: Header, area: Rect) {
+  block = Header { ..header, extent: area.extent() }
+  pattern = header.format.black()
+  ink = List.filled_by(block.pixel_bytes(), at => pattern[at % pattern.size])
+  placement = Placement { source: block.extent.rect(), head: :top, target: area }
+  place(edit canvas, header, ink, block, placement)
+}
+
 fn place_bits(edit canvas: [u8], to: Rows, page: [u8], from: Rows, placement: Placement) {
   proved require have_room(to, 8 * canvas.size, from, 8 * page.size, placement, 1)
   proved require to.step % 8 == 0 and from.step % 8 == 0

@@ -90,3 +90,24 @@ test "long rows of single bits are right at every pair of offsets" {
   to = Gaps { ..from, left: to_left }
   for width in [256, 263, 600] { expect matches_plain(:bilevel, head, width, 1, from, to) }
 }
+
+test "just the area is made black" (kind: Kind, width: Span, height: Span, gaps: Gaps) {
+  (canvas, area) = around(kind, width, height, gaps, 1)
+  var expected = copy canvas, actual = canvas.bytes(kind)
+  expected.paste(pictures.solid_black(kind, width, height), area.left, area.top)
+  blacken(edit actual, header_of(canvas, kind), area)
+  expect actual == expected.bytes(kind)
+}
+
+fn black_pixel(format: Format) -> List<u8> {
+  header = Header { format, extent: Extent { width: 1, height: 1 } }
+  var canvas = List.filled(header.pixel_bytes(), u8(7))
+  blacken(edit canvas, header, header.extent.rect())
+  canvas
+}
+
+test "black ink is full at an unusual depth too" {
+  expect black_pixel(Format { color: :cmyk, max_value: 100 }) == [0, 0, 0, 100]
+  expect black_pixel(Format { color: :cmyk, max_value: 256 }) == [0, 0, 0, 0, 0, 0, 1, 0]
+  expect black_pixel(Format { color: :gray, max_value: 1 }) == [0]
+}
