@@ -6,6 +6,8 @@
 // But every row of a page that's on its side is in every strip. So a row of such pages is first
 // drawn on upright slats, each of which needs only a few rows of a page, and the strips are copied
 // from those.
+//
+// Spine marks go on last, as each strip is sent.
 part plain_sides, proofs/render
 
 import ./byte_pixels { byte_at }
@@ -33,7 +35,8 @@ pub type Renderer {
   strip: List<u8> = [],
   slats: Slats = Slats(),
   page_rows: List<u8> = [],
-  sent: ProofOnly<List<List<u8>>> = proof_only([]),  // the rows of this side that `add` has had
+  marks: List<Rect> = [],                            // on this side
+  sent: ProofOnly<List<List<u8>>> = proof_only([]),  // the rows of this side that `send` has had
 }
 
 pub fn Renderer.new(layout: Layout, format: Format, sizes: Sizes = Sizes {}) -> Renderer {
@@ -68,6 +71,7 @@ pub fn Renderer.draw_side<E>(
   header = Header { format: @format, extent: @layout.size(sheet) }
   strip_height = (@sizes.strip_bytes * @layout.grid(sheet).columns).ceil_div(header.row_bytes())
   add(header.text())
+  @marks = @layout.marks_on(sheet, side)
   @sent = proof_only([])
   for row in 0..@layout.grid(sheet).rows {
     invariant @sent.size == layout.crease_above(sheet, row)
@@ -199,7 +203,7 @@ fn Renderer.draw_in_strips<E>(
     edit canvas = @strip[..size]
     draw(edit canvas, strip, pages, header, edit @page_rows, read_rows)
     spec before = @sent
-    send(canvas, proof_only(header_for(strip, page)), edit @sent, add)
+    send(canvas, strip, @format, @marks, edit @sent, add)
     prove every bitmaps: Bitmaps {
       if reads_agree(bitmaps, page) {
         has_rows(@sent, area.top, @sent.size, area.right, pages, page, bitmaps)
@@ -215,15 +219,35 @@ fn Renderer.draw_in_strips<E>(
 // All pixels go out through this, which notes them for the claims.
 fn send<E>(
   strip: [u8],
-  header: ProofOnly<Header>,
+  area: Rect,
+  format: Format,
+  marks: [Rect],
   edit sent: ProofOnly<List<List<u8>>>,
   add: fn([u8]) fails E,
 ) {
-  proved require strip.size == header.pixel_bytes()
+  spec header = Header { format, extent: area.extent() }
+  proved require is_next(area, sent) and strip.size == header.pixel_bytes()
   claim if succeeds { sent == old sent + rows_in(strip, header) }
 
-  add(strip)
+  if marks.all(mark => mark.overlap(area).is_empty()) {
+    add(strip)
+  } else {
+    add(with_marks(strip, area, format, marks))
+  }
+
   sent = proof_only(sent + rows_in(strip, header))
+}
+
+// It's a copy, since the bare paper in a strip may be used again for the next.
+fn with_marks(strip: [u8], area: Rect, format: Format, marks: [Rect]) -> List<u8> {
+  header = Header { format, extent: area.extent() }
+  var marked = copy strip
+  for mark in marks {
+    part = mark.overlap(area).moved(-area.left, -area.top)
+    if not part.is_empty() { raster.blacken(edit marked, header, part) }
+  }
+
+  marked
 }
 
 // Only the rows that have part of a page need slats.
@@ -423,7 +447,7 @@ fn Renderer.send_slats<E>(edit self, area: Rect, strip_height: Int, add: fn([u8]
     spec stale = @strip
     edit canvas = @strip[..strip.height() * row_bytes]
     @slats.copy_rows(edit canvas, strip.top - area.top)
-    send(canvas, proof_only(header_for(strip, header)), edit @sent, add)
+    send(canvas, strip, @format, @marks, edit @sent, add)
     proof strip_of_slats(
       @strip,
       stale,

@@ -4,7 +4,7 @@ import ./folding { Folds }
 import ./geometry { Edge, opposite }
 import ./layout { Job }
 import ./paper { Packet }
-import ./pictures { Kind, Picture, bare_paper, noise }
+import ./pictures { Kind, Picture, bare_paper, noise, solid_black }
 import ./trimming { Design, Protected, specks_per_pixel }
 
 fn file_of(edit renderer: Renderer, pages: [List<u8>], sheet: Int, side: Side) -> List<u8> {
@@ -326,6 +326,10 @@ fn plain_side(layout: Layout, kind: Kind, pages: [Picture], sheet: Int, side: Si
     }
   }
 
+  for mark in layout.marks_on(sheet, side) {
+    picture.paste(solid_black(kind, mark.width(), mark.height()), mark.left, mark.top)
+  }
+
   picture
 }
 
@@ -399,4 +403,84 @@ test "so are pages that have bare paper or a shared slat between them" {
   job = roomy_job([:right, :bottom], each(7, 8), Extent { width: 9, height }, 0)
   sheet = Extent { ..job.sheet, width: job.sheet.width + spare }
   check_against_plain(Job { ..job, sheet }, kind, Sizes { strip_bytes: 500, slat_bytes: 1 })
+}
+
+type Tall = Int where 1 <= it <= 11
+
+test "so are sheets that have marks, before and after those that don't" (
+  kind: Kind,
+  folds: ShortFolds,
+  spare: u8,
+  strip: u8,
+  width: Third,
+  height: Tall,
+) {
+  job = roomy_job(folds, 29, Extent { width: 11, height: 13 }, spare / 4)
+  marked = Job { ..job, sections: [20, 4], mark_size: Extent { width, height } }
+  sizes = Sizes { strip_bytes: 1 + Int(strip), slat_bytes: 1 }
+  check_against_plain(marked, kind, sizes, [0, 1, Layout(marked).book.sheet_count() - 1, 0])
+}
+
+// A blank has no slats, and the paper between slats isn't cleared for each strip.
+test "a mark on a blank leaves no ink in the later strips" {
+  job = roomy_job(
+    each([:right, :bottom], [:bottom, :left]),
+    13,
+    Extent { width: 11, height: 70 },
+    0,
+  )
+  marked = Job {
+    ..job,
+    blanks_after: each(0, 13),
+    sections: [8],
+    mark_size: Extent { width: 2, height: 5 },
+  }
+
+  check_against_plain(marked, each(Kind.all), Sizes { strip_bytes: 1, slat_bytes: 1 }, [0, 1])
+}
+
+// Binds a book with marks and without, and compares all of each leaf, before it's trimmed.
+fn check_marks(job: Job, kind: Kind, size: Extent) {
+  bitmap = job.design.bitmap
+  pages =
+    List.filled_by(job.page_count, page => noise(kind, bitmap.width, bitmap.height, u64(page)))
+  plain = bound(Layout(job), kind, pages)
+  marked = bound(Layout(Job { ..job, mark_size: size }), kind, pages)
+  (head, bar) = (Layout(job).head_cut(), solid_black(kind, size.width, size.height))
+  var top = head
+  for index, section in plain {
+    if top + size.height > head + bitmap.height - 2 * job.design.bleed { top = head }
+    var wanted = section.trimmed(section.width(), 0, section.height(), 0.0)
+    wanted[0].paste(bar, 0, top)
+    wanted[wanted.size - 1].paste(bar, section.width() - size.width, top)
+    expect marked[index].trimmed(section.width(), 0, section.height(), 0.0) == wanted
+    top += size.height
+  }
+}
+
+test "each section has its mark on the outside of its spine, and nothing else changes" (
+  kind: Kind,
+  folds: ShortFolds,
+  quads: Quads,
+  blanks: Third,
+  is_cover_blank: Bool,
+  width: Third,
+  height: Tall,
+) {
+  job = roomy_job(folds, 40 - blanks, Extent { width: 11, height: 13 }, 0)
+  sewn = Job {
+    ..job,
+    blanks_after: if is_cover_blank { 0 } else { job.page_count },
+    sections: quads.map(count => SectionSize(4 * count)),
+  }
+
+  check_marks(sewn, kind, Extent { width, height })
+}
+
+test "that's so for every sequence of up to four folds, on whole and part sheets" {
+  folds: Folds = List.filled_by(each(1..5), _ => each(Edge.all))
+  whole = 2 << folds.size
+  job = roomy_job(folds, 3 * whole + 4, Extent { width: 9, height: 9 }, 0)
+  sewn = Job { ..job, sections: [whole, whole + 4], thickness: 0 }
+  check_marks(sewn, :gray8, Extent { width: 2, height: 3 })
 }
