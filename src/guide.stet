@@ -90,7 +90,7 @@ fn steps(layout: Layout, dpi: Int) -> Text {
     The last fold is the spine, and is now on your left. Do the same with each sheet.
 
     3. NEST
-    {nesting(layout)}
+    {nesting(layout, dpi)}
 
     4. TRIM
     Keep the spine on your left.
@@ -101,7 +101,7 @@ fn steps(layout: Layout, dpi: Int) -> Text {
     """
 }
 
-fn nesting(layout: Layout) -> Text {
+fn nesting(layout: Layout, dpi: Int) -> Text {
   sections = layout.book.binding.sections
   if sections.size == 1 {
     how = if layout.book.sheet_count() == 1 {
@@ -124,8 +124,20 @@ fn nesting(layout: Layout) -> Text {
     In each section, open the first sheet at its middle and put the next in it, spine to spine and top to top. Go on until its last sheet is innermost.
     {list.join("\n")}
     Stack the sections in order, with section 1 on top, every spine on your left and every top away from you.
-    Sew each section through its spine, and to the one before it.
+    {mark_check(layout, dpi)}Sew each section through its spine, and to the one before it.
     """
+}
+
+fn mark_check(layout: Layout, dpi: Int) -> Text {
+  if layout.marks.is_empty() { return "" }
+
+  var lines =
+    "Check the black marks on the spine. Each starts this far from the top edge, before trimming.\n"
+  for index, mark in layout.marks {
+    lines += "  Section {index + 1}: {length_text(layout.head_cut() + mark.top, dpi)}\n"
+  }
+
+  lines
 }
 
 fn label(layout: Layout, position: Int) -> Text {

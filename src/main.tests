@@ -103,7 +103,7 @@ fn sew(page_count: Int, options: Str) -> CommandResult {
     write_file(name, concat(["P5\n24 30\n255\n", noise(:gray8, 24, 30, 0).bytes(:gray8)]))
   }
 
-  names = " a.pgm b.pgm".repeat(page_count / 2)
+  names = " a.pgm b.pgm".repeat(page_count / 2) + " a.pgm".repeat(page_count % 2)
   run_command("--dpi 254 --bleed 0.2mm --margin 0.5mm --trim 0.3mm {options}{names}")
 }
 
@@ -155,6 +155,54 @@ test "sections that can't be made are refused, with the reason" with scenarios {
 
     run = sew(24, "{quarto} --sections 8,6")
     expect run.exit_code == 2 and run.stdout == "" and run.stderr.contains("--sections")
+  })
+}
+
+const two_marks: [u8] = embed "../test/expected/two_marks.txt"
+const repeated_marks: [u8] = embed "../test/expected/repeated_marks.txt"
+const marks_on_blanks: [u8] = embed "../test/expected/marks_on_blanks.txt"
+const no_mark: [u8] = embed "../test/expected/no_mark.txt"
+
+// Later options replace earlier ones.
+fn mark(page_count: Int, options: Str, size: Str) -> CommandResult {
+  sew(page_count, "{options} --thickness 0.1mm --spine-marks {size}")
+}
+
+test "the guides of books with spine marks" with scenarios {
+  scenarios.run(main, autostart: false, () => {
+    expect mark(18, "{quarto} --sections 8,12 --blanks-after 17", "0.2x0.8mm")
+      == printing(two_marks)
+    expect mark(20, "{folio} --sections 4", "1x10px") == printing(repeated_marks)
+    expect mark(35, "{octavo} --sheet 103x61px --sections 12,8 --blanks-after 0", "0.14x1.16mm")
+      == printing(marks_on_blanks)
+    expect mark(12, "{quarto} --sections 16", "2x26px") == printing(no_mark)
+  })
+}
+
+test "marks leave the summary as it was, and the folder has their guide" with scenarios {
+  scenarios.run(main, autostart: false, () => {
+    sewn = "{octavo} --sections 16,8"
+    expect mark(28, "{sewn} --out sheets", "2x26px") == printing(
+      "28 pages and 0 blanks, on 3 sheets, in 3 sections.\nThe book is 2.0 mm (20 px) wide and 2.6 mm (26 px) high.\n"
+    )
+    expect read_file("sheets/guide.txt") == mark(28, sewn, "2x26px").stdout
+  })
+}
+
+test "marks that can't be made are refused, with the reason" with scenarios {
+  scenarios.run(main, autostart: false, () => {
+    sewn = "{quarto} --sections 8"
+    expect mark(16, sewn, "2x27px")
+      == failure(2, "--spine-marks doesn't fit in a book of 2.0 mm (20 px) by 2.6 mm (26 px)")
+    expect mark(8, quarto, "0.04x1mm")
+      == failure(2, "--spine-marks has to be at least a pixel wide and high")
+    expect mark(8, quarto, "0.05x1mm").exit_code == 0
+    expect mark(16, sewn, "1x99999in") == failure(2, "--spine-marks is over 16,777,216 pixels")
+    expect mark(16, "{sewn} --protect 16:3x3+18+12", "2x10px")
+      == failure(1, "--spine-marks would cover 0.1 mm (1 px) of protected content on page 16")
+
+    run = mark(16, sewn, "2mm")
+    expect run.exit_code == 2 and run.stdout == "" and run.stderr.contains("--spine-marks")
   })
 }
 

@@ -22,6 +22,7 @@ pub data Options {
   blanks_after: Int?,  // allow blanks after this page, to fill the last sheet
   // sew the book from sections of these sizes, such as 8,32; the last one repeats
   sections: SectionList?,
+  spine_marks: SheetSize?,  // print a black bar on each section's spine, such as 1x10mm
 }
 
 pub Options is cli.Cli {
@@ -35,7 +36,8 @@ pub Options is cli.Cli {
   trim as "--trim LENGTH",
   thickness as "--thickness LENGTH",
   blanks_after as "--blanks-after PAGE",
-  sections as "--sections PAGES,..."
+  sections as "--sections PAGES,...",
+  spine_marks as "--spine-marks WxH"
 }
 
 pub type PageFiles = List<cli.File> where it.size > 0
@@ -56,6 +58,16 @@ pub fn Options.job(self, bitmap: Extent) -> Job {
 
   claim if succeeds { result.design.boxes == @protect.map(box => box.protected) }
 
+  // There are only marks on request, and they have the size that was asked for.
+  claim if succeeds {
+    match @spine_marks {
+      some(asked) => result.mark_size is some(size)
+        and @is_nearest(size.width, asked.width)
+        and @is_nearest(size.height, asked.height)
+      none => result.mark_size is none
+    }
+  }
+
   // The folds, sections and pages are the ones that were given, and blanks are only allowed on
   // request.
   claim if succeeds {
@@ -67,10 +79,7 @@ pub fn Options.job(self, bitmap: Extent) -> Job {
   }
 
   Job {
-    sheet: Extent {
-      width: @pixels(@sheet.width, "--sheet"),
-      height: @pixels(@sheet.height, "--sheet"),
-    },
+    sheet: @extent(@sheet, "--sheet"),
     folds: @folds.folds,
     page_count: @pages.size,
     blanks_after: @blanks_after,
@@ -83,6 +92,7 @@ pub fn Options.job(self, bitmap: Extent) -> Job {
     },
     trim: @pixels(@trim, "--trim"),
     thickness: @thickness.specks(@dpi) else fail TooLong { option: "--thickness" },
+    mark_size: if @spine_marks is some(size) { @extent(size, "--spine-marks") } else { none },
   }
 }
 
@@ -93,4 +103,8 @@ spec fn Options.is_nearest(self, pixels: Int, length: Length) -> Bool {
 
 fn Options.pixels(self, length: Length, option: Str) -> Pixels {
   length.pixels(@dpi) else fail TooLong { option }
+}
+
+fn Options.extent(self, size: SheetSize, option: Str) -> Extent {
+  Extent { width: @pixels(size.width, option), height: @pixels(size.height, option) }
 }
