@@ -1,6 +1,7 @@
 """Times builds of impose, in turn, on four catalogs of about 2 GB each.
 
-usage: catalogs.py [--runs N] [--only JOB,...] [--sections PAGES] [--out FOLDER] PAGES_FOLDER PROGRAM...
+usage: catalogs.py [--runs N] [--only JOB,...] [--sections PAGES] [--spine-marks WxH]
+                   [--out FOLDER] PAGES_FOLDER PROGRAM...
 
 The pages are made in PAGES_FOLDER the first time, and take 9 GB. A peak of about 15 MB is this
 script's own, which its child inherits, so the program's may be less.
@@ -61,6 +62,7 @@ parser = argparse.ArgumentParser()
 parser.add_argument("--runs", type=int, default=5)
 parser.add_argument("--only", default=",".join(JOBS))
 parser.add_argument("--sections", help="sew each catalog from sections of these sizes")
+parser.add_argument("--spine-marks", help="mark each section's spine")
 parser.add_argument("--out", help="where to write the sheets, if not beside the pages")
 parser.add_argument("pages", type=Path)
 parser.add_argument("programs", nargs="+")
@@ -70,6 +72,8 @@ for job in options.only.split(","):
     job_arguments = arguments(job, options.pages / job)
     if options.sections:
         job_arguments += ["--sections", options.sections]
+    if options.spine_marks:
+        job_arguments += ["--spine-marks", options.spine_marks]
     runs = {program: [] for program in options.programs}
     for _ in range(options.runs):
         for program, results in runs.items():

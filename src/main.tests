@@ -7,7 +7,7 @@ import server/scenarios {
 }
 import ./geometry { Edge }
 import ./paper { Packet }
-import ./pictures { Picture, bare_paper, noise }
+import ./pictures { Picture, bare_paper, noise, solid_black }
 
 const page_header = "P5\n24 34\n255\n"
 
@@ -273,7 +273,7 @@ fn fold_as_told(text: Str, sheet: Int, take flat: Packet) -> Packet {
 
 // Returns the first and last sheet of each section.
 fn sections_as_told(text: Str, sheet_count: Int) -> List<(Int, Int)> {
-  lines = text.lines().filter(line => line.starts_with("  Section "))
+  lines = text.lines().filter(line => line.starts_with("  Section ") and line.contains(" is "))
   if lines.is_empty() { return [(1, sheet_count)] }
   lines.map(line => {
     numbers = between(line, " is ", ".").words().filter_map(word => word.to_int())
@@ -345,6 +345,32 @@ test "following the guide gives a sewn book, whatever its sheets' sizes" with sc
     expect impose(25, "{options} --sections {listed}").exit_code == 0
     power_loss()
     expect follow_guide() == expected_book(25, sizes)
+  })
+}
+
+test "following the guide shows each mark where it says, and changes nothing else" with scenarios {
+  (folds, sheet) = each(
+    ("right", "6x8mm"),
+    ("bottom,right", "6x8mm"),
+    ("left,top", "8x8mm"),
+    ("right,top,left", "12x8mm"),
+    ("top,top,right,bottom", "8x24mm"),
+  )
+  (listed, sizes): (Str, List<Int>) = each(("12", [12, 12, 4]), ("4,16,4", [4, 16, 4, 4]))
+  with_pages(() => {
+    options = "--margin 0.6mm --blanks-after 24 --out out --folds {folds} --sheet {sheet}"
+    expect impose(25, "{options} --sections {listed} --spine-marks 0.3x1.1mm").exit_code == 0
+
+    text = read_file("out/guide.txt") else panic("there's no guide")
+    var wanted = expected_book(25, sizes), first = 0
+    for index, size in sizes {
+      top = measure(text, "Section {index + 1}:") - measure(text, "on your left.\n  Cut ")
+      wanted[first].paste(solid_black(:gray8, 3, 11), 0, top)
+      wanted[first + size - 1].paste(solid_black(:gray8, 3, 11), 17, top)
+      first += size
+    }
+
+    expect follow_guide() == wanted
   })
 }
 

@@ -3,7 +3,8 @@
 
 Each page is then read back from where the guide's drawings say that it is, and compared with the
 original. The sheets' sizes aren't multiples of their panels'. The sewn books have every size of
-part sheet, and the largest has 12 folds.
+part sheet, and the largest has 12 folds. They're made again with spine marks, which have to be the
+only difference.
 """
 import os
 import random
@@ -40,6 +41,7 @@ class Image:
         if bits == 1:
             self.data = bin(int.from_bytes(b"\1" + self.data, "big"))[3:].encode()
             self.size, self.stride = 1, 8 * row_bytes
+        self.data = bytearray(self.data)
 
     def line(self, x, y, dx, dy, count):
         """Returns `count` pixels in a line, as a string for each byte of a pixel."""
@@ -51,16 +53,29 @@ class Image:
         ]
 
 
-def check_panel(sheet, area, arrow, page, is_recto, nudge, bleed, width, height, head_cut):
+def leaf_in(area, arrow):
+    """Returns a leaf's top left pixel as it's read, the direction of its lines, and its width."""
     left, top, right, bottom = area
-    # The leaf's top left pixel as it's read, and the direction of its lines.
     x, y, dx, dy = {
         "^": (left, top, 1, 0),
         ">": (right - 1, top, 0, 1),
         "v": (right - 1, bottom - 1, -1, 0),
         "<": (left, bottom - 1, 0, -1),
     }[arrow]
-    across = right - left if dx else bottom - top
+    return x, y, dx, dy, right - left if dx else bottom - top
+
+
+def paint_mark(sheet, area, arrow, is_recto, start, width, height, black):
+    x, y, dx, dy, across = leaf_in(area, arrow)
+    for drop in range(start, start + height):
+        for indent in range(width) if is_recto else range(across - width, across):
+            at = (y + dy * indent + dx * drop) * sheet.stride
+            at += (x + dx * indent - dy * drop) * sheet.size
+            sheet.data[at : at + sheet.size] = black
+
+
+def check_panel(sheet, area, arrow, page, is_recto, nudge, bleed, width, height, head_cut):
+    x, y, dx, dy, across = leaf_in(area, arrow)
     count = width - nudge
     indent = 0 if is_recto else across - count
     for row in range(height):
@@ -85,6 +100,14 @@ def check(folder, header, max_value, bits, dpi, page_count, sheet_size, folds, s
     if section:
         options += ["--sections", str(section)]
     subprocess.run([os.environ["PROGRAM"], *options, *paths], check=True, timeout=120)
+
+    if section:
+        marked = folder / "marked"
+        options += ["--spine-marks", "2x80mm", "-o", marked]
+        subprocess.run([os.environ["PROGRAM"], *options, *paths], check=True, timeout=120)
+        starts = re.findall(r"Section \d+: .*\((\d+) px", (marked / "guide.txt").read_text())
+        black_ink = max_value if header == CMYK else 0
+        black = b"1" if bits == 1 else black_ink.to_bytes(bits // 8, "big")
 
     seen = []
     guide = (out / "guide.txt").read_text()
@@ -113,6 +136,11 @@ def check(folder, header, max_value, bits, dpi, page_count, sheet_size, folds, s
                 sizes = bleed, width, height, head_cut
                 check_panel(sheet, area, arrow, page, index % 2 == 0, nudge, *sizes)
                 seen.append(index)
+                if section and index in (first, last):
+                    mark = int(starts[index // section]), pixels(2), pixels(80), black
+                    paint_mark(sheet, area, arrow, index == first, *mark)
+        if section:
+            assert Image(marked / name, sheet_w, sheet_h, bits).data == sheet.data, name
     assert sorted(seen) == list(range(page_count))
 
 
@@ -132,6 +160,20 @@ def check_largest(folder, sections):
     assert ink.count(1) == ink.count(2) == page_count // 2
 
 
+def check_largest_marked(folder):
+    """Makes a book of 12 folds and 103 sections, each of which has two black pixels."""
+    (folder / "a").write_bytes(b"P5 3 3 255\n" + b"\1" * 9)
+    options = "--margin 1px --trim 1px --thickness 0px -s 257x321px -o out".split()
+    options += ["--spine-marks", "1x1px"]
+    options += ["-f", ",".join(["top", "left"] * 6), "--sections", "4," * 100 + "16380"]
+    command = [os.path.abspath(os.environ["PROGRAM"]), *options, *"a" * (5 * 8192 - 4)]
+    subprocess.run(command, check=True, timeout=120, cwd=folder)
+
+    starts = re.findall(r"Section \d+: .*\((\d+) px", (folder / "out/guide.txt").read_text())
+    assert list(map(int, starts)) == [1 + section % 3 for section in range(103)]
+    assert sum(path.read_bytes().count(0) for path in folder.glob("out/sheet-*")) == 2 * 103
+
+
 random.seed(1)
 for kind in KINDS:
     for layout in LAYOUTS:
@@ -148,3 +190,6 @@ for header, max_value, bits, dpi, _ in KINDS:
 
 with tempfile.TemporaryDirectory(dir=".") as scratch:
     check_largest(Path(scratch), "4," * 100 + "16380")
+
+with tempfile.TemporaryDirectory(dir=".") as scratch:
+    check_largest_marked(Path(scratch))
