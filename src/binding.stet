@@ -246,10 +246,26 @@ pub fn Binding.depth_of(self, position: Int) -> Int {
 }
 
 // Returns the section whose first or last page is at a position, if there is one.
+pub spec fn faced_by(position: Int, position_count: Int, sizes: [SectionSize]) -> Int? {
+  decreases position
+
+  size = min(sizes.first() else position_count, position_count)
+  if position < size or size < 1 {
+    return if position == 0 or position == size - 1 { 0 } else { none }
+  }
+
+  later = if sizes.size > 1 { sizes[1..] } else { sizes }
+  1 + try faced_by(position - size, position_count - size, later)
+}
+
 pub fn Binding.section_faced_by(self, position: Int) -> Int? {
   require 0 <= position < @position_count
+  claim result == faced_by(position, @position_count, @sizes)
+  claim if result is some(index) { 0 <= index < @sections.size and @layers_at(position) == 0 }
 
   index = @sections.partition_point(each => each.end <= position)
+  proof layers_from_section(self, index, position)
+  proof faces_from_section(self, index, position)
   section = @sections[index]
   if position == section.start or position == section.end - 1 { index } else { none }
 }

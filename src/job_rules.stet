@@ -70,6 +70,7 @@ spec fn Job.can_be_bound(self) -> Bool {
     and book.reaches_all(@page_count, @sections)
     and min(@design.bitmap.width, @design.bitmap.height) > 2 * border
     and min(@book_width(), @book_height()) >= 1
+    and @mark_fits()
     and every box in @design.boxes { 0 <= box.page < @page_count }
 }
 
@@ -110,4 +111,69 @@ spec fn Job.loses_part_of(self, page: Int) -> Bool {
 spec fn Job.loses_nothing(self) -> Bool {
   (every page in 0..@page_count { @keeps(page, @inside_margins()) })
     and (every box in @design.boxes { @keeps(box.page, box.area) })
+}
+
+spec fn Job.mark_fits(self) -> Bool {
+  size = @mark_size else return true
+  1 <= size.width <= @book_width() and 1 <= size.height <= @book_height()
+}
+
+spec fn Job.has_marks(self) -> Bool {
+  @mark_size is not none and @sections is some(sizes) and sizes[0] < @page_count + @blank_count()
+}
+
+// Returns the mark on the page or blank at a position, measured from the spine and the trimmed
+// head.
+spec fn Job.mark_at(self, position: Int) -> Rect? {
+  if not @has_marks() { return none }
+  size = try @mark_size
+  section = try binding.faced_by(position, @page_count + @blank_count(), try @sections)
+  top = spine_marks.drop_of(section, size.height, @book_height())
+  Rect { left: 0, top, right: size.width, bottom: top + size.height }
+}
+
+spec fn Job.has_these_marks(self, marks: [Rect], section_count: Int) -> Bool {
+  marks.size == (if @has_marks() { section_count } else { 0 }) and every section, mark in marks {
+    @mark_size is some(size)
+      and mark.left == 0
+      and mark.top == spine_marks.drop_of(section, size.height, @book_height())
+      and mark.right == size.width
+      and mark.bottom == mark.top + size.height
+  }
+}
+
+// Whether a book and its cut are the job's own, as far as its marks depend on them.
+spec fn Job.is_made_as(self, book: Book, cut: Cut) -> Bool {
+  book.page_count == @page_count
+    and book.blank_count == @blank_count()
+    and (book.blank_count == 0 or @blanks_after == book.blanks_after)
+    and book.binding.sizes == (@sections else [book.position_count()])
+    and cut.page_area == @design.page_area()
+    and cut.finished.width == @book_width()
+    and cut.finished.height == @book_height()
+}
+
+// Whether a mark is over any of an area of a page's bitmap.
+spec fn Job.marks_over(self, page: Int, area: Rect) -> Bool {
+  Design { bitmap, bleed, .. } = @design
+  position = if page < (@blanks_after else @page_count) { page } else { page + @blank_count() }
+  mark = @mark_at(position) else return false
+  (near, far) = if position % 2 == 0 {
+    (area.left, area.right)
+  } else {
+    (bitmap.width - area.right, bitmap.width - area.left)
+  }
+
+  head = bleed + (bitmap.height - 2 * bleed - @book_height()) / 2
+  max(near, bleed) < min(far, bleed + mark.right)
+    and max(area.top, head + mark.top) < min(area.bottom, head + mark.bottom)
+}
+
+spec fn Job.marks_part_of(self, page: Int) -> Bool {
+  @marks_over(page, @inside_margins())
+    or any box in @design.boxes { box.page == page and @marks_over(page, box.area) }
+}
+
+spec fn Job.marks_cover_nothing(self) -> Bool {
+  every page in 0..@page_count { not @marks_part_of(page) }
 }

@@ -49,14 +49,17 @@ pub type Layout {
     every sheet in @book.binding.sheets { sheet.fold_count == @job.folds.size }
   }
 
-  claim @job.can_be_bound() and @job.loses_nothing()
+  claim @job.has_these_marks(@marks, @book.binding.sections.size)
+  claim @job.can_be_bound() and @job.loses_nothing() and @job.marks_cover_nothing()
 
 pub fn Layout.new(take job: Job) -> Layout {
   require job.page_count >= 1
 
   // A job is refused just when it has to be, and is only said to lose content if it does.
-  claim succeeds == ((old job).can_be_bound() and (old job).loses_nothing())
+  claim succeeds
+    == ((old job).can_be_bound() and (old job).loses_nothing() and (old job).marks_cover_nothing())
   claim if fails Refusal.loses_content(page, _, _, _) { (old job).loses_part_of(page) }
+  claim if fails Refusal.mark_covers_content(page, _) { (old job).marks_part_of(page) }
 
   claim if succeeds {
     result.job == old job and result.book.page_count == result.job.page_count
@@ -88,18 +91,54 @@ pub fn Layout.new(take job: Job) -> Layout {
     fail Refusal.loses_content(lost.page, border, pixels, finished)
   }
 
-  section_count = book.binding.sections.size
-  marks: List<Rect> = if section_count > 1 and job.mark_size is some(size) {
-    spine_marks.stepped(size, section_count, finished)
-  } else {
-    []
+  marks = job.marks(book, cut)
+  Layout { job, book, cut, marks }
+}
+
+// Returns each section's mark, unless the book has none.
+fn Job.marks(self, book: Book, cut: Cut) -> List<Rect> {
+  proved require @is_made_as(book, cut) and @can_be_bound()
+  claim succeeds == @marks_cover_nothing()
+  claim if fails {
+    fails Refusal.mark_covers_content(page, _) and @marks_part_of(page)
   }
 
-  if spine_marks.find_covered(marks, cut, book, job.design) is some(covered) {
+  claim if succeeds { @has_these_marks(result, book.binding.sections.size) }
+
+  section_count = book.binding.sections.size
+  if section_count == 1 { return [] }
+  size = @mark_size else return []
+  marks = spine_marks.stepped(size, section_count, cut.finished)
+  prove every page in 0..@page_count {
+    every area: Rect {
+      spine_marks.covers(marks, cut, book, page, area) == @marks_over(page, area)
+    }
+  } by {
+    covers_as_the_job_says(self, marks, cut, book, page, area)
+  }
+
+  if spine_marks.find_covered(marks, cut, book, @design) is some(covered) {
     fail Refusal.mark_covers_content(covered.page, covered.area.width())
   }
 
-  Layout { job, book, cut, marks }
+  marks
+}
+
+proof fn covers_as_the_job_says(
+  job: Job,
+  marks: [Rect],
+  cut: Cut,
+  book: Book,
+  page: Int,
+  area: Rect,
+) {
+  require job.is_made_as(book, cut), job.has_these_marks(marks, book.binding.sections.size)
+  require job.has_marks(), 0 <= page < job.page_count
+  claim spine_marks.covers(marks, cut, book, page, area) == job.marks_over(page, area)
+
+  position = book.position_of(page)
+  prove book.binding.section_faced_by(position)
+    == binding.faced_by(position, book.binding.position_count, book.binding.sizes)
 }
 
 fn Job.check_mark_size(self) {
@@ -553,6 +592,18 @@ fn Layout.whole_leaf(self, panel: Panel) -> Placement {
 // Returns where a panel's half of a mark is in its side's image, if it has one.
 fn Layout.mark_on(self, panel: Panel) -> Rect? {
   require 0 <= panel.position < @book.position_count()
+  proved require panel.has_room_for(@job.smallest_leaf())
+
+  claim (result is none) == (@job.mark_at(panel.position) is none)
+
+  // Rule 7. It starts at the fold, and as far below the guide's cut as its section's mark does.
+  claim if result is some(area) and @job.mark_at(panel.position) is some(mark) {
+    every x: Int, y: Int {
+      area.has(x, y) == mark.has(panel.from_spine(x, y), panel.from_head(x, y) - @head_cut())
+    }
+  }
+
+  claim if result is some(area) { panel.area.contains(area) }
 
   covered = try spine_marks.covered_at(@marks, @cut, @book, panel.position)
   @whole_leaf(panel).source_within(covered).target
@@ -562,12 +613,71 @@ fn Layout.mark_on(self, panel: Panel) -> Rect? {
 pub fn Layout.marks_on(self, sheet: Int, side: Side) -> List<Rect> {
   require 0 <= sheet < @book.sheet_count()
 
+  claim every area in result { @size(sheet).rect().contains(area) }
+
+  // They're just the panels' own marks.
+  claim every row in 0..@grid(sheet).rows {
+    every column in 0..@grid(sheet).columns {
+      if @mark_on(@panel(sheet, side, Cell { column, row })) is some(area) { result.has(area) }
+    }
+  }
+
+  claim every area in result {
+    any cell: Cell {
+      @grid(sheet).has(cell) and @mark_on(@panel(sheet, side, cell)) == area
+    }
+  }
+
   var areas = List<Rect>()
   for row in 0..@grid(sheet).rows {
+    invariant every area in areas {
+      any cell: Cell {
+        @grid(sheet).has(cell) and @mark_on(@panel(sheet, side, cell)) == area
+      }
+    }
+
     for column in 0..@grid(sheet).columns {
+      invariant every area in areas {
+        any cell: Cell {
+          @grid(sheet).has(cell) and @mark_on(@panel(sheet, side, cell)) == area
+        }
+      }
+
       if @mark_on(@panel(sheet, side, Cell { column, row })) is some(area) { areas.push(area) }
     }
   }
 
   areas
+}
+
+// Rule 4. No protected pixel is printed where a mark goes.
+pub proof fn no_mark_covers_a_protected_pixel(
+  layout: Layout,
+  panel: Panel,
+  page: Int,
+  x: Int,
+  y: Int,
+) {
+  require 0 <= panel.position < layout.book.position_count(),
+    layout.book.page_at(panel.position) == page
+  require panel.has_room_for(layout.job.smallest_leaf()), x.abs() < 1 << 62, y.abs() < 1 << 62
+  require layout.job.protects(page, layout.placement(panel).shown_at(x, y))
+  claim if layout.mark_on(panel) is some(area) { not area.has(x, y) }
+
+  (job, pixel) = (layout.job, layout.placement(panel).shown_at(x, y))
+  (from_spine, from_head) = (panel.from_spine(x, y), panel.from_head(x, y))
+  prove pixel == layout.wanted_at(panel.position, from_spine, from_head)
+  prove not job.marks_part_of(page)
+  prove not job.marks_over(page, Rect {
+    left: pixel.x,
+    top: pixel.y,
+    right: pixel.x + 1,
+    bottom: pixel.y + 1,
+  })
+
+  if job.mark_at(panel.position) is some(mark) {
+    prove layout.book.binding.section_faced_by(panel.position) is not none
+    prove layout.book.binding.layers_at(panel.position) == 0
+    prove not mark.has(from_spine, from_head - layout.head_cut())
+  }
 }

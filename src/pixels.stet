@@ -68,6 +68,18 @@ pub spec fn bare(format: Format) -> [u8] {
   range_list(0, size_of(format)).map(k => format.paper_byte(k))
 }
 
+// Gray and RGB count light, and CMYK's last channel is its black ink.
+pub spec fn black(format: Format) -> [u8] {
+  opaque
+
+  match format.color {
+    :bilevel => [1]
+    :gray | :rgb => range_list(0, size_of(format)).map(_ => u8(0))
+    :cmyk if format.max_value <= 255 => [0, 0, 0, u8(format.max_value)]
+    :cmyk => [0, 0, 0, 0, 0, 0, u8(format.max_value / 256), u8(format.max_value % 256)]
+  }
+}
+
 // The bytes of a row that have part of the pixel at `x` are from this one on, for its size.
 pub spec fn first_byte(format: Format, x: Int) -> Int {
   if format.color is :bilevel { x / 8 } else { x * size_of(format) }

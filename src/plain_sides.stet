@@ -101,3 +101,24 @@ spec fn has_band(
     )
   }
 }
+
+// Whether `printed` are the `plain` rows, but black wherever there's a mark.
+spec fn have_marks(printed: [List<u8>], plain: [List<u8>], marks: [Rect], format: Format) -> Bool {
+  opaque
+
+  printed.size == plain.size
+    and every y, row in plain { has_marks(printed[y], row, y, marks, format) }
+}
+
+spec fn has_marks(printed: [u8], plain: [u8], y: Int, marks: [Rect], format: Format) -> Bool {
+  opaque
+
+  printed.size == plain.size and every x in 0..8 * plain.size / format.pixel_bits() {
+    in_row(format, printed, 0, x)
+      == if is_in_a_mark(marks, x, y) { black(format) } else { in_row(format, plain, 0, x) }
+  }
+}
+
+spec fn is_in_a_mark(marks: [Rect], x: Int, y: Int) -> Bool {
+  any mark in marks { mark.has(x, y) }
+}

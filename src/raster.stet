@@ -5,7 +5,7 @@ import ./bit_pixels { bit_at }
 import ./byte_pixels { Rows, byte_at }
 import ./geometry { Placement, Rect }
 import ./netpbm { Format, Header }
-import ./pixels { bare, is_whole_samples, lies_in, padded_width, pixel }
+import ./pixels { bare, black, is_whole_samples, lies_in, padded_width, pixel }
 
 // Returns a number of rows that's quick to turn on its side, as they then fill whole vectors.
 pub fn tile_size(format: Format) -> Int {
@@ -163,11 +163,27 @@ pub fn place(
 
 // Changes only the pixels in `area`.
 pub fn blacken(edit canvas: [u8], header: Header, area: Rect) {
+  claim every y in 0..header.extent.height {
+    every x in 0..padded_width(header) {
+      pixel(header, canvas, x, y)
+        == if area.has(x, y) { black(header.format) } else { pixel(header, old canvas, x, y) }
+    }
+  }
+
   block = Header { ..header, extent: area.extent() }
-  pattern = header.format.black()
-  ink = List.filled_by(block.pixel_bytes(), at => pattern[at % pattern.size])
   placement = Placement { source: block.extent.rect(), head: :top, target: area }
-  place(edit canvas, header, ink, block, placement)
+  place(edit canvas, header, black_bitmap(block), block, placement)
+}
+
+fn black_bitmap(header: Header) -> List<u8> {
+  claim every y in 0..header.extent.height {
+    every x in 0..header.extent.width { pixel(header, result, x, y) == black(header.format) }
+  } by {
+    repeats_are_black(header, result, header.format.black(), x, y)
+  }
+
+  pattern = header.format.black()
+  List.filled_by(header.pixel_bytes(), at => pattern[at % pattern.size])
 }
 
 fn place_bits(edit canvas: [u8], to: Rows, page: [u8], from: Rows, placement: Placement) {

@@ -15,7 +15,7 @@ import ./folding { Cell }
 import ./geometry { Extent, Pixels, Placement, Rect }
 import ./layout { Layout, Side }
 import ./netpbm { Format, Header }
-import ./pixels { bare, first_byte, in_row, padded_width, pixel }
+import ./pixels { bare, black, first_byte, in_row, padded_width, pixel }
 import ./raster
 import ./slats { Slats, make_room }
 
@@ -35,9 +35,11 @@ pub type Renderer {
   strip: List<u8> = [],
   slats: Slats = Slats(),
   page_rows: List<u8> = [],
-  marks: List<Rect> = [],                            // on this side
-  sent: ProofOnly<List<List<u8>>> = proof_only([]),  // the rows of this side that `send` has had
+  marks: List<Rect> = [],                               // on this side
+  sent: ProofOnly<List<List<u8>>> = proof_only([]),     // the rows of this side that `send` has had
+  printed: ProofOnly<List<List<u8>>> = proof_only([]),  // the same rows, as `add` has had them
 }
+  claim have_marks(@printed, @sent, @marks, @format)
 
 pub fn Renderer.new(layout: Layout, format: Format, sizes: Sizes = Sizes {}) -> Renderer {
   Renderer { layout, format, sizes }
@@ -59,7 +61,8 @@ pub fn Renderer.draw_side<E>(
   require 0 <= sheet < @layout.book.sheet_count()
   claim if succeeds { @sent.size == layout.size(sheet).height }
 
-  // Each row of the image is the plain version's, for whatever bitmaps the rows were read from.
+  // Before any marks, each row is the plain version's, for whatever bitmaps the rows were read
+  // from.
   claim every bitmaps: Bitmaps {
     if succeeds and reads_agree(bitmaps, page_header(layout, format)) {
       every row in 0..layout.grid(sheet).rows {
@@ -68,11 +71,17 @@ pub fn Renderer.draw_side<E>(
     }
   }
 
+  // Rule 8. All that's done to those rows afterward is to make this side's marks black.
+  claim if succeeds {
+    @marks == layout.marks_on(sheet, side) and have_marks(@printed, @sent, @marks, format)
+  }
+
   header = Header { format: @format, extent: @layout.size(sheet) }
   strip_height = (@sizes.strip_bytes * @layout.grid(sheet).columns).ceil_div(header.row_bytes())
   add(header.text())
   @marks = @layout.marks_on(sheet, side)
   @sent = proof_only([])
+  @printed = proof_only([])
   for row in 0..@layout.grid(sheet).rows {
     invariant @sent.size == layout.crease_above(sheet, row)
     invariant every bitmaps: Bitmaps {
@@ -174,6 +183,7 @@ fn Renderer.draw_in_strips<E>(
   add: fn([u8]) fails E,
 ) {
   spec page = page_header(old @layout, old @format)
+  proved require stop_by(@marks, area.right)
   proved require is_next(area, @sent)
     and are_in_a_row(pages, @layout.job.design.bitmap)
     and end_by(pages, area.right)
@@ -203,7 +213,7 @@ fn Renderer.draw_in_strips<E>(
     edit canvas = @strip[..size]
     draw(edit canvas, strip, pages, header, edit @page_rows, read_rows)
     spec before = @sent
-    send(canvas, strip, @format, @marks, edit @sent, add)
+    send(canvas, strip, @format, @marks, edit @sent, edit @printed, add)
     prove every bitmaps: Bitmaps {
       if reads_agree(bitmaps, page) {
         has_rows(@sent, area.top, @sent.size, area.right, pages, page, bitmaps)
@@ -223,16 +233,24 @@ fn send<E>(
   format: Format,
   marks: [Rect],
   edit sent: ProofOnly<List<List<u8>>>,
+  edit printed: ProofOnly<List<List<u8>>>,
   add: fn([u8]) fails E,
 ) {
   spec header = Header { format, extent: area.extent() }
   proved require is_next(area, sent) and strip.size == header.pixel_bytes()
+  proved require have_marks(printed, sent, marks, format) and stop_by(marks, area.right)
   claim if succeeds { sent == old sent + rows_in(strip, header) }
+  claim have_marks(printed, sent, marks, format)
 
   if marks.all(mark => mark.overlap(area).is_empty()) {
     add(strip)
+    proof strip_adds_its_marks(printed, sent, strip, strip, header, marks)
+    printed = proof_only(printed + rows_in(strip, header))
   } else {
-    add(with_marks(strip, area, format, marks))
+    marked = with_marks(strip, area, format, marks)
+    add(marked)
+    proof strip_adds_its_marks(printed, sent, marked, strip, header, marks)
+    printed = proof_only(printed + rows_in(marked, header))
   }
 
   sent = proof_only(sent + rows_in(strip, header))
@@ -240,9 +258,14 @@ fn send<E>(
 
 // It's a copy, since the bare paper in a strip may be used again for the next.
 fn with_marks(strip: [u8], area: Rect, format: Format, marks: [Rect]) -> List<u8> {
+  proved require is_area(area) and area.left == 0 and stop_by(marks, area.right)
+  claim is_marked(result, strip, Header { format, extent: area.extent() }, area.top, marks)
+
   header = Header { format, extent: area.extent() }
   var marked = copy strip
-  for mark in marks {
+  for done, mark in marks {
+    invariant is_marked(marked, strip, header, area.top, marks[..done])
+
     part = mark.overlap(area).moved(-area.left, -area.top)
     if not part.is_empty() { raster.blacken(edit marked, header, part) }
   }
@@ -260,6 +283,7 @@ fn Renderer.draw_sideways<E>(
   add: fn([u8]) fails E,
 ) {
   spec page = page_header(old @layout, old @format)
+  proved require stop_by(@marks, area.right)
   proved require is_next(area, @sent)
     and are_in_a_row(pages, @layout.job.design.bitmap)
     and end_by(pages, area.right)
@@ -298,6 +322,7 @@ fn Renderer.draw_by_slats<E>(
   add: fn([u8]) fails E,
 ) {
   spec page = page_header(old @layout, old @format)
+  proved require stop_by(@marks, area.right)
   proved require is_next(area, @sent)
     and are_in_a_row(pages, @layout.job.design.bitmap)
     and end_by(pages, area.right)
@@ -418,7 +443,7 @@ fn draw_slat<E>(
 // Sends the area that the slats have, a strip at a time.
 fn Renderer.send_slats<E>(edit self, area: Rect, strip_height: Int, add: fn([u8]) fails E) {
   spec header = header_for(area, page_header(old @layout, old @format))
-  proved require is_next(area, @sent) and not area.is_empty()
+  proved require is_next(area, @sent) and not area.is_empty() and stop_by(@marks, area.right)
   proved require @slats.are_in_order()
     and @slats.width == header_for(area, page_header(@layout, @format)).row_bytes()
   claim if succeeds {
@@ -447,7 +472,7 @@ fn Renderer.send_slats<E>(edit self, area: Rect, strip_height: Int, add: fn([u8]
     spec stale = @strip
     edit canvas = @strip[..strip.height() * row_bytes]
     @slats.copy_rows(edit canvas, strip.top - area.top)
-    send(canvas, strip, @format, @marks, edit @sent, add)
+    send(canvas, strip, @format, @marks, edit @sent, edit @printed, add)
     proof strip_of_slats(
       @strip,
       stale,

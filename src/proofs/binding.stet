@@ -77,3 +77,20 @@ proof fn layers_from_section(binding: Binding, index: Int, position: Int) {
 
   if index > 0 { layers_from_section(binding, index - 1, position) }
 }
+
+// It gives the same outside pages too.
+proof fn faces_from_section(binding: Binding, index: Int, position: Int) {
+  require 0 <= index < binding.sections.size
+  require binding.sections[index].start <= position < binding.position_count
+  decreases index
+
+  spec start = binding.sections[index].start
+  spec sizes = binding.sizes[min(index, binding.sizes.size - 1)..]
+  spec whole = faced_by(position, binding.position_count, binding.sizes)
+  claim match faced_by(position - start, binding.position_count - start, sizes) {
+    some(later) => whole is some(section) and section == index + later
+    none => whole is none
+  }
+
+  if index > 0 { faces_from_section(binding, index - 1, position) }
+}

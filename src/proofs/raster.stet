@@ -231,3 +231,13 @@ proof fn clear_bytes_are_bare(canvas: [u8], header: Header, areas: [Rect], x: In
   require row_is_clear(canvas, header, areas, y), y >= 0, 0 <= x < padded_width(header)
   claim is_bare_or_in(canvas, header, areas, x, y)
 }
+
+proof fn repeats_are_black(header: Header, bytes: [u8], pattern: [u8], x: Int, y: Int) {
+  require pattern == header.format.black(), bytes.size == header.pixel_bytes()
+  require every at, byte in bytes { byte == pattern[at % pattern.size] }
+  require 0 <= y < header.extent.height, 0 <= x < header.extent.width
+  claim pixel(header, bytes, x, y) == black(header.format)
+
+  unfold black(header.format)
+  unfold pixels.in_row(header.format, bytes, y * header.row_bytes(), x)
+}

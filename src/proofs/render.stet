@@ -410,3 +410,75 @@ proof fn strip_of_slats(
     rows_in(strip[..size], header)[y] == row_of_slats(slats, header.format, top + y)
   }
 }
+
+spec fn stop_by(marks: [Rect], right: Int) -> Bool {
+  every mark in marks { mark.right <= right }
+}
+
+// Whether `marked` is a strip that begins at the row `top`, with the marks made black.
+spec fn is_marked(marked: [u8], strip: [u8], header: Header, top: Int, marks: [Rect]) -> Bool {
+  marked.size == strip.size and every y in 0..header.extent.height {
+    every x in 0..padded_width(header) {
+      pixel(header, marked, x, y)
+        == if is_in_a_mark(marks, x, top + y) {
+          black(header.format)
+        } else {
+          pixel(header, strip, x, y)
+        }
+    }
+  }
+}
+
+proof fn strip_adds_its_marks(
+  printed: [List<u8>],
+  sent: [List<u8>],
+  marked: [u8],
+  strip: [u8],
+  header: Header,
+  marks: [Rect],
+) {
+  require have_marks(printed, sent, marks, header.format)
+  require is_marked(marked, strip, header, sent.size, marks)
+  claim have_marks(
+    printed + rows_in(marked, header),
+    sent + rows_in(strip, header),
+    marks,
+    header.format,
+  )
+
+  prove every y in 0..header.extent.height {
+    has_marks(
+      rows_in(marked, header)[y],
+      rows_in(strip, header)[y],
+      sent.size + y,
+      marks,
+      header.format,
+    )
+  } by {
+    row_of_marked_strip(marked, strip, header, sent.size, marks, y)
+  }
+}
+
+proof fn row_of_marked_strip(
+  marked: [u8],
+  strip: [u8],
+  header: Header,
+  top: Int,
+  marks: [Rect],
+  y: Int,
+) {
+  require is_marked(marked, strip, header, top, marks), 0 <= y < header.extent.height
+
+  spec printed = rows_in(marked, header)[y]
+  spec plain = rows_in(strip, header)[y]
+  claim has_marks(printed, plain, top + y, marks, header.format)
+
+  prove 8 * header.row_bytes() / header.format.pixel_bits() == padded_width(header)
+  prove every x in 0..padded_width(header) {
+    in_row(header.format, printed, 0, x) == pixel(header, marked, x, y)
+      and in_row(header.format, plain, 0, x) == pixel(header, strip, x, y)
+  } by {
+    pixels.same_row(header, printed, 0, marked, y * header.row_bytes(), x)
+    pixels.same_row(header, plain, 0, strip, y * header.row_bytes(), x)
+  }
+}
