@@ -244,6 +244,8 @@ fn send<E>(
 
   if marks.all(mark => mark.overlap(area).is_empty()) {
     add(strip)
+
+    // A strip that no mark touches is its own marked version.
     proof strip_adds_its_marks(printed, sent, strip, strip, header, marks)
     printed = proof_only(printed + rows_in(strip, header))
   } else {
@@ -264,6 +266,7 @@ fn with_marks(strip: [u8], area: Rect, format: Format, marks: [Rect]) -> List<u8
   header = Header { format, extent: area.extent() }
   var marked = copy strip
   for done, mark in marks {
+    // It has the marks so far, and is otherwise the strip.
     invariant is_marked(marked, strip, header, area.top, marks[..done])
 
     part = mark.overlap(area).moved(-area.left, -area.top)

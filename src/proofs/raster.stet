@@ -239,5 +239,4 @@ proof fn repeats_are_black(header: Header, bytes: [u8], pattern: [u8], x: Int, y
   claim pixel(header, bytes, x, y) == black(header.format)
 
   unfold black(header.format)
-  unfold pixels.in_row(header.format, bytes, y * header.row_bytes(), x)
 }

@@ -473,7 +473,6 @@ proof fn row_of_marked_strip(
   spec plain = rows_in(strip, header)[y]
   claim has_marks(printed, plain, top + y, marks, header.format)
 
-  prove 8 * header.row_bytes() / header.format.pixel_bits() == padded_width(header)
   prove every x in 0..padded_width(header) {
     in_row(header.format, printed, 0, x) == pixel(header, marked, x, y)
       and in_row(header.format, plain, 0, x) == pixel(header, strip, x, y)
