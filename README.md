@@ -25,6 +25,7 @@ Pages are binary Netpbm files of one size and kind, in reading order: one-bit PB
 | `--thickness LENGTH` | 0.1mm | The paper's thickness. A page is nudged toward the spine by this much for each layer around it. |
 | `--blanks-after PAGE` | no blanks | Allows blanks after that page, to fill the last sheet. |
 | `--sections PAGES,...` | one section of whole sheets | Sews the book from sections of these sizes, in multiples of 4 pages. The last size repeats. |
+| `--spine-marks WxH` | no marks | Prints a black bar on each section's spine, a step lower each time. It reaches W from the fold each way, and is H high. |
 
 It exits with 1 if the layout is refused, 2 for a bad option or page, and 3 if the output can't be written.
 
@@ -46,8 +47,17 @@ The sizes count from the front and include blanks. The book has to reach each se
 
 [Here is the whole guide of another sewn book](test/expected/two_sections.txt). At 16 pages to a sheet, `--sections 32` makes 100 pages into three sections of two sheets and a last one of a quarter sheet, with no blanks.
 
+## Spine marks
+Add `--spine-marks 1x10mm` to the sewn catalog, and each section gets a black bar on the outside of its fold. The bars step down from the trimmed head, and start there again before one would pass the foot. So a section that's missing, doubled or out of order breaks the stairs. The guide says where to look before you sew:
+
+    Check the black marks on the spine. Each starts this far from the top edge, before trimming.
+      Section 1: 7.4 mm (29 px)
+      Section 2: 17.3 mm (68 px)
+
+A book of one section gets no mark. A size that's under a pixel, or larger than the trimmed book, is a bad option. A mark is printed over its section's first and last pages, so the layout is refused if it would cover protected content. Keep W within `--margin`, and any `--protect` boxes clear of it.
+
 ## Speed
-Each of these catalogs has about 2 GB of pages, which were already in the system's cache. The times are on four cores, and include syncing the sheets to a disk that takes about 3 GB a second. bench/catalogs.py runs them, and they take about as long with `--sections`.
+Each of these catalogs has about 2 GB of pages, which were already in the system's cache. The times are on four cores, and include syncing the sheets to a disk that takes about 3 GB a second. bench/catalogs.py runs them, and they take about as long with `--sections` and `--spine-marks`.
 
 | Pages | On the sheet | Time | Memory |
 |-|-|-|-|
@@ -64,18 +74,20 @@ These hold for every job, in any call that doesn't crash. The numbers are those 
 - **Order (1).** Folding and nesting the sheets, stacking the sections and reading them gives each panel once, upright and in its place in the book, for any folds, sections and part sheets. Each page has one place, and the places are in the pages' order. The proof is about the model of paper in src/bindery.stet. That the guide's words describe the same sizes, folds, turn, sections and cuts is only tested.
 - **Sections (1).** Each is an unbroken run of the book, of the size that was asked for unless the book ends first, and no sheet belongs to two. It has as many whole sheets as it can fill, and at most one part sheet of each size, with the smaller outside. A part sheet has the size that halving gives. Without `--sections`, there's one section, and no sheet is cut.
 - **Blanks (2)** are only where they were allowed, and are fewer than a sheet's worth, or fewer than 4 with `--sections`.
-- **Pixels (3).** Each row of a side is the plain version's, in src/plain_sides.stet. Every pixel is the page's pixel that belongs there, unchanged, or else bare paper. That covers the vector code for every kind of page, any division into strips and slats, and anything that the buffers held before. It supposes that the rows which are read are the page's, and it ends where the rows are handed to the writer.
-- **Protected content (4).** A job that can be bound at all is accepted just when nothing protected is lost, as src/job_rules.stet defines it, with any boxes and any trim. Each protected pixel is then printed on its panel, between the spine and the knife. Even with the creases and the paper's thickness unrounded, neither of those takes the whole of one. A page that's said to lose content does. The job's lengths, boxes, folds, sections and blanks are each their own option's.
+- **Pixels (3).** Each row of a side is the plain version's, in src/plain_sides.stet. Every pixel is the page's pixel that belongs there, unchanged, or else bare paper, unless a spine mark covers it. That covers the vector code for every kind of page, any division into strips and slats, and anything that the buffers held before. It supposes that the rows which are read are the page's, and it ends where the rows are handed to the writer.
+- **Protected content (4).** A job that can be bound at all is accepted just when nothing protected is lost or under a mark, as src/job_rules.stet defines it, with any boxes and any trim. Each protected pixel is then printed on its panel, between the spine and the knife, and clear of any mark. Even with the creases and the paper's thickness unrounded, neither of those takes the whole of one. A page that's said to lose content does. The job's lengths, boxes, folds, sections, marks and blanks are each their own option's.
 - **Position (5).** Each page is nudged by the paper around it in its own section, to the nearest pixel. It starts at its panel's spine, with its head at the guide's cut, so all pages are cut at the same place. The cuts are those of whole sheets, and every part sheet's panels have room for them. It stays inside its panel, and panels don't overlap. A panel's edges are within half a pixel of the real creases.
 - **Files (6).** The program makes no call that replaces a file. It opens one folder for its output, and changes no file by its path. It creates no file until it has locked that folder and found it empty. A file is synced before it gets its name, and the guide is begun only after the sheets are written and the folder is synced. Nothing fails a run once all of its output is written and synced. A short read of a page is a failure. Of each piece that the writer is given, every byte is written at its place, held for the next write, or a zero.
+- **Spine marks (7, 8).** If they're asked for and there's more than one section, each section's first and last pages have its mark, and no other page has one. It starts at the panel's spine, has the size that was asked for, and steps down from the trimmed head as described above. A size that doesn't fit the book is refused. The knife takes no part of a mark, and where there's room for two, neighbors never share a row. Each row of a side is solid black in its marks, and is the plain version's everywhere else. That the guide prints the same distances, and that asking for marks moves no page, are only tested.
 - **Crashes.** No file can crash the parser of headers. Placing a page and clearing around it never go outside their buffers, or crash in any other way, once their arguments have passed the checks below.
 
 ## What's checked as it runs
-- That a part of a page and its place fit their bitmaps, and that the buffers have the right sizes, on each call of `raster.place` and `raster.clear_around`.
+- That a part of a page and its place fit their bitmaps, and that the buffers have the right sizes, on each call of `raster.place` and `raster.clear_around`. A mark is drawn by `raster.place` too.
 - The indexes of the slats, the strips and the writer, and overflow in the layout's arithmetic. A slip there would stop the run.
 
 ## What's only tested
 - That following the guide's own words gives the book. A second model of paper folds, nests, stacks and cuts the printed pixels. It also does that without the guide, for every sequence of up to four folds and some longer ones, and for generated jobs with boxes, sections and small trims.
+- That each mark is where the guide's words put it once the paper is folded and stacked, and that a run with marks differs from one without in nothing else. test/full_size.py compares the two on the built program, for every kind of page.
 - Reading the options' text, their defaults, and the wording and amounts in messages.
 - What a header says, and how many bytes a pixel and a row take, which the proofs take from the code.
 - The path between the files and the drawing: that the rows come from the right place in the right page, and that a side's header and all its rows reach the file with its name, with zeros in the holes. test/full_size.py checks that on the built program, for every kind of page, on whole and part sheets, and test/run.sh checks real holes.
@@ -85,7 +97,7 @@ These hold for every job, in any call that doesn't crash. The numbers are those 
 ## The source
 | In src/ | Job |
 |-|-|
-| folding, binding, book, trimming, layout | Where each page goes, and what's left of it |
+| folding, binding, book, trimming, spine_marks, layout | Where each page and mark goes, and what's left of a page |
 | byte_pixels, bit_pixels, raster, slats, render | Vector transposes, reversals and shifts, and drawing sheets with them |
 | guide, netpbm, measures | The text and formats that go in and out |
 | main, options, page_files, output, drafts | The command and its files |
