@@ -76,6 +76,10 @@ pub fn Renderer.draw_side<E>(
     @marks == layout.marks_on(sheet, side) and have_marks(@printed, @sent, @marks, format)
   }
 
+  // The last row of panels ends at the foot of the sheet. That's slow to find after the loop.
+  proof last_crease_is_the_edge(layout.size(sheet).height, layout.grid(sheet).rows)
+  prove layout.crease_above(sheet, layout.grid(sheet).rows) == layout.size(sheet).height
+
   header = Header { format: @format, extent: @layout.size(sheet) }
   strip_height = (@sizes.strip_bytes * @layout.grid(sheet).columns).ceil_div(header.row_bytes())
   add(header.text())

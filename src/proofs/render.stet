@@ -44,6 +44,11 @@ spec fn end_by(pages: [PlacedPage], right: Int) -> Bool {
   every placed in pages { placed.placement.target.right <= right }
 }
 
+proof fn last_crease_is_the_edge(length: Pixels, panels: Int) {
+  require panels >= 1
+  claim (panels * length + panels / 2) / panels == length
+}
+
 // Whether the area begins at the left of the next row to be sent.
 spec fn is_next(area: Rect, sent: [List<u8>]) -> Bool {
   is_area(area) and area.left == 0 and area.top == sent.size
