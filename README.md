@@ -69,30 +69,34 @@ Each of these catalogs has about 2 GB of pages, which were already in the system
 Each core draws one side of a sheet at a time. If the pages lie on their sides, it holds one row of them. To use less memory, set `STET_CORES` to fewer cores.
 
 ## What's proved
-These hold for every job, in any call that doesn't crash. The numbers are those of the rules in NOTES.md.
+These hold for every job, unless the run crashes. The numbers are those of the rules in NOTES.md.
 
-- **Order (1).** Folding and nesting the sheets, stacking the sections and reading them gives each panel once, upright and in its place in the book, for any folds, sections and part sheets. Each page has one place, and the places are in the pages' order. The proof is about the model of paper in src/bindery.stet. That the guide's words describe the same sizes, folds, turn, sections and cuts is only tested.
-- **Sections (1).** Each is an unbroken run of the book, of the size that was asked for unless the book ends first, and no sheet belongs to two. It has as many whole sheets as it can fill, and at most one part sheet of each size, with the smaller outside. A part sheet has the size that halving gives. Without `--sections`, there's one section, and no sheet is cut.
+The proofs cover working out the layout and drawing the sheets in memory. They don't cover the guide's text, or that the finished files hold what was drawn. Those are [only tested](#whats-only-tested).
+
+- **Order (1).** Folding, nesting and stacking the sheets gives each page once, upright and in order, for any folds, sections and part sheets. The proof uses the model of paper in src/bindery.stet.
+- **Sections (1).** Each is an unbroken run of the book, of the size that was asked for unless the book ends first, and no sheet belongs to two. It has as many whole sheets as it can fill, and at most one part sheet of each size, with the smaller outside. A part sheet has the size that halving gives. Without `--sections`, there's one section of whole sheets.
 - **Blanks (2)** are only where they were allowed, and are fewer than a sheet's worth, or fewer than 4 with `--sections`.
-- **Pixels (3).** Each row of a side is the plain version's, in src/plain_sides.stet. Every pixel is the page's pixel that belongs there, unchanged, or else bare paper, unless a spine mark covers it. That covers the vector code for every kind of page, any division into strips and slats, and anything that the buffers held before. It supposes that the rows which are read are the page's, and it ends where the rows are handed to the writer.
-- **Protected content (4).** A job that can be bound at all is accepted just when nothing protected is lost or under a mark, as src/job_rules.stet defines it, with any boxes and any trim. Each protected pixel is then printed on its panel, between the spine and the knife, and clear of any mark. Even with the creases and the paper's thickness unrounded, neither of those takes the whole of one. A page that's said to lose content does. The job's lengths, boxes, folds, sections, marks and blanks are each their own option's.
-- **Position (5).** Each page is nudged by the paper around it in its own section, to the nearest pixel. It starts at its panel's spine, with its head at the guide's cut, so all pages are cut at the same place. The cuts are those of whole sheets, and every part sheet's panels have room for them. It stays inside its panel, and panels don't overlap. A panel's edges are within half a pixel of the real creases.
-- **Files (6).** The program makes no call that replaces a file. It opens one folder for its output, and changes no file by its path. It creates no file until it has locked that folder and found it empty. A file is synced before it gets its name, and the guide is begun only after the sheets are written and the folder is synced. Nothing fails a run once all of its output is written and synced. A short read of a page is a failure. Of each piece that the writer is given, every byte is written at its place, held for the next write, or a zero.
-- **Spine marks (7, 8).** If they're asked for and there's more than one section, each section's first and last pages have its mark, and no other page has one. It starts at the panel's spine, has the size that was asked for, and steps down from the trimmed head as described above. A size that doesn't fit the book is refused. The knife takes no part of a mark, and where there's room for two, neighbors never share a row. Each row of a side is solid black in its marks, and is the plain version's everywhere else. That the guide prints the same distances, and that asking for marks moves no page, are only tested.
-- **Crashes.** No file can crash the parser of headers. Placing a page and clearing around it never go outside their buffers, or crash in any other way, once their arguments have passed the checks below.
+- **Pixels (3).** For every kind of page, the vector code draws just what the plain version in src/plain_sides.stet does. Outside the spine marks, each pixel is the page's pixel that belongs there, unchanged, or else bare paper.
+- **Protected content (4).** A job that's otherwise valid is accepted just when nothing protected is cut off, lost in the spine or under a mark, as src/job_rules.stet defines those. Each protected pixel is then drawn between the spine and the knife, and clear of any mark. Real creases and nudges aren't whole pixels, so part of a pixel at the very edge may be lost, but never all of it. A page that's said to lose content does.
+- **Position (5).** Each page is nudged by the paper around it in its own section, to the nearest pixel. One set of cuts trims all pages at the same place, on whole and part sheets alike. No page spills onto its neighbor, and pages are laid out by creases that are within half a pixel of the real ones. The book is small enough to leave room for `--trim`. That the head and the foot each get their share of that room is only tested.
+- **Files (6).** The program makes no call that replaces a file. It writes in one folder, and only after it has locked that and found it empty. A file is synced before it gets its name, and the guide is begun only after the work on the sheets has ended without a failure. A page that gives fewer bytes than were asked for fails to be read. That a folder with a guide has all of its sheets is only tested.
+- **Spine marks (7, 8).** If they're asked for and there's more than one section, each section's first and last pages have its mark, and no other page has one. It's solid black, starts at the fold, has the size that was asked for, and steps down from the trimmed head as described above. Drawing it changes no other pixel, and the knife takes no part of it. If a mark is at most half as high as the book, neighboring marks never overlap in height. A size that doesn't fit the book is refused. That asking for marks moves no page is only tested.
+- **Options.** Once their text has been read, the job's lengths, folds, sections, marks and blanks each come from their own option, and no `--protect` box is left out.
+- **Crashes.** No file can crash the parser of headers. Placing a page and clearing around it can't crash, once their arguments have passed the checks below.
 
 ## What's checked as it runs
 - That a part of a page and its place fit their bitmaps, and that the buffers have the right sizes, on each call of `raster.place` and `raster.clear_around`. A mark is drawn by `raster.place` too.
 - The indexes of the slats, the strips and the writer, and overflow in the layout's arithmetic. A slip there would stop the run.
 
 ## What's only tested
-- That following the guide's own words gives the book. A second model of paper folds, nests, stacks and cuts the printed pixels. It also does that without the guide, for every sequence of up to four folds and some longer ones, and for generated jobs with boxes, sections and small trims.
+- That the guide's words give the layout's sizes, folds, sections and cuts, so that following them gives the book. A second model of paper folds, nests, stacks and cuts the printed pixels. It also does that without the guide, for every sequence of up to four folds and some longer ones, and for generated jobs with boxes, sections and small trims.
 - That each mark is where the guide's words put it once the paper is folded and stacked, and that a run with marks differs from one without in nothing else. test/full_size.py compares the two on the built program, for every kind of page.
 - Reading the options' text, their defaults, and the wording and amounts in messages.
 - What a header says, and how many bytes a pixel and a row take, which the proofs take from the code.
-- The path between the files and the drawing: that the rows come from the right place in the right page, and that a side's header and all its rows reach the file with its name, with zeros in the holes. test/full_size.py checks that on the built program, for every kind of page, on whole and part sheets, and test/run.sh checks real holes.
+- The path between the files and the drawing: that the rows come from the right place in the right page, and that every side gets a file with its name, its header and all its rows, marks included. The writer is proved to skip only zeros in what it's given. test/full_size.py checks the whole path on the built program, for every kind of page, on whole and part sheets, and test/run.sh checks real holes.
 - What's on the disk after a power cut, a kill or a failure, at each point of a run. A folder with a guide is complete, a sheet that has its name is whole, and a run that fails removes what it wrote and none of anyone else's files.
-- That a page which is cut short or written again during a run is never printed in part, that a file which turns up in the folder is left alone, and that the lock is held to the end, so that two runs never mix their sheets. On a disk that has neither hard links nor a rename that refuses a taken name, a file that arrives at the very moment of a rename could still be replaced.
+- That a page which is cut short, or changes while it's being read, is never printed in part. But an edit that keeps its size and time isn't noticed, and a page that's half overwritten when its turn comes is printed that way ([REVIEWS.md](REVIEWS.md)), so leave the pages alone during a run.
+- That a file which turns up in the folder is left alone, and that the lock is held to the end, so that two runs never mix their sheets. On a disk that has neither hard links nor a rename that refuses a taken name, a file that arrives at the very moment of a rename could still be replaced.
 
 ## The source
 | In src/ | Job |
