@@ -1,6 +1,7 @@
 // These tests run the real main on a simulated machine.
 import io
 import sim
+import tasks
 import server/scenarios {
   CommandResult, check_concurrent, main_host, power_loss, read_file, read_file_bytes, run_command,
   set_disk_fault, write_file,
@@ -522,6 +523,66 @@ test "a page that's cut short during a run fails it, unless all of it was read b
       expect run.exit_code == 2 and run.stderr.starts_with("impose: p6: ")
       expect files_in("out").keys() == []
     }
+  })
+}
+
+// Runs a job, and calls `meddle` just before one of its calls to the disk. Returns none if that
+// returns false, or if the run has ended by then.
+fn meddled_with(operation: Int, options: Str, meddle: concurrent fn() -> Bool) -> CommandResult? {
+  (run, has_meddled) = sim.pause_at_file_operation(
+    operation,
+    1m,
+    () => impose(14, options),
+    _ => {
+      _ = tasks.sleep(1s)  // So an edit has a later time.
+      meddle()
+    },
+  )
+
+  if operation == max_operations { expect has_meddled is none }
+  if has_meddled == true { run } else { none }
+}
+
+// The pages have all been checked by then.
+fn has_folder() -> Bool { main_host().edit_disk(disk => disk.is_folder("out")) }
+
+fn has_begun(name: Str) -> Bool { files_in("out").keys().any(found => found.starts_with(name)) }
+
+fn overwrite_start(path: Path) {
+  io.open_to_write(path).write_at(0, concat([page_header, List.filled(400, u8(7))]))
+}
+
+fn swap_names(a: Path, b: Path) {
+  io.rename(a, "aside")
+  io.rename(b, a)
+  io.rename("aside", b)
+}
+
+test "a page that's half overwritten when its turn comes isn't printed" with scenarios {
+  operation = each(1..=max_operations)
+  with_pages(() => {
+    run = meddled_with(operation, to_folder, () => {
+      if not has_folder() or has_begun("sheet") { return false }
+      main_host().run_function(() => overwrite_start("p14"))
+      true
+    }) else return
+
+    expect run.exit_code == 2 and run.stderr.starts_with("impose: p14: ")
+    expect files_in("out").keys() == []
+  })
+}
+
+test "a page isn't printed twice if its file is swapped with a later one" with scenarios {
+  operation = each(1..=max_operations)
+  with_pages(() => {
+    run = meddled_with(operation, "{to_folder} --sections 4", () => {
+      if not has_begun("sheet-3") or has_begun("sheet-4") { return false }
+      main_host().run_function(() => swap_names("p1", "p14"))
+      true
+    }) else return
+
+    expect run.exit_code == 2 and run.stderr.starts_with("impose: p14: ")
+    expect files_in("out").keys() == []
   })
 }
 
