@@ -1,4 +1,5 @@
 // These tests run the real main on a simulated machine.
+import file_details
 import io
 import sim
 import tasks
@@ -583,6 +584,61 @@ test "a page isn't printed twice if its file is swapped with a later one" with s
 
     expect run.exit_code == 2 and run.stderr.starts_with("impose: p14: ")
     expect files_in("out").keys() == []
+  })
+}
+
+type Change = overwritten | saved_again | swapped | linked_to_another | removed
+
+// All the pages have the same size and time.
+fn change_page(change: Change) {
+  match change {
+    :overwritten => overwrite_start("p6")
+    :saved_again => io.save("p6", io.read("p20"))
+    :swapped => swap_names("p6", "p20")
+    :linked_to_another => {
+      io.remove("p6")
+      file_details.make_symlink("p20", "p6")
+    }
+    :removed => io.remove("p6")
+  }
+}
+
+test "however and whenever a page changes, it's printed as it was checked, or is named"
+    with scenarios {
+  (operation, change) = (each(1..=max_operations), each(Change.all))
+  with_pages(() => {
+    whole = whole_output()
+    run = meddled_with(operation, to_folder, () => {
+      if not has_folder() { return false }
+      main_host().run_function(() => change_page(change))
+      true
+    }) else return
+
+    if run.exit_code == 0 {
+      expect files_in("out") == whole
+    } else {
+      expect run.exit_code == 2 and run.stderr.starts_with("impose: p6: ")
+      expect files_in("out").keys() == []
+    }
+  })
+}
+
+test "a page that's only been moved and put back, linked to or made read-only is printed"
+    with scenarios {
+  operation = each(1..=max_operations)
+  with_pages(() => {
+    whole = whole_output()
+    run = meddled_with(operation, to_folder, () => {
+      main_host().run_function(() => {
+        for _ in 0..2 { swap_names("p6", "p20") }
+        file_details.make_hard_link("p6", "backup")
+        file_details.chmod("p6", 0o444)
+      })
+
+      true
+    }) else return
+
+    expect run.exit_code == 0 and files_in("out") == whole
   })
 }
 
