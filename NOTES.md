@@ -17,6 +17,7 @@ SPEC.md is a short brief, so these were decided here.
 6. None of my files is overwritten, and a folder that has a guide has all of its sheets.
 7. With `--spine-marks` and more than one section, if I fold and stack as the guide says, each section shows its mark on the spine, just where the guide puts it.
 8. Outside the marks, every sheet is just as it is without them.
+9. A book that gets a guide has each page just as the run checked it, before any sheet was begun.
 
 ## Other rules
 - The book is bound on the left. Without `--sections`, it's one section of whole sheets, and the guide doesn't speak of sections.
@@ -38,7 +39,7 @@ SPEC.md is a short brief, so these were decided here.
 - Lengths, nudges and creases are rounded to the nearest pixel. So a page is within half a pixel of where exact paper would have it from head to foot, and within one from side to side. A thickness isn't rounded.
 - There can be up to 12 folds, and up to 16,777,216 pixels in a length.
 - A page has to be an ordinary file with exactly one image. A PAM file may also be gray or RGB, and then the sheets are PGM or PPM.
-- If a page's file is edited or replaced during a run, the sheet has one version of it, or the run fails. An edit that keeps both its size and its time isn't noticed.
+- A page that changes after all of it has been read doesn't fail the run. Before that, a new time or a new file counts as a change, even if the picture is the same.
 - With `--out`, the book's size and any warning are printed before the sheets are written. If they can't be, nothing is written.
 - A run keeps to the folder that it opened. It finishes there if that's moved, and fails if it's removed. Another run for the same folder waits its turn.
 - A run that fails removes the files that it wrote, unless they've been edited or replaced since, and nothing else. The folder stays. It fails if a name that it needs is taken during the run. One that's killed, or stopped by Ctrl-C, may leave sheets with no guide, and unfinished files whose names end in `.part`, and the folder has to be emptied before the next.

@@ -40,15 +40,14 @@ fn run(options: Options) {
   // Nothing can fail the run once it's too late to take the sheets back.
   claim if output.write returned _ { succeeds }
 
-  paths = options.pages.map(file => file.path())
-  header = page_files.common_header(paths)
-  layout = Layout(options.job(header.extent))
+  pages = page_files.check(options.pages.map(file => file.path()))
+  layout = Layout(options.job(pages.header.extent))
 
   names = options.pages.map(file => printf.replace_control_chars(file.text()))
-  guide_text = guide.text(layout, header.format, options.dpi, names)
+  guide_text = guide.text(layout, pages.header.format, options.dpi, names)
   if options.out is some(folder) {
     io.write_stdout(guide.summary(layout, options.dpi))
-    output.write(folder.path(), layout, header.format, paths, guide_text)
+    output.write(folder.path(), layout, pages, guide_text)
   } else {
     io.write_stdout(guide_text)
   }

@@ -4,8 +4,7 @@ import io
 import ./drafts { Draft, Version }
 import ./guide
 import ./layout { Layout, Side }
-import ./netpbm { Format, Header }
-import ./page_files
+import ./page_files { Pages }
 import ./render { Renderer }
 
 data Image { sheet: Int, side: Side, name: Text }
@@ -23,7 +22,7 @@ fn Progress.drafted(self) -> List<Version> { @versions }
 
 // The folder has to be new or empty. That way no sheet of an earlier layout is printed by mistake.
 // The guide is saved last, so it's only there if all the sheets are.
-pub fn write(path: Path, layout: Layout, format: Format, pages: [Path], guide_text: Str) {
+pub fn write(path: Path, layout: Layout, pages: Pages, guide_text: Str) {
   // There's only one folder for the claims below to be about.
   claim io.Folder.open_or_create.calls.size <= 1
   claim io.Folder.open_to_read never called and io.Folder.subfolder never called
@@ -45,12 +44,12 @@ pub fn write(path: Path, layout: Layout, format: Format, pages: [Path], guide_te
 
   images = List.filled_by(2 * layout.book.sheet_count(), index => {
     (sheet, side) = (index / 2, Side.all[index % 2])
-    Image { sheet, side, name: guide.image_name(layout, format, sheet, side) }
+    Image { sheet, side, name: guide.image_name(layout, pages.header.format, sheet, side) }
   })
 
   with Work = Progress { left: images.reversed() } {
     {
-      write_sheets(folder, layout, format, pages)
+      write_sheets(folder, layout, pages)
       folder.sync()
       save_guide(folder, guide_text)
     } catch failure {
@@ -62,10 +61,10 @@ pub fn write(path: Path, layout: Layout, format: Format, pages: [Path], guide_te
   }
 }
 
-fn write_sheets(folder: io.Folder, layout: Layout, format: Format, pages: [Path]) {
+fn write_sheets(folder: io.Folder, layout: Layout, pages: Pages) {
   cores.each(
     min(cores.count(), min(2 * layout.book.sheet_count(), 256)),
-    _ => write_images(folder, layout, format, pages),
+    _ => write_images(folder, layout, pages),
   )
 }
 
@@ -91,10 +90,10 @@ fn fill_and_note<E>(
 }
 
 // One core's share. Writes to one file would wait for each other, so it takes whole images.
-fn write_images(folder: io.Folder, layout: Layout, format: Format, pages: [Path]) {
-  var renderer = Renderer(layout, format), previous: Draft? = none
+fn write_images(folder: io.Folder, layout: Layout, pages: Pages) {
+  var renderer = Renderer(layout, pages.header.format), previous: Draft? = none
   while Work.next_image() is some(image) {
-    var reader = page_files.Reader(pages, Header { format, extent: layout.job.design.bitmap })
+    var reader = page_files.Reader(pages)
     draft = Draft(folder, image.name)
     fill_and_note(
       draft,

@@ -1,59 +1,78 @@
 // Reads the organizer's page bitmaps.
 import io
+import unix { FileInfo }
 import ./netpbm { Header }
 
 // The message names the file.
 pub type Unreadable { pub readonly message: Text }
 
-// Returns the header that all of the pages share. It reads no pixels, so a bad page is found before
-// any sheet is drawn.
-pub fn common_header(paths: [Path]) -> Header {
-  require not paths.is_empty()
+// The pages' files as they were when they were checked, and the header that they all share.
+pub type Pages { pub readonly header: Header, files: List<CheckedFile> }
 
-  first = with_page(paths[0], (_, header) => header)
-  for path in paths[1..] {
-    with_page(path, (file, header) => {
-      if header != first {
-        fail Unreadable {
-          message: "{file.name}: it's {describe(header)}, but the first page is {describe(first)}",
-        }
-      }
-    })
+type CheckedFile { path: Path, version: Version }
+
+// Tells a file from any other, and from what an edit makes of it. A new file may get a removed
+// one's inode, and then only `created` differs. It's none if the disk doesn't keep that time.
+type Version { stat: io.Stat, created: Int? }
+
+fn version_of(file: io.File) -> Version {
+  created = match FileInfo.id_of(file.handle) {
+    :ok(identity) => identity.created
+    :unsupported => none
+    :failed(reason) => fail file.error(reason)
   }
 
-  first
+  Version { stat: file.stat(), created }
+}
+
+// It reads no pixels, so a bad page is found before any sheet is drawn.
+pub fn check(paths: [Path]) -> Pages {
+  require not paths.is_empty()
+
+  first = with_page(paths[0], file => header_of(file))
+  files = paths.map(path => with_page(path, file => {
+    version = version_of(file)
+    header = header_of(file)
+    if header != first {
+      fail Unreadable {
+        message: "{file.name}: it's {describe(header)}, but the first page is {describe(first)}",
+      }
+    }
+
+    CheckedFile { path, version }
+  }))
+
+  Pages { header: first, files }
 }
 
 // A row of panels can have more pages than a process may have files.
 const max_open_pages = 16
 
 // Reads pages a few rows at a time, and keeps the latest ones open.
-pub type Reader {
-  paths: [Path],
-  header: Header,
-  open: List<OpenPage> = [],
-  versions: Map<Int, io.Stat> = Map(),
-}
+pub type Reader { pages: read Pages, open: List<OpenPage> = [] }
 
-type OpenPage { page: Int, file: io.File, version: io.Stat }
+type OpenPage { page: Int, file: io.File }
 
-// `header` is the one that the layout was made for.
-pub fn Reader.new(paths: [Path], header: Header) -> Reader { Reader { paths, header } }
+pub fn Reader.new(pages: Pages) -> Reader { Reader { pages } }
 
-// Fills `rows` from the row `top` on. Fails if the file no longer has its header, or has changed
-// since its first rows were read.
+// Fills `rows` from the row `top` on. Fails if the file has changed since it was checked.
 pub fn Reader.read_rows(edit self, page: Int, top: Int, edit rows: [u8]) {
   // The buffer has an earlier page's rows, so all of it has to be read again.
   claim if succeeds {
     last io.File.read_at(_, _, _) returned count and count == rows.size
   }
 
+  // Once the rows have been read, their file is still as it was checked.
+  spec checked = old @pages.files[page].version.stat
+  claim if succeeds {
+    after io.File.read_at(_, _, _) returned _ { io.File.stat returned checked }
+  }
+
   {
     index = @open.find_where(open => open.page == page) else @open_page(page)
-    open = @open[index]
-    pixels_start = open.version.size - @header.pixel_bytes()
-    filled = open.file.read_at(pixels_start + top * @header.row_bytes(), edit rows)
-    if filled < rows.size or open.file.stat() != open.version { fail open.file.error(:changed) }
+    (file, header, stat) = (@open[index].file, @pages.header, @pages.files[page].version.stat)
+    filled = file.read_at(stat.size - header.pixel_bytes() + top * header.row_bytes(), edit rows)
+    if filled < rows.size or file.stat() != stat { fail file.error(:changed) }
   } catch io.Error(e) {
     fail Unreadable { message: e.unquoted() }
   }
@@ -62,13 +81,13 @@ pub fn Reader.read_rows(edit self, page: Int, top: Int, edit rows: [u8]) {
 // Returns its place in `open`.
 fn Reader.open_page(edit self, page: Int) -> Int {
   if @open.size == max_open_pages { _ = @open.pop() }
-  file = io.open(@paths[page])
-  version = file.stat()
-  if header_of(file) != @header or @versions.get_or_insert(page, version) != version {
+  checked = @pages.files[page]
+  file = io.open(checked.path)
+  if header_of(file) != @pages.header or version_of(file) != checked.version {
     fail file.error(:changed)
   }
 
-  @open.insert(0, OpenPage { page, file, version })
+  @open.insert(0, OpenPage { page, file })
   0
 }
 
@@ -78,13 +97,8 @@ fn describe(header: Header) -> Text {
   "{header.extent.width}x{header.extent.height} {format.color.description}{depth}"
 }
 
-fn with_page<T: Owned>(path: Path, use: fn(io.File, Header) -> T fails io.Error | Unreadable) -> T {
-  {
-    file = io.open(path)
-    use(file, header_of(file))
-  } catch io.Error(e) {
-    fail Unreadable { message: e.unquoted() }
-  }
+fn with_page<T: Owned>(path: Path, use: fn(io.File) -> T fails io.Error | Unreadable) -> T {
+  use(io.open(path)) catch io.Error(e) { fail Unreadable { message: e.unquoted() } }
 }
 
 fn header_of(file: io.File) -> Header {

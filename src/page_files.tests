@@ -21,7 +21,10 @@ fn disk_with_pages() -> FakeDisk {
 
 with Fs, Disk, FileInfo, FileControl = disk_with_pages()
 
-fn paths() -> List<Path> { List.filled_by(page_count, page => "./p{page}") }
+fn checked_pages() -> Pages {
+  paths: List<Path> = List.filled_by(page_count, page => "./p{page}")
+  check(paths)
+}
 
 fn Reader.pixel(edit self, page: Int, row: Int) -> Int {
   var pixel = [u8(0)]
@@ -30,24 +33,24 @@ fn Reader.pixel(edit self, page: Int, row: Int) -> Int {
 }
 
 test "more pages than are kept open can be read in turn" {
-  all = paths()
-  var reader = Reader(all, header)
+  all = checked_pages()
+  var reader = Reader(all)
   for row in 0..2 {
     for page in 0..page_count { expect reader.pixel(page, row) == 100 * row + page }
   }
 }
 
 test "a page's rows never come from two versions of it" {
-  all = paths()
-  var reader = Reader(all, header)
+  all = checked_pages()
+  var reader = Reader(all)
   for page in 0..page_count { _ = reader.pixel(page, 0) }
   io.save("p0", concat([header.text(), "ab"]))
   expect reader.pixel(0, 1) fails Unreadable { .. }
 }
 
 test "nor do they if it's written again while it's open" {
-  all = paths()
-  var reader = Reader(all, header)
+  all = checked_pages()
+  var reader = Reader(all)
   _ = reader.pixel(0, 0)
   _ = tasks.sleep(1s)
   io.open_to_write("p0").write_at(0, concat([header.text(), "ab"]))
@@ -55,15 +58,15 @@ test "nor do they if it's written again while it's open" {
 }
 
 test "a page whose header has changed is refused" {
-  all = paths()
-  var reader = Reader(all, header)
+  all = checked_pages()
+  var reader = Reader(all)
   io.save("p0", "P5 2 1 255\nab")
   expect reader.pixel(0, 0) fails Unreadable { .. }
 }
 
 test "a page that's cut short while it's open is refused, and not printed with stale rows" {
-  all = paths()
-  var reader = Reader(all, header), rows = [u8(0); 2]
+  all = checked_pages()
+  var reader = Reader(all), rows = [u8(0); 2]
   reader.read_rows(7, 0, edit rows)
   expect rows == [7, 107]
 
@@ -87,28 +90,26 @@ fn export(version: u8, how: Export) {
   file.add(contents)
 }
 
-test "however a page is changed, it's read from one version, and only refused if it has changed" (
+test "however a page is changed, it's read as it was checked, and only refused if it has changed" (
   steps: List<Step>,
 ) {
-  all = paths()
-  var reader = Reader(all, header), latest = u8(0), first_seen: u8? = none
-  export(latest, :by_rename)
+  export(0, :by_rename)
+  all = checked_pages()
+  var reader = Reader(all), has_changed = false
   for step in steps {
     match step {
       :look(row) => {
-        wanted = first_seen else latest
         pixel = reader.pixel(0, row) catch Unreadable(_) {
-          expect wanted != latest
+          expect has_changed
           return
         }
 
-        expect pixel == wanted
-        first_seen = wanted
+        expect pixel == 0
       }
       :look_at_others => for page in 1..page_count { _ = reader.pixel(page, 0) }
       :export(how) => {
-        latest = latest +% 1
-        export(latest, how)
+        export(1, how)
+        has_changed = true
       }
     }
   }
