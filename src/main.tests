@@ -668,6 +668,20 @@ test "a file that I put in the folder during a run is neither overwritten nor re
   })
 }
 
+test "a sheet that's taken from the folder during a run is missed" with scenarios {
+  operation = each(1..=max_operations)
+  with_pages(() => {
+    run = meddled_with(operation, to_folder, () => {
+      if not files_in("out").has("sheet-1-back.pgm") or has_begun("guide") { return false }
+      scenarios.remove_file("out/sheet-1-back.pgm")
+      true
+    }) else return
+
+    expect run.exit_code == 3 and run.stderr.starts_with("impose: out/sheet-1-back.pgm: ")
+    expect files_in("out").keys() == []
+  })
+}
+
 test "a run that fails leaves a sheet that I've retouched meanwhile" with scenarios {
   operation = each(1..=max_operations)
   with_pages(() => {
