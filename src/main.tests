@@ -589,17 +589,17 @@ test "a page isn't printed twice if its file is swapped with a later one" with s
 
 type Change = overwritten | saved_again | swapped | linked_to_another | removed
 
-// All the pages have the same size and time.
-fn change_page(change: Change) {
+// `other` is another file of the same size. All the pages have the same time too.
+fn change_file(path: Path, change: Change, other: Path) {
   match change {
-    :overwritten => overwrite_start("p6")
-    :saved_again => io.save("p6", io.read("p20"))
-    :swapped => swap_names("p6", "p20")
+    :overwritten => overwrite_start(path)
+    :saved_again => io.save(path, io.read(other))
+    :swapped => swap_names(path, other)
     :linked_to_another => {
-      io.remove("p6")
-      file_details.make_symlink("p20", "p6")
+      io.remove(path)
+      file_details.make_symlink(other, path)
     }
-    :removed => io.remove("p6")
+    :removed => io.remove(path)
   }
 }
 
@@ -610,7 +610,7 @@ test "however and whenever a page changes, it's printed as it was checked, or is
     whole = whole_output()
     run = meddled_with(operation, to_folder, () => {
       if not has_folder() { return false }
-      main_host().run_function(() => change_page(change))
+      main_host().run_function(() => change_file("p6", change, "p20"))
       true
     }) else return
 
@@ -679,6 +679,25 @@ test "a sheet that's taken from the folder during a run is missed" with scenario
 
     expect run.exit_code == 3 and run.stderr.starts_with("impose: out/sheet-1-back.pgm: ")
     expect files_in("out").keys() == []
+  })
+}
+
+test "however a sheet changes before the guide is begun, it's named, and only my file is left"
+    with scenarios {
+  (operation, change) = (each(1..=max_operations), each(Change.all))
+  name = each("sheet-1-front.pgm", "sheet-2-back.pgm")
+  with_pages(() => {
+    run = meddled_with(operation, to_folder, () => {
+      sheet = copy files_in("out").get(name) else return false
+      if has_begun("guide") { return false }
+      write_file("other", sheet.reversed())
+      main_host().run_function(() => change_file("out/{name}", change, "other"))
+      true
+    }) else return
+
+    expect run.exit_code == 3 and run.stderr.starts_with("impose: out/{name}: ")
+    left = main_host().run_function(() => io.list_names("out"))
+    expect left == if change is :removed { [] } else { [copy name] }
   })
 }
 
