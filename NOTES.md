@@ -14,7 +14,7 @@ SPEC.md is a short brief, so these were decided here.
 3. My pixels are moved and never changed, except that a spine mark covers those under it, and the fast code gives just what a plain version would.
 4. Nothing that I protected is cut off or lost in the spine, or under a mark there. Such a layout is refused, and no other is refused for it.
 5. Inner pages are nudged by the paper that's around them in their own section, so one set of cuts trims all pages at the same place, whatever their section or their sheet's size. No page spills onto its neighbor.
-6. None of my files is overwritten, and a folder that has a guide has all of its sheets.
+6. None of my files is overwritten, and a folder that has a guide had all of its sheets, just as they were written, when that guide was begun.
 7. With `--spine-marks` and more than one section, if I fold and stack as the guide says, each section shows its mark on the spine, just where the guide puts it.
 8. Outside the marks, every sheet is just as it is without them.
 9. A book that gets a guide has each page just as the run checked it, before any sheet was begun.

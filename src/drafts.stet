@@ -25,9 +25,17 @@ pub fn Draft.finish(self) {
 }
 
 // Tells a draft's file, as it was last written, from any other that has one of its names.
-pub type Version { name: Text, stat: io.Stat }
+pub type Version { pub readonly name: Text, pub readonly stat: io.Stat }
 
 pub fn Draft.version(self) -> Version { Version { name: @name, stat: @file.stat() } }
+
+pub type Altered { pub readonly path: Text }
+
+// Fails if the finished file is missing, or if somebody has replaced or edited it.
+pub fn Version.confirm_in(self, folder: io.Folder) {
+  found = folder.stat(@name) else fail folder.error(@name, :missing)
+  if found != @stat { fail Altered { path: folder.name_of(@name) } }
+}
 
 // Leaves a file that somebody has replaced or edited. After a failed rename it may have both names.
 pub fn Version.remove_from(self, folder: io.Folder) {

@@ -100,6 +100,8 @@ fn main() -> u8 {
       TooLong(length) => (bad_input, "{length.option} is over {max_pixels.with_commas()} pixels")
       book.Refusal(refusal) => explain_book(refusal)
       layout.Refusal(refusal) => explain_layout(refusal, options.dpi)
+      drafts.Altered(sheet) =>
+        (output_failed, "{sheet.path}: it has been edited or replaced since it was written")
       io.Error(e) => (output_failed, e.unquoted())
     }
 

@@ -35,7 +35,7 @@ pub fn write(path: Path, layout: Layout, pages: Pages, guide_text: Str) {
 
   // The guide isn't begun until all the sheets are written, and their names are durable.
   claim before io.Folder.sync(_) { write_sheets returned _ }
-  claim before save_guide(_, _) { io.Folder.sync(path: "") returned _ }
+  claim before save_guide(_, _, _) { io.Folder.sync(path: "") returned _ }
   claim if succeeds { save_guide returned _ }
 
   folder = io.Folder.open_or_create(path)
@@ -51,7 +51,7 @@ pub fn write(path: Path, layout: Layout, pages: Pages, guide_text: Str) {
     {
       write_sheets(folder, layout, pages)
       folder.sync()
-      save_guide(folder, guide_text)
+      save_guide(folder, Work.drafted(), guide_text)
     } catch failure {
       // Take back all that this run wrote, so that the command can be run again.
       remove_output(folder) catch e { Log.line("impose: some output is left: {e}") }
@@ -68,9 +68,18 @@ fn write_sheets(folder: io.Folder, layout: Layout, pages: Pages) {
   )
 }
 
-fn save_guide(folder: io.Folder, text: Str) {
+fn save_guide(folder: io.Folder, sheets: [Version], text: Str) {
+  // The guide only gets its name if each sheet is still as it was written once the guide is begun.
+  claim before io.Folder.stat(_) { io.Folder.create_new returned _ }
+  claim before io.Folder.rename_new(_) {
+    every sheet in sheets {
+      any io.Folder.stat(_, name) returned found { name == sheet.name and found == sheet.stat }
+    }
+  }
+
   draft = Draft(folder, guide.file_name)
   fill_and_note(draft, none, add => add(text))
+  for sheet in sheets { sheet.confirm_in(folder) }
   draft.finish()
   folder.sync()
 }
