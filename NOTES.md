@@ -18,6 +18,7 @@ SPEC.md is a short brief, so these were decided here.
 7. With `--spine-marks` and more than one section, if I fold and stack as the guide says, each section shows its mark on the spine, just where the guide puts it.
 8. Outside the marks, every sheet is just as it is without them.
 9. A book that gets a guide has each page just as the run checked it, before any sheet was begun.
+10. A run that's short of open files succeeds, or leaves none of its files.
 
 ## Other rules
 - The book is bound on the left. Without `--sections`, it's one section of whole sheets, and the guide doesn't speak of sections.
@@ -40,6 +41,7 @@ SPEC.md is a short brief, so these were decided here.
 - There can be up to 12 folds, and up to 16,777,216 pixels in a length.
 - A page has to be an ordinary file with exactly one image. A PAM file may also be gray or RGB, and then the sheets are PGM or PPM.
 - A page that changes after all of it has been read doesn't fail the run. Before that, a new time or a new file counts as a change, even if the picture is the same.
+- A run uses only as many cores as it has open files for, and may then print a warning about the limit though it succeeds. If even one core runs short, it exits with 2 if a page couldn't be opened, and otherwise with 3.
 - With `--out`, the book's size and any warning are printed before the sheets are written. If they can't be, nothing is written.
 - A run keeps to the folder that it opened. It finishes there if that's moved, and fails if it's removed. Another run for the same folder waits its turn.
 - A run that fails removes the files that it wrote, unless they've been edited or replaced since, and nothing else. The folder stays. It fails if a name that it needs is taken during the run. One that's killed, or stopped by Ctrl-C, may leave sheets with no guide, and unfinished files whose names end in `.part`, and the folder has to be emptied before the next.

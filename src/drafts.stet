@@ -40,7 +40,14 @@ pub fn Version.confirm_in(self, folder: io.Folder) {
 // Leaves a file that somebody has replaced or edited. After a failed rename it may have both names.
 pub fn Version.remove_from(self, folder: io.Folder) {
   for name in [copy @name, draft_name(@name)] {
-    if folder.stat(name) == @stat { folder.remove(name) }
+    if folder.stat(name) != @stat { continue }
+
+    // A durable removal opens the folder again, so it works even after a sync has failed. With no
+    // file to spare for that, the folder that's already open has to do.
+    folder.remove(name) catch io.Error { reason: :too_many, .. } {
+      folder.remove(name, durable: false)
+      folder.sync()
+    }
   }
 }
 

@@ -503,7 +503,7 @@ test "on a disk like NFS, two failures in a row never leave a guide without its 
 }
 
 // A run makes fewer calls to the disk than this.
-const max_operations = 250
+const max_operations = 330
 
 test "a page that's cut short during a run fails it, unless all of it was read before"
     with scenarios {

@@ -1,7 +1,9 @@
 // Writes the sheets and their guide to a folder.
 import cores
 import io
+import tasks
 import ./drafts { Draft, Version }
+import ./folding
 import ./guide
 import ./layout { Layout, Side }
 import ./page_files { Pages }
@@ -34,8 +36,11 @@ pub fn write(path: Path, layout: Layout, pages: Pages, guide_text: Str) {
   }
 
   // The guide isn't begun until all the sheets are written, and their names are durable.
-  claim before io.Folder.sync(_) { write_sheets returned _ }
-  claim before save_guide(_, _, _) { io.Folder.sync(path: "") returned _ }
+  claim before save_guide(_, _, _) {
+    write_sheets returned _
+      and after write_sheets(_, _, _) returned _ { io.Folder.sync(path: "") returned _ }
+  }
+
   claim if succeeds { save_guide returned _ }
 
   folder = io.Folder.open_or_create(path)
@@ -62,10 +67,26 @@ pub fn write(path: Path, layout: Layout, pages: Pages, guide_text: Str) {
 }
 
 fn write_sheets(folder: io.Folder, layout: Layout, pages: Pages) {
-  cores.each(
-    min(cores.count(), min(2 * layout.book.sheet_count(), 256)),
-    _ => write_images(folder, layout, pages),
-  )
+  core_count = usable_cores(layout, pages)
+
+  // If a core can't open its own files after all, the runtime stops the program at that core's
+  // first wait. So each one waits before there's anything to clear up.
+  cores.each(core_count, _ => { _ = tasks.sleep(1us) })
+  cores.each(core_count, _ => write_images(folder, layout, pages))
+}
+
+// The runtime opens up to this many files of its own for each core.
+const runtime_files = 3
+
+// Returns how many cores have an image to draw, and room for all the files that they'd open.
+fn usable_cores(layout: Layout, pages: Pages) -> Int {
+  wanted = min(cores.count(), 2 * layout.book.sheet_count())
+  if wanted == 1 { return 1 }
+
+  // A core has two drafts open, and the pages of one side.
+  open_pages = min(folding.leaf_count(layout.job.folds), page_files.max_open_pages)
+  per_core = runtime_files + 2 + open_pages
+  max(pages.spare_files(wanted * per_core) / per_core, 1)
 }
 
 fn save_guide(folder: io.Folder, sheets: [Version], text: Str) {

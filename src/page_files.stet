@@ -45,8 +45,24 @@ pub fn check(paths: [Path]) -> Pages {
   Pages { header: first, files }
 }
 
+// Returns how many more files can be opened, up to `wanted`, by trying it with the first page. The
+// system's limit alone wouldn't say, since the program may have been started with some open.
+pub fn Pages.spare_files(self, wanted: Int) -> Int {
+  var opened = List<io.File>()
+  while opened.size < wanted {
+    file = io.open(@files[0].path) catch e {
+      if e.reason is :too_many { break }
+      fail Unreadable { message: e.unquoted() }
+    }
+
+    opened.push(file)
+  }
+
+  opened.size
+}
+
 // A row of panels can have more pages than a process may have files.
-const max_open_pages = 16
+pub const max_open_pages = 16
 
 // Reads pages a few rows at a time, and keeps the latest ones open.
 pub type Reader { pages: read Pages, open: List<OpenPage> = [] }

@@ -42,7 +42,7 @@ def whole_output(job):
 
 
 def check(run, whole, case):
-    """The run has to succeed, or else say why not and leave nothing."""
+    """The run has to succeed, or else say why not and leave nothing. Returns true for success."""
     code, errors = finish(run)
     found = output()
     report = case, code, errors, sorted(found)
@@ -51,16 +51,17 @@ def check(run, whole, case):
     else:
         assert code in (2, 3) and found == {}, report
         assert errors.endswith(": too many files are open\n") and "is left" not in errors, report
+    return code == 0
 
 
 Path("page").write_bytes(b"P5 300 400 255\n" + b"A" * 300 * 400)
 small, large = whole_output(SMALL), whole_output(LARGE)
 
-# The cores race for the last files, so these are repeated.
+# There's room for fewer cores. They'd race for the last files, so these are repeated.
 for _ in range(40):
-    check(start(SMALL, 2, 12), small, "2 cores")
+    assert check(start(SMALL, 2, 12), small, "2 cores")
 for _ in range(10):
-    check(start(LARGE, 64, 256), large, "64 cores")
+    assert check(start(LARGE, 64, 256), large, "64 cores")
 
 # Files that the run inherits count toward its limit too.
 spare = [os.open(os.devnull, os.O_RDONLY) for _ in range(20)]
