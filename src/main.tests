@@ -160,6 +160,54 @@ test "sections that can't be made are refused, with the reason" with scenarios {
   })
 }
 
+fn losing(loss: Str, width: Str = "2.0 mm (20 px)") -> CommandResult {
+  failure(1, "{loss}, in a book of {width} by 2.6 mm (26 px)")
+}
+
+test "a refusal says how much that's protected is lost, and how far it reaches if that's more"
+    with scenarios {
+  scenarios.run(main, autostart: false, () => {
+    expect sew(8, "{quarto} --sheet 70x42px --protect 1:2x5+21+10") == losing(
+      "page 1 would lose 0.2 mm (2 px) of protected content at the fore-edge, reaching 0.3 mm (3 px) too far",
+      "1.8 mm (18 px)",
+    )
+    expect sew(16, "{quarto} --protect 8:1x4+20+10") == losing(
+      "page 8 would lose 0.1 mm (1 px) of protected content in the spine, reaching 0.4 mm (4 px) too far"
+    )
+    expect sew(8, "{quarto} --protect 2:4x1+10+0") == losing(
+      "page 2 would lose 0.1 mm (1 px) of protected content at the head, reaching 0.2 mm (2 px) too far"
+    )
+    expect sew(8, "{quarto} --sheet 70x22px --margin 0.9mm") == losing(
+      "page 1 would lose 0.2 mm (2 px) of protected content at the fore-edge, reaching 0.3 mm (3 px) too far",
+      "0.8 mm (8 px)",
+    )
+    expect sew(8, "{quarto} --protect 3:4x2+10+28")
+      == losing("page 3 would lose 0.2 mm (2 px) of protected content at the foot")
+  })
+}
+
+test "a box that isn't wholly on the bitmap is a bad option, whatever else is wrong"
+    with scenarios {
+  (page_count, options) = each(
+    (8, "--protect 3:4x3+10+28"),
+    (8, "--margin 0mm --protect 8:10x10+5000+10"),
+    (8, "--protect 1:1x1+0+0 --protect 2:25x1+0+9"),
+    (7, "--protect 3:4x3+10+28"),
+    (8, "--sheet 7x5px --protect 3:4x3+10+28"),
+  )
+  scenarios.run(main, autostart: false, () => {
+    run = sew(page_count, "{quarto} {options}")
+    expect run.exit_code == 2 and run.stdout == "" and run.stderr.starts_with("impose: --protect")
+  })
+}
+
+test "a repeated option keeps its last value" with scenarios {
+  scenarios.run(main, autostart: false, () => {
+    run = sew(8, "--folds left {quarto} --protect 1:20x26+2+2 --protect 4:18x26+2+2")
+    expect run.exit_code == 0 and run == sew(8, quarto)
+  })
+}
+
 const two_marks: [u8] = embed "../test/expected/two_marks.txt"
 const repeated_marks: [u8] = embed "../test/expected/repeated_marks.txt"
 const marks_on_blanks: [u8] = embed "../test/expected/marks_on_blanks.txt"
