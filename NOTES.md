@@ -19,6 +19,7 @@ SPEC.md is a short brief, so these were decided here.
 8. Outside the marks, every sheet is just as it is without them.
 9. A book that gets a guide has each page just as the run checked it, before any sheet was begun.
 10. A run that's short of open files succeeds, or leaves none of its files.
+11. A refusal never says that more is lost than I protected.
 
 ## Other rules
 - The book is bound on the left. Without `--sections`, it's one section of whole sheets, and the guide doesn't speak of sections.

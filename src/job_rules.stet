@@ -108,6 +108,52 @@ spec fn Job.loses_part_of(self, page: Int) -> Bool {
     or any box in @design.boxes { box.page == page and not @keeps(page, box.area) }
 }
 
+// Returns how many of an area's own columns, or rows, are past a border of the finished page.
+spec fn Job.lines_past(self, page: Int, area: Rect, border: Border) -> Int {
+  Design { bitmap, bleed, .. } = @design
+  position = if page < (@blanks_after else @page_count) { page } else { page + @blank_count() }
+  (near, far) = if position % 2 == 0 {
+    (area.left, area.right)
+  } else {
+    (bitmap.width - area.right, bitmap.width - area.left)
+  }
+
+  top = bleed + (bitmap.height - 2 * bleed - @book_height()) / 2
+  match border {
+    :spine => min(far, bleed + trimming.creep(@layers_at(position), @thickness)) - near
+    :fore_edge => far - max(near, bleed + @book_width())
+    :head => min(area.bottom, top) - area.top
+    :foot => area.bottom - max(area.top, top + @book_height())
+  }
+}
+
+spec fn Job.loses_lines(self, page: Int, border: Border, count: Int) -> Bool {
+  @lines_past(page, @inside_margins(), border) == count or any box in @design.boxes {
+    box.page == page and @lines_past(page, box.area, border) == count
+  }
+}
+
+// Whether one of a page's protected areas has at least this many columns, or rows.
+spec fn Job.protects_lines(self, page: Int, count: Int, are_columns: Bool) -> Bool {
+  lines_in(@inside_margins(), are_columns) >= count or any box in @design.boxes {
+    box.page == page and lines_in(box.area, are_columns) >= count
+  }
+}
+
+spec fn lines_in(area: Rect, are_columns: Bool) -> Int {
+  if are_columns { area.right - area.left } else { area.bottom - area.top }
+}
+
+spec fn Job.boxes_fit(self) -> Bool {
+  Extent { width, height } = @design.bitmap
+  every box in @design.boxes {
+    0 <= box.area.left
+      and box.area.right <= width
+      and 0 <= box.area.top
+      and box.area.bottom <= height
+  }
+}
+
 spec fn Job.loses_nothing(self) -> Bool {
   (every page in 0..@page_count { @keeps(page, @inside_margins()) })
     and (every box in @design.boxes { @keeps(box.page, box.area) })

@@ -61,6 +61,21 @@ pub fn Layout.new(take job: Job) -> Layout {
   claim if fails Refusal.loses_content(page, _, _, _) { (old job).loses_part_of(page) }
   claim if fails Refusal.mark_covers_content(page, _) { (old job).marks_part_of(page) }
 
+  // The amount is the part of one protected area that's past the border.
+  claim if fails Refusal.loses_content(page, border, pixels, _) {
+    (old job).loses_lines(page, border, pixels)
+  }
+
+  // Rule 11. No refusal says that more is lost than was protected, or than a page has.
+  claim if fails Refusal.loses_content(page, border, pixels, _) {
+    (old job).protects_lines(page, pixels, are_columns: border is :spine | :fore_edge)
+      and (old job).boxes_fit()
+  }
+
+  claim if fails Refusal.mark_covers_content(page, pixels) {
+    (old job).protects_lines(page, pixels, are_columns: true)
+  }
+
   claim if succeeds {
     result.job == old job and result.book.page_count == result.job.page_count
   }
@@ -100,7 +115,9 @@ fn Job.marks(self, book: Book, cut: Cut) -> List<Rect> {
   proved require @is_made_as(book, cut) and @can_be_bound()
   claim succeeds == @marks_cover_nothing()
   claim if fails {
-    fails Refusal.mark_covers_content(page, _) and @marks_part_of(page)
+    fails Refusal.mark_covers_content(page, pixels)
+      and @marks_part_of(page)
+      and @protects_lines(page, pixels, are_columns: true)
   }
 
   claim if succeeds { @has_these_marks(result, book.binding.sections.size) }
