@@ -29,6 +29,8 @@ SPEC.md is a short brief, so these were decided here.
 - A spine mark is solid black, which in CMYK is full black ink and no other. It reaches its width from the fold onto its section's first page and its last, blank or not.
 - Section 1's mark starts at the trimmed head, and each later one where the one before ended. One that would pass the trimmed foot starts at the head again, but one may end right at the foot.
 - A mark's size is judged once it's rounded, so half a pixel counts as one. If it's under a pixel, or larger than the trimmed book, it's a bad option, even if the book has one section, lacks blanks or would lose content.
+- A `--protect` box that isn't wholly on the bitmap is a bad option even if the book lacks blanks or the sheet is too small.
+- A refusal names the edge that the protected area reaches furthest past, which needn't be the one where it loses most.
 - The book's size and the three cuts are those that whole sheets give, even if none is used.
 - A sheet's back is drawn for turning the sheet over from left to right. Sheets have no crop or fold marks, and the guide gives the cuts as measurements.
 - If the sheet has no room for whole pages, the book is made smaller, with a warning, as long as only margins are lost. Width comes off the fore-edge, and height off the head and the foot.

@@ -71,6 +71,7 @@ spec fn Job.can_be_bound(self) -> Bool {
     and min(@design.bitmap.width, @design.bitmap.height) > 2 * border
     and min(@book_width(), @book_height()) >= 1
     and @mark_fits()
+    and @boxes_fit()
     and every box in @design.boxes { 0 <= box.page < @page_count }
 }
 

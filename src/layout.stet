@@ -7,7 +7,7 @@ import ./book { Book }
 import ./folding { Cell, Folds, Grid }
 import ./geometry { Edge, Extent, Pixels, Placement, Point, Rect, clockwise_from, opposite }
 import ./spine_marks
-import ./trimming { Border, Cut, Design, Specks, specks_per_pixel }
+import ./trimming { Border, Cut, Design, Loss, Protected, Specks, specks_per_pixel }
 
 // What the organizer asks for.
 pub data Job {
@@ -26,9 +26,10 @@ pub type Refusal =
   | empty_design
   | sheet_too_small
   | no_page_to_protect(page: Int)
+  | box_off_bitmap(box: Protected, bitmap: Extent)
   | mark_too_small
   | mark_too_large(finished: Extent)
-  | loses_content(page: Int, border: Border, pixels: Int, finished: Extent)
+  | loses_content(page: Int, border: Border, pixels: Int, reach: Int, finished: Extent)
   | mark_covers_content(page: Int, pixels: Int)
 
 // Only `Layout.new` makes one, so what that claims is true of every layout too.
@@ -58,16 +59,16 @@ pub fn Layout.new(take job: Job) -> Layout {
   // A job is refused just when it has to be, and is only said to lose content if it does.
   claim succeeds
     == ((old job).can_be_bound() and (old job).loses_nothing() and (old job).marks_cover_nothing())
-  claim if fails Refusal.loses_content(page, _, _, _) { (old job).loses_part_of(page) }
+  claim if fails Refusal.loses_content(page, _, _, _, _) { (old job).loses_part_of(page) }
   claim if fails Refusal.mark_covers_content(page, _) { (old job).marks_part_of(page) }
 
   // The amount is the part of one protected area that's past the border.
-  claim if fails Refusal.loses_content(page, border, pixels, _) {
+  claim if fails Refusal.loses_content(page, border, pixels, _, _) {
     (old job).loses_lines(page, border, pixels)
   }
 
   // Rule 11. No refusal says that more is lost than was protected, or than a page has.
-  claim if fails Refusal.loses_content(page, border, pixels, _) {
+  claim if fails Refusal.loses_content(page, border, pixels, _, _) {
     (old job).protects_lines(page, pixels, are_columns: border is :spine | :fore_edge)
       and (old job).boxes_fit()
   }
@@ -91,6 +92,7 @@ pub fn Layout.new(take job: Job) -> Layout {
 
   if job.design.safe_area().is_empty() { fail Refusal.empty_design }
   job.check_mark_size()
+  job.check_boxes()
   book = Book(job.page_count, job.folds.size, job.blanks_after, job.sections)
   finished = job.finished_size() else fail Refusal.sheet_too_small
   cut = Cut { page_area: job.design.page_area(), finished, thickness: job.thickness }
@@ -102,8 +104,8 @@ pub fn Layout.new(take job: Job) -> Layout {
 
   if cut.find_loss(book, job.design) is some(lost) {
     if not (0 <= lost.page < book.page_count) { fail Refusal.no_page_to_protect(lost.page) }
-    (border, pixels) = cut.worst_border(book, lost)
-    fail Refusal.loses_content(lost.page, border, pixels, finished)
+    Loss { border, pixels, reach } = cut.worst_loss(book, lost)
+    fail Refusal.loses_content(lost.page, border, pixels, reach, finished)
   }
 
   marks = job.marks(book, cut)
@@ -163,6 +165,15 @@ fn Job.check_mark_size(self) {
   if size.rect().is_empty() { fail Refusal.mark_too_small }
   if @finished_size() is some(finished) and not finished.rect().contains(size.rect()) {
     fail Refusal.mark_too_large(finished)
+  }
+}
+
+fn Job.check_boxes(self) {
+  claim if @boxes_fit() { succeeds } else { fails Refusal.box_off_bitmap(_, _) }
+
+  bitmap = @design.bitmap
+  for box in @design.boxes {
+    if not bitmap.rect().contains(box.area) { fail Refusal.box_off_bitmap(box, bitmap) }
   }
 }
 

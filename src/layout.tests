@@ -46,11 +46,13 @@ test "a tight sheet makes a smaller book, as long as only margins are lost" {
     0,
     :fore_edge,
     1,
+    1,
     _,
   )
   expect Layout(Job { ..quarto(), sheet: extent(198, 395) }) fails Refusal.loses_content(
     0,
     :foot,
+    1,
     1,
     _,
   )
@@ -58,13 +60,19 @@ test "a tight sheet makes a smaller book, as long as only margins are lost" {
 }
 
 test "too many sheets push protected content into the spine" {
-  expect Layout(Job { ..quarto(), page_count: 24 }) fails Refusal.loses_content(8, :spine, 2, _)
+  expect Layout(Job { ..quarto(), page_count: 24 }) fails Refusal.loses_content(8, :spine, 2, 2, _)
 }
 
 test "thin sections don't" {
   thick = Job { ..quarto(), page_count: 100, sections: [16] }
   expect Layout(thick).book.binding.sections.size == 7
-  expect Layout(Job { ..thick, sections: [16, 24] }) fails Refusal.loses_content(24, :spine, 2, _)
+  expect Layout(Job { ..thick, sections: [16, 24] }) fails Refusal.loses_content(
+    24,
+    :spine,
+    2,
+    2,
+    _,
+  )
 }
 
 test "a part sheet is halved where its first folds would be, and rounded down" {

@@ -8,6 +8,7 @@ import ./drafts
 import ./geometry { Extent, max_pixels }
 import ./guide { length_text }
 import ./layout { Layout }
+import ./measures { PageBox }
 import ./options { Options, TooLong }
 import ./output
 import ./page_files
@@ -72,14 +73,19 @@ fn explain_layout(refusal: layout.Refusal, dpi: Int) -> (u8, Text) {
   match refusal {
     :empty_design => (bad_input, "--bleed and --margin leave nothing of a page")
     :no_page_to_protect(page) => (bad_input, "--protect: there's no page {page + 1}")
+    :box_off_bitmap(protected, bitmap) => (
+      bad_input,
+      "--protect: {PageBox { protected }} isn't wholly on the bitmap, which is {bitmap.width}x{bitmap.height} px",
+    )
     :mark_too_small => (bad_input, "--spine-marks has to be at least a pixel wide and high")
     :mark_too_large(finished) =>
       (bad_input, "--spine-marks doesn't fit in a book of {book_size(finished, dpi)}")
     :sheet_too_small =>
       (refused, "the sheet is too small to leave anything once it's folded and trimmed")
-    :loses_content(page, border, pixels, finished) => {
+    :loses_content(page, border, pixels, reach, finished) => {
       loss = "page {page + 1} would lose {length_text(pixels, dpi)} of protected content {border.description}"
-      (refused, "{loss}, in a book of {book_size(finished, dpi)}")
+      further = if reach > pixels { ", reaching {length_text(reach, dpi)} too far" } else { "" }
+      (refused, "{loss}{further}, in a book of {book_size(finished, dpi)}")
     }
     :mark_covers_content(page, pixels) => (
       refused,

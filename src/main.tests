@@ -92,6 +92,8 @@ test "an option that makes no sense is named" with scenarios {
   with_pages(() => {
     expect impose(7, "--blanks-after 8") == failure(2, "--blanks-after: there's no page 8")
     expect impose(8, "--protect 0:1x1+9+9") == failure(2, "--protect: there's no page 0")
+    expect impose(8, "--protect 2:5x1+20+9")
+      == failure(2, "--protect: 2:5x1+20+9 isn't wholly on the bitmap, which is 24x34 px")
     expect impose(8, "--margin 1mm") == failure(2, "--bleed and --margin leave nothing of a page")
     expect impose(8, "--thickness 99999in") == failure(2, "--thickness is over 16,777,216 pixels")
     expect impose(8, "--folds up").exit_code == 2
@@ -201,10 +203,12 @@ test "a box that isn't wholly on the bitmap is a bad option, whatever else is wr
   })
 }
 
+const one_sheet: [u8] = embed "../test/expected/one_sheet.txt"
+
 test "a repeated option keeps its last value" with scenarios {
   scenarios.run(main, autostart: false, () => {
-    run = sew(8, "--folds left {quarto} --protect 1:20x26+2+2 --protect 4:18x26+2+2")
-    expect run.exit_code == 0 and run == sew(8, quarto)
+    expect sew(8, "--folds left {quarto} --protect 1:20x26+2+2 --protect 4:18x26+2+2")
+      == printing(one_sheet)
   })
 }
 

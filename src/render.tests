@@ -209,13 +209,19 @@ fn check_trial(trial: Trial, sections: SectionSizes? = none) {
     thickness: trial.half_pixels_thick * specks_per_pixel / 2,
   }
 
+  // An inset of 0 reaches a pixel into the bleed.
+  if bleed == 0 and trial.boxes.any(box => [box.left, box.top, box.right, box.bottom].has(0)) {
+    expect Layout(job) fails layout.Refusal.box_off_bitmap(_, _)
+    return
+  }
+
   if sections is some(listed) and listed.size > lengths.size {
     expect Layout(job) fails Refusal.too_many_sections(_)
     return
   }
 
   if not is_safe {
-    expect Layout(job) fails layout.Refusal.loses_content(_, _, _, _)
+    expect Layout(job) fails layout.Refusal.loses_content(_, _, _, _, _)
     return
   }
 

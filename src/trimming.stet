@@ -130,8 +130,12 @@ pub table Border | description: Str {
   foot           | "at the foot"
 }
 
-// Returns the border at which most of a protected area is lost, and how many pixels are.
-pub fn Cut.worst_border(self, book: Book, lost: Protected) -> (Border, Int) {
+// `pixels` counts an area's own columns or rows that are past the border. `reach` is how far past
+// it the last of them is, which is more if there's a gap before the first.
+pub data Loss { border: Border, pixels: Int, reach: Int }
+
+// Returns the loss at the border that a protected area reaches furthest past.
+pub fn Cut.worst_loss(self, book: Book, lost: Protected) -> Loss {
   require 0 <= lost.page < book.page_count
 
   position = book.position_of(lost.page)
@@ -142,11 +146,13 @@ pub fn Cut.worst_border(self, book: Book, lost: Protected) -> (Border, Int) {
     (:fore_edge, :spine)
   }
 
-  losses = [
+  reaches = [
     (left, kept.left - lost.area.left),
     (right, lost.area.right - kept.right),
     (Border.head, kept.top - lost.area.top),
     (Border.foot, lost.area.bottom - kept.bottom),
   ]
-  losses.max_by(loss => loss.1) else panic("there are four borders")
+  (border, reach) = reaches.max_by(pair => pair.1) else panic("there are four borders")
+  across = if border is :head | :foot { lost.area.height() } else { lost.area.width() }
+  Loss { border, pixels: min(reach, across), reach }
 }

@@ -21,7 +21,7 @@ fn cut_to(width: Pixels, height: Pixels) -> Cut {
 
 fn loss(cut: Cut, design: Design) -> (Int, Border, Int)? {
   lost = try cut.find_loss(four_sheets(), design)
-  (border, pixels) = cut.worst_border(four_sheets(), lost)
+  Loss { border, pixels, .. } = cut.worst_loss(four_sheets(), lost)
   (lost.page, border, pixels)
 }
 
