@@ -2,7 +2,6 @@
 
 ## Open questions
 SPEC.md is a short brief, so these were decided here.
-- **May a spine mark cover protected content?** No. The ticket allows a mark as wide as the book, and doesn't speak of protected content, so rule 4 still holds. A job is refused (exit 1) just when a mark would cover a protected pixel. A mark that's no wider than `--margin` can only do that to a `--protect` box.
 - **What is protected content?** All of a page but a margin around it, and any boxes that the organizer names. The command doesn't look at the pixels to guess.
 - **Where are blanks allowed?** Nowhere, unless the organizer names the page that they follow.
 - **Which folds are there?** Each fold halves the packet, and the last one is the spine. There are no folds in thirds.
