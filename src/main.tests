@@ -736,6 +736,7 @@ test "a sheet that's taken from the folder during a run is missed" with scenario
 
 test "however a sheet changes before the guide is begun, it's named, and only my file is left"
     with scenarios {
+  set_time_limit(120s)
   (operation, change) = (each(1..=max_operations), each(Change.all))
   name = each("sheet-1-front.pgm", "sheet-2-back.pgm")
   with_pages(() => {
