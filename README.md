@@ -10,7 +10,9 @@
 
 Without `--out`, it checks the job and prints the guide. [Here is a guide](test/expected/guide.txt).
 
-Pages are binary Netpbm files of one size and kind, in reading order: one-bit PBM, gray PGM, RGB PPM or CMYK PAM, with up to 16 bits to a channel. Lengths end in `mm`, `in` or `px`.
+Pages are binary Netpbm files of one size and kind, in reading order: one-bit PBM, gray PGM, RGB PPM or CMYK PAM, with up to 16 bits to a channel. The sheets are of the same kind, so no color is converted. Lengths end in `mm`, `in` or `px`.
+
+Each fold halves the sheet, so there are no folds in thirds, and the book is bound on the left. The command doesn't look at the pixels to guess what's protected.
 
 | Option | Default | Meaning |
 |-|-|-|
@@ -42,7 +44,7 @@ A refusal says how many protected columns or rows are past an edge. If there's a
 
 **If it's short of open files,** it uses fewer cores. If there aren't enough for one, it exits with 2 or 3 and says why.
 
-A run that fails leaves no guide. It removes the files that it wrote, apart from any that you've edited or replaced.
+A run that fails leaves no guide. It removes the files that it wrote, apart from any that you've edited or replaced. If the folder can't be synced, clearing up may stop early, and the run then says that some output is left.
 
 ## A sewn catalog
 In one thick section, the middle pages lose much of their margin to the spine. With `--sections`, a page is nudged only by the paper around it in its own section, and the book is filled only to a multiple of 4 pages. This sews the same pages as a section of 4 and one of 12:
@@ -95,10 +97,10 @@ The proofs cover working out the layout and drawing the sheets in memory. They d
 - **Blanks (2)** are only where they were allowed, and are fewer than a sheet's worth, or fewer than 4 with `--sections`.
 - **Pixels (3).** For every kind of page, the vector code draws just what the plain version in src/plain_sides.stet does. Outside the spine marks, each pixel is the page's pixel that belongs there, unchanged, or else bare paper.
 - **Protected content (4).** A job that's otherwise valid is accepted just when nothing protected is cut off, lost in the spine or under a mark, as src/job_rules.stet defines those. Each protected pixel is then drawn between the spine and the knife, and clear of any mark. Real creases and nudges aren't whole pixels, so part of a pixel at the very edge may be lost, but never all of it. A page that's said to lose content does.
-- **Refusals (11).** The amount that's said to be lost is the number of one protected area's own columns or rows that are past the named edge. No refusal, for an edge or for a mark, gives more than a protected area of that page has. A job with a box that's off the bitmap is never accepted, or said to lose content at an edge. Which edge is named, and how far the area reaches, are only tested.
+- **Refusals (4).** The amount that's said to be lost is the number of one protected area's own columns or rows that are past the named edge. No refusal, for an edge or for a mark, gives more than a protected area of that page has. A job with a box that's off the bitmap is never accepted, or said to lose content at an edge. Which edge is named, and how far the area reaches, are only tested.
 - **Position (5).** Each page is nudged by the paper around it in its own section, to the nearest pixel. One set of cuts trims all pages at the same place, on whole and part sheets alike. No page spills onto its neighbor, and pages are laid out by creases that are within half a pixel of the real ones. The book is small enough to leave room for `--trim`. That the head and the foot each get their share of that room is only tested.
-- **Files (6, 9).** The program makes no call that replaces a file. It writes in one folder, and only after it has locked that and found it empty. A file is synced before it gets its name, and the guide is begun only after the work on the sheets has ended without a failure. The guide gets its name only if, once it was begun, each sheet on the run's list still had the size, time and inode that were noted for it. A page fails to be read if it gives fewer bytes than were asked for, or if it no longer has those three once they're read. That every sheet is on the list, and that each file's details are noted at the right moment, are only tested.
-- **Spine marks (7, 8).** If they're asked for and there's more than one section, each section's first and last pages have its mark, and no other page has one. It's solid black, starts at the fold, has the size that was asked for, and steps down from the trimmed head as described above. Drawing it changes no other pixel, and the knife takes no part of it. If a mark is at most half as high as the book, neighboring marks never overlap in height. A size that doesn't fit the book is refused. That asking for marks moves no page is only tested.
+- **Files (6).** The program makes no call that replaces a file. It writes in one folder, and only after it has locked that and found it empty. A file is synced before it gets its name, and the guide is begun only after the work on the sheets has ended without a failure. The guide gets its name only if, once it was begun, each sheet on the run's list still had the size, time and inode that were noted for it. A page fails to be read if it gives fewer bytes than were asked for, or if it no longer has those three once they're read. That every sheet is on the list, and that each file's details are noted at the right moment, are only tested.
+- **Spine marks (3, 7).** If they're asked for and there's more than one section, each section's first and last pages have its mark, and no other page has one. It's solid black, starts at the fold, has the size that was asked for, and steps down from the trimmed head as described above. Drawing it changes no other pixel, and the knife takes no part of it. If a mark is at most half as high as the book, neighboring marks never overlap in height. A size that doesn't fit the book is refused. That asking for marks moves no page is only tested.
 - **Options.** Once their text has been read, the job's lengths, folds, sections, marks and blanks each come from their own option, and no `--protect` box is left out.
 - **Crashes.** No file can crash the parser of headers. Placing a page and clearing around it can't crash, once their arguments have passed the checks below.
 
@@ -114,7 +116,7 @@ The proofs cover working out the layout and drawing the sheets in memory. They d
 - The path between the files and the drawing: that the rows come from the right place in the right page, and that every side gets a file with its name, its header and all its rows, marks included. The writer is proved to skip only zeros in what it's given. test/full_size.py checks the whole path on the built program, for every kind of page, on whole and part sheets, and test/run.sh checks real holes.
 - What's on the disk after a power cut, a kill or a failure, at each point of a run. A folder with a guide is complete, a sheet that has its name is whole, and a run that fails removes what it wrote and none of anyone else's files.
 - That a page or a sheet which changes at any point of a run never spoils the book, within the limits [above](#during-a-run). test/replaced_page.py tries a new page that has the old one's size, time and inode, which can only be told apart on a disk that keeps the time when a file was created.
-- That a run which is short of open files succeeds, or leaves none of its files (10). test/few_files.py tries that on the built program. If the whole system runs out just as the cores are starting, the run may still exit with 102, but it has written nothing by then.
+- That a run which is short of open files succeeds, or leaves none of its files (8). test/few_files.py tries that on the built program. If the whole system runs out just as the cores are starting, the run may still exit with 102, but it has written nothing by then.
 - That a file which turns up in the folder is left alone, and that the lock is held to the end, so that two runs never mix their sheets. On a disk that has neither hard links nor a rename that refuses a taken name, a file that arrives at the very moment of a rename could still be replaced.
 
 ## The source

@@ -67,7 +67,7 @@ pub fn Layout.new(take job: Job) -> Layout {
     (old job).loses_lines(page, border, pixels)
   }
 
-  // Rule 11. No refusal says that more is lost than was protected, or than a page has.
+  // Rule 4. No refusal says that more is lost than was protected, or than a page has.
   claim if fails Refusal.loses_content(page, border, pixels, _, _) {
     (old job).protects_lines(page, pixels, are_columns: border is :spine | :fore_edge)
       and (old job).boxes_fit()

@@ -71,7 +71,7 @@ pub fn Renderer.draw_side<E>(
     }
   }
 
-  // Rule 8. All that's done to those rows afterward is to make this side's marks black.
+  // Rule 3. All that's done to those rows afterward is to make this side's marks black.
   claim if succeeds {
     @marks == layout.marks_on(sheet, side) and have_marks(@printed, @sent, @marks, format)
   }
