@@ -7,34 +7,12 @@ import server/scenarios {
   CommandResult, check_concurrent, main_host, power_loss, read_file, read_file_bytes, run_command,
   set_disk_fault, write_file,
 }
+import ./end_to_end/commands {
+  alternating, command, impose, numbered, page, page_header, with_pages,
+}
 import ./geometry { Edge }
 import ./paper { Packet }
 import ./pictures { Picture, bare_paper, noise, solid_black }
-
-const page_header = "P5\n24 34\n255\n"
-
-fn page(number: Int) -> Picture { noise(:gray8, 24, 34, u64(number)) }
-
-// Runs a test's commands on a machine that has the pages p1 to p32.
-fn with_pages(scene: fn()) {
-  scenarios.run(main, autostart: false, () => {
-    for number in 1..=32 {
-      write_file("p{number}", concat([page_header, page(number).bytes(:gray8)]))
-    }
-
-    scene()
-  })
-}
-
-// At 254 dpi, a pixel is 0.1 mm. The pages are 20 by 30 pixels, inside their bleed.
-fn command(page_count: Int, options: Str) -> Text {
-  names = List.filled_by(page_count, page => "p{page + 1}").join(" ")
-  "--dpi 254 --bleed 0.2mm --margin 0.3mm --trim 0.3mm --sheet 6x8mm --folds top,left {options} {names}"
-}
-
-fn impose(page_count: Int, options: Str = "") -> CommandResult {
-  run_command(command(page_count, options))
-}
 
 fn failure(exit_code: Int, message: Str) -> CommandResult {
   CommandResult { exit_code, stderr: "impose: {message}\n" }
@@ -42,7 +20,7 @@ fn failure(exit_code: Int, message: Str) -> CommandResult {
 
 test "the guide is printed" with scenarios {
   with_pages(() => {
-    run = impose(14, "--blanks-after 13")
+    run = impose(numbered(14), "--blanks-after 13")
     expect run.exit_code == 0 and run.stderr == ""
     expect run.stdout.starts_with("FOLDING GUIDE\n\n14 pages and 2 blanks, on 2 sheets.\n")
     expect run.stdout.contains("  left   page 8   p8, nudged 3 px toward the spine\n")
@@ -52,15 +30,15 @@ test "the guide is printed" with scenarios {
 test "a layout that can't be made is refused, with the reason" with scenarios {
   with_pages(() => {
     size = "in a book of 2.0 mm (20 px) by 3.0 mm (30 px)"
-    expect impose(14) == failure(
+    expect impose(numbered(14)) == failure(
       1,
       "the book is 2 pages short of filling its sheets. Add to it, or allow blanks, as with --blanks-after 14",
     )
-    expect impose(24)
+    expect impose(numbered(24))
       == failure(1, "page 9 would lose 0.1 mm (1 px) of protected content in the spine, {size}")
-    expect impose(8, "--protect 2:5x5+9+0")
+    expect impose(numbered(8), "--protect 2:5x5+9+0")
       == failure(1, "page 2 would lose 0.2 mm (2 px) of protected content at the head, {size}")
-    expect impose(8, "--sheet 6x1mm")
+    expect impose(numbered(8), "--sheet 6x1mm")
       == failure(1, "the sheet is too small to leave anything once it's folded and trimmed")
   })
 }
@@ -68,15 +46,15 @@ test "a layout that can't be made is refused, with the reason" with scenarios {
 test "each box is protected, wherever it is among the others" with scenarios {
   with_pages(() => {
     (safe, lost) = ("--protect 1:5x5+2+2", "--protect 3:5x5+2+2")
-    expect impose(8, "{safe} {safe}").exit_code == 0
-    expect impose(8, each("{safe} {lost}", "{lost} {safe}")).stderr
+    expect impose(numbered(8), "{safe} {safe}").exit_code == 0
+    expect impose(numbered(8), each("{safe} {lost}", "{lost} {safe}")).stderr
       .contains("page 3 would lose 0.1 mm (1 px)")
   })
 }
 
 // At 300 dpi, the margin is 59 pixels, the trim 35, and a sheet's thickness 1.18.
 test "the defaults are the README's" with scenarios {
-  scenarios.run(main, autostart: false, () => {
+  with_pages(() => {
     write_file("p", concat(["P4\n200 200\n", List.filled(25 * 200, u8(0))]))
     pages = "--folds left{" p".repeat(16)}"
     run = run_command("--sheet 352x270px {pages}")
@@ -90,30 +68,28 @@ test "the defaults are the README's" with scenarios {
 
 test "an option that makes no sense is named" with scenarios {
   with_pages(() => {
-    expect impose(7, "--blanks-after 8") == failure(2, "--blanks-after: there's no page 8")
-    expect impose(8, "--protect 0:1x1+9+9") == failure(2, "--protect: there's no page 0")
-    expect impose(8, "--protect 2:5x1+20+9")
+    expect impose(numbered(7), "--blanks-after 8")
+      == failure(2, "--blanks-after: there's no page 8")
+    expect impose(numbered(8), "--protect 0:1x1+9+9") == failure(2, "--protect: there's no page 0")
+    expect impose(numbered(8), "--protect 2:5x1+20+9")
       == failure(2, "--protect: 2:5x1+20+9 isn't wholly on the bitmap, which is 24x34 px")
-    expect impose(8, "--margin 1mm") == failure(2, "--bleed and --margin leave nothing of a page")
-    expect impose(8, "--thickness 99999in") == failure(2, "--thickness is over 16,777,216 pixels")
-    expect impose(8, "--folds up").exit_code == 2
-    expect impose(0).exit_code == 2
+    expect impose(numbered(8), "--margin 1mm")
+      == failure(2, "--bleed and --margin leave nothing of a page")
+    expect impose(numbered(8), "--thickness 99999in")
+      == failure(2, "--thickness is over 16,777,216 pixels")
+    expect impose(numbered(8), "--folds up").exit_code == 2
+    expect impose(numbered(0)).exit_code == 2
   })
 }
 
-// Runs a job whose pages are a.pgm and b.pgm in turn, and are 20 by 26 pixels inside their bleed.
-fn sew(page_count: Int, options: Str) -> CommandResult {
-  for name in ["a.pgm", "b.pgm"] {
-    write_file(name, concat(["P5\n24 30\n255\n", noise(:gray8, 24, 30, 0).bytes(:gray8)]))
-  }
+// These have the default paper, which is a pixel thick.
+const folio = "--sheet 50x36px --folds left"
+const quarto = "--sheet 70x50px --folds right,bottom"
+const octavo = "--sheet 103x71px --folds right,bottom,left"
 
-  names = " a.pgm b.pgm".repeat(page_count / 2) + " a.pgm".repeat(page_count % 2)
-  run_command("--dpi 254 --bleed 0.2mm --margin 0.5mm --trim 0.3mm {options}{names}")
-}
-
-const folio = "--sheet 50x36px --folds left --thickness 0.15mm"
-const quarto = "--sheet 70x50px --folds right,bottom --thickness 0.15mm"
-const octavo = "--sheet 103x71px --folds right,bottom,left --thickness 0.05mm"
+const thick_folio = "{folio} --thickness 0.15mm"
+const thick_quarto = "{quarto} --thickness 0.15mm"
+const thin_octavo = "{octavo} --thickness 0.05mm"
 
 const two_sections: [u8] = embed "../test/expected/two_sections.txt"
 const part_sheets: [u8] = embed "../test/expected/part_sheets.txt"
@@ -124,17 +100,19 @@ fn printing(text: [u8]) -> CommandResult {
 }
 
 test "the guides of books with sections" with scenarios {
-  scenarios.run(main, autostart: false, () => {
-    expect sew(18, "{quarto} --sections 8,12 --blanks-after 17") == printing(two_sections)
-    expect sew(28, "{octavo} --sections 100") == printing(part_sheets)
-    expect sew(28, "{octavo} --sections 1{"0".repeat(30)}") == printing(part_sheets)
-    expect sew(20, "{folio} --sections 4,12") == printing(one_fold)
+  with_pages(() => {
+    expect impose(alternating(18), "{thick_quarto} --sections 8,12 --blanks-after 17")
+      == printing(two_sections)
+    expect impose(alternating(28), "{thin_octavo} --sections 100") == printing(part_sheets)
+    expect impose(alternating(28), "{thin_octavo} --sections 1{"0".repeat(30)}")
+      == printing(part_sheets)
+    expect impose(alternating(20), "{thick_folio} --sections 4,12") == printing(one_fold)
   })
 }
 
 test "a thick catalog is sewn" with scenarios {
-  scenarios.run(main, autostart: false, () => {
-    expect sew(200, "{octavo} --sections 32 --out sheets") == printing(
+  with_pages(() => {
+    expect impose(alternating(200), "{thin_octavo} --sections 32 --out sheets") == printing(
       "200 pages and 0 blanks, on 13 sheets, in 7 sections.\nThe book is 2.0 mm (20 px) wide and 2.6 mm (26 px) high.\n"
     )
     expect files_in("sheets").size == 27
@@ -143,21 +121,23 @@ test "a thick catalog is sewn" with scenarios {
 }
 
 test "sections that can't be made are refused, with the reason" with scenarios {
-  scenarios.run(main, autostart: false, () => {
-    expect sew(32, "{quarto} --sections 16 --protect 23:3x3+6+10") == failure(
+  with_pages(() => {
+    expect impose(alternating(32), "{thick_quarto} --sections 16 --protect 23:3x3+6+10") == failure(
       1,
       "page 23 would lose 0.1 mm (1 px) of protected content in the spine, in a book of 2.0 mm (20 px) by 2.6 mm (26 px)",
     )
-    expect sew(18, "{quarto} --sections 8") == failure(
+    expect impose(alternating(18), "{thick_quarto} --sections 8") == failure(
       1,
       "the book is 2 pages short of filling its sheets. Add to it, or allow blanks, as with --blanks-after 18",
     )
-    expect sew(16, "{quarto} --sections 8,8,8")
+    expect impose(alternating(16), "{thick_quarto} --sections 8,8,8")
       == failure(2, "--sections: the book ends in section 2, and more are listed")
-    expect sew(16, "{quarto} --sections {"9223372036854775804,".repeat(200)}4")
-      == failure(2, "--sections: the book ends in section 1, and more are listed")
+    expect impose(
+      alternating(16),
+      "{thick_quarto} --sections {"9223372036854775804,".repeat(200)}4",
+    ) == failure(2, "--sections: the book ends in section 1, and more are listed")
 
-    run = sew(24, "{quarto} --sections 8,6")
+    run = impose(alternating(24), "{thick_quarto} --sections 8,6")
     expect run.exit_code == 2 and run.stdout == "" and run.stderr.contains("--sections")
   })
 }
@@ -168,22 +148,22 @@ fn losing(loss: Str, width: Str = "2.0 mm (20 px)") -> CommandResult {
 
 test "a refusal says how much that's protected is lost, and how far it reaches if that's more"
     with scenarios {
-  scenarios.run(main, autostart: false, () => {
-    expect sew(8, "{quarto} --sheet 70x42px --protect 1:2x5+21+10") == losing(
+  with_pages(() => {
+    expect impose(alternating(8), "{thick_quarto} --sheet 70x42px --protect 1:2x5+21+10") == losing(
       "page 1 would lose 0.2 mm (2 px) of protected content at the fore-edge, reaching 0.3 mm (3 px) too far",
       "1.8 mm (18 px)",
     )
-    expect sew(16, "{quarto} --protect 8:1x4+20+10") == losing(
+    expect impose(alternating(16), "{thick_quarto} --protect 8:1x4+20+10") == losing(
       "page 8 would lose 0.1 mm (1 px) of protected content in the spine, reaching 0.4 mm (4 px) too far"
     )
-    expect sew(8, "{quarto} --protect 2:4x1+10+0") == losing(
+    expect impose(alternating(8), "{thick_quarto} --protect 2:4x1+10+0") == losing(
       "page 2 would lose 0.1 mm (1 px) of protected content at the head, reaching 0.2 mm (2 px) too far"
     )
-    expect sew(8, "{quarto} --sheet 70x22px --margin 0.9mm") == losing(
+    expect impose(alternating(8), "{thick_quarto} --sheet 70x22px --margin 0.9mm") == losing(
       "page 1 would lose 0.2 mm (2 px) of protected content at the fore-edge, reaching 0.3 mm (3 px) too far",
       "0.8 mm (8 px)",
     )
-    expect sew(8, "{quarto} --protect 3:4x2+10+28")
+    expect impose(alternating(8), "{thick_quarto} --protect 3:4x2+10+28")
       == losing("page 3 would lose 0.2 mm (2 px) of protected content at the foot")
   })
 }
@@ -197,8 +177,8 @@ test "a box that isn't wholly on the bitmap is a bad option, whatever else is wr
     (7, "--protect 3:4x3+10+28"),
     (8, "--sheet 7x5px --protect 3:4x3+10+28"),
   )
-  scenarios.run(main, autostart: false, () => {
-    run = sew(page_count, "{quarto} {options}")
+  with_pages(() => {
+    run = impose(alternating(page_count), "{thick_quarto} {options}")
     expect run.exit_code == 2 and run.stdout == "" and run.stderr.starts_with("impose: --protect")
   })
 }
@@ -206,9 +186,11 @@ test "a box that isn't wholly on the bitmap is a bad option, whatever else is wr
 const one_sheet: [u8] = embed "../test/expected/one_sheet.txt"
 
 test "a repeated option keeps its last value" with scenarios {
-  scenarios.run(main, autostart: false, () => {
-    expect sew(8, "--folds left {quarto} --protect 1:20x26+2+2 --protect 4:18x26+2+2")
-      == printing(one_sheet)
+  with_pages(() => {
+    expect impose(
+      alternating(8),
+      "--folds left {thick_quarto} --protect 1:20x26+2+2 --protect 4:18x26+2+2",
+    ) == printing(one_sheet)
   })
 }
 
@@ -217,69 +199,72 @@ const repeated_marks: [u8] = embed "../test/expected/repeated_marks.txt"
 const marks_on_blanks: [u8] = embed "../test/expected/marks_on_blanks.txt"
 const no_mark: [u8] = embed "../test/expected/no_mark.txt"
 
-// Later options replace earlier ones.
-fn mark(page_count: Int, options: Str, size: Str) -> CommandResult {
-  sew(page_count, "{options} --thickness 0.1mm --spine-marks {size}")
-}
-
 test "the guides of books with spine marks" with scenarios {
-  scenarios.run(main, autostart: false, () => {
-    expect mark(18, "{quarto} --sections 8,12 --blanks-after 17", "0.2x0.8mm")
-      == printing(two_marks)
-    expect mark(20, "{folio} --sections 4", "1x10px") == printing(repeated_marks)
-    expect mark(35, "{octavo} --sheet 103x61px --sections 12,8 --blanks-after 0", "0.14x1.16mm")
-      == printing(marks_on_blanks)
-    expect mark(12, "{quarto} --sections 16", "2x26px") == printing(no_mark)
+  with_pages(() => {
+    expect impose(
+      alternating(18),
+      "{quarto} --sections 8,12 --blanks-after 17 --spine-marks 0.2x0.8mm",
+    ) == printing(two_marks)
+    expect impose(alternating(20), "{folio} --sections 4 --spine-marks 1x10px")
+      == printing(repeated_marks)
+    expect impose(
+      alternating(35),
+      "{octavo} --sheet 103x61px --sections 12,8 --blanks-after 0 --spine-marks 0.14x1.16mm",
+    ) == printing(marks_on_blanks)
+    expect impose(alternating(12), "{quarto} --sections 16 --spine-marks 2x26px")
+      == printing(no_mark)
   })
 }
 
 test "marks leave the summary as it was, and the folder has their guide" with scenarios {
-  scenarios.run(main, autostart: false, () => {
+  with_pages(() => {
     sewn = "{octavo} --sections 16,8"
-    expect mark(28, "{sewn} --out sheets", "2x26px") == printing(
+    expect impose(alternating(28), "{sewn} --out sheets --spine-marks 2x26px") == printing(
       "28 pages and 0 blanks, on 3 sheets, in 3 sections.\nThe book is 2.0 mm (20 px) wide and 2.6 mm (26 px) high.\n"
     )
-    expect read_file("sheets/guide.txt") == mark(28, sewn, "2x26px").stdout
+    expect read_file("sheets/guide.txt")
+      == impose(alternating(28), "{sewn} --spine-marks 2x26px").stdout
   })
 }
 
 test "marks that can't be made are refused, with the reason" with scenarios {
-  scenarios.run(main, autostart: false, () => {
+  with_pages(() => {
     sewn = "{quarto} --sections 8"
-    expect mark(16, sewn, "2x27px")
+    expect impose(alternating(16), "{sewn} --spine-marks 2x27px")
       == failure(2, "--spine-marks doesn't fit in a book of 2.0 mm (20 px) by 2.6 mm (26 px)")
-    expect mark(8, quarto, "0.04x1mm")
+    expect impose(alternating(8), "{quarto} --spine-marks 0.04x1mm")
       == failure(2, "--spine-marks has to be at least a pixel wide and high")
-    expect mark(8, quarto, "0.05x1mm").exit_code == 0
-    expect mark(16, sewn, "1x99999in") == failure(2, "--spine-marks is over 16,777,216 pixels")
-    expect mark(16, "{sewn} --protect 16:3x3+18+12", "2x10px")
+    expect impose(alternating(8), "{quarto} --spine-marks 0.05x1mm").exit_code == 0
+    expect impose(alternating(16), "{sewn} --spine-marks 1x99999in")
+      == failure(2, "--spine-marks is over 16,777,216 pixels")
+    expect impose(alternating(16), "{sewn} --protect 16:3x3+18+12 --spine-marks 2x10px")
       == failure(1, "--spine-marks would cover 0.1 mm (1 px) of protected content on page 16")
 
-    run = mark(16, sewn, "2mm")
+    run = impose(alternating(16), "{sewn} --spine-marks 2mm")
     expect run.exit_code == 2 and run.stdout == "" and run.stderr.contains("--spine-marks")
   })
 }
 
 test "a bad page is named" with scenarios {
   with_pages(() => {
-    expect impose(7, "lost") == failure(2, "lost: no such file or folder")
+    expect impose(numbered(7), "lost") == failure(2, "lost: no such file or folder")
     write_file("p5", "P4 8 1\nx")
-    expect impose(8)
+    expect impose(numbered(8))
       == failure(2, "p5: it's 8x1 black and white, but the first page is 24x34 gray up to 255")
     write_file("p5", concat(["P5\n24 34\n254\n", page(5).bytes(:gray8)]))
-    expect impose(8)
+    expect impose(numbered(8))
       == failure(2, "p5: it's 24x34 gray up to 254, but the first page is 24x34 gray up to 255")
     write_file("p5", page_header + "abc")
-    expect impose(8) == failure(2, "p5: it's cut short")
+    expect impose(numbered(8)) == failure(2, "p5: it's cut short")
     write_file("p5", "GIF89a")
-    expect impose(8) == failure(2, "p5: it isn't a binary PBM, PGM, PPM or PAM file")
+    expect impose(numbered(8)) == failure(2, "p5: it isn't a binary PBM, PGM, PPM or PAM file")
   })
 }
 
 test "a header may have a long comment" with scenarios {
   with_pages(() => {
     write_file("p1", concat(["P5\n#{"x".repeat(9000)}\n24 34\n255\n", page(1).bytes(:gray8)]))
-    expect impose(8).exit_code == 0
+    expect impose(numbered(8)).exit_code == 0
   })
 }
 
@@ -377,7 +362,7 @@ test "following the guide gives the book" with scenarios {
     ("right", "6x8mm"),
   )
   with_pages(() => {
-    run = impose(14, "{to_folder} --folds {folds} --sheet {sheet}")
+    run = impose(numbered(14), "{to_folder} --folds {folds} --sheet {sheet}")
     expect run.exit_code == 0 and run.stdout.starts_with("14 pages and 2 blanks")
     power_loss()
     expect follow_guide() == expected_book()
@@ -396,7 +381,7 @@ test "following the guide gives a sewn book, whatever its sheets' sizes" with sc
     each(("28", [28]), ("12", [12, 12, 4]), ("4,16", [4, 16, 8]), ("8,400", [8, 20]))
   with_pages(() => {
     options = "--margin 0.6mm --blanks-after 24 --out out --folds {folds} --sheet {sheet}"
-    expect impose(25, "{options} --sections {listed}").exit_code == 0
+    expect impose(numbered(25), "{options} --sections {listed}").exit_code == 0
     power_loss()
     expect follow_guide() == expected_book(25, sizes)
   })
@@ -413,7 +398,8 @@ test "following the guide shows each mark where it says, and changes nothing els
   (listed, sizes): (Str, List<Int>) = each(("12", [12, 12, 4]), ("4,16,4", [4, 16, 4, 4]))
   with_pages(() => {
     options = "--margin 0.6mm --blanks-after 24 --out out --folds {folds} --sheet {sheet}"
-    expect impose(25, "{options} --sections {listed} --spine-marks 0.3x1.1mm").exit_code == 0
+    expect impose(numbered(25), "{options} --sections {listed} --spine-marks 0.3x1.1mm").exit_code
+      == 0
 
     text = read_file("out/guide.txt") else panic("there's no guide")
     var wanted = expected_book(25, sizes), first = 0
@@ -432,7 +418,7 @@ test "a folder that has anything in it is left alone" with scenarios {
   with_pages(() => {
     write_file("out/sheet-1-front.pgm", "mine")
     summary = "14 pages and 2 blanks, on 2 sheets.\nThe book is 2.0 mm (20 px) wide and 3.0 mm (30 px) high.\n"
-    expect impose(14, to_folder)
+    expect impose(numbered(14), to_folder)
       == CommandResult { ..failure(3, "out: the folder isn't empty"), stdout: summary }
     expect read_file("out/sheet-1-front.pgm") == "mine"
     expect read_file("out/sheet-1-back.pgm") is none
@@ -441,7 +427,7 @@ test "a folder that has anything in it is left alone" with scenarios {
 
 test "a job that's refused writes nothing" with scenarios {
   with_pages(() => {
-    expect impose(24, "--out out").exit_code == 1
+    expect impose(numbered(24), "--out out").exit_code == 1
     expect read_file("out/sheet-1-front.pgm") is none and read_file("out/guide.txt") is none
   })
 }
@@ -449,7 +435,7 @@ test "a job that's refused writes nothing" with scenarios {
 test "whenever the disk fails, a guide has all of its sheets" with scenarios {
   with_pages(() => {
     set_disk_fault(:error_after(each(0..32)), optional: true, checks_next_run: false)
-    run = impose(14, to_folder)
+    run = impose(numbered(14), to_folder)
     set_disk_fault(:ok)
     has_guide = read_file("out/guide.txt") is not none
     expect run.exit_code == 3 or (run.exit_code == 0 and has_guide)
@@ -469,7 +455,7 @@ fn files_in(folder: Str) -> Map<Text, List<u8>> {
 
 // Returns the files of a run in which nothing goes wrong.
 fn whole_output() -> Map<Text, List<u8>> {
-  expect impose(14, "--blanks-after 13 --out whole").exit_code == 0
+  expect impose(numbered(14), "--blanks-after 13 --out whole").exit_code == 0
   files_in("whole")
 }
 
@@ -491,7 +477,7 @@ test "whenever the power is cut, a guide has all of its sheets, and each sheet i
   with_pages(() => {
     whole = whole_output()
     main_host().edit_disk(disk => { disk.power_loss_after = changes })
-    run = impose(14, to_folder)
+    run = impose(numbered(14), to_folder)
     if changes == max_changes { expect run.exit_code == 0 }
     main_host().edit_disk(disk => disk.restart(seed))
     check_folder(whole, run)
@@ -501,7 +487,7 @@ test "whenever the power is cut, a guide has all of its sheets, and each sheet i
 test "the same is true after a kill, or any other fault" with scenarios {
   with_pages(() => {
     whole = whole_output()
-    run = simulate(() => impose(14, to_folder))
+    run = simulate(() => impose(numbered(14), to_folder))
     check_folder(whole, run)
     power_loss()
     check_folder(whole, run)
@@ -511,9 +497,9 @@ test "the same is true after a kill, or any other fault" with scenarios {
 test "and it's true of a book with sections and part sheets" with scenarios {
   with_pages(() => {
     sewn = "--blanks-after 13 --sections 4,12"
-    expect impose(14, "{sewn} --out whole").exit_code == 0
+    expect impose(numbered(14), "{sewn} --out whole").exit_code == 0
     whole = files_in("whole")
-    run = simulate(() => impose(14, "{sewn} --out out"))
+    run = simulate(() => impose(numbered(14), "{sewn} --out out"))
     check_folder(whole, run)
     power_loss()
     check_folder(whole, run)
@@ -525,12 +511,12 @@ test "a run that fails removes all that it wrote, and can be repeated" with scen
   with_pages(() => {
     whole = whole_output()
     main_host().edit_disk(disk => { disk.failing_changes = [changes] })
-    run = impose(14, to_folder)
+    run = impose(numbered(14), to_folder)
     main_host().edit_disk(disk => { disk.failing_changes = [] })
     if changes == max_changes { expect run.exit_code == 0 }
     if run.exit_code != 0 {
       expect run.exit_code == 3 and files_in("out").keys() == []
-      expect impose(14, to_folder).exit_code == 0
+      expect impose(numbered(14), to_folder).exit_code == 0
     }
 
     expect files_in("out") == whole
@@ -548,7 +534,7 @@ test "on a disk like NFS, two failures in a row never leave a guide without its 
       disk.failing_changes = [changes, 0]
     })
 
-    run = impose(14, to_folder)
+    run = impose(numbered(14), to_folder)
     if changes == last { expect run.exit_code == 0 }
     check_folder(whole, run)
   })
@@ -565,7 +551,7 @@ test "a page that's cut short during a run fails it, unless all of it was read b
     (run, cut) = sim.pause_at_file_operation(
       operation,
       1m,
-      () => impose(14, to_folder),
+      () => impose(numbered(14), to_folder),
       _ => main_host().edit_disk(disk => disk.files["p6"].truncate(400)),
     )
 
@@ -585,7 +571,7 @@ fn meddled_with(operation: Int, options: Str, meddle: concurrent fn() -> Bool) -
   (run, has_meddled) = sim.pause_at_file_operation(
     operation,
     1m,
-    () => impose(14, options),
+    () => impose(numbered(14), options),
     _ => {
       _ = tasks.sleep(1s)  // So an edit has a later time.
       meddle()
@@ -702,7 +688,7 @@ test "a file that I put in the folder during a run is neither overwritten nor re
     (run, was_put) = sim.pause_at_file_operation(
       operation,
       1m,
-      () => impose(14, to_folder),
+      () => impose(numbered(14), to_folder),
       _ => {
         is_free = not files_in("out").has(name)
         if is_free { write_file("out/{name}", "mine") }
@@ -760,7 +746,7 @@ test "a run that fails leaves a sheet that I've retouched meanwhile" with scenar
     (run, was_saved) = sim.pause_at_file_operation(
       operation,
       1m,
-      () => impose(14, to_folder),
+      () => impose(numbered(14), to_folder),
       _ => {
         found = files_in("out")
         if not found.has("sheet-1-front.pgm") or found.has("guide.txt") { return false }
@@ -794,7 +780,7 @@ test "whatever I save during a run, and however, a failure leaves just my files"
     (run, saved) = sim.pause_at_file_operation(
       operation,
       1m,
-      () => impose(14, to_folder),
+      () => impose(numbered(14), to_folder),
       _ => {
         found = files_in("out")
         mine = names.filter(name => not (name.ends_with(".part") and found.has(name)))
@@ -821,10 +807,10 @@ test "if I remove the folder and start again, the first run leaves the new sheet
     (_, second) = sim.pause_at_file_operation(
       operation,
       1m,
-      () => impose(14, "{to_folder} --folds bottom,left"),
+      () => impose(numbered(14), "{to_folder} --folds bottom,left"),
       _ => {
         main_host().run_function(() => io.remove_tree("out"))
-        impose(14, to_folder)
+        impose(numbered(14), to_folder)
       },
     )
 
@@ -835,23 +821,26 @@ test "if I remove the folder and start again, the first run leaves the new sheet
 test "a run that fills the disk can be repeated" with scenarios {
   with_pages(() => {
     set_disk_fault(:full)
-    expect impose(14, to_folder).exit_code == 3
+    expect impose(numbered(14), to_folder).exit_code == 3
     set_disk_fault(:ok)
-    expect impose(14, to_folder).exit_code == 0
+    expect impose(numbered(14), to_folder).exit_code == 0
   })
 }
 
 test "a disk that can't sync folders can be written to" with scenarios {
   with_pages(() => {
     main_host().edit_disk(disk => { disk.can_sync_folders = false })
-    expect impose(14, to_folder).exit_code == 0
+    expect impose(numbered(14), to_folder).exit_code == 0
     expect follow_guide() == expected_book()
   })
 }
 
 test "two runs never mix their sheets in one folder" with scenarios {
   with_pages(
-    () => check_concurrent(command(8, "--out out"), command(8, "--out out --folds top,right"))
+    () => check_concurrent(
+      command(numbered(8), "--out out"),
+      command(numbered(8), "--out out --folds top,right"),
+    )
   )
 }
 
@@ -863,9 +852,9 @@ test "nor do two runs whose pages are of different kinds" with scenarios {
     (first, started) = sim.pause_at_file_operation(
       operation,
       1m,
-      () => impose(8, "--out out"),
+      () => impose(numbered(8), "--out out"),
       _ => {
-        process = scenarios.start_command(command(0, "--out out{" color".repeat(8)}"))
+        process = scenarios.start_command(command(numbered(0), "--out out{" color".repeat(8)}"))
         _ = process.wait_for_exit(1s)
         process
       },
