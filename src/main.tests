@@ -8,11 +8,10 @@ import server/scenarios {
   set_disk_fault, write_file,
 }
 import ./end_to_end/commands {
-  alternating, command, impose, numbered, page, page_header, with_pages,
+  alternating, command, expected_book, impose, numbered, page, page_header, to_folder, with_pages,
 }
-import ./geometry { Edge }
-import ./paper { Packet }
-import ./pictures { Picture, bare_paper, noise, solid_black }
+import ./end_to_end/guide_reader { follow_guide }
+import ./pictures { noise }
 
 fn failure(exit_code: Int, message: Str) -> CommandResult {
   CommandResult { exit_code, stderr: "impose: {message}\n" }
@@ -265,152 +264,6 @@ test "a header may have a long comment" with scenarios {
   with_pages(() => {
     write_file("p1", concat(["P5\n#{"x".repeat(9000)}\n24 34\n255\n", page(1).bytes(:gray8)]))
     expect impose(numbered(8)).exit_code == 0
-  })
-}
-
-fn between(text: Str, before: Str, after: Str) -> Text {
-  rest = text.cut_text(before).1 else panic("the guide doesn't say {before}")
-  copy rest.cut_text(after).0
-}
-
-// Returns the pixels in a sentence such as "Cut 0.5 mm (5 px) off the top."
-fn measure(text: Str, before: Str) -> Int {
-  between(between(text, before, "\n"), "(", " px").to_int() else panic("a number")
-}
-
-// Sheets count from 1 here, as they do in the guide.
-fn image(text: Str, sheet: Int, name: Str) -> Picture {
-  file = read_file_bytes("out/{name}") else panic("{name} is missing")
-  own_size = text.cut_text("Cut the paper for sheet {sheet} to").1
-  size = own_size else (text.cut_text("The sheets are").1 else panic("the sheets have no size"))
-  (width, height) = (measure(size, " "), measure(size, "wide and"))
-  header = "P5\n{width} {height}\n255\n"
-  expect file.starts_with(header) and file.size == header.size + width * height
-  pictures.from_file(file, :gray8, width, height)
-}
-
-fn folds_to_skip(text: Str, sheet: Int) -> Int {
-  rest = text.cut_text("For sheet {sheet}, skip the first ").1 else return 0
-  if rest.starts_with("fold.") { 1 } else { rest.cut(' ').0.to_int() else panic("a number") }
-}
-
-fn fold_as_told(text: Str, sheet: Int, take flat: Packet) -> Packet {
-  var packet = flat
-  lifts = text.lines().filter(line => line.contains("Lift the"))
-  for line in lifts[folds_to_skip(text, sheet)..] {
-    packet = packet.folded(Edge.from_name(between(line, "Lift the ", " ")) else panic("an edge"))
-  }
-
-  for line in text.lines() {
-    if line.contains("quarter turn clockwise") { packet = packet.turned_clockwise(1) }
-    if line.contains("half turn") { packet = packet.turned_clockwise(2) }
-    if line.contains("quarter turn counterclockwise") { packet = packet.turned_clockwise(3) }
-  }
-
-  packet
-}
-
-// Returns the first and last sheet of each section.
-fn sections_as_told(text: Str, sheet_count: Int) -> List<(Int, Int)> {
-  lines = text.lines().filter(line => line.starts_with("  Section ") and line.contains(" is "))
-  if lines.is_empty() { return [(1, sheet_count)] }
-  lines.map(line => {
-    numbers = between(line, " is ", ".").words().filter_map(word => word.to_int())
-    (numbers[0], numbers[numbers.size - 1])
-  })
-}
-
-// Makes a book out of the folder, knowing only what its guide says and how thick the paper is.
-fn follow_guide() -> List<Picture> {
-  text = read_file("out/guide.txt") else panic("there's no guide")
-  names = text.lines().filter(line => line.ends_with(".pgm")).map(line => copy line.trim())
-  sections = sections_as_told(text, names.size / 2).map(((first, last)) => {
-    var nest: Packet? = none
-    for sheet in reverse first..=last {
-      (front, back) = (names[2 * sheet - 2], names[2 * sheet - 1])
-      flat = paper.printed(image(text, sheet, front), image(text, sheet, back))
-      packet = fold_as_told(text, sheet, flat)
-      nest = if nest is some(inner) { packet.around(inner) } else { packet }
-    }
-
-    nest else panic("no sheets")
-  })
-
-  (width, height) = (measure(text, "leave a width"), measure(text, "leave a height"))
-  paper.sewn(sections, width, measure(text, "on your left.\n  Cut "), height, 1.0)
-}
-
-// The last page is the back cover, and any blanks are before it. `sections` has each one's size.
-fn expected_book(page_count: Int = 14, sections: [Int] = [16]) -> List<Picture> {
-  var pages = List.filled_by(page_count, at => page(at + 1))
-  while pages.size < sections.sum() { pages.insert(page_count - 1, bare_paper(:gray8, 24, 34)) }
-  hidden = sections.flat_map(size => List.filled_by(size, at => min(at, size - 1 - at) / 2))
-  List.filled_by(pages.size, at => {
-    pages[at].crop(if at % 2 == 0 { 2 + hidden[at] } else { 2 }, 2, 20 - hidden[at], 30)
-  })
-}
-
-const to_folder = "--blanks-after 13 --out out"
-
-test "following the guide gives the book" with scenarios {
-  (folds, sheet) = each(
-    ("top,left", "6x8mm"),
-    ("bottom,right", "6x8mm"),
-    ("left,top", "8x8mm"),
-    ("right,bottom", "8x8mm"),
-    ("right,top,left", "12x8mm"),
-    ("right", "6x8mm"),
-  )
-  with_pages(() => {
-    run = impose(numbered(14), "{to_folder} --folds {folds} --sheet {sheet}")
-    expect run.exit_code == 0 and run.stdout.starts_with("14 pages and 2 blanks")
-    power_loss()
-    expect follow_guide() == expected_book()
-  })
-}
-
-test "following the guide gives a sewn book, whatever its sheets' sizes" with scenarios {
-  (folds, sheet) = each(
-    ("right", "6x8mm"),
-    ("bottom,right", "6x8mm"),
-    ("left,top", "8x8mm"),
-    ("right,top,left", "12x8mm"),
-    ("top,top,right,bottom", "8x24mm"),
-  )
-  (listed, sizes): (Str, List<Int>) =
-    each(("28", [28]), ("12", [12, 12, 4]), ("4,16", [4, 16, 8]), ("8,400", [8, 20]))
-  with_pages(() => {
-    options = "--margin 0.6mm --blanks-after 24 --out out --folds {folds} --sheet {sheet}"
-    expect impose(numbered(25), "{options} --sections {listed}").exit_code == 0
-    power_loss()
-    expect follow_guide() == expected_book(25, sizes)
-  })
-}
-
-test "following the guide shows each mark where it says, and changes nothing else" with scenarios {
-  (folds, sheet) = each(
-    ("right", "6x8mm"),
-    ("bottom,right", "6x8mm"),
-    ("left,top", "8x8mm"),
-    ("right,top,left", "12x8mm"),
-    ("top,top,right,bottom", "8x24mm"),
-  )
-  (listed, sizes): (Str, List<Int>) = each(("12", [12, 12, 4]), ("4,16,4", [4, 16, 4, 4]))
-  with_pages(() => {
-    options = "--margin 0.6mm --blanks-after 24 --out out --folds {folds} --sheet {sheet}"
-    expect impose(numbered(25), "{options} --sections {listed} --spine-marks 0.3x1.1mm").exit_code
-      == 0
-
-    text = read_file("out/guide.txt") else panic("there's no guide")
-    var wanted = expected_book(25, sizes), first = 0
-    for index, size in sizes {
-      top = measure(text, "Section {index + 1}:") - measure(text, "on your left.\n  Cut ")
-      wanted[first].paste(solid_black(:gray8, 3, 11), 0, top)
-      wanted[first + size - 1].paste(solid_black(:gray8, 3, 11), 17, top)
-      first += size
-    }
-
-    expect follow_guide() == wanted
   })
 }
 

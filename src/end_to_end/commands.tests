@@ -1,7 +1,7 @@
 // Runs the real main on a simulated machine, for src/main.tests and the tests in this folder.
 import server/scenarios { CommandResult, run_command, write_file }
 import ../main
-import ../pictures { Picture, noise }
+import ../pictures { Picture, bare_paper, noise }
 
 pub const page_header = "P5\n24 34\n255\n"
 
@@ -51,4 +51,18 @@ pub fn command(catalog: Catalog, options: Str) -> Text {
 
 pub fn impose(catalog: Catalog, options: Str = "") -> CommandResult {
   run_command(command(catalog, options))
+}
+
+// With 14 numbered pages, this is the job that most tests of the folder run.
+pub const to_folder = "--blanks-after 13 --out out"
+
+// Returns the book that numbered pages should make. The last page is the back cover, and any blanks
+// are before it. `sections` has each one's size.
+pub fn expected_book(page_count: Int = 14, sections: [Int] = [16]) -> List<Picture> {
+  var pages = List.filled_by(page_count, at => page(at + 1))
+  while pages.size < sections.sum() { pages.insert(page_count - 1, bare_paper(:gray8, 24, 34)) }
+  hidden = sections.flat_map(size => List.filled_by(size, at => min(at, size - 1 - at) / 2))
+  List.filled_by(pages.size, at => {
+    pages[at].crop(if at % 2 == 0 { 2 + hidden[at] } else { 2 }, 2, 20 - hidden[at], 30)
+  })
 }
