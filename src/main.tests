@@ -2,12 +2,33 @@
 // that it makes, and to what can go wrong during a run.
 import server/scenarios { CommandResult, read_file, read_file_bytes, run_command, write_file }
 import ./end_to_end/commands {
-  alternating, impose, numbered, page, page_header, to_folder, with_pages,
+  alternating, command, impose, numbered, page, page_header, to_folder, with_pages,
 }
 import ./end_to_end/folders { files_in }
 
+// These have the default paper, which is a pixel thick.
+const folio = "--sheet 50x36px --folds left"
+const quarto = "--sheet 70x50px --folds right,bottom"
+const octavo = "--sheet 103x71px --folds right,bottom,left"
+
+const thick_folio = "{folio} --thickness 0.15mm"
+const thick_quarto = "{quarto} --thickness 0.15mm"
+const thin_octavo = "{octavo} --thickness 0.05mm"
+
+fn printing(text: [u8]) -> CommandResult {
+  CommandResult { exit_code: 0, stdout: text.utf8_lossy() }
+}
+
 fn failure(exit_code: Int, message: Str) -> CommandResult {
   CommandResult { exit_code, stderr: "impose: {message}\n" }
+}
+
+fn losing(loss: Str, width: Str = "2.0 mm (20 px)") -> CommandResult {
+  failure(1, "{loss}, in a book of {width} by 2.6 mm (26 px)")
+}
+
+fn too_small() -> CommandResult {
+  failure(1, "the sheet is too small to leave anything once it's folded and trimmed")
 }
 
 test "the guide is printed" with scenarios {
@@ -30,8 +51,8 @@ test "a layout that can't be made is refused, with the reason" with scenarios {
       == failure(1, "page 9 would lose 0.1 mm (1 px) of protected content in the spine, {size}")
     expect impose(numbered(8), "--protect 2:5x5+9+0")
       == failure(1, "page 2 would lose 0.2 mm (2 px) of protected content at the head, {size}")
-    expect impose(numbered(8), "--sheet 6x1mm")
-      == failure(1, "the sheet is too small to leave anything once it's folded and trimmed")
+    expect impose(numbered(8), "--sheet 6x1mm") == too_small()
+    expect impose(alternating(8), "{thick_quarto} --sheet 70x6px") == too_small()
   })
 }
 
@@ -74,22 +95,9 @@ test "an option that makes no sense is named" with scenarios {
   })
 }
 
-// These have the default paper, which is a pixel thick.
-const folio = "--sheet 50x36px --folds left"
-const quarto = "--sheet 70x50px --folds right,bottom"
-const octavo = "--sheet 103x71px --folds right,bottom,left"
-
-const thick_folio = "{folio} --thickness 0.15mm"
-const thick_quarto = "{quarto} --thickness 0.15mm"
-const thin_octavo = "{octavo} --thickness 0.05mm"
-
 const two_sections: [u8] = embed "../test/expected/two_sections.txt"
 const part_sheets: [u8] = embed "../test/expected/part_sheets.txt"
 const one_fold: [u8] = embed "../test/expected/one_fold.txt"
-
-fn printing(text: [u8]) -> CommandResult {
-  CommandResult { exit_code: 0, stdout: text.utf8_lossy() }
-}
 
 test "the guides of books with sections" with scenarios {
   with_pages(() => {
@@ -99,6 +107,28 @@ test "the guides of books with sections" with scenarios {
     expect impose(alternating(28), "{thin_octavo} --sections 1{"0".repeat(30)}")
       == printing(part_sheets)
     expect impose(alternating(20), "{thick_folio} --sections 4,12") == printing(one_fold)
+  })
+}
+
+const in_inches: [u8] = embed "../test/expected/in_inches.txt"
+const defaults: [u8] = embed "../test/expected/defaults.txt"
+
+test "the guide of a CMYK book that's measured in inches, and is smaller than its pages"
+    with scenarios {
+  with_pages(() => {
+    header = "P7\nWIDTH 24\nHEIGHT 30\nDEPTH 4\nMAXVAL 255\nTUPLTYPE CMYK\nENDHDR\n"
+    write_file("c.pam", header + "CMYK".repeat(24 * 30))
+    sheets = "--folds left,top --sheet 0.63x0.45in --dpi 100 --thickness 0.005in"
+    borders = "--bleed 0.02in --margin 0.05in --trim 0.03in"
+    expect run_command("{sheets} {borders} --blanks-after 6{" c.pam".repeat(13)}")
+      == printing(in_inches)
+  })
+}
+
+test "the guide of a one-bit book that has short options and every default" with scenarios {
+  with_pages(() => {
+    write_file("p.pbm", "P4\n200 200\n" + "U".repeat(25 * 200))
+    expect run_command("-s 40x23mm -f right{" p.pbm".repeat(12)}") == printing(defaults)
   })
 }
 
@@ -132,10 +162,6 @@ test "sections that can't be made are refused, with the reason" with scenarios {
     run = impose(alternating(24), "{thick_quarto} --sections 8,6")
     expect run.exit_code == 2 and run.stdout == "" and run.stderr.contains("--sections")
   })
-}
-
-fn losing(loss: Str, width: Str = "2.0 mm (20 px)") -> CommandResult {
-  failure(1, "{loss}, in a book of {width} by 2.6 mm (26 px)")
 }
 
 test "a refusal says how much that's protected is lost, and how far it reaches if that's more"
@@ -172,6 +198,28 @@ test "a box that isn't wholly on the bitmap is a bad option, whatever else is wr
   with_pages(() => {
     run = impose(alternating(page_count), "{thick_quarto} {options}")
     expect run.exit_code == 2 and run.stdout == "" and run.stderr.starts_with("impose: --protect")
+  })
+}
+
+test "a box on a page that doesn't exist is only named if nothing is refused before it"
+    with scenarios {
+  with_pages(() => {
+    (stray, lost) = ("--protect 9:2x2+10+10", "--protect 3:4x2+10+28")
+    no_page = failure(2, "--protect: there's no page 9")
+    expect impose(alternating(8), "{thick_quarto} {stray}") == no_page
+    expect impose(alternating(8), "{thick_quarto} {stray} {lost}") == no_page
+    expect impose(alternating(8), "{thick_quarto} {stray} --sections 4 --spine-marks 6x26px")
+      == no_page
+
+    expect impose(alternating(7), "{thick_quarto} {stray}") == failure(
+      1,
+      "the book is 1 page short of filling its sheets. Add to it, or allow blanks, as with --blanks-after 7",
+    )
+    expect impose(alternating(8), "{thick_quarto} {stray} --sheet 70x6px") == too_small()
+    expect impose(alternating(8), "{thick_quarto} {lost} {stray}")
+      == losing("page 3 would lose 0.2 mm (2 px) of protected content at the foot")
+    expect impose(alternating(8), "{thick_quarto} {stray} --margin 0mm")
+      == losing("page 3 would lose 0.2 mm (2 px) of protected content in the spine")
   })
 }
 
@@ -231,6 +279,10 @@ test "marks that can't be made are refused, with the reason" with scenarios {
       == failure(2, "--spine-marks is over 16,777,216 pixels")
     expect impose(alternating(16), "{sewn} --protect 16:3x3+18+12 --spine-marks 2x10px")
       == failure(1, "--spine-marks would cover 0.1 mm (1 px) of protected content on page 16")
+    expect impose(
+      alternating(16),
+      "{thick_quarto} --sections 8 --spine-marks 3x8px --protect 9:4x2+3+17",
+    ) == failure(1, "--spine-marks would cover 0.2 mm (2 px) of protected content on page 9")
 
     run = impose(alternating(16), "{sewn} --spine-marks 2mm")
     expect run.exit_code == 2 and run.stdout == "" and run.stderr.contains("--spine-marks")
@@ -253,6 +305,14 @@ test "a bad page is named" with scenarios {
   })
 }
 
+test "a page that's on its side isn't taken for one of the same size" with scenarios {
+  with_pages(() => {
+    write_file("c.pgm", "P5\n30 24\n255\n" + "c".repeat(30 * 24))
+    expect run_command("{command(alternating(7), thick_quarto)} c.pgm")
+      == failure(2, "c.pgm: it's 30x24 gray up to 255, but the first page is 24x30 gray up to 255")
+  })
+}
+
 test "a header may have a long comment" with scenarios {
   with_pages(() => {
     write_file("p1", concat(["P5\n#{"x".repeat(9000)}\n24 34\n255\n", page(1).bytes(:gray8)]))
@@ -268,6 +328,16 @@ test "a folder that has anything in it is left alone" with scenarios {
       == CommandResult { ..failure(3, "out: the folder isn't empty"), stdout: summary }
     expect read_file("out/sheet-1-front.pgm") == "mine"
     expect read_file("out/sheet-1-back.pgm") is none
+  })
+}
+
+test "a folder is left alone even if the run has no use for its file's name" with scenarios {
+  with_pages(() => {
+    write_file("sheets/notes.txt", "mine\n")
+    summary = "8 pages and 0 blanks, on 1 sheet.\nThe book is 2.0 mm (20 px) wide and 2.6 mm (26 px) high.\n"
+    expect impose(alternating(8), "{thick_quarto} --out sheets")
+      == CommandResult { ..failure(3, "sheets: the folder isn't empty"), stdout: summary }
+    expect files_in("sheets").keys() == ["notes.txt"] and read_file("sheets/notes.txt") == "mine\n"
   })
 }
 
