@@ -63,7 +63,7 @@ test "too many sheets push protected content into the spine" {
   expect Layout(Job { ..quarto(), page_count: 24 }) fails Refusal.loses_content(8, :spine, 2, 2, _)
 }
 
-test "thin sections don't" {
+test "thin sections keep protected content out of the spine" {
   thick = Job { ..quarto(), page_count: 100, sections: [16] }
   expect Layout(thick).book.binding.sections.size == 7
   expect Layout(Job { ..thick, sections: [16, 24] }) fails Refusal.loses_content(

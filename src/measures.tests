@@ -36,7 +36,7 @@ test "a section's size can have any number of digits" {
   expect (SectionList.read("{"9".repeat(30)}{ending.zero_pad(2)}") is none) == (ending % 4 != 0)
 }
 
-test "anything else is refused" {
+test "a malformed size, list of folds, list of sections or box isn't read" {
   for text in ["450mm", "450x320", "450mmx320mm", "1x2x3mm"] { expect SheetSize.read(text) is none }
   for text in ["", "left,", "up", "left,".repeat(12) + "left"] {
     expect FoldList.read(text) is none

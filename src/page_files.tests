@@ -48,7 +48,7 @@ test "a page's rows never come from two versions of it" {
   expect reader.pixel(0, 1) fails Unreadable { .. }
 }
 
-test "nor do they if it's written again while it's open" {
+test "a page that's written again while it's open is refused" {
   all = checked_pages()
   var reader = Reader(all)
   _ = reader.pixel(0, 0)

@@ -80,12 +80,12 @@ test "every sequence of up to four folds gives the pages upright and in order" {
   check_order(List.filled_by(each(1..5), _ => each(Edge.all)))
 }
 
-test "so do longer sequences" {
+test "sequences of six and seven folds give the pages upright and in order" {
   check_order([:right, :top, :left, :bottom, :right, :top])
   check_order([:top, :top, :right, :bottom, :left, :left, :right])
 }
 
-test "so does a section that has a sheet of every size" {
+test "a section that has a sheet of every size gives the pages upright and in order" {
   folds: Folds = List.filled_by(each(1..5), _ => each(Edge.all))
   check_order(folds, [(4 << folds.size) - 4])
 }
@@ -250,7 +250,10 @@ test "a job is refused just when it would lose content, and otherwise reads as d
 type Third = Int where 1 <= it <= 3
 type Quads = List<Third> where 1 <= it.size <= 3
 
-test "so is a job with sections" (trial: Trial, quads: Quads) {
+test "a sewn job is refused just when it would lose content, and otherwise reads as designed" (
+  trial: Trial,
+  quads: Quads,
+) {
   check_trial(trial, quads.map(count => SectionSize(4 * count)))
 }
 
@@ -385,7 +388,7 @@ test "a side is as in the plain version, however the work is divided" (
   })
 }
 
-test "so are part sheets, before and after larger ones" (
+test "part sheets are as in the plain version, before and after larger ones" (
   kind: Kind,
   folds: [Edge; 3],
   spare: u8,
@@ -403,7 +406,7 @@ test "a page that takes many slats is as in the plain version" {
   check_against_plain(job, kind, Sizes { strip_bytes: 100, slat_bytes: 1 })
 }
 
-test "so are pages that have bare paper or a shared slat between them" {
+test "pages that have bare paper or a shared slat between them are as in the plain version" {
   (kind, height, spare) =
     each((Kind.rgb8, 150, 0), (Kind.gray8, 40, 200), (Kind.bilevel, 300, 1200))
   job = roomy_job([:right, :bottom], each(7, 8), Extent { width: 9, height }, 0)
@@ -413,7 +416,7 @@ test "so are pages that have bare paper or a shared slat between them" {
 
 type Tall = Int where 1 <= it <= 11
 
-test "so are sheets that have marks, before and after those that don't" (
+test "sheets that have marks are as in the plain version, before and after those that don't" (
   kind: Kind,
   folds: ShortFolds,
   spare: u8,
@@ -483,7 +486,7 @@ test "each section has its mark on the outside of its spine, and nothing else ch
   check_marks(sewn, kind, Extent { width, height })
 }
 
-test "that's so for every sequence of up to four folds, on whole and part sheets" {
+test "marks are on the spine for every sequence of up to four folds, on whole and part sheets" {
   folds: Folds = List.filled_by(each(1..5), _ => each(Edge.all))
   whole = 2 << folds.size
   job = roomy_job(folds, 3 * whole + 4, Extent { width: 9, height: 9 }, 0)

@@ -40,7 +40,8 @@ test "whenever the power is cut, a guide has all of its sheets, and each sheet i
   })
 }
 
-test "the same is true after a kill, or any other fault" with scenarios {
+test "after a kill or any other fault, a guide has all of its sheets, and each sheet is whole"
+    with scenarios {
   with_pages(() => {
     whole = whole_output()
     run = simulate(() => impose(numbered(14), to_folder))
@@ -50,7 +51,8 @@ test "the same is true after a kill, or any other fault" with scenarios {
   })
 }
 
-test "and it's true of a book with sections and part sheets" with scenarios {
+test "after any fault, a sewn book's guide has all of its sheets, and each part sheet is whole"
+    with scenarios {
   with_pages(() => {
     sewn = "--blanks-after 13 --sections 4,12"
     expect impose(numbered(14), "{sewn} --out whole").exit_code == 0
