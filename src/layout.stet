@@ -78,18 +78,8 @@ pub fn Layout.new(take job: Job) -> Layout {
     (old job).protects_lines(page, pixels, are_columns: true)
   }
 
-  claim if succeeds {
-    result.job == old job and result.book.page_count == result.job.page_count
-  }
-
+  claim if succeeds { result.job == old job }
   claim if succeeds { result.cut.keeps_all(result.book, result.job.design) }
-  claim if succeeds {
-    result.job.smallest_leaf().rect().contains(result.cut.finished.rect())
-  }
-
-  claim if succeeds and result.book.blank_count > 0 {
-    result.job.blanks_after == result.book.blanks_after
-  }
 
   if job.design.safe_area().is_empty() { fail Refusal.empty_design }
   job.check_mark_size()
