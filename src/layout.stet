@@ -30,7 +30,7 @@ pub type Refusal =
   | box_off_bitmap(box: Protected, bitmap: Extent)
   | mark_too_small
   | mark_too_large(finished: Extent)
-  | loses_content(page: Int, border: Border, pixels: Int, reach: Int, finished: Extent)
+  | loses_content(loss: Loss, finished: Extent)
   | mark_covers_content(page: Int, pixels: Int)
 
 // Only `Layout.new` makes one, so what that claims is true of every layout too.
@@ -60,18 +60,21 @@ pub fn Layout.new(take job: Job) -> Layout {
   // A job is refused just when it has to be, and is only said to lose content if it does.
   claim succeeds
     == ((old job).can_be_bound() and (old job).loses_nothing() and (old job).marks_cover_nothing())
-  claim if fails Refusal.loses_content(page, _, _, _, _) { (old job).loses_part_of(page) }
+  claim if fails Refusal.loses_content(loss, _) { (old job).loses_part_of(loss.page) }
   claim if fails Refusal.mark_covers_content(page, _) { (old job).marks_part_of(page) }
 
   // The amount is the part of one protected area that's past the border.
-  claim if fails Refusal.loses_content(page, border, pixels, _, _) {
-    (old job).loses_lines(page, border, pixels)
+  claim if fails Refusal.loses_content(loss, _) {
+    (old job).loses_lines(loss.page, loss.border, loss.pixels)
   }
 
   // Rule 4. No refusal says that more is lost than was protected, or than a page has.
-  claim if fails Refusal.loses_content(page, border, pixels, _, _) {
-    (old job).protects_lines(page, pixels, are_columns: border is :spine | :fore_edge)
-      and (old job).boxes_fit()
+  claim if fails Refusal.loses_content(loss, _) {
+    (old job).protects_lines(
+      loss.page,
+      loss.pixels,
+      are_columns: loss.border is :spine | :fore_edge,
+    ) and (old job).boxes_fit()
   }
 
   claim if fails Refusal.mark_covers_content(page, pixels) {
@@ -95,8 +98,7 @@ pub fn Layout.new(take job: Job) -> Layout {
 
   if cut.find_loss(book, job.design) is some(lost) {
     if not (0 <= lost.page < book.page_count) { fail Refusal.no_page_to_protect(lost.page) }
-    Loss { border, pixels, reach } = cut.worst_loss(book, lost)
-    fail Refusal.loses_content(lost.page, border, pixels, reach, finished)
+    fail Refusal.loses_content(cut.worst_loss(book, lost), finished)
   }
 
   marks = job.marks(book, cut)

@@ -23,6 +23,12 @@ fn placed(job: Job, sheet: Int, side: Side, column: Int, row: Int) -> (Int, Plac
   (panel.position + 1, layout.placement(panel))
 }
 
+// Returns the loss that a job is refused for, or none if it's accepted.
+fn loss_of(job: Job) -> Loss? {
+  _ = Layout(job) catch Refusal.loses_content(loss, _) { return loss }
+  none
+}
+
 test "the cover keeps its bleed, except at the spine" {
   expect placed(quarto(), 0, :back, 1, 1)
     == (
@@ -42,37 +48,23 @@ test "a middle page is upside down, and nudged by three thicknesses" {
 test "a tight sheet makes a smaller book, as long as only margins are lost" {
   expect Layout(quarto()).cut.finished == extent(100, 200)
   expect Layout(Job { ..quarto(), sheet: extent(198, 396) }).cut.finished == extent(94, 188)
-  expect Layout(Job { ..quarto(), sheet: extent(197, 396) }) fails Refusal.loses_content(
-    0,
-    :fore_edge,
-    1,
-    1,
-    _,
-  )
-  expect Layout(Job { ..quarto(), sheet: extent(198, 395) }) fails Refusal.loses_content(
-    0,
-    :foot,
-    1,
-    1,
-    _,
-  )
+  expect loss_of(Job { ..quarto(), sheet: extent(197, 396) })
+    == Loss { page: 0, border: :fore_edge, pixels: 1, reach: 1 }
+  expect loss_of(Job { ..quarto(), sheet: extent(198, 395) })
+    == Loss { page: 0, border: :foot, pixels: 1, reach: 1 }
   expect Layout(Job { ..quarto(), sheet: extent(10, 396) }) fails Refusal.sheet_too_small
 }
 
 test "too many sheets push protected content into the spine" {
-  expect Layout(Job { ..quarto(), page_count: 24 }) fails Refusal.loses_content(8, :spine, 2, 2, _)
+  expect loss_of(Job { ..quarto(), page_count: 24 })
+    == Loss { page: 8, border: :spine, pixels: 2, reach: 2 }
 }
 
 test "thin sections keep protected content out of the spine" {
   thick = Job { ..quarto(), page_count: 100, sections: [16] }
   expect Layout(thick).book.binding.sections.size == 7
-  expect Layout(Job { ..thick, sections: [16, 24] }) fails Refusal.loses_content(
-    24,
-    :spine,
-    2,
-    2,
-    _,
-  )
+  expect loss_of(Job { ..thick, sections: [16, 24] })
+    == Loss { page: 24, border: :spine, pixels: 2, reach: 2 }
 }
 
 test "a part sheet is halved where its first folds would be, and rounded down" {

@@ -12,6 +12,7 @@ import ./measures { PageBox }
 import ./options { Options, TooLong }
 import ./output
 import ./page_files
+import ./trimming { Loss }
 
 // No call that could replace a file is made, and the only files that are open for writing are new.
 // None is changed by its path, which may lead to another folder by then.
@@ -82,7 +83,7 @@ fn explain_layout(refusal: layout.Refusal, dpi: Int) -> (u8, Text) {
       (bad_input, "--spine-marks doesn't fit in a book of {book_size(finished, dpi)}")
     :sheet_too_small =>
       (refused, "the sheet is too small to leave anything once it's folded and trimmed")
-    :loses_content(page, border, pixels, reach, finished) => {
+    :loses_content(Loss { page, border, pixels, reach }, finished) => {
       loss = "page {page + 1} would lose {length_text(pixels, dpi)} of protected content {border.description}"
       further = if reach > pixels { ", reaching {length_text(reach, dpi)} too far" } else { "" }
       (refused, "{loss}{further}, in a book of {book_size(finished, dpi)}")

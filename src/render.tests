@@ -221,7 +221,7 @@ fn check_trial(trial: Trial, sections: SectionSizes? = none) {
   }
 
   if not is_safe {
-    expect Layout(job) fails layout.Refusal.loses_content(_, _, _, _, _)
+    expect Layout(job) fails layout.Refusal.loses_content(_, _)
     return
   }
 

@@ -132,7 +132,7 @@ pub table Border | description: Str {
 
 // `pixels` counts an area's own columns or rows that are past the border. `reach` is how far past
 // it the last of them is, which is more if there's a gap before the first.
-pub data Loss { border: Border, pixels: Int, reach: Int }
+pub data Loss { page: Int, border: Border, pixels: Int, reach: Int }
 
 // Returns the loss at the border that a protected area reaches furthest past.
 pub fn Cut.worst_loss(self, book: Book, lost: Protected) -> Loss {
@@ -154,5 +154,5 @@ pub fn Cut.worst_loss(self, book: Book, lost: Protected) -> Loss {
   ]
   (border, reach) = reaches.max_by(pair => pair.1) else panic("there are four borders")
   across = if border is :head | :foot { lost.area.height() } else { lost.area.width() }
-  Loss { border, pixels: min(reach, across), reach }
+  Loss { page: lost.page, border, pixels: min(reach, across), reach }
 }

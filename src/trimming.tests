@@ -21,8 +21,8 @@ fn cut_to(width: Pixels, height: Pixels) -> Cut {
 
 fn loss(cut: Cut, design: Design) -> (Int, Border, Int)? {
   lost = try cut.find_loss(four_sheets(), design)
-  Loss { border, pixels, .. } = cut.worst_loss(four_sheets(), lost)
-  (lost.page, border, pixels)
+  Loss { page, border, pixels, .. } = cut.worst_loss(four_sheets(), lost)
+  (page, border, pixels)
 }
 
 test "the nudge is rounded once, and not for each sheet" {
