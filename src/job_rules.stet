@@ -72,7 +72,7 @@ spec fn Job.can_be_bound(self) -> Bool {
     and min(@book_width(), @book_height()) >= 1
     and @mark_fits()
     and @boxes_fit()
-    and every box in @design.boxes { 0 <= box.page < @page_count }
+    and @boxes_have_pages()
 }
 
 // Whether an area of a page's bitmap is clear of both the spine and the knife.
@@ -155,6 +155,10 @@ spec fn Job.boxes_fit(self) -> Bool {
   }
 }
 
+spec fn Job.boxes_have_pages(self) -> Bool {
+  every box in @design.boxes { 0 <= box.page < @page_count }
+}
+
 spec fn Job.loses_nothing(self) -> Bool {
   (every page in 0..@page_count { @keeps(page, @inside_margins()) })
     and (every box in @design.boxes { @keeps(box.page, box.area) })
@@ -189,13 +193,14 @@ spec fn Job.has_these_marks(self, marks: [Rect], section_count: Int) -> Bool {
   }
 }
 
-// Whether a book and its cut are the job's own, as far as its marks depend on them.
+// Whether a book and its cut are the job's own.
 spec fn Job.is_made_as(self, book: Book, cut: Cut) -> Bool {
   book.page_count == @page_count
     and book.blank_count == @blank_count()
     and (book.blank_count == 0 or @blanks_after == book.blanks_after)
     and book.binding.sizes == (@sections else [book.position_count()])
     and cut.page_area == @design.page_area()
+    and cut.thickness == @thickness
     and cut.finished.width == @book_width()
     and cut.finished.height == @book_height()
 }

@@ -86,23 +86,67 @@ pub fn Layout.new(take job: Job) -> Layout {
 
   if job.design.safe_area().is_empty() { fail Refusal.empty_design }
   job.check_mark_size()
-  job.check_boxes()
+  job.check_boxes_are_on_bitmap()
   book = Book(job.page_count, job.folds.size, job.blanks_after, job.sections)
   finished = job.finished_size() else fail Refusal.sheet_too_small
   cut = Cut { page_area: job.design.page_area(), finished, thickness: job.thickness }
-  prove book.blank_count == job.blank_count()
-  prove job.design.safe_area() == job.inside_margins()
-  prove every page in 0..job.page_count {
-    every area: Rect { cut.spares(book, page, area) == job.keeps(page, area) }
-  }
-
-  if cut.find_loss(book, job.design) is some(lost) {
-    if not (0 <= lost.page < book.page_count) { fail Refusal.no_page_to_protect(lost.page) }
-    fail Refusal.loses_content(cut.worst_loss(book, lost), finished)
-  }
-
+  job.check_protected_areas(book, cut)
   marks = job.marks(book, cut)
   Layout { job, book, cut, marks }
+}
+
+fn Job.check_mark_size(self) {
+  size = @mark_size else return
+  if size.rect().is_empty() { fail Refusal.mark_too_small }
+  if @finished_size() is some(finished) and not finished.rect().contains(size.rect()) {
+    fail Refusal.mark_too_large(finished)
+  }
+}
+
+fn Job.check_boxes_are_on_bitmap(self) {
+  claim if @boxes_fit() { succeeds } else { fails Refusal.box_off_bitmap(_, _) }
+
+  bitmap = @design.bitmap
+  for box in @design.boxes {
+    if not bitmap.rect().contains(box.area) { fail Refusal.box_off_bitmap(box, bitmap) }
+  }
+}
+
+// Refuses the job for the first thing that's wrong, going through what's inside each page's margins
+// and then the boxes. So a box on a page that doesn't exist is only named when its turn comes.
+fn Job.check_protected_areas(self, book: Book, cut: Cut) {
+  proved require @is_made_as(book, cut)
+  claim succeeds == (@boxes_have_pages() and @loses_nothing())
+  claim if succeeds { cut.keeps_all(book, @design) }
+  claim if fails {
+    fails Refusal.no_page_to_protect(_) or fails Refusal.loses_content(_, _)
+  }
+
+  claim if fails Refusal.loses_content(loss, _) {
+    @loses_part_of(loss.page)
+      and @loses_lines(loss.page, loss.border, loss.pixels)
+      and @protects_lines(loss.page, loss.pixels, are_columns: loss.border is :spine | :fore_edge)
+  }
+
+  prove @design.safe_area() == @inside_margins()
+  prove every page in 0..@page_count {
+    every area: Rect { cut.spares(book, page, area) == @keeps(page, area) }
+  }
+
+  for page in 0..@page_count {
+    check_is_kept(Protected { page, area: @design.safe_area() }, book, cut)
+  }
+
+  for box in @design.boxes {
+    if not (0 <= box.page < @page_count) { fail Refusal.no_page_to_protect(box.page) }
+    check_is_kept(box, book, cut)
+  }
+}
+
+fn check_is_kept(protected: Protected, book: Book, cut: Cut) {
+  require 0 <= protected.page < book.page_count
+
+  if cut.loss_from(book, protected) is some(loss) { fail Refusal.loses_content(loss, cut.finished) }
 }
 
 // Returns each section's mark, unless the book has none.
@@ -134,23 +178,6 @@ fn Job.marks(self, book: Book, cut: Cut) -> List<Rect> {
   }
 
   marks
-}
-
-fn Job.check_mark_size(self) {
-  size = @mark_size else return
-  if size.rect().is_empty() { fail Refusal.mark_too_small }
-  if @finished_size() is some(finished) and not finished.rect().contains(size.rect()) {
-    fail Refusal.mark_too_large(finished)
-  }
-}
-
-fn Job.check_boxes(self) {
-  claim if @boxes_fit() { succeeds } else { fails Refusal.box_off_bitmap(_, _) }
-
-  bitmap = @design.bitmap
-  for box in @design.boxes {
-    if not bitmap.rect().contains(box.area) { fail Refusal.box_off_bitmap(box, bitmap) }
-  }
 }
 
 fn Job.smallest_leaf(self) -> Extent {

@@ -95,32 +95,9 @@ pub spec fn Cut.spares(self, book: Book, page: Int, area: Rect) -> Bool {
     and area.bottom <= top + @finished.height
 }
 
-pub fn Cut.keeps(self, book: Book, protected: Protected) -> Bool {
-  claim result == @spares(book, protected.page, protected.area)
-
-  0 <= protected.page < book.page_count
-    and @kept(book, book.position_of(protected.page)).contains(protected.area)
-}
-
 pub spec fn Cut.keeps_all(self, book: Book, design: Design) -> Bool {
   (every page in 0..book.page_count { @spares(book, page, design.safe_area()) })
     and (every box in design.boxes { @spares(book, box.page, box.area) })
-}
-
-// Returns something that's protected and wouldn't be kept, if there is anything.
-pub fn Cut.find_loss(self, book: Book, design: Design) -> Protected? {
-  claim (result is none) == @keeps_all(book, design)
-  claim if result is some(lost) { not @spares(book, lost.page, lost.area) }
-  claim if result is some(lost) {
-    design.boxes.has(lost) or (0 <= lost.page < book.page_count and lost.area == design.safe_area())
-  }
-
-  for page in 0..book.page_count {
-    protected = Protected { page, area: design.safe_area() }
-    if not @keeps(book, protected) { return protected }
-  }
-
-  design.boxes.first_where(box => not @keeps(book, box))
 }
 
 pub table Border | description: Str {
@@ -134,12 +111,18 @@ pub table Border | description: Str {
 // it the last of them is, which is more if there's a gap before the first.
 pub data Loss { page: Int, border: Border, pixels: Int, reach: Int }
 
-// Returns the loss at the border that a protected area reaches furthest past.
-pub fn Cut.worst_loss(self, book: Book, lost: Protected) -> Loss {
-  require 0 <= lost.page < book.page_count
+// Returns the loss at the border that a protected area reaches furthest past, or none if all of the
+// area is kept.
+pub fn Cut.loss_from(self, book: Book, protected: Protected) -> Loss? {
+  require 0 <= protected.page < book.page_count
+  claim (result is none) == @spares(book, protected.page, protected.area)
+  claim if result is some(loss) { loss.page == protected.page }
 
-  position = book.position_of(lost.page)
+  Protected { page, area } = protected
+  position = book.position_of(page)
   kept = @kept(book, position)
+  if kept.contains(area) { return none }
+
   (left, right): (Border, Border) = if position % 2 == 0 {
     (:spine, :fore_edge)
   } else {
@@ -147,12 +130,12 @@ pub fn Cut.worst_loss(self, book: Book, lost: Protected) -> Loss {
   }
 
   reaches = [
-    (left, kept.left - lost.area.left),
-    (right, lost.area.right - kept.right),
-    (Border.head, kept.top - lost.area.top),
-    (Border.foot, lost.area.bottom - kept.bottom),
+    (left, kept.left - area.left),
+    (right, area.right - kept.right),
+    (Border.head, kept.top - area.top),
+    (Border.foot, area.bottom - kept.bottom),
   ]
   (border, reach) = reaches.max_by(pair => pair.1) else panic("there are four borders")
-  across = if border is :head | :foot { lost.area.height() } else { lost.area.width() }
-  Loss { page: lost.page, border, pixels: min(reach, across), reach }
+  across = if border is :head | :foot { area.height() } else { area.width() }
+  Loss { page, border, pixels: min(reach, across), reach }
 }

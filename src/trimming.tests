@@ -19,9 +19,11 @@ fn cut_to(width: Pixels, height: Pixels) -> Cut {
   }
 }
 
+// Returns the first loss from inside a page's margins, or else from a box.
 fn loss(cut: Cut, design: Design) -> (Int, Border, Int)? {
-  lost = try cut.find_loss(four_sheets(), design)
-  Loss { page, border, pixels, .. } = cut.worst_loss(four_sheets(), lost)
+  areas = List.filled_by(16, page => Protected { page, area: design.safe_area() }) + design.boxes
+  losses = areas.filter_map(protected => cut.loss_from(four_sheets(), protected))
+  Loss { page, border, pixels, .. } = try losses.first()
   (page, border, pixels)
 }
 
