@@ -1,5 +1,5 @@
 // Which jobs have to be accepted, in terms of what the organizer asks for. It's only used in
-// claims.
+// claims, and works out positions and cuts for itself, so that it doesn't share a slip in the code.
 part of layout
 
 // A book fills whole sheets, unless it has sections. The smallest part sheet has 4 pages.
@@ -75,22 +75,40 @@ spec fn Job.can_be_bound(self) -> Bool {
     and @boxes_have_pages()
 }
 
-// Whether an area of a page's bitmap is clear of both the spine and the knife.
-spec fn Job.keeps(self, page: Int, area: Rect) -> Bool {
+spec fn Job.position_of(self, page: Int) -> Int {
+  if page < (@blanks_after else @page_count) { page } else { page + @blank_count() }
+}
+
+// Returns how many of a page's columns its nudge hides in the spine.
+spec fn Job.hidden_columns(self, page: Int) -> Int {
+  trimming.creep(@layers_at(@position_of(page)), @thickness)
+}
+
+// Where an area's edges are on the finished page. `near` and `far` are measured from the page's own
+// edge at the spine, inside its bleed, and `top` and `bottom` from the trimmed head.
+spec data Distances { near: Int, far: Int, top: Int, bottom: Int }
+
+spec fn Job.distances(self, page: Int, area: Rect) -> Distances {
   Design { bitmap, bleed, .. } = @design
-  position = if page < (@blanks_after else @page_count) { page } else { page + @blank_count() }
-  (near, far) = if position % 2 == 0 {
+  (near, far) = if @position_of(page) % 2 == 0 {
     (area.left, area.right)
   } else {
     (bitmap.width - area.right, bitmap.width - area.left)
   }
 
-  hidden = trimming.creep(@layers_at(position), @thickness)
-  top = bleed + (bitmap.height - 2 * bleed - @book_height()) / 2
-  bleed + hidden <= near
-    and far <= bleed + @book_width()
-    and top <= area.top
-    and area.bottom <= top + @book_height()
+  head = bleed + (bitmap.height - 2 * bleed - @book_height()) / 2
+  Distances {
+    near: near - bleed,
+    far: far - bleed,
+    top: area.top - head,
+    bottom: area.bottom - head,
+  }
+}
+
+// Whether an area of a page's bitmap is clear of both the spine and the knife.
+spec fn Job.keeps(self, page: Int, area: Rect) -> Bool {
+  Distances { near, far, top, bottom } = @distances(page, area)
+  @hidden_columns(page) <= near and far <= @book_width() and 0 <= top and bottom <= @book_height()
 }
 
 spec fn Job.inside_margins(self) -> Rect {
@@ -111,20 +129,12 @@ spec fn Job.loses_part_of(self, page: Int) -> Bool {
 
 // Returns how many of an area's own columns, or rows, are past a border of the finished page.
 spec fn Job.lines_past(self, page: Int, area: Rect, border: Border) -> Int {
-  Design { bitmap, bleed, .. } = @design
-  position = if page < (@blanks_after else @page_count) { page } else { page + @blank_count() }
-  (near, far) = if position % 2 == 0 {
-    (area.left, area.right)
-  } else {
-    (bitmap.width - area.right, bitmap.width - area.left)
-  }
-
-  top = bleed + (bitmap.height - 2 * bleed - @book_height()) / 2
+  Distances { near, far, top, bottom } = @distances(page, area)
   match border {
-    :spine => min(far, bleed + trimming.creep(@layers_at(position), @thickness)) - near
-    :fore_edge => far - max(near, bleed + @book_width())
-    :head => min(area.bottom, top) - area.top
-    :foot => area.bottom - max(area.top, top + @book_height())
+    :spine => min(far, @hidden_columns(page)) - near
+    :fore_edge => far - max(near, @book_width())
+    :head => min(bottom, 0) - top
+    :foot => bottom - max(top, @book_height())
   }
 }
 
@@ -207,18 +217,9 @@ spec fn Job.is_made_as(self, book: Book, cut: Cut) -> Bool {
 
 // Whether a mark is over any of an area of a page's bitmap.
 spec fn Job.marks_over(self, page: Int, area: Rect) -> Bool {
-  Design { bitmap, bleed, .. } = @design
-  position = if page < (@blanks_after else @page_count) { page } else { page + @blank_count() }
-  mark = @mark_at(position) else return false
-  (near, far) = if position % 2 == 0 {
-    (area.left, area.right)
-  } else {
-    (bitmap.width - area.right, bitmap.width - area.left)
-  }
-
-  head = bleed + (bitmap.height - 2 * bleed - @book_height()) / 2
-  max(near, bleed) < min(far, bleed + mark.right)
-    and max(area.top, head + mark.top) < min(area.bottom, head + mark.bottom)
+  mark = @mark_at(@position_of(page)) else return false
+  Distances { near, far, top, bottom } = @distances(page, area)
+  max(near, 0) < min(far, mark.right) and max(top, mark.top) < min(bottom, mark.bottom)
 }
 
 spec fn Job.marks_part_of(self, page: Int) -> Bool {
