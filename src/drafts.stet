@@ -1,7 +1,12 @@
-// Writes a large file, and keeps the disk busy with it while it's still being made.
+// Looks after one of a run's files, from when it's created until it's confirmed or removed.
 //
-// Left to itself, the system would hold all of the file in memory until its one sync, and then the
-// processor would wait for the disk as the disk had waited for it.
+// A `Draft` writes the file under a temporary name, and gives it its own once it's durable. A
+// `WrittenFile` recognizes it later, to confirm that nobody has changed it, or to remove it without
+// touching anyone else's.
+//
+// A draft keeps the disk busy while it's still being made. Left to itself, the system would hold
+// all of the file in memory until its one sync, and then the processor would wait for the disk as
+// the disk had waited for it.
 import io
 import queue
 import tasks
@@ -25,20 +30,20 @@ pub fn Draft.finish(self) {
 }
 
 // Tells a draft's file, as it was last written, from any other that has one of its names.
-pub type Version { pub readonly name: Text, pub readonly stat: io.Stat }
+pub type WrittenFile { pub readonly name: Text, pub readonly stat: io.Stat }
 
-pub fn Draft.version(self) -> Version { Version { name: @name, stat: @file.stat() } }
+pub fn Draft.as_written(self) -> WrittenFile { WrittenFile { name: @name, stat: @file.stat() } }
 
 pub type Altered { pub readonly path: Text }
 
 // Fails if the finished file is missing, or if somebody has replaced or edited it.
-pub fn Version.confirm_in(self, folder: io.Folder) {
+pub fn WrittenFile.confirm_in(self, folder: io.Folder) {
   found = folder.stat(@name) else fail folder.error(@name, :missing)
   if found != @stat { fail Altered { path: folder.name_of(@name) } }
 }
 
 // Leaves a file that somebody has replaced or edited. After a failed rename it may have both names.
-pub fn Version.remove_from(self, folder: io.Folder) {
+pub fn WrittenFile.remove_from(self, folder: io.Folder) {
   for name in [copy @name, draft_name(@name)] {
     if folder.stat(name) != @stat { continue }
 

@@ -32,7 +32,7 @@ claim never uses files except [
 // So the rules for making, naming and removing a file hold throughout the program.
 claim never uses io.Folder.create_new except [output.write]
 claim never uses io.Folder.rename_new except [drafts.Draft.finish]
-claim never uses io.Folder.remove except [drafts.Version.remove_from]
+claim never uses io.Folder.remove except [drafts.WrittenFile.remove_from]
 
 const refused: u8 = 1
 const bad_input: u8 = 2

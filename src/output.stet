@@ -2,7 +2,7 @@
 import cores
 import io
 import tasks
-import ./drafts { Draft, Version }
+import ./drafts { Draft, WrittenFile }
 import ./folding
 import ./guide
 import ./layout { Layout, Side }
@@ -12,15 +12,16 @@ import ./render { Renderer }
 data Image { sheet: Int, side: Side, name: Text }
 
 // Deals out the images to the cores, each once, and remembers which files are this run's own.
-locked port Work = Progress { next_image, note_draft, drafted }
+locked port Work = Progress { next_image, note_written, written_files }
 
-type Progress { left: List<Image>, versions: List<Version> = [] }
+type Progress { left: List<Image>, written: List<WrittenFile> = [] }
 
 fn Progress.next_image(edit self) -> Image? { @left.pop() }
 
-fn Progress.note_draft(edit self, take version: Version) { @versions.push(version) }
+fn Progress.note_written(edit self, take file: WrittenFile) { @written.push(file) }
 
-fn Progress.drafted(self) -> List<Version> { @versions }
+// They're in the order that they were noted, so the guide comes after all the sheets.
+fn Progress.written_files(self) -> List<WrittenFile> { @written }
 
 // The folder has to be new or empty. That way no sheet of an earlier layout is printed by mistake.
 // The guide is saved last, so it's only there if all the sheets are.
@@ -56,7 +57,7 @@ pub fn write(path: Path, layout: Layout, pages: Pages, guide_text: Str) {
     {
       write_sheets(folder, layout, pages)
       folder.sync()
-      save_guide(folder, Work.drafted(), guide_text)
+      save_guide(folder, Work.written_files(), guide_text)
     } catch failure {
       // Take back all that this run wrote, so that the command can be run again.
       remove_output(folder) catch e { Log.line("impose: some output is left: {e}") }
@@ -89,18 +90,20 @@ fn usable_cores(layout: Layout, pages: Pages) -> Int {
   max(pages.spare_files(wanted * per_core) / per_core, 1)
 }
 
-fn save_guide(folder: io.Folder, sheets: [Version], text: Str) {
+// `written_before` is a copy of the run's list from before the guide joins it, so it has just the
+// sheets.
+fn save_guide(folder: io.Folder, written_before: [WrittenFile], text: Str) {
   // The guide only gets its name if each sheet is still as it was written once the guide is begun.
   claim before io.Folder.stat(_) { io.Folder.create_new returned _ }
   claim before io.Folder.rename_new(_) {
-    every sheet in sheets {
-      any io.Folder.stat(_, name) returned found { name == sheet.name and found == sheet.stat }
+    every file in written_before {
+      any io.Folder.stat(_, name) returned found { name == file.name and found == file.stat }
     }
   }
 
   draft = Draft(folder, guide.file_name)
   fill_and_note(draft, none, add => add(text))
-  for sheet in sheets { sheet.confirm_in(folder) }
+  for file in written_before { file.confirm_in(folder) }
   draft.finish()
   folder.sync()
 }
@@ -112,11 +115,11 @@ fn fill_and_note<E>(
   produce: fn(fn([u8]) fails io.Error) fails E | io.Error,
 ) {
   draft.fill(previous, produce) catch failure {
-    Work.note_draft(draft.version())
+    Work.note_written(draft.as_written())
     fail failure
   }
 
-  Work.note_draft(draft.version())
+  Work.note_written(draft.as_written())
 }
 
 // One core's share. Writes to one file would wait for each other, so it takes whole images.
@@ -144,5 +147,5 @@ fn write_images(folder: io.Folder, layout: Layout, pages: Pages) {
 
 // The guide is the latest, and goes first, so that it's never there without its sheets.
 fn remove_output(folder: io.Folder) {
-  for version in reverse Work.drafted() { version.remove_from(folder) }
+  for file in reverse Work.written_files() { file.remove_from(folder) }
 }

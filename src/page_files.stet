@@ -9,20 +9,20 @@ pub type Unreadable { pub readonly message: Text }
 // The pages' files as they were when they were checked, and the header that they all share.
 pub type Pages { pub readonly header: Header, files: List<CheckedFile> }
 
-type CheckedFile { path: Path, version: Version }
+type CheckedFile { path: Path, fingerprint: Fingerprint }
 
 // Tells a file from any other, and from what an edit makes of it. A new file may get a removed
 // one's inode, and then only `created` differs. It's none if the disk doesn't keep that time.
-type Version { stat: io.Stat, created: Int? }
+type Fingerprint { stat: io.Stat, created: Int? }
 
-fn version_of(file: io.File) -> Version {
+fn fingerprint_of(file: io.File) -> Fingerprint {
   created = match FileInfo.id_of(file.handle) {
     :ok(identity) => identity.created
     :unsupported => none
     :failed(reason) => fail file.error(reason)
   }
 
-  Version { stat: file.stat(), created }
+  Fingerprint { stat: file.stat(), created }
 }
 
 // It reads no pixels, so a bad page is found before any sheet is drawn.
@@ -31,7 +31,7 @@ pub fn check(paths: [Path]) -> Pages {
 
   first = with_page(paths[0], file => header_of(file))
   files = paths.map(path => with_page(path, file => {
-    version = version_of(file)
+    fingerprint = fingerprint_of(file)
     header = header_of(file)
     if header != first {
       fail Unreadable {
@@ -39,7 +39,7 @@ pub fn check(paths: [Path]) -> Pages {
       }
     }
 
-    CheckedFile { path, version }
+    CheckedFile { path, fingerprint }
   }))
 
   Pages { header: first, files }
@@ -79,14 +79,14 @@ pub fn Reader.read_rows(edit self, page: Int, top: Int, edit rows: [u8]) {
   }
 
   // Once the rows have been read, their file is still as it was checked.
-  spec checked = old @pages.files[page].version.stat
+  spec checked = old @pages.files[page].fingerprint.stat
   claim if succeeds {
     after io.File.read_at(_, _, _) returned _ { io.File.stat returned checked }
   }
 
   {
     index = @open.find_where(open => open.page == page) else @open_page(page)
-    (file, header, stat) = (@open[index].file, @pages.header, @pages.files[page].version.stat)
+    (file, header, stat) = (@open[index].file, @pages.header, @pages.files[page].fingerprint.stat)
     filled = file.read_at(stat.size - header.pixel_bytes() + top * header.row_bytes(), edit rows)
     if filled < rows.size or file.stat() != stat { fail file.error(:changed) }
   } catch io.Error(e) {
@@ -99,7 +99,7 @@ fn Reader.open_page(edit self, page: Int) -> Int {
   if @open.size == max_open_pages { _ = @open.pop() }
   checked = @pages.files[page]
   file = io.open(checked.path)
-  if header_of(file) != @pages.header or version_of(file) != checked.version {
+  if header_of(file) != @pages.header or fingerprint_of(file) != checked.fingerprint {
     fail file.error(:changed)
   }
 
