@@ -1,11 +1,10 @@
 // Writes the sheets and their guide to a folder.
 import cores
 import io
-import tasks
 import ./drafts { Draft, WrittenFile }
-import ./folding
 import ./guide
 import ./layout { Layout, Side }
+import ./open_files
 import ./page_files { Pages }
 import ./render { Renderer }
 
@@ -68,26 +67,8 @@ pub fn write(path: Path, layout: Layout, pages: Pages, guide_text: Str) {
 }
 
 fn write_sheets(folder: io.Folder, layout: Layout, pages: Pages) {
-  core_count = usable_cores(layout, pages)
-
-  // If a core can't open its own files after all, the runtime stops the program at that core's
-  // first wait. So each one waits before there's anything to clear up.
-  cores.each(core_count, _ => { _ = tasks.sleep(1us) })
+  core_count = open_files.start_cores(layout, pages)
   cores.each(core_count, _ => write_images(folder, layout, pages))
-}
-
-// The runtime opens up to this many files of its own for each core.
-const runtime_files = 3
-
-// Returns how many cores have an image to draw, and room for all the files that they'd open.
-fn usable_cores(layout: Layout, pages: Pages) -> Int {
-  wanted = min(cores.count(), 2 * layout.book.sheet_count())
-  if wanted == 1 { return 1 }
-
-  // A core has two drafts open, and the pages of one side.
-  open_pages = min(folding.leaf_count(layout.job.folds), page_files.max_open_pages)
-  per_core = runtime_files + 2 + open_pages
-  max(pages.spare_files(wanted * per_core) / per_core, 1)
 }
 
 // `written_before` is a copy of the run's list from before the guide joins it, so it has just the
@@ -126,7 +107,7 @@ fn fill_and_note<E>(
 fn write_images(folder: io.Folder, layout: Layout, pages: Pages) {
   var renderer = Renderer(layout, pages.header.format), previous: Draft? = none
   while Work.next_image() is some(image) {
-    var reader = page_files.Reader(pages)
+    var reader = page_files.Reader(pages, open_files.max_open_pages)
     draft = Draft(folder, image.name)
     fill_and_note(
       draft,

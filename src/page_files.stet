@@ -45,31 +45,20 @@ pub fn check(paths: [Path]) -> Pages {
   Pages { header: first, files }
 }
 
-// Returns how many more files can be opened, up to `wanted`, by trying it with the first page. The
-// system's limit alone wouldn't say, since the program may have been started with some open.
-pub fn Pages.spare_files(self, wanted: Int) -> Int {
-  var opened = List<io.File>()
-  while opened.size < wanted {
-    file = io.open(@files[0].path) catch e {
-      if e.reason is :too_many { break }
-      fail Unreadable { message: e.unquoted() }
-    }
-
-    opened.push(file)
+// Returns none if too many files are open already.
+pub fn Pages.open_first(self) -> io.File? {
+  io.open(@files[0].path) catch e {
+    if e.reason is :too_many { return none }
+    fail Unreadable { message: e.unquoted() }
   }
-
-  opened.size
 }
 
-// A row of panels can have more pages than a process may have files.
-pub const max_open_pages = 16
-
-// Reads pages a few rows at a time, and keeps the latest ones open.
-pub type Reader { pages: read Pages, open: List<OpenPage> = [] }
+// Reads pages a few rows at a time, and keeps the latest `max_open` of them open.
+pub type Reader { pages: read Pages, max_open: Int, open: List<OpenPage> = [] }
 
 type OpenPage { page: Int, file: io.File }
 
-pub fn Reader.new(pages: Pages) -> Reader { Reader { pages } }
+pub fn Reader.new(pages: Pages, max_open: Int) -> Reader { Reader { pages, max_open } }
 
 // Fills `rows` from the row `top` on. Fails if the file has changed since it was checked.
 pub fn Reader.read_rows(edit self, page: Int, top: Int, edit rows: [u8]) {
@@ -96,7 +85,7 @@ pub fn Reader.read_rows(edit self, page: Int, top: Int, edit rows: [u8]) {
 
 // Returns its place in `open`.
 fn Reader.open_page(edit self, page: Int) -> Int {
-  if @open.size == max_open_pages { _ = @open.pop() }
+  if @open.size == @max_open { _ = @open.pop() }
   checked = @pages.files[page]
   file = io.open(checked.path)
   if header_of(file) != @pages.header or fingerprint_of(file) != checked.fingerprint {

@@ -2,6 +2,7 @@ import system { FakeDisk }
 import tasks
 import ./geometry { Extent }
 import ./netpbm { Format }
+import ./open_files { max_open_pages }
 
 const page_count = 2 * max_open_pages
 
@@ -34,7 +35,7 @@ fn Reader.pixel(edit self, page: Int, row: Int) -> Int {
 
 test "more pages than are kept open can be read in turn" {
   all = checked_pages()
-  var reader = Reader(all)
+  var reader = Reader(all, max_open_pages)
   for row in 0..2 {
     for page in 0..page_count { expect reader.pixel(page, row) == 100 * row + page }
   }
@@ -42,7 +43,7 @@ test "more pages than are kept open can be read in turn" {
 
 test "a page's rows never come from two versions of it" {
   all = checked_pages()
-  var reader = Reader(all)
+  var reader = Reader(all, max_open_pages)
   for page in 0..page_count { _ = reader.pixel(page, 0) }
   io.save("p0", concat([header.text(), "ab"]))
   expect reader.pixel(0, 1) fails Unreadable { .. }
@@ -50,7 +51,7 @@ test "a page's rows never come from two versions of it" {
 
 test "a page that's written again while it's open is refused" {
   all = checked_pages()
-  var reader = Reader(all)
+  var reader = Reader(all, max_open_pages)
   _ = reader.pixel(0, 0)
   _ = tasks.sleep(1s)
   io.open_to_write("p0").write_at(0, concat([header.text(), "ab"]))
@@ -59,14 +60,14 @@ test "a page that's written again while it's open is refused" {
 
 test "a page whose header has changed is refused" {
   all = checked_pages()
-  var reader = Reader(all)
+  var reader = Reader(all, max_open_pages)
   io.save("p0", "P5 2 1 255\nab")
   expect reader.pixel(0, 0) fails Unreadable { .. }
 }
 
 test "a page that's cut short while it's open is refused, and not printed with stale rows" {
   all = checked_pages()
-  var reader = Reader(all), rows = [u8(0); 2]
+  var reader = Reader(all, max_open_pages), rows = [u8(0); 2]
   reader.read_rows(7, 0, edit rows)
   expect rows == [7, 107]
 
@@ -95,7 +96,7 @@ test "however a page is changed, it's read as it was checked, and only refused i
 ) {
   export(0, :by_rename)
   all = checked_pages()
-  var reader = Reader(all), has_changed = false
+  var reader = Reader(all, max_open_pages), has_changed = false
   for step in steps {
     match step {
       :look(row) => {
