@@ -17,7 +17,8 @@ import ./layout { Layout, Side }
 import ./netpbm { Format, Header }
 import ./pixels { bare, black, first_byte, in_row, padded_width, pixel }
 import ./raster
-import ./slats { Slats, make_room }
+import ./slats { Slats }
+import ./buffers
 
 // How the work is divided, which never changes the image.
 pub data Sizes {
@@ -213,7 +214,7 @@ fn Renderer.draw_in_strips<E>(
     }
 
     size = @header_of(strip).pixel_bytes()
-    make_room(edit @strip, size)
+    buffers.make_room(edit @strip, size)
     edit canvas = @strip[..size]
     draw(edit canvas, strip, pages, header, edit @page_rows, read_rows)
     spec before = @sent
@@ -463,7 +464,7 @@ fn Renderer.send_slats<E>(edit self, area: Rect, strip_height: Int, add: fn([u8]
 
   // The paper between the slats is the same in every strip.
   (row_bytes, height) = (@header_of(area).row_bytes(), min(strip_height, area.height()))
-  make_room(edit @strip, height * row_bytes)
+  buffers.make_room(edit @strip, height * row_bytes)
   proof pixels.rows_are_whole_samples(header)
   raster.clear(edit @strip[..height * row_bytes], @format)
   strips = area.in_strips(height)
@@ -605,7 +606,7 @@ fn draw_part<E>(
 
   source = part.placement.source
   block = Header { ..page, extent: Extent { ..page.extent, height: source.height() } }
-  make_room(edit page_rows, block.pixel_bytes())
+  buffers.make_room(edit page_rows, block.pixel_bytes())
   edit rows = page_rows[..block.pixel_bytes()]
   read_page(part.page, source.top, edit rows, read_rows)
   placement = Placement { ..part.placement, source: source.moved(0, -source.top) }

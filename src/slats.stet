@@ -3,6 +3,7 @@
 // It's written a slat at a time and read a strip of rows at a time, and both use main memory in
 // long runs. Stored as one bitmap, it would be written a cache line here and a cache line there.
 import ./byte_pixels { Rows, byte_at }
+import ./buffers
 
 // A slat's rows are a whole number of these, unless the bitmap's right edge cuts them short.
 pub const vector_bytes = 32
@@ -25,16 +26,7 @@ pub fn Slats.reset(edit self, width: Size, height: Size, slat_width: Size, take 
 
   (@width, @height, @slat_width) = (width, height, slat_width)
   @lefts = lefts
-  make_room(edit @bytes, @lefts.sum(left => min(slat_width, width - left)) * height)
-}
-
-// What's in the buffer isn't needed, so the old one goes before a larger one comes.
-pub fn make_room(edit buffer: List<u8>, size: Size) {
-  claim buffer.size >= size
-
-  if buffer.size >= size { return }
-  buffer = []
-  buffer = List.filled(size, 0)
+  buffers.make_room(edit @bytes, @lefts.sum(left => min(slat_width, width - left)) * height)
 }
 
 pub spec fn Slats.are_in_order(self) -> Bool {
