@@ -102,19 +102,18 @@ spec fn has_band(
   }
 }
 
-// Whether `printed` are the `plain` rows, but black wherever there's a mark.
-spec fn have_marks(printed: [List<u8>], plain: [List<u8>], marks: [Rect], format: Format) -> Bool {
+// Whether `sent` are the `plain` rows, but black wherever there's a mark.
+spec fn have_marks(sent: [List<u8>], plain: [List<u8>], marks: [Rect], format: Format) -> Bool {
   opaque
 
-  printed.size == plain.size
-    and every y, row in plain { has_marks(printed[y], row, y, marks, format) }
+  sent.size == plain.size and every y, row in plain { has_marks(sent[y], row, y, marks, format) }
 }
 
-spec fn has_marks(printed: [u8], plain: [u8], y: Int, marks: [Rect], format: Format) -> Bool {
+spec fn has_marks(sent: [u8], plain: [u8], y: Int, marks: [Rect], format: Format) -> Bool {
   opaque
 
-  printed.size == plain.size and every x in 0..8 * plain.size / format.pixel_bits() {
-    in_row(format, printed, 0, x)
+  sent.size == plain.size and every x in 0..8 * plain.size / format.pixel_bits() {
+    in_row(format, sent, 0, x)
       == if is_in_a_mark(marks, x, y) { black(format) } else { in_row(format, plain, 0, x) }
   }
 }

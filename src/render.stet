@@ -36,11 +36,12 @@ pub type Renderer {
   strip: List<u8> = [],
   slats: Slats = Slats(),
   page_rows: List<u8> = [],
-  marks: List<Rect> = [],                               // on this side
-  sent: ProofOnly<List<List<u8>>> = proof_only([]),     // the rows of this side that `send` has had
-  printed: ProofOnly<List<List<u8>>> = proof_only([]),  // the same rows, as `add` has had them
+  marks: List<Rect> = [],  // on this side
+  // this side's rows so far, before any marks
+  unmarked: ProofOnly<List<List<u8>>> = proof_only([]),
+  sent: ProofOnly<List<List<u8>>> = proof_only([]),  // the same rows, as `add` has had them
 }
-  claim have_marks(@printed, @sent, @marks, @format)
+  claim have_marks(@sent, @unmarked, @marks, @format)
 
 pub fn Renderer.new(layout: Layout, format: Format, sizes: Sizes = Sizes {}) -> Renderer {
   Renderer { layout, format, sizes }
@@ -60,21 +61,21 @@ pub fn Renderer.draw_side<E>(
   spec layout = old @layout
   spec format = old @format
   require 0 <= sheet < @layout.book.sheet_count()
-  claim if succeeds { @sent.size == layout.size(sheet).height }
+  claim if succeeds { @unmarked.size == layout.size(sheet).height }
 
   // Before any marks, each row is the plain version's, for whatever bitmaps the rows were read
   // from.
   claim every bitmaps: Bitmaps {
     if succeeds and reads_agree(bitmaps, page_header(layout, format)) {
       every row in 0..layout.grid(sheet).rows {
-        has_band(@sent, layout, format, sheet, side, row, bitmaps)
+        has_band(@unmarked, layout, format, sheet, side, row, bitmaps)
       }
     }
   }
 
   // Rule 3. All that's done to those rows afterward is to make this side's marks black.
   claim if succeeds {
-    @marks == layout.marks_on(sheet, side) and have_marks(@printed, @sent, @marks, format)
+    @marks == layout.marks_on(sheet, side) and have_marks(@sent, @unmarked, @marks, format)
   }
 
   // The last row of panels ends at the foot of the sheet. That's slow to find after the loop.
@@ -85,13 +86,15 @@ pub fn Renderer.draw_side<E>(
   strip_height = (@sizes.strip_bytes * @layout.grid(sheet).columns).ceil_div(header.row_bytes())
   add(header.text())
   @marks = @layout.marks_on(sheet, side)
+  @unmarked = proof_only([])
   @sent = proof_only([])
-  @printed = proof_only([])
   for row in 0..@layout.grid(sheet).rows {
-    invariant @sent.size == layout.crease_above(sheet, row)
+    invariant @unmarked.size == layout.crease_above(sheet, row)
     invariant every bitmaps: Bitmaps {
       if reads_agree(bitmaps, page_header(layout, format)) {
-        every done in 0..row { has_band(@sent, layout, format, sheet, side, done, bitmaps) }
+        every done in 0..row {
+          has_band(@unmarked, layout, format, sheet, side, done, bitmaps)
+        }
       }
     }
 
@@ -189,27 +192,27 @@ fn Renderer.draw_in_strips<E>(
 ) {
   spec page = page_header(old @layout, old @format)
   proved require stop_by(@marks, area.right)
-  proved require is_next(area, @sent)
+  proved require is_next(area, @unmarked)
     and are_in_a_row(pages, @layout.job.design.bitmap)
     and end_by(pages, area.right)
   claim if succeeds {
-    @sent.size == area.bottom and (old @sent).is_prefix_of(@sent)
+    @unmarked.size == area.bottom and (old @unmarked).is_prefix_of(@unmarked)
   }
 
   claim every bitmaps: Bitmaps {
     if succeeds and reads_agree(bitmaps, page) {
-      has_rows(@sent, area.top, area.bottom, area.right, pages, page, bitmaps)
+      has_rows(@unmarked, area.top, area.bottom, area.right, pages, page, bitmaps)
     }
   }
 
   header = @header_of(@layout.job.design.bitmap.rect())
   strips = area.in_strips(strip_height)
   for done, strip in strips {
-    invariant (old @sent).is_prefix_of(@sent)
-      and @sent.size == if done == 0 { area.top } else { strips[done - 1].bottom }
+    invariant (old @unmarked).is_prefix_of(@unmarked)
+      and @unmarked.size == if done == 0 { area.top } else { strips[done - 1].bottom }
     invariant every bitmaps: Bitmaps {
       if reads_agree(bitmaps, page) {
-        has_rows(@sent, area.top, @sent.size, area.right, pages, page, bitmaps)
+        has_rows(@unmarked, area.top, @unmarked.size, area.right, pages, page, bitmaps)
       }
     }
 
@@ -217,15 +220,15 @@ fn Renderer.draw_in_strips<E>(
     buffers.make_room(edit @strip, size)
     edit canvas = @strip[..size]
     draw(edit canvas, strip, pages, header, edit @page_rows, read_rows)
-    spec before = @sent
-    send(canvas, strip, @format, @marks, edit @sent, edit @printed, add)
+    spec before = @unmarked
+    send(canvas, strip, @format, @marks, edit @unmarked, edit @sent, add)
     prove every bitmaps: Bitmaps {
       if reads_agree(bitmaps, page) {
-        has_rows(@sent, area.top, @sent.size, area.right, pages, page, bitmaps)
+        has_rows(@unmarked, area.top, @unmarked.size, area.right, pages, page, bitmaps)
       }
     } by {
       if reads_agree(bitmaps, page) {
-        strip_adds_its_rows(before, @sent, canvas, strip, area.top, pages, page, bitmaps)
+        strip_adds_its_rows(before, @unmarked, canvas, strip, area.top, pages, page, bitmaps)
       }
     }
   }
@@ -237,30 +240,30 @@ fn send<E>(
   area: Rect,
   format: Format,
   marks: [Rect],
+  edit unmarked: ProofOnly<List<List<u8>>>,
   edit sent: ProofOnly<List<List<u8>>>,
-  edit printed: ProofOnly<List<List<u8>>>,
   add: fn([u8]) fails E,
 ) {
   spec header = Header { format, extent: area.extent() }
-  proved require is_next(area, sent) and strip.size == header.pixel_bytes()
-  proved require have_marks(printed, sent, marks, format) and stop_by(marks, area.right)
-  claim if succeeds { sent == old sent + rows_in(strip, header) }
-  claim have_marks(printed, sent, marks, format)
+  proved require is_next(area, unmarked) and strip.size == header.pixel_bytes()
+  proved require have_marks(sent, unmarked, marks, format) and stop_by(marks, area.right)
+  claim if succeeds { unmarked == old unmarked + rows_in(strip, header) }
+  claim have_marks(sent, unmarked, marks, format)
 
   if marks.all(mark => mark.overlap(area).is_empty()) {
     add(strip)
 
     // A strip that no mark touches is its own marked version.
-    proof strip_adds_its_marks(printed, sent, strip, strip, header, marks)
-    printed = proof_only(printed + rows_in(strip, header))
+    proof strip_adds_its_marks(sent, unmarked, strip, strip, header, marks)
+    sent = proof_only(sent + rows_in(strip, header))
   } else {
     marked = with_marks(strip, area, format, marks)
     add(marked)
-    proof strip_adds_its_marks(printed, sent, marked, strip, header, marks)
-    printed = proof_only(printed + rows_in(marked, header))
+    proof strip_adds_its_marks(sent, unmarked, marked, strip, header, marks)
+    sent = proof_only(sent + rows_in(marked, header))
   }
 
-  sent = proof_only(sent + rows_in(strip, header))
+  unmarked = proof_only(unmarked + rows_in(strip, header))
 }
 
 // It's a copy, since the bare paper in a strip may be used again for the next.
@@ -292,17 +295,17 @@ fn Renderer.draw_sideways<E>(
 ) {
   spec page = page_header(old @layout, old @format)
   proved require stop_by(@marks, area.right)
-  proved require is_next(area, @sent)
+  proved require is_next(area, @unmarked)
     and are_in_a_row(pages, @layout.job.design.bitmap)
     and end_by(pages, area.right)
   proved require not pages.is_empty() and are_inside(pages, area)
   claim if succeeds {
-    @sent.size == area.bottom and (old @sent).is_prefix_of(@sent)
+    @unmarked.size == area.bottom and (old @unmarked).is_prefix_of(@unmarked)
   }
 
   claim every bitmaps: Bitmaps {
     if succeeds and reads_agree(bitmaps, page) {
-      has_rows(@sent, area.top, area.bottom, area.right, pages, page, bitmaps)
+      has_rows(@unmarked, area.top, area.bottom, area.right, pages, page, bitmaps)
     }
   }
 
@@ -331,17 +334,17 @@ fn Renderer.draw_by_slats<E>(
 ) {
   spec page = page_header(old @layout, old @format)
   proved require stop_by(@marks, area.right)
-  proved require is_next(area, @sent)
+  proved require is_next(area, @unmarked)
     and are_in_a_row(pages, @layout.job.design.bitmap)
     and end_by(pages, area.right)
   proved require not area.is_empty()
   claim if succeeds {
-    @sent.size == area.bottom and (old @sent).is_prefix_of(@sent)
+    @unmarked.size == area.bottom and (old @unmarked).is_prefix_of(@unmarked)
   }
 
   claim every bitmaps: Bitmaps {
     if succeeds and reads_agree(bitmaps, page) {
-      has_rows(@sent, area.top, area.bottom, area.right, pages, page, bitmaps)
+      has_rows(@unmarked, area.top, area.bottom, area.right, pages, page, bitmaps)
     }
   }
 
@@ -451,15 +454,15 @@ fn draw_slat<E>(
 // Sends the area that the slats have, a strip at a time.
 fn Renderer.send_slats<E>(edit self, area: Rect, strip_height: Int, add: fn([u8]) fails E) {
   spec header = header_for(area, page_header(old @layout, old @format))
-  proved require is_next(area, @sent) and not area.is_empty() and stop_by(@marks, area.right)
+  proved require is_next(area, @unmarked) and not area.is_empty() and stop_by(@marks, area.right)
   proved require @slats.are_in_order()
     and @slats.width == header_for(area, page_header(@layout, @format)).row_bytes()
   claim if succeeds {
-    @sent.size == area.bottom and (old @sent).is_prefix_of(@sent)
+    @unmarked.size == area.bottom and (old @unmarked).is_prefix_of(@unmarked)
   }
 
   claim if succeeds {
-    every y in area.top..area.bottom { @sent[y] == row_of_slats(@slats, @format, y - area.top) }
+    every y in area.top..area.bottom { @unmarked[y] == row_of_slats(@slats, @format, y - area.top) }
   }
 
   // The paper between the slats is the same in every strip.
@@ -469,10 +472,10 @@ fn Renderer.send_slats<E>(edit self, area: Rect, strip_height: Int, add: fn([u8]
   raster.clear(edit @strip[..height * row_bytes], @format)
   strips = area.in_strips(height)
   for done, strip in strips {
-    invariant (old @sent).is_prefix_of(@sent)
-      and @sent.size == if done == 0 { area.top } else { strips[done - 1].bottom }
-    invariant every y in area.top..@sent.size {
-      @sent[y] == row_of_slats(@slats, @format, y - area.top)
+    invariant (old @unmarked).is_prefix_of(@unmarked)
+      and @unmarked.size == if done == 0 { area.top } else { strips[done - 1].bottom }
+    invariant every y in area.top..@unmarked.size {
+      @unmarked[y] == row_of_slats(@slats, @format, y - area.top)
     }
 
     invariant is_bare_between(@strip, height, @slats, @format)
@@ -480,7 +483,7 @@ fn Renderer.send_slats<E>(edit self, area: Rect, strip_height: Int, add: fn([u8]
     spec stale = @strip
     edit canvas = @strip[..strip.height() * row_bytes]
     @slats.copy_rows(edit canvas, strip.top - area.top)
-    send(canvas, strip, @format, @marks, edit @sent, edit @printed, add)
+    send(canvas, strip, @format, @marks, edit @unmarked, edit @sent, add)
     proof strip_of_slats(
       @strip,
       stale,

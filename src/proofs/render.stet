@@ -50,8 +50,8 @@ proof fn last_crease_is_the_edge(length: Pixels, panels: Int) {
 }
 
 // Whether the area begins at the left of the next row to be sent.
-spec fn is_next(area: Rect, sent: [List<u8>]) -> Bool {
-  is_area(area) and area.left == 0 and area.top == sent.size
+spec fn is_next(area: Rect, unmarked: [List<u8>]) -> Bool {
+  is_area(area) and area.left == 0 and area.top == unmarked.size
 }
 
 // Whether no page is where the area's rows are padded to whole bytes.
@@ -146,7 +146,7 @@ spec fn rows_in(strip: [u8], header: Header) -> [List<u8>] {
 
 proof fn strip_adds_its_rows(
   before: [List<u8>],
-  sent: [List<u8>],
+  unmarked: [List<u8>],
   canvas: [u8],
   strip: Rect,
   top: Int,
@@ -158,15 +158,15 @@ proof fn strip_adds_its_rows(
 
   spec header = header_for(strip, page)
 
-  require sent == before + rows_in(canvas, header)
+  require unmarked == before + rows_in(canvas, header)
   require has_rows(before, top, before.size, strip.right, pages, page, bitmaps)
 
-  claim has_rows(sent, top, sent.size, strip.right, pages, page, bitmaps)
+  claim has_rows(unmarked, top, unmarked.size, strip.right, pages, page, bitmaps)
 
   prove every y in strip.top..strip.bottom {
-    is_row(sent[y], y, strip.right, pages, page, bitmaps)
+    is_row(unmarked[y], y, strip.right, pages, page, bitmaps)
   } by {
-    row_of_strip(sent[y], canvas, strip, y - strip.top, pages, page, bitmaps)
+    row_of_strip(unmarked[y], canvas, strip, y - strip.top, pages, page, bitmaps)
   }
 }
 
@@ -435,18 +435,18 @@ spec fn is_marked(marked: [u8], strip: [u8], header: Header, top: Int, marks: [R
 }
 
 proof fn strip_adds_its_marks(
-  printed: [List<u8>],
   sent: [List<u8>],
+  unmarked: [List<u8>],
   marked: [u8],
   strip: [u8],
   header: Header,
   marks: [Rect],
 ) {
-  require have_marks(printed, sent, marks, header.format)
-  require is_marked(marked, strip, header, sent.size, marks)
+  require have_marks(sent, unmarked, marks, header.format)
+  require is_marked(marked, strip, header, unmarked.size, marks)
   claim have_marks(
-    printed + rows_in(marked, header),
-    sent + rows_in(strip, header),
+    sent + rows_in(marked, header),
+    unmarked + rows_in(strip, header),
     marks,
     header.format,
   )
@@ -455,12 +455,12 @@ proof fn strip_adds_its_marks(
     has_marks(
       rows_in(marked, header)[y],
       rows_in(strip, header)[y],
-      sent.size + y,
+      unmarked.size + y,
       marks,
       header.format,
     )
   } by {
-    row_of_marked_strip(marked, strip, header, sent.size, marks, y)
+    row_of_marked_strip(marked, strip, header, unmarked.size, marks, y)
   }
 }
 
@@ -474,15 +474,15 @@ proof fn row_of_marked_strip(
 ) {
   require is_marked(marked, strip, header, top, marks), 0 <= y < header.extent.height
 
-  spec printed = rows_in(marked, header)[y]
+  spec sent = rows_in(marked, header)[y]
   spec plain = rows_in(strip, header)[y]
-  claim has_marks(printed, plain, top + y, marks, header.format)
+  claim has_marks(sent, plain, top + y, marks, header.format)
 
   prove every x in 0..padded_width(header) {
-    in_row(header.format, printed, 0, x) == pixel(header, marked, x, y)
+    in_row(header.format, sent, 0, x) == pixel(header, marked, x, y)
       and in_row(header.format, plain, 0, x) == pixel(header, strip, x, y)
   } by {
-    pixels.same_row(header, printed, 0, marked, y * header.row_bytes(), x)
+    pixels.same_row(header, sent, 0, marked, y * header.row_bytes(), x)
     pixels.same_row(header, plain, 0, strip, y * header.row_bytes(), x)
   }
 }
