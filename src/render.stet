@@ -10,6 +10,7 @@
 // Spine marks go on last, as each strip is sent.
 part plain_sides, proofs/render
 
+import ./buffers
 import ./byte_pixels { byte_at }
 import ./folding { Cell }
 import ./geometry { Extent, Pixels, Placement, Rect }
@@ -18,7 +19,6 @@ import ./netpbm { Format, Header }
 import ./pixels { bare, black, first_byte, in_row, padded_width, pixel }
 import ./raster
 import ./slats { Slats }
-import ./buffers
 
 // How the work is divided, which never changes the image.
 pub data Sizes {
@@ -37,9 +37,10 @@ pub type Renderer {
   slats: Slats = Slats(),
   page_rows: List<u8> = [],
   marks: List<Rect> = [],  // on this side
-  // this side's rows so far, before any marks
+
+  // The claims follow this side's rows, both before any marks and as `add` has had them.
   unmarked: ProofOnly<List<List<u8>>> = proof_only([]),
-  sent: ProofOnly<List<List<u8>>> = proof_only([]),  // the same rows, as `add` has had them
+  sent: ProofOnly<List<List<u8>>> = proof_only([]),
 }
   claim have_marks(@sent, @unmarked, @marks, @format)
 
@@ -82,7 +83,7 @@ pub fn Renderer.draw_side<E>(
   proof last_crease_is_the_edge(layout.size(sheet).height, layout.grid(sheet).rows)
   prove layout.crease_above(sheet, layout.grid(sheet).rows) == layout.size(sheet).height
 
-  header = Header { format: @format, extent: @layout.size(sheet) }
+  header = header_of(@layout.size(sheet).rect(), @format)
   strip_height = (@sizes.strip_bytes * @layout.grid(sheet).columns).ceil_div(header.row_bytes())
   add(header.text())
   @marks = @layout.marks_on(sheet, side)
@@ -178,9 +179,8 @@ fn PlacedPage.seen_in(self, area: Rect) -> PlacedPage? {
   }
 }
 
-fn Renderer.header_of(self, area: Rect) -> Header {
-  Header { format: @format, extent: area.extent() }
-}
+// Returns the header that an area would have as a bitmap of its own.
+fn header_of(area: Rect, format: Format) -> Header { Header { format, extent: area.extent() } }
 
 fn Renderer.draw_in_strips<E>(
   edit self,
@@ -205,7 +205,7 @@ fn Renderer.draw_in_strips<E>(
     }
   }
 
-  header = @header_of(@layout.job.design.bitmap.rect())
+  header = header_of(@layout.job.design.bitmap.rect(), @format)
   strips = area.in_strips(strip_height)
   for done, strip in strips {
     invariant (old @unmarked).is_prefix_of(@unmarked)
@@ -216,7 +216,7 @@ fn Renderer.draw_in_strips<E>(
       }
     }
 
-    size = @header_of(strip).pixel_bytes()
+    size = header_of(strip, @format).pixel_bytes()
     buffers.make_room(edit @strip, size)
     edit canvas = @strip[..size]
     draw(edit canvas, strip, pages, header, edit @page_rows, read_rows)
@@ -244,7 +244,7 @@ fn send<E>(
   edit sent: ProofOnly<List<List<u8>>>,
   add: fn([u8]) fails E,
 ) {
-  spec header = Header { format, extent: area.extent() }
+  spec header = plain_header(area, format)
   proved require is_next(area, unmarked) and strip.size == header.pixel_bytes()
   proved require have_marks(sent, unmarked, marks, format) and stop_by(marks, area.right)
   claim if succeeds { unmarked == old unmarked + rows_in(strip, header) }
@@ -269,9 +269,9 @@ fn send<E>(
 // It's a copy, since the bare paper in a strip may be used again for the next.
 fn with_marks(strip: [u8], area: Rect, format: Format, marks: [Rect]) -> List<u8> {
   proved require is_area(area) and area.left == 0 and stop_by(marks, area.right)
-  claim is_marked(result, strip, Header { format, extent: area.extent() }, area.top, marks)
+  claim is_marked(result, strip, plain_header(area, format), area.top, marks)
 
-  header = Header { format, extent: area.extent() }
+  header = header_of(area, format)
   var marked = copy strip
   for done, mark in marks {
     // It has the marks so far, and is otherwise the strip.
@@ -348,7 +348,7 @@ fn Renderer.draw_by_slats<E>(
     }
   }
 
-  header = @header_of(@layout.job.design.bitmap.rect())
+  header = header_of(@layout.job.design.bitmap.rect(), @format)
   tile = raster.tile_size(@format)
   slat_width = max(@sizes.slat_bytes / header.row_bytes() / tile, 1) * tile
   draw_slats(edit @slats, area, slat_width, pages, header, edit @page_rows, read_rows)
@@ -370,7 +370,7 @@ fn draw_slats<E>(
     and are_in_a_row(pages, page.extent)
     and end_by(pages, area.right)
   proved require is_slat_width(slat_width, page.format)
-  spec sheet = header_for(area, page)
+  spec sheet = plain_header(area, page.format)
   claim if succeeds { slats.are_in_order() and slats.width == sheet.row_bytes() }
   claim every bitmaps: Bitmaps {
     if succeeds and reads_agree(bitmaps, page) {
@@ -383,7 +383,7 @@ fn draw_slats<E>(
   bits = page.format.pixel_bits()
   lefts = slats_under(pages, slat_width)
   slats.reset(
-    Header { ..page, extent: area.extent() }.row_bytes(),
+    header_of(area, page.format).row_bytes(),
     area.height(),
     slat_width * bits / 8,
     lefts.map(left => Size(left * bits / 8)),
@@ -453,10 +453,9 @@ fn draw_slat<E>(
 
 // Sends the area that the slats have, a strip at a time.
 fn Renderer.send_slats<E>(edit self, area: Rect, strip_height: Int, add: fn([u8]) fails E) {
-  spec header = header_for(area, page_header(old @layout, old @format))
+  spec header = plain_header(area, old @format)
   proved require is_next(area, @unmarked) and not area.is_empty() and stop_by(@marks, area.right)
-  proved require @slats.are_in_order()
-    and @slats.width == header_for(area, page_header(@layout, @format)).row_bytes()
+  proved require @slats.are_in_order() and @slats.width == plain_header(area, @format).row_bytes()
   claim if succeeds {
     @unmarked.size == area.bottom and (old @unmarked).is_prefix_of(@unmarked)
   }
@@ -466,7 +465,7 @@ fn Renderer.send_slats<E>(edit self, area: Rect, strip_height: Int, add: fn([u8]
   }
 
   // The paper between the slats is the same in every strip.
-  (row_bytes, height) = (@header_of(area).row_bytes(), min(strip_height, area.height()))
+  (row_bytes, height) = (header_of(area, @format).row_bytes(), min(strip_height, area.height()))
   buffers.make_room(edit @strip, height * row_bytes)
   proof pixels.rows_are_whole_samples(header)
   raster.clear(edit @strip[..height * row_bytes], @format)
@@ -488,7 +487,7 @@ fn Renderer.send_slats<E>(edit self, area: Rect, strip_height: Int, add: fn([u8]
       @strip,
       stale,
       height,
-      header_for(strip, header),
+      plain_header(strip, @format),
       @slats,
       strip.top - area.top,
     )
@@ -566,12 +565,12 @@ fn draw<E>(
   proved require is_area(area)
     and are_in_a_row(pages, page.extent)
     and ends_cleanly(area, pages, page)
-  claim if succeeds { canvas.size == header_for(area, page).pixel_bytes() }
+  claim if succeeds { canvas.size == plain_header(area, page.format).pixel_bytes() }
   claim every bitmaps: Bitmaps {
     if succeeds and reads_agree(bitmaps, page) { is_drawn(canvas, area, pages, page, bitmaps) }
   }
 
-  header = Header { ..page, extent: area.extent() }
+  header = header_of(area, page.format)
   parts = parts_in(area, pages, page)
   raster.clear_around(edit canvas, header, parts.map(part => part.placement.target))
   spec cleared = canvas
@@ -608,7 +607,7 @@ fn draw_part<E>(
   }
 
   source = part.placement.source
-  block = Header { ..page, extent: Extent { ..page.extent, height: source.height() } }
+  block = header_of(Rect { ..source, left: 0, right: page.extent.width }, page.format)
   buffers.make_room(edit page_rows, block.pixel_bytes())
   edit rows = page_rows[..block.pixel_bytes()]
   read_page(part.page, source.top, edit rows, read_rows)

@@ -2,8 +2,8 @@
 //
 // It's written a slat at a time and read a strip of rows at a time, and both use main memory in
 // long runs. Stored as one bitmap, it would be written a cache line here and a cache line there.
-import ./byte_pixels { Rows, byte_at }
 import ./buffers
+import ./byte_pixels { Rows, byte_at }
 
 // A slat's rows are a whole number of these, unless the bitmap's right edge cuts them short.
 pub const vector_bytes = 32

@@ -6,11 +6,12 @@ spec fn is_area(area: Rect) -> Bool {
     and 0 <= area.top <= area.bottom <= geometry.max_pixels
 }
 
-spec fn header_for(area: Rect, page: Header) -> Header {
+// The claims' own account of an area's header, so that they don't rely on the code's `header_of`.
+spec fn plain_header(area: Rect, format: Format) -> Header {
   require is_area(area)
 
   Header {
-    ..page,
+    format,
     extent: Extent { width: area.right - area.left, height: area.bottom - area.top },
   }
 }
@@ -84,10 +85,10 @@ spec fn is_drawn(
   bitmaps: Bitmaps,
 ) -> Bool {
   is_area(area)
-    and canvas.size == header_for(area, page).pixel_bytes()
+    and canvas.size == plain_header(area, page.format).pixel_bytes()
     and every y in 0..area.bottom - area.top {
-      every x in 0..padded_width(header_for(area, page)) {
-        pixel(header_for(area, page), canvas, x, y)
+      every x in 0..padded_width(plain_header(area, page.format)) {
+        pixel(plain_header(area, page.format), canvas, x, y)
           == ink(origin(pages, area.left + x, area.top + y), page, bitmaps)
       }
     }
@@ -156,7 +157,7 @@ proof fn strip_adds_its_rows(
 ) {
   require is_drawn(canvas, strip, pages, page, bitmaps), strip.left == 0, strip.top == before.size
 
-  spec header = header_for(strip, page)
+  spec header = plain_header(strip, page.format)
 
   require unmarked == before + rows_in(canvas, header)
   require has_rows(before, top, before.size, strip.right, pages, page, bitmaps)
@@ -183,7 +184,7 @@ proof fn row_of_strip(
     strip.left == 0,
     0 <= y < strip.bottom - strip.top
 
-  spec header = header_for(strip, page)
+  spec header = plain_header(strip, page.format)
 
   require row == rows_in(canvas, header)[y]
 
@@ -294,7 +295,7 @@ proof fn slats_make_rows(
     0 <= y < area.bottom - area.top,
     is_slat_width(slat_width, page.format)
 
-  spec sheet = header_for(area, page)
+  spec sheet = plain_header(area, page.format)
 
   require are_slats_of(slats, lefts, slat_width, sheet),
     slats.are_in_order(),
@@ -334,7 +335,7 @@ proof fn pixel_in_slat(
     0 <= y < area.bottom - area.top,
     is_slat_width(slat_width, page.format)
 
-  spec sheet = header_for(area, page)
+  spec sheet = plain_header(area, page.format)
 
   require are_slats_of(slats, lefts, slat_width, sheet), slats.are_in_order(), 0 <= j < lefts.size
   require lefts[j] % 8 == 0, lefts[j] <= x < lefts[j] + slat_width, x < padded_width(sheet)
@@ -344,7 +345,7 @@ proof fn pixel_in_slat(
   claim in_row(page.format, row, 0, x) == ink(origin(pages, x, area.top + y), page, bitmaps)
 
   (format, left, width) = (page.format, lefts[j], slats.width_of(j))
-  slat = header_for(Rect { ..area, left, right: min(left + slat_width, area.right) }, page)
+  slat = plain_header(Rect { ..area, left, right: min(left + slat_width, area.right) }, page.format)
   prove slat.row_bytes() == width >= 1 and x - left < padded_width(slat)
 
   prove 0 <= y * width <= width * slats.height - width
