@@ -8,9 +8,9 @@ type Bitmaps = List<List<u8>>
 spec fn bitmap_of(bitmaps: Bitmaps, page: Int) -> [u8] { bitmaps.get(page) else [] }
 
 // Whether each read so far has given the rows that were asked for.
-spec fn reads_agree(bitmaps: Bitmaps, header: Header) -> Bool {
+spec fn reads_agree(bitmaps: Bitmaps, page_header: Header) -> Bool {
   every read_page(page, top, rows, _) returned _ {
-    appears_at(bitmap_of(bitmaps, page), rows, top * header.row_bytes())
+    appears_at(bitmap_of(bitmaps, page), rows, top * page_header.row_bytes())
   }
 }
 
@@ -34,14 +34,14 @@ spec fn origin(pages: [PlacedPage], x: Int, y: Int) -> Origin? {
   }
 }
 
-spec fn ink(shown: Origin?, page: Header, bitmaps: Bitmaps) -> [u8] {
+spec fn ink(shown: Origin?, page_header: Header, bitmaps: Bitmaps) -> [u8] {
   match shown {
-    some(from) => pixel(page, bitmap_of(bitmaps, from.page), from.x, from.y)
-    none => bare(page.format)
+    some(from) => pixel(page_header, bitmap_of(bitmaps, from.page), from.x, from.y)
+    none => bare(page_header.format)
   }
 }
 
-spec fn page_header(layout: Layout, format: Format) -> Header {
+spec fn plain_page_header(layout: Layout, format: Format) -> Header {
   Header { format, extent: layout.job.design.bitmap }
 }
 
@@ -51,14 +51,14 @@ spec fn is_row(
   y: Int,
   width: Pixels,
   pages: [PlacedPage],
-  page: Header,
+  page_header: Header,
   bitmaps: Bitmaps,
 ) -> Bool {
   opaque
 
-  row = Header { ..page, extent: Extent { width, height: 1 } }
-  bytes.size == row.row_bytes() and every x in 0..padded_width(row) {
-    pixel(row, bytes, x, 0) == ink(origin(pages, x, y), page, bitmaps)
+  row_header = Header { ..page_header, extent: Extent { width, height: 1 } }
+  bytes.size == row_header.row_bytes() and every x in 0..padded_width(row_header) {
+    pixel(row_header, bytes, x, 0) == ink(origin(pages, x, y), page_header, bitmaps)
   }
 }
 
@@ -68,12 +68,12 @@ spec fn has_rows(
   bottom: Int,
   width: Pixels,
   pages: [PlacedPage],
-  page: Header,
+  page_header: Header,
   bitmaps: Bitmaps,
 ) -> Bool {
   0 <= top
     and bottom <= rows.size
-    and every y in top..bottom { is_row(rows[y], y, width, pages, page, bitmaps) }
+    and every y in top..bottom { is_row(rows[y], y, width, pages, page_header, bitmaps) }
 }
 
 // Whether a side's `rows` have one row of its panels.
@@ -96,7 +96,7 @@ spec fn has_band(
       bottom,
       layout.size(sheet).width,
       pages,
-      page_header(layout, format),
+      plain_page_header(layout, format),
       bitmaps,
     )
   }

@@ -67,7 +67,7 @@ pub fn Renderer.draw_side<E>(
   // Before any marks, each row is the plain version's, for whatever bitmaps the rows were read
   // from.
   claim every bitmaps: Bitmaps {
-    if succeeds and reads_agree(bitmaps, page_header(layout, format)) {
+    if succeeds and reads_agree(bitmaps, plain_page_header(layout, format)) {
       every row in 0..layout.grid(sheet).rows {
         has_band(@unmarked, layout, format, sheet, side, row, bitmaps)
       }
@@ -83,16 +83,18 @@ pub fn Renderer.draw_side<E>(
   proof last_crease_is_the_edge(layout.size(sheet).height, layout.grid(sheet).rows)
   prove layout.crease_above(sheet, layout.grid(sheet).rows) == layout.size(sheet).height
 
-  header = header_of(@layout.size(sheet).rect(), @format)
-  strip_height = (@sizes.strip_bytes * @layout.grid(sheet).columns).ceil_div(header.row_bytes())
-  add(header.text())
+  sheet_header = header_of(@layout.size(sheet).rect(), @format)
+  page_header = header_of(@layout.job.design.bitmap.rect(), @format)
+  strip_height =
+    (@sizes.strip_bytes * @layout.grid(sheet).columns).ceil_div(sheet_header.row_bytes())
+  add(sheet_header.text())
   @marks = @layout.marks_on(sheet, side)
   @unmarked = proof_only([])
   @sent = proof_only([])
   for row in 0..@layout.grid(sheet).rows {
     invariant @unmarked.size == layout.crease_above(sheet, row)
     invariant every bitmaps: Bitmaps {
-      if reads_agree(bitmaps, page_header(layout, format)) {
+      if reads_agree(bitmaps, plain_page_header(layout, format)) {
         every done in 0..row {
           has_band(@unmarked, layout, format, sheet, side, done, bitmaps)
         }
@@ -101,11 +103,11 @@ pub fn Renderer.draw_side<E>(
 
     pages = pages_in_row(@layout, sheet, side, row)
     panel = @layout.panel(sheet, side, Cell { column: 0, row })
-    band = Rect { ..panel.area, left: 0, right: header.extent.width }
+    band = Rect { ..panel.area, left: 0, right: sheet_header.extent.width }
     if pages.is_empty() or not panel.head.is_side() {
-      @draw_in_strips(band, strip_height, pages, read_rows, add)
+      @draw_in_strips(band, strip_height, pages, page_header, read_rows, add)
     } else {
-      @draw_sideways(band, strip_height, pages, read_rows, add)
+      @draw_sideways(band, strip_height, pages, page_header, read_rows, add)
     }
   }
 }
@@ -187,11 +189,11 @@ fn Renderer.draw_in_strips<E>(
   area: Rect,
   strip_height: Int,
   pages: [PlacedPage],
+  page_header: Header,
   read_rows: fn(Int, Int, edit [u8]) fails E,
   add: fn([u8]) fails E,
 ) {
-  spec page = page_header(old @layout, old @format)
-  proved require stop_by(@marks, area.right)
+  proved require page_header == plain_page_header(@layout, @format) and stop_by(@marks, area.right)
   proved require is_next(area, @unmarked)
     and are_in_a_row(pages, @layout.job.design.bitmap)
     and end_by(pages, area.right)
@@ -200,35 +202,34 @@ fn Renderer.draw_in_strips<E>(
   }
 
   claim every bitmaps: Bitmaps {
-    if succeeds and reads_agree(bitmaps, page) {
-      has_rows(@unmarked, area.top, area.bottom, area.right, pages, page, bitmaps)
+    if succeeds and reads_agree(bitmaps, page_header) {
+      has_rows(@unmarked, area.top, area.bottom, area.right, pages, page_header, bitmaps)
     }
   }
 
-  header = header_of(@layout.job.design.bitmap.rect(), @format)
   strips = area.in_strips(strip_height)
   for done, strip in strips {
     invariant (old @unmarked).is_prefix_of(@unmarked)
       and @unmarked.size == if done == 0 { area.top } else { strips[done - 1].bottom }
     invariant every bitmaps: Bitmaps {
-      if reads_agree(bitmaps, page) {
-        has_rows(@unmarked, area.top, @unmarked.size, area.right, pages, page, bitmaps)
+      if reads_agree(bitmaps, page_header) {
+        has_rows(@unmarked, area.top, @unmarked.size, area.right, pages, page_header, bitmaps)
       }
     }
 
     size = header_of(strip, @format).pixel_bytes()
     buffers.make_room(edit @strip, size)
     edit canvas = @strip[..size]
-    draw(edit canvas, strip, pages, header, edit @page_rows, read_rows)
+    draw(edit canvas, strip, pages, page_header, edit @page_rows, read_rows)
     spec before = @unmarked
     send(canvas, strip, @format, @marks, edit @unmarked, edit @sent, add)
     prove every bitmaps: Bitmaps {
-      if reads_agree(bitmaps, page) {
-        has_rows(@unmarked, area.top, @unmarked.size, area.right, pages, page, bitmaps)
+      if reads_agree(bitmaps, page_header) {
+        has_rows(@unmarked, area.top, @unmarked.size, area.right, pages, page_header, bitmaps)
       }
     } by {
-      if reads_agree(bitmaps, page) {
-        strip_adds_its_rows(before, @unmarked, canvas, strip, area.top, pages, page, bitmaps)
+      if reads_agree(bitmaps, page_header) {
+        strip_adds_its_rows(before, @unmarked, canvas, strip, area.top, pages, page_header, bitmaps)
       }
     }
   }
@@ -244,26 +245,26 @@ fn send<E>(
   edit sent: ProofOnly<List<List<u8>>>,
   add: fn([u8]) fails E,
 ) {
-  spec header = plain_header(area, format)
-  proved require is_next(area, unmarked) and strip.size == header.pixel_bytes()
+  spec strip_header = plain_header(area, format)
+  proved require is_next(area, unmarked) and strip.size == strip_header.pixel_bytes()
   proved require have_marks(sent, unmarked, marks, format) and stop_by(marks, area.right)
-  claim if succeeds { unmarked == old unmarked + rows_in(strip, header) }
+  claim if succeeds { unmarked == old unmarked + rows_in(strip, strip_header) }
   claim have_marks(sent, unmarked, marks, format)
 
   if marks.all(mark => mark.overlap(area).is_empty()) {
     add(strip)
 
     // A strip that no mark touches is its own marked version.
-    proof strip_adds_its_marks(sent, unmarked, strip, strip, header, marks)
-    sent = proof_only(sent + rows_in(strip, header))
+    proof strip_adds_its_marks(sent, unmarked, strip, strip, strip_header, marks)
+    sent = proof_only(sent + rows_in(strip, strip_header))
   } else {
     marked = with_marks(strip, area, format, marks)
     add(marked)
-    proof strip_adds_its_marks(sent, unmarked, marked, strip, header, marks)
-    sent = proof_only(sent + rows_in(marked, header))
+    proof strip_adds_its_marks(sent, unmarked, marked, strip, strip_header, marks)
+    sent = proof_only(sent + rows_in(marked, strip_header))
   }
 
-  unmarked = proof_only(unmarked + rows_in(strip, header))
+  unmarked = proof_only(unmarked + rows_in(strip, strip_header))
 }
 
 // It's a copy, since the bare paper in a strip may be used again for the next.
@@ -271,14 +272,14 @@ fn with_marks(strip: [u8], area: Rect, format: Format, marks: [Rect]) -> List<u8
   proved require is_area(area) and area.left == 0 and stop_by(marks, area.right)
   claim is_marked(result, strip, plain_header(area, format), area.top, marks)
 
-  header = header_of(area, format)
+  strip_header = header_of(area, format)
   var marked = copy strip
   for done, mark in marks {
     // It has the marks so far, and is otherwise the strip.
-    invariant is_marked(marked, strip, header, area.top, marks[..done])
+    invariant is_marked(marked, strip, strip_header, area.top, marks[..done])
 
     part = mark.overlap(area).moved(-area.left, -area.top)
-    if not part.is_empty() { raster.blacken(edit marked, header, part) }
+    if not part.is_empty() { raster.blacken(edit marked, strip_header, part) }
   }
 
   marked
@@ -290,11 +291,11 @@ fn Renderer.draw_sideways<E>(
   area: Rect,
   strip_height: Int,
   pages: [PlacedPage],
+  page_header: Header,
   read_rows: fn(Int, Int, edit [u8]) fails E,
   add: fn([u8]) fails E,
 ) {
-  spec page = page_header(old @layout, old @format)
-  proved require stop_by(@marks, area.right)
+  proved require page_header == plain_page_header(@layout, @format) and stop_by(@marks, area.right)
   proved require is_next(area, @unmarked)
     and are_in_a_row(pages, @layout.job.design.bitmap)
     and end_by(pages, area.right)
@@ -304,8 +305,8 @@ fn Renderer.draw_sideways<E>(
   }
 
   claim every bitmaps: Bitmaps {
-    if succeeds and reads_agree(bitmaps, page) {
-      has_rows(@unmarked, area.top, area.bottom, area.right, pages, page, bitmaps)
+    if succeeds and reads_agree(bitmaps, page_header) {
+      has_rows(@unmarked, area.top, area.bottom, area.right, pages, page_header, bitmaps)
     }
   }
 
@@ -319,9 +320,9 @@ fn Renderer.draw_sideways<E>(
     bottom = max(bottom, placed.placement.target.bottom)
   }
 
-  @draw_in_strips(Rect { ..area, bottom: top }, strip_height, pages, read_rows, add)
-  @draw_by_slats(Rect { ..area, top, bottom }, strip_height, pages, read_rows, add)
-  @draw_in_strips(Rect { ..area, top: bottom }, strip_height, pages, read_rows, add)
+  @draw_in_strips(Rect { ..area, bottom: top }, strip_height, pages, page_header, read_rows, add)
+  @draw_by_slats(Rect { ..area, top, bottom }, strip_height, pages, page_header, read_rows, add)
+  @draw_in_strips(Rect { ..area, top: bottom }, strip_height, pages, page_header, read_rows, add)
 }
 
 fn Renderer.draw_by_slats<E>(
@@ -329,11 +330,11 @@ fn Renderer.draw_by_slats<E>(
   area: Rect,
   strip_height: Int,
   pages: [PlacedPage],
+  page_header: Header,
   read_rows: fn(Int, Int, edit [u8]) fails E,
   add: fn([u8]) fails E,
 ) {
-  spec page = page_header(old @layout, old @format)
-  proved require stop_by(@marks, area.right)
+  proved require page_header == plain_page_header(@layout, @format) and stop_by(@marks, area.right)
   proved require is_next(area, @unmarked)
     and are_in_a_row(pages, @layout.job.design.bitmap)
     and end_by(pages, area.right)
@@ -343,15 +344,14 @@ fn Renderer.draw_by_slats<E>(
   }
 
   claim every bitmaps: Bitmaps {
-    if succeeds and reads_agree(bitmaps, page) {
-      has_rows(@unmarked, area.top, area.bottom, area.right, pages, page, bitmaps)
+    if succeeds and reads_agree(bitmaps, page_header) {
+      has_rows(@unmarked, area.top, area.bottom, area.right, pages, page_header, bitmaps)
     }
   }
 
-  header = header_of(@layout.job.design.bitmap.rect(), @format)
   tile = raster.tile_size(@format)
-  slat_width = max(@sizes.slat_bytes / header.row_bytes() / tile, 1) * tile
-  draw_slats(edit @slats, area, slat_width, pages, header, edit @page_rows, read_rows)
+  slat_width = max(@sizes.slat_bytes / page_header.row_bytes() / tile, 1) * tile
+  draw_slats(edit @slats, area, slat_width, pages, page_header, edit @page_rows, read_rows)
   @send_slats(area, strip_height, add)
 }
 
@@ -361,39 +361,50 @@ fn draw_slats<E>(
   area: Rect,
   slat_width: Int,
   pages: [PlacedPage],
-  page: Header,
+  page_header: Header,
   edit page_rows: List<u8>,
   read_rows: fn(Int, Int, edit [u8]) fails E,
 ) {
   proved require is_area(area)
     and area.left == 0
-    and are_in_a_row(pages, page.extent)
+    and are_in_a_row(pages, page_header.extent)
     and end_by(pages, area.right)
-  proved require is_slat_width(slat_width, page.format)
-  spec sheet = plain_header(area, page.format)
-  claim if succeeds { slats.are_in_order() and slats.width == sheet.row_bytes() }
+  proved require is_slat_width(slat_width, page_header.format)
+  spec area_header = plain_header(area, page_header.format)
+  claim if succeeds {
+    slats.are_in_order() and slats.width == area_header.row_bytes()
+  }
+
   claim every bitmaps: Bitmaps {
-    if succeeds and reads_agree(bitmaps, page) {
+    if succeeds and reads_agree(bitmaps, page_header) {
       every y in 0..area.bottom - area.top {
-        is_row(row_of_slats(slats, page.format, y), area.top + y, area.right, pages, page, bitmaps)
+        slats_have_row(slats, y, area, pages, page_header, bitmaps)
       }
     }
   }
 
-  bits = page.format.pixel_bits()
+  bits = page_header.format.pixel_bits()
   lefts = slats_under(pages, slat_width)
   slats.reset(
-    header_of(area, page.format).row_bytes(),
+    header_of(area, page_header.format).row_bytes(),
     area.height(),
     slat_width * bits / 8,
     lefts.map(left => Size(left * bits / 8)),
   )
-  proof slats_are_in_order(slats, lefts, slat_width, pages, sheet)
+  proof slats_are_in_order(slats, lefts, slat_width, pages, area_header)
   for index, left in lefts {
     invariant every bitmaps: Bitmaps {
-      if reads_agree(bitmaps, page) {
+      if reads_agree(bitmaps, page_header) {
         every done in 0..index {
-          slat_is_drawn(slats.contents(done), area, lefts[done], slat_width, pages, page, bitmaps)
+          slat_is_drawn(
+            slats.contents(done),
+            area,
+            lefts[done],
+            slat_width,
+            pages,
+            page_header,
+            bitmaps,
+          )
         }
       }
     }
@@ -403,24 +414,24 @@ fn draw_slats<E>(
       index,
       Rect { ..area, left, right: min(left + slat_width, area.right) },
       pages,
-      page,
+      page_header,
       edit page_rows,
       read_rows,
     )
   }
 
   prove every bitmaps: Bitmaps {
-    if reads_agree(bitmaps, page) {
+    if reads_agree(bitmaps, page_header) {
       every y in 0..area.bottom - area.top {
-        is_row(row_of_slats(slats, page.format, y), area.top + y, area.right, pages, page, bitmaps)
+        slats_have_row(slats, y, area, pages, page_header, bitmaps)
       }
     }
   } by {
-    if reads_agree(bitmaps, page) {
+    if reads_agree(bitmaps, page_header) {
       prove every y in 0..area.bottom - area.top {
-        is_row(row_of_slats(slats, page.format, y), area.top + y, area.right, pages, page, bitmaps)
+        slats_have_row(slats, y, area, pages, page_header, bitmaps)
       } by {
-        slats_make_rows(slats, lefts, slat_width, area, pages, page, bitmaps, y)
+        slats_make_rows(slats, lefts, slat_width, area, pages, page_header, bitmaps, y)
       }
     }
   }
@@ -431,29 +442,29 @@ fn draw_slat<E>(
   index: Int,
   area: Rect,
   pages: [PlacedPage],
-  page: Header,
+  page_header: Header,
   edit page_rows: List<u8>,
   read_rows: fn(Int, Int, edit [u8]) fails E,
 ) {
   proved require is_area(area)
-    and are_in_a_row(pages, page.extent)
-    and ends_cleanly(area, pages, page)
+    and are_in_a_row(pages, page_header.extent)
+    and ends_cleanly(area, pages, page_header)
   claim if succeeds {
     every other in 0..index { slats.contents(other) == (old slats).contents(other) }
   }
 
   claim every bitmaps: Bitmaps {
-    if succeeds and reads_agree(bitmaps, page) {
-      is_drawn(slats.contents(index), area, pages, page, bitmaps)
+    if succeeds and reads_agree(bitmaps, page_header) {
+      is_drawn(slats.contents(index), area, pages, page_header, bitmaps)
     }
   }
 
-  draw(edit slats.slat(index), area, pages, page, edit page_rows, read_rows)
+  draw(edit slats.slat(index), area, pages, page_header, edit page_rows, read_rows)
 }
 
 // Sends the area that the slats have, a strip at a time.
 fn Renderer.send_slats<E>(edit self, area: Rect, strip_height: Int, add: fn([u8]) fails E) {
-  spec header = plain_header(area, old @format)
+  spec area_header = plain_header(area, old @format)
   proved require is_next(area, @unmarked) and not area.is_empty() and stop_by(@marks, area.right)
   proved require @slats.are_in_order() and @slats.width == plain_header(area, @format).row_bytes()
   claim if succeeds {
@@ -467,7 +478,7 @@ fn Renderer.send_slats<E>(edit self, area: Rect, strip_height: Int, add: fn([u8]
   // The paper between the slats is the same in every strip.
   (row_bytes, height) = (header_of(area, @format).row_bytes(), min(strip_height, area.height()))
   buffers.make_room(edit @strip, height * row_bytes)
-  proof pixels.rows_are_whole_samples(header)
+  proof pixels.rows_are_whole_samples(area_header)
   raster.clear(edit @strip[..height * row_bytes], @format)
   strips = area.in_strips(height)
   for done, strip in strips {
@@ -518,9 +529,9 @@ fn slats_under(pages: [PlacedPage], slat_width: Int) -> List<Int> {
 }
 
 // Returns the parts of the pages that are in an area, measured from that area's corner.
-fn parts_in(area: Rect, pages: [PlacedPage], page: Header) -> List<PlacedPage> {
-  proved require is_area(area) and are_in_a_row(pages, page.extent)
-  claim are_in_a_row(result, page.extent)
+fn parts_in(area: Rect, pages: [PlacedPage], page_header: Header) -> List<PlacedPage> {
+  proved require is_area(area) and are_in_a_row(pages, page_header.extent)
+  claim are_in_a_row(result, page_header.extent)
   claim every part in result {
     part.placement.target.right <= area.right - area.left
       and part.placement.target.bottom <= area.bottom - area.top
@@ -558,33 +569,38 @@ fn draw<E>(
   edit canvas: [u8],
   area: Rect,
   pages: [PlacedPage],
-  page: Header,
+  page_header: Header,
   edit page_rows: List<u8>,
   read_rows: fn(Int, Int, edit [u8]) fails E,
 ) {
   proved require is_area(area)
-    and are_in_a_row(pages, page.extent)
-    and ends_cleanly(area, pages, page)
-  claim if succeeds { canvas.size == plain_header(area, page.format).pixel_bytes() }
-  claim every bitmaps: Bitmaps {
-    if succeeds and reads_agree(bitmaps, page) { is_drawn(canvas, area, pages, page, bitmaps) }
+    and are_in_a_row(pages, page_header.extent)
+    and ends_cleanly(area, pages, page_header)
+  claim if succeeds {
+    canvas.size == plain_header(area, page_header.format).pixel_bytes()
   }
 
-  header = header_of(area, page.format)
-  parts = parts_in(area, pages, page)
-  raster.clear_around(edit canvas, header, parts.map(part => part.placement.target))
+  claim every bitmaps: Bitmaps {
+    if succeeds and reads_agree(bitmaps, page_header) {
+      is_drawn(canvas, area, pages, page_header, bitmaps)
+    }
+  }
+
+  canvas_header = header_of(area, page_header.format)
+  parts = parts_in(area, pages, page_header)
+  raster.clear_around(edit canvas, canvas_header, parts.map(part => part.placement.target))
   spec cleared = canvas
   for done, part in parts {
     invariant every bitmaps: Bitmaps {
-      if reads_agree(bitmaps, page) {
-        has_parts(canvas, cleared, header, parts[..done], page, bitmaps)
+      if reads_agree(bitmaps, page_header) {
+        has_parts(canvas, cleared, canvas_header, parts[..done], page_header, bitmaps)
       }
     }
 
-    draw_part(edit canvas, header, part, page, edit page_rows, read_rows)
+    draw_part(edit canvas, canvas_header, part, page_header, edit page_rows, read_rows)
     prove every bitmaps: Bitmaps {
-      if reads_agree(bitmaps, page) {
-        has_parts(canvas, cleared, header, parts[..done + 1], page, bitmaps)
+      if reads_agree(bitmaps, page_header) {
+        has_parts(canvas, cleared, canvas_header, parts[..done + 1], page_header, bitmaps)
       }
     }
   }
@@ -593,31 +609,40 @@ fn draw<E>(
 // Reads just the rows that the part needs, and puts it on the canvas.
 fn draw_part<E>(
   edit canvas: [u8],
-  header: Header,
+  canvas_header: Header,
   part: PlacedPage,
-  page: Header,
+  page_header: Header,
   edit page_rows: List<u8>,
   read_rows: fn(Int, Int, edit [u8]) fails E,
 ) {
-  proved require part.is_valid(page.extent)
+  proved require part.is_valid(page_header.extent)
   claim every bitmaps: Bitmaps {
-    if succeeds and reads_agree(bitmaps, page) {
-      has_part(canvas, old canvas, header, part, page, bitmaps)
+    if succeeds and reads_agree(bitmaps, page_header) {
+      has_part(canvas, old canvas, canvas_header, part, page_header, bitmaps)
     }
   }
 
   source = part.placement.source
-  block = header_of(Rect { ..source, left: 0, right: page.extent.width }, page.format)
-  buffers.make_room(edit page_rows, block.pixel_bytes())
-  edit rows = page_rows[..block.pixel_bytes()]
+  block_header =
+    header_of(Rect { ..source, left: 0, right: page_header.extent.width }, page_header.format)
+  buffers.make_room(edit page_rows, block_header.pixel_bytes())
+  edit rows = page_rows[..block_header.pixel_bytes()]
   read_page(part.page, source.top, edit rows, read_rows)
   placement = Placement { ..part.placement, source: source.moved(0, -source.top) }
-  raster.place(edit canvas, header, rows, block, placement)
+  raster.place(edit canvas, canvas_header, rows, block_header, placement)
   prove every bitmaps: Bitmaps {
-    if reads_agree(bitmaps, page) { has_part(canvas, old canvas, header, part, page, bitmaps) }
+    if reads_agree(bitmaps, page_header) {
+      has_part(canvas, old canvas, canvas_header, part, page_header, bitmaps)
+    }
   } by {
-    if reads_agree(bitmaps, page) {
-      block_has_its_pixels(bitmap_of(bitmaps, part.page), page, rows, block, source.top)
+    if reads_agree(bitmaps, page_header) {
+      block_has_its_pixels(
+        bitmap_of(bitmaps, part.page),
+        page_header,
+        rows,
+        block_header,
+        source.top,
+      )
     }
   }
 }

@@ -56,8 +56,8 @@ spec fn is_next(area: Rect, unmarked: [List<u8>]) -> Bool {
 }
 
 // Whether no page is where the area's rows are padded to whole bytes.
-spec fn ends_cleanly(area: Rect, pages: [PlacedPage], page: Header) -> Bool {
-  page.format.color is not :bilevel
+spec fn ends_cleanly(area: Rect, pages: [PlacedPage], page_header: Header) -> Bool {
+  page_header.format.color is not :bilevel
     or (area.right - area.left) % 8 == 0
     or end_by(pages, area.right)
 }
@@ -81,15 +81,15 @@ spec fn is_drawn(
   canvas: [u8],
   area: Rect,
   pages: [PlacedPage],
-  page: Header,
+  page_header: Header,
   bitmaps: Bitmaps,
 ) -> Bool {
   is_area(area)
-    and canvas.size == plain_header(area, page.format).pixel_bytes()
+    and canvas.size == plain_header(area, page_header.format).pixel_bytes()
     and every y in 0..area.bottom - area.top {
-      every x in 0..padded_width(plain_header(area, page.format)) {
-        pixel(plain_header(area, page.format), canvas, x, y)
-          == ink(origin(pages, area.left + x, area.top + y), page, bitmaps)
+      every x in 0..padded_width(plain_header(area, page_header.format)) {
+        pixel(plain_header(area, page_header.format), canvas, x, y)
+          == ink(origin(pages, area.left + x, area.top + y), page_header, bitmaps)
       }
     }
 }
@@ -97,16 +97,20 @@ spec fn is_drawn(
 spec fn has_parts(
   canvas: [u8],
   before: [u8],
-  header: Header,
+  canvas_header: Header,
   parts: [PlacedPage],
-  page: Header,
+  page_header: Header,
   bitmaps: Bitmaps,
 ) -> Bool {
-  every y in 0..header.extent.height {
-    every x in 0..padded_width(header) {
+  every y in 0..canvas_header.extent.height {
+    every x in 0..padded_width(canvas_header) {
       shown = origin(parts, x, y)
-      pixel(header, canvas, x, y)
-        == if shown is none { pixel(header, before, x, y) } else { ink(shown, page, bitmaps) }
+      pixel(canvas_header, canvas, x, y)
+        == if shown is none {
+          pixel(canvas_header, before, x, y)
+        } else {
+          ink(shown, page_header, bitmaps)
+        }
     }
   }
 }
@@ -114,34 +118,44 @@ spec fn has_parts(
 spec fn has_part(
   canvas: [u8],
   before: [u8],
-  header: Header,
+  canvas_header: Header,
   part: PlacedPage,
-  page: Header,
+  page_header: Header,
   bitmaps: Bitmaps,
 ) -> Bool {
-  every y in 0..header.extent.height {
-    every x in 0..padded_width(header) {
-      pixel(header, canvas, x, y)
+  every y in 0..canvas_header.extent.height {
+    every x in 0..padded_width(canvas_header) {
+      pixel(canvas_header, canvas, x, y)
         == if part.placement.target.has(x, y) {
-          ink(part.origin(x, y), page, bitmaps)
+          ink(part.origin(x, y), page_header, bitmaps)
         } else {
-          pixel(header, before, x, y)
+          pixel(canvas_header, before, x, y)
         }
     }
   }
 }
 
-proof fn block_has_its_pixels(bitmap: [u8], page: Header, rows: [u8], block: Header, top: Int) {
-  require block.format == page.format, block.extent.width == page.extent.width
-  require rows.size == block.pixel_bytes(), appears_at(bitmap, rows, top * page.row_bytes())
-  claim every y in 0..block.extent.height {
-    every x in 0..page.extent.width { pixel(block, rows, x, y) == pixel(page, bitmap, x, top + y) }
+proof fn block_has_its_pixels(
+  bitmap: [u8],
+  page_header: Header,
+  rows: [u8],
+  block_header: Header,
+  top: Int,
+) {
+  require block_header.format == page_header.format,
+    block_header.extent.width == page_header.extent.width
+  require rows.size == block_header.pixel_bytes(),
+    appears_at(bitmap, rows, top * page_header.row_bytes())
+  claim every y in 0..block_header.extent.height {
+    every x in 0..page_header.extent.width {
+      pixel(block_header, rows, x, y) == pixel(page_header, bitmap, x, top + y)
+    }
   }
 }
 
-spec fn rows_in(strip: [u8], header: Header) -> [List<u8>] {
-  size = header.row_bytes()
-  range_list(0, header.extent.height)
+spec fn rows_in(strip: [u8], strip_header: Header) -> [List<u8>] {
+  size = strip_header.row_bytes()
+  range_list(0, strip_header.extent.height)
     .map(y => range_list(0, size).map(at => byte_at(strip, y * size + at)))
 }
 
@@ -152,22 +166,24 @@ proof fn strip_adds_its_rows(
   strip: Rect,
   top: Int,
   pages: [PlacedPage],
-  page: Header,
+  page_header: Header,
   bitmaps: Bitmaps,
 ) {
-  require is_drawn(canvas, strip, pages, page, bitmaps), strip.left == 0, strip.top == before.size
+  require is_drawn(canvas, strip, pages, page_header, bitmaps),
+    strip.left == 0,
+    strip.top == before.size
 
-  spec header = plain_header(strip, page.format)
+  spec strip_header = plain_header(strip, page_header.format)
 
-  require unmarked == before + rows_in(canvas, header)
-  require has_rows(before, top, before.size, strip.right, pages, page, bitmaps)
+  require unmarked == before + rows_in(canvas, strip_header)
+  require has_rows(before, top, before.size, strip.right, pages, page_header, bitmaps)
 
-  claim has_rows(unmarked, top, unmarked.size, strip.right, pages, page, bitmaps)
+  claim has_rows(unmarked, top, unmarked.size, strip.right, pages, page_header, bitmaps)
 
   prove every y in strip.top..strip.bottom {
-    is_row(unmarked[y], y, strip.right, pages, page, bitmaps)
+    is_row(unmarked[y], y, strip.right, pages, page_header, bitmaps)
   } by {
-    row_of_strip(unmarked[y], canvas, strip, y - strip.top, pages, page, bitmaps)
+    row_of_strip(unmarked[y], canvas, strip, y - strip.top, pages, page_header, bitmaps)
   }
 }
 
@@ -177,23 +193,23 @@ proof fn row_of_strip(
   strip: Rect,
   y: Int,
   pages: [PlacedPage],
-  page: Header,
+  page_header: Header,
   bitmaps: Bitmaps,
 ) {
-  require is_drawn(canvas, strip, pages, page, bitmaps),
+  require is_drawn(canvas, strip, pages, page_header, bitmaps),
     strip.left == 0,
     0 <= y < strip.bottom - strip.top
 
-  spec header = plain_header(strip, page.format)
+  spec strip_header = plain_header(strip, page_header.format)
 
-  require row == rows_in(canvas, header)[y]
+  require row == rows_in(canvas, strip_header)[y]
 
-  claim is_row(row, strip.top + y, strip.right, pages, page, bitmaps)
+  claim is_row(row, strip.top + y, strip.right, pages, page_header, bitmaps)
 
-  prove every x in 0..padded_width(header) {
-    in_row(page.format, row, 0, x) == pixel(header, canvas, x, y)
+  prove every x in 0..padded_width(strip_header) {
+    in_row(page_header.format, row, 0, x) == pixel(strip_header, canvas, x, y)
   } by {
-    pixels.same_row(header, row, 0, canvas, y * header.row_bytes(), x)
+    pixels.same_row(strip_header, row, 0, canvas, y * strip_header.row_bytes(), x)
   }
 }
 
@@ -230,10 +246,10 @@ spec fn are_under(lefts: [Int], slat_width: Int, pages: [PlacedPage]) -> Bool {
 }
 
 // `lefts` and `slat_width` count pixels, where the slats count bytes.
-spec fn are_slats_of(slats: Slats, lefts: [Int], slat_width: Int, sheet: Header) -> Bool {
-  format = sheet.format
-  slats.width == sheet.row_bytes()
-    and slats.height == sheet.extent.height
+spec fn are_slats_of(slats: Slats, lefts: [Int], slat_width: Int, area_header: Header) -> Bool {
+  format = area_header.format
+  slats.width == area_header.row_bytes()
+    and slats.height == area_header.extent.height
     and slats.slat_width == first_byte(format, slat_width)
     and slats.lefts.size == lefts.size
     and every j, left in lefts { slats.lefts[j] == first_byte(format, left) }
@@ -244,11 +260,12 @@ proof fn slats_are_in_order(
   lefts: [Int],
   slat_width: Int,
   pages: [PlacedPage],
-  sheet: Header,
+  area_header: Header,
 ) {
-  require are_slats_of(slats, lefts, slat_width, sheet), is_slat_width(slat_width, sheet.format)
-  require are_under(lefts, slat_width, pages), end_by(pages, sheet.extent.width)
-  claim slats.are_in_order() and every left in lefts { left < sheet.extent.width }
+  require are_slats_of(slats, lefts, slat_width, area_header),
+    is_slat_width(slat_width, area_header.format)
+  require are_under(lefts, slat_width, pages), end_by(pages, area_header.extent.width)
+  claim slats.are_in_order() and every left in lefts { left < area_header.extent.width }
 }
 
 spec fn slat_is_drawn(
@@ -257,7 +274,7 @@ spec fn slat_is_drawn(
   left: Int,
   slat_width: Int,
   pages: [PlacedPage],
-  page: Header,
+  page_header: Header,
   bitmaps: Bitmaps,
 ) -> Bool {
   0 <= left < area.right
@@ -266,7 +283,7 @@ spec fn slat_is_drawn(
       canvas,
       Rect { ..area, left, right: min(left + slat_width, area.right) },
       pages,
-      page,
+      page_header,
       bitmaps,
     )
 }
@@ -280,40 +297,56 @@ spec fn row_of_slats(slats: Slats, format: Format, y: Int) -> [u8] {
   })
 }
 
+// Whether the slats have the area's row `y`, counting from its top.
+spec fn slats_have_row(
+  slats: Slats,
+  y: Int,
+  area: Rect,
+  pages: [PlacedPage],
+  page_header: Header,
+  bitmaps: Bitmaps,
+) -> Bool {
+  require is_area(area)
+
+  row = row_of_slats(slats, page_header.format, y)
+  is_row(row, area.top + y, area.right, pages, page_header, bitmaps)
+}
+
 proof fn slats_make_rows(
   slats: Slats,
   lefts: [Int],
   slat_width: Int,
   area: Rect,
   pages: [PlacedPage],
-  page: Header,
+  page_header: Header,
   bitmaps: Bitmaps,
   y: Int,
 ) {
   require is_area(area),
     area.left == 0,
     0 <= y < area.bottom - area.top,
-    is_slat_width(slat_width, page.format)
+    is_slat_width(slat_width, page_header.format)
 
-  spec sheet = plain_header(area, page.format)
+  spec area_header = plain_header(area, page_header.format)
 
-  require are_slats_of(slats, lefts, slat_width, sheet),
+  require are_slats_of(slats, lefts, slat_width, area_header),
     slats.are_in_order(),
     are_under(lefts, slat_width, pages)
   require every j, left in lefts {
-    slat_is_drawn(slats.contents(j), area, left, slat_width, pages, page, bitmaps)
+    slat_is_drawn(slats.contents(j), area, left, slat_width, pages, page_header, bitmaps)
   }
 
-  spec row = row_of_slats(slats, page.format, y)
-  claim is_row(row, area.top + y, area.right, pages, page, bitmaps)
+  spec row = row_of_slats(slats, page_header.format, y)
+  claim is_row(row, area.top + y, area.right, pages, page_header, bitmaps)
 
-  prove every x in 0..padded_width(sheet) {
-    in_row(page.format, row, 0, x) == ink(origin(pages, x, area.top + y), page, bitmaps)
+  prove every x in 0..padded_width(area_header) {
+    in_row(page_header.format, row, 0, x)
+      == ink(origin(pages, x, area.top + y), page_header, bitmaps)
   } by {
     if lefts.find_where(left => left <= x < left + slat_width) is some(j) {
-      pixel_in_slat(slats, lefts, slat_width, area, pages, page, bitmaps, j, x, y)
+      pixel_in_slat(slats, lefts, slat_width, area, pages, page_header, bitmaps, j, x, y)
     } else {
-      pixel_between_slats(slats, lefts, slat_width, sheet, x, y)
+      pixel_between_slats(slats, lefts, slat_width, area_header, x, y)
     }
   }
 }
@@ -324,7 +357,7 @@ proof fn pixel_in_slat(
   slat_width: Int,
   area: Rect,
   pages: [PlacedPage],
-  page: Header,
+  page_header: Header,
   bitmaps: Bitmaps,
   j: Int,
   x: Int,
@@ -333,25 +366,31 @@ proof fn pixel_in_slat(
   require is_area(area),
     area.left == 0,
     0 <= y < area.bottom - area.top,
-    is_slat_width(slat_width, page.format)
+    is_slat_width(slat_width, page_header.format)
 
-  spec sheet = plain_header(area, page.format)
+  spec area_header = plain_header(area, page_header.format)
 
-  require are_slats_of(slats, lefts, slat_width, sheet), slats.are_in_order(), 0 <= j < lefts.size
-  require lefts[j] % 8 == 0, lefts[j] <= x < lefts[j] + slat_width, x < padded_width(sheet)
-  require slat_is_drawn(slats.contents(j), area, lefts[j], slat_width, pages, page, bitmaps)
+  require are_slats_of(slats, lefts, slat_width, area_header),
+    slats.are_in_order(),
+    0 <= j < lefts.size
+  require lefts[j] % 8 == 0, lefts[j] <= x < lefts[j] + slat_width, x < padded_width(area_header)
+  require slat_is_drawn(slats.contents(j), area, lefts[j], slat_width, pages, page_header, bitmaps)
 
-  spec row = row_of_slats(slats, page.format, y)
-  claim in_row(page.format, row, 0, x) == ink(origin(pages, x, area.top + y), page, bitmaps)
+  spec row = row_of_slats(slats, page_header.format, y)
+  claim in_row(page_header.format, row, 0, x)
+    == ink(origin(pages, x, area.top + y), page_header, bitmaps)
 
-  (format, left, width) = (page.format, lefts[j], slats.width_of(j))
-  slat = plain_header(Rect { ..area, left, right: min(left + slat_width, area.right) }, page.format)
-  prove slat.row_bytes() == width >= 1 and x - left < padded_width(slat)
+  (format, left, width) = (page_header.format, lefts[j], slats.width_of(j))
+  slat_header = plain_header(
+    Rect { ..area, left, right: min(left + slat_width, area.right) },
+    page_header.format,
+  )
+  prove slat_header.row_bytes() == width >= 1 and x - left < padded_width(slat_header)
 
   prove 0 <= y * width <= width * slats.height - width
     and slats.contents(j).size == width * slats.height
 
-  pixels.same_row(slat, row, slats.lefts[j], slats.contents(j), y * width, x - left)
+  pixels.same_row(slat_header, row, slats.lefts[j], slats.contents(j), y * width, x - left)
   pixels.same_pixel(format, row, 0, x, row, slats.lefts[j], x - left)
 }
 
@@ -359,21 +398,21 @@ proof fn pixel_between_slats(
   slats: Slats,
   lefts: [Int],
   slat_width: Int,
-  sheet: Header,
+  area_header: Header,
   x: Int,
   y: Int,
 ) {
-  require are_slats_of(slats, lefts, slat_width, sheet),
-    is_slat_width(slat_width, sheet.format),
-    0 <= x < padded_width(sheet)
+  require are_slats_of(slats, lefts, slat_width, area_header),
+    is_slat_width(slat_width, area_header.format),
+    0 <= x < padded_width(area_header)
   require every left in lefts {
     left >= 0 and left % 8 == 0 and not (left <= x < left + slat_width)
   }
 
-  spec row = row_of_slats(slats, sheet.format, y)
-  claim in_row(sheet.format, row, 0, x) == bare(sheet.format)
+  spec row = row_of_slats(slats, area_header.format, y)
+  claim in_row(area_header.format, row, 0, x) == bare(area_header.format)
 
-  pixels.bare_pixel(sheet.format, row, 0, x)
+  pixels.bare_pixel(area_header.format, row, 0, x)
 }
 
 spec fn is_bare_between(strip: [u8], height: Int, slats: Slats, format: Format) -> Bool {
@@ -389,17 +428,17 @@ proof fn strip_of_slats(
   strip: [u8],
   stale: [u8],
   height: Int,
-  header: Header,
+  strip_header: Header,
   slats: Slats,
   top: Int,
 ) {
-  spec size = header.pixel_bytes()
+  spec size = strip_header.pixel_bytes()
 
-  require is_bare_between(stale, height, slats, header.format),
-    slats.width == header.row_bytes(),
-    header.extent.height <= height
+  require is_bare_between(stale, height, slats, strip_header.format),
+    slats.width == strip_header.row_bytes(),
+    strip_header.extent.height <= height
   require strip.size == stale.size, size <= strip.size, strip[size..] == stale[size..]
-  require every y in 0..header.extent.height {
+  require every y in 0..strip_header.extent.height {
     every column in 0..slats.width {
       at = y * slats.width + column
       byte_at(strip[..size], at)
@@ -411,9 +450,9 @@ proof fn strip_of_slats(
     }
   }
 
-  claim is_bare_between(strip, height, slats, header.format)
-  claim every y in 0..header.extent.height {
-    rows_in(strip[..size], header)[y] == row_of_slats(slats, header.format, top + y)
+  claim is_bare_between(strip, height, slats, strip_header.format)
+  claim every y in 0..strip_header.extent.height {
+    rows_in(strip[..size], strip_header)[y] == row_of_slats(slats, strip_header.format, top + y)
   }
 }
 
@@ -422,14 +461,20 @@ spec fn stop_by(marks: [Rect], right: Int) -> Bool {
 }
 
 // Whether `marked` is a strip that begins at the row `top`, with the marks made black.
-spec fn is_marked(marked: [u8], strip: [u8], header: Header, top: Int, marks: [Rect]) -> Bool {
-  marked.size == strip.size and every y in 0..header.extent.height {
-    every x in 0..padded_width(header) {
-      pixel(header, marked, x, y)
+spec fn is_marked(
+  marked: [u8],
+  strip: [u8],
+  strip_header: Header,
+  top: Int,
+  marks: [Rect],
+) -> Bool {
+  marked.size == strip.size and every y in 0..strip_header.extent.height {
+    every x in 0..padded_width(strip_header) {
+      pixel(strip_header, marked, x, y)
         == if is_in_a_mark(marks, x, top + y) {
-          black(header.format)
+          black(strip_header.format)
         } else {
-          pixel(header, strip, x, y)
+          pixel(strip_header, strip, x, y)
         }
     }
   }
@@ -440,50 +485,50 @@ proof fn strip_adds_its_marks(
   unmarked: [List<u8>],
   marked: [u8],
   strip: [u8],
-  header: Header,
+  strip_header: Header,
   marks: [Rect],
 ) {
-  require have_marks(sent, unmarked, marks, header.format)
-  require is_marked(marked, strip, header, unmarked.size, marks)
+  require have_marks(sent, unmarked, marks, strip_header.format)
+  require is_marked(marked, strip, strip_header, unmarked.size, marks)
   claim have_marks(
-    sent + rows_in(marked, header),
-    unmarked + rows_in(strip, header),
+    sent + rows_in(marked, strip_header),
+    unmarked + rows_in(strip, strip_header),
     marks,
-    header.format,
+    strip_header.format,
   )
 
-  prove every y in 0..header.extent.height {
+  prove every y in 0..strip_header.extent.height {
     has_marks(
-      rows_in(marked, header)[y],
-      rows_in(strip, header)[y],
+      rows_in(marked, strip_header)[y],
+      rows_in(strip, strip_header)[y],
       unmarked.size + y,
       marks,
-      header.format,
+      strip_header.format,
     )
   } by {
-    row_of_marked_strip(marked, strip, header, unmarked.size, marks, y)
+    row_of_marked_strip(marked, strip, strip_header, unmarked.size, marks, y)
   }
 }
 
 proof fn row_of_marked_strip(
   marked: [u8],
   strip: [u8],
-  header: Header,
+  strip_header: Header,
   top: Int,
   marks: [Rect],
   y: Int,
 ) {
-  require is_marked(marked, strip, header, top, marks), 0 <= y < header.extent.height
+  require is_marked(marked, strip, strip_header, top, marks), 0 <= y < strip_header.extent.height
 
-  spec sent = rows_in(marked, header)[y]
-  spec plain = rows_in(strip, header)[y]
-  claim has_marks(sent, plain, top + y, marks, header.format)
+  spec sent = rows_in(marked, strip_header)[y]
+  spec plain = rows_in(strip, strip_header)[y]
+  claim has_marks(sent, plain, top + y, marks, strip_header.format)
 
-  prove every x in 0..padded_width(header) {
-    in_row(header.format, sent, 0, x) == pixel(header, marked, x, y)
-      and in_row(header.format, plain, 0, x) == pixel(header, strip, x, y)
+  prove every x in 0..padded_width(strip_header) {
+    in_row(strip_header.format, sent, 0, x) == pixel(strip_header, marked, x, y)
+      and in_row(strip_header.format, plain, 0, x) == pixel(strip_header, strip, x, y)
   } by {
-    pixels.same_row(header, sent, 0, marked, y * header.row_bytes(), x)
-    pixels.same_row(header, plain, 0, strip, y * header.row_bytes(), x)
+    pixels.same_row(strip_header, sent, 0, marked, y * strip_header.row_bytes(), x)
+    pixels.same_row(strip_header, plain, 0, strip, y * strip_header.row_bytes(), x)
   }
 }
