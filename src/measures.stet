@@ -1,4 +1,4 @@
-// Lengths, sheet sizes, folds, sections and boxes, as they're written on the command line.
+// Lengths, dimensions, folds, sections and boxes, as they're written on the command line.
 import ./binding { SectionSize, SectionSizes }
 import ./folding { Folds }
 import ./geometry { Edge, Pixels, Rect }
@@ -71,19 +71,20 @@ pub fn Length.specks(self, dpi: Dpi) -> Specks? {
 
 pub fn Length.pixels(self, dpi: Dpi) -> Pixels? { trimming.nearest_pixels(try @specks(dpi)) }
 
-pub data SheetSize { width: Length, height: Length }
+// The size of a sheet or of a spine mark.
+pub data Dimensions { width: Length, height: Length }
 
-pub SheetSize is Shown {
+pub Dimensions is Shown {
   fn text(self) -> Text { "{@width.number()}x{@height}" }
 }
 
-pub SheetSize is FromText {
+pub Dimensions is FromText {
   misfit = "must be a width and a height, such as 450x320mm, 19x13in or 5400x3600px"
 
-  fn read(text: Str) -> SheetSize? {
+  fn read(text: Str) -> Dimensions? {
     (numbers, unit) = try split_unit(text)
     (width, height) = numbers.cut('x')
-    SheetSize { width: try length_of(width, unit), height: try length_of(try height, unit) }
+    Dimensions { width: try length_of(width, unit), height: try length_of(try height, unit) }
   }
 }
 

@@ -21,8 +21,8 @@ test "a thickness isn't rounded" {
 }
 
 test "what's read prints as it was written" {
-  expect SheetSize.read("450x320.5mm").map(size => "{size}") == "450x320.5mm"
-  expect SheetSize.read("5400x3600px").map(size => "{size}") == "5400x3600px"
+  expect Dimensions.read("450x320.5mm").map(size => "{size}") == "450x320.5mm"
+  expect Dimensions.read("5400x3600px").map(size => "{size}") == "5400x3600px"
   expect FoldList.read("right,top,left").map(list => "{list}") == "right,top,left"
   expect SectionList.read("8,32,4").map(list => "{list}") == "8,32,4"
   expect PageBox.read("7:600x400+40+90").map(box => "{box}") == "7:600x400+40+90"
@@ -37,7 +37,10 @@ test "a section's size can have any number of digits" {
 }
 
 test "a malformed size, list of folds, list of sections or box isn't read" {
-  for text in ["450mm", "450x320", "450mmx320mm", "1x2x3mm"] { expect SheetSize.read(text) is none }
+  for text in ["450mm", "450x320", "450mmx320mm", "1x2x3mm"] {
+    expect Dimensions.read(text) is none
+  }
+
   for text in ["", "left,", "up", "left,".repeat(12) + "left"] {
     expect FoldList.read(text) is none
   }

@@ -2,14 +2,14 @@
 import cli
 import ./geometry { Extent, Pixels }
 import ./layout { Job }
-import ./measures { Dpi, FoldList, Length, PageBox, SectionList, SheetSize, millimeters }
+import ./measures { Dimensions, Dpi, FoldList, Length, PageBox, SectionList, millimeters }
 import ./trimming { Design, specks_per_pixel }
 
 // Lays page bitmaps out on sheets that fold, nest and trim into a book. Lengths end in mm, in or
 // px.
 pub data Options {
   pages: PageFiles,  // binary PBM, PGM, PPM or PAM files of one size, in reading order
-  sheet: SheetSize,  // the sheets' size, such as 450x320mm
+  sheet: Dimensions,  // the sheets' size, such as 450x320mm
   folds: FoldList,  // the edge to lift for each fold, such as right,top,left
   out: cli.File?,  // a new or empty folder for the sheets; without it, the guide is just printed
   dpi: Dpi = 300,  // the resolution of the pages and the sheets
@@ -22,7 +22,7 @@ pub data Options {
   blanks_after: Int?,  // allow blanks after this page, to fill the last sheet
   // sew the book from sections of these sizes, such as 8,32; the last one repeats
   sections: SectionList?,
-  spine_marks: SheetSize?,  // print a black bar on each section's spine, such as 1x10mm
+  spine_marks: Dimensions?,  // print a black bar on each section's spine, such as 1x10mm
 }
 
 pub Options is cli.Cli {
@@ -105,6 +105,6 @@ fn Options.pixels(self, length: Length, option: Str) -> Pixels {
   length.pixels(@dpi) else fail TooLong { option }
 }
 
-fn Options.extent(self, size: SheetSize, option: Str) -> Extent {
+fn Options.extent(self, size: Dimensions, option: Str) -> Extent {
   Extent { width: @pixels(size.width, option), height: @pixels(size.height, option) }
 }
