@@ -108,6 +108,7 @@ data Trial {
   boxes: Boxes,
 }
 
+// How much less than 8 pixels the trim is. That much is more than any closed fold needs.
 type Shortfall = Int where 0 <= it <= 8
 
 // A box on one of the pages, as how far inside each of its edges it is, plus one.
@@ -136,13 +137,6 @@ fn Trial.cuts(self) -> (Int, Int) {
   )
 }
 
-// Returns the pages with their blanks, and so with a whole number of sheets.
-fn with_blanks(pages: [Picture], blank: Picture, after: Int, per_sheet: Int) -> List<Picture> {
-  var book = copy pages
-  while book.size % per_sheet != 0 { book.insert(after, blank) }
-  book
-}
-
 // Returns how many pages each section has.
 fn section_lengths(page_count: Int, sizes: SectionSizes) -> List<Int> {
   var lengths = List<Int>()
@@ -154,90 +148,125 @@ fn section_lengths(page_count: Int, sizes: SectionSizes) -> List<Int> {
   lengths
 }
 
-// Pages are 17 by 18 pixels. A trim of 8 is more than any closed fold needs.
-fn check_trial(trial: Trial, sections: SectionSizes? = none) {
-  Trial { kind, page_count, bleed, margin, .. } = trial
-  (fore_cut, head_cut) = trial.cuts()
-  leaf_width = 14 + fore_cut + trial.extra_width
-  leaf_height = 14 + 2 * head_cut + trial.extra_height
-  (width, height) = (min(17, leaf_width - fore_cut), min(18, leaf_height - 2 * head_cut))
-  bitmap = Extent { width: 17 + 2 * bleed, height: 18 + 2 * bleed }
-  pages = List.filled_by(page_count, page => noise(kind, bitmap.width, bitmap.height, u64(page)))
-  after = max(page_count - trial.blanks_from_end, 0)
-  blank = bare_paper(kind, bitmap.width, bitmap.height)
-  wanted =
-    with_blanks(pages, blank, after, if sections is none { 2 << trial.folds.size } else { 4 })
-  lengths = section_lengths(wanted.size, sections else [wanted.size])
+// Pages are 17 by 18 pixels, inside their bleed.
+fn Trial.bitmap(self) -> Extent { Extent { width: 17 + 2 * @bleed, height: 18 + 2 * @bleed } }
 
-  // The columns of each page that are in the spine, and whether the margin covers all that's lost.
-  hidden = lengths.flat_map(length => {
-    List.filled_by(length, at => (min(at, length - 1 - at) / 2 * trial.half_pixels_thick + 1) / 2)
-  })
+fn Trial.pages(self) -> List<Picture> {
+  List.filled_by(@page_count, page => noise(@kind, @bitmap().width, @bitmap().height, u64(page)))
+}
 
-  var is_safe = 17 - width <= margin and 18 - height <= 2 * margin
-  for at, page in wanted {
-    if page != blank and hidden[at] > margin { is_safe = false }
-  }
+fn Trial.blanks_after(self) -> Int { max(@page_count - @blanks_from_end, 0) }
 
-  var boxes = List<Protected>()
-  for inset in trial.boxes {
-    page = inset.page % page_count
-    at = if page < after { page } else { page + wanted.size - page_count }
-    (inner, outer) = if at % 2 == 0 { (inset.left, inset.right) } else { (inset.right, inset.left) }
-    lost_above = (18 - height) / 2
-    if inner <= hidden[at] or outer <= 17 - width { is_safe = false }
-    if inset.top <= lost_above or inset.bottom <= 18 - height - lost_above { is_safe = false }
+fn Trial.leaf(self) -> Extent {
+  (fore_cut, head_cut) = @cuts()
+  Extent { width: 14 + fore_cut + @extra_width, height: 14 + 2 * head_cut + @extra_height }
+}
 
+fn Trial.finished(self) -> Extent {
+  Extent { width: min(17, 14 + @extra_width), height: min(18, 14 + @extra_height) }
+}
+
+fn Trial.page_of(self, box: Inset) -> Int { box.page % @page_count }
+
+fn Trial.job(self, sections: SectionSizes?) -> Job {
+  boxes = @boxes.map(box => {
     area = Rect {
-      left: inset.left - 1,
-      top: inset.top - 1,
-      right: 18 - inset.right,
-      bottom: 19 - inset.bottom,
+      left: box.left - 1,
+      top: box.top - 1,
+      right: 18 - box.right,
+      bottom: 19 - box.bottom,
     }
 
-    boxes.push(Protected { page, area: area.moved(bleed, bleed) })
-  }
+    Protected { page: @page_of(box), area: area.moved(@bleed, @bleed) }
+  })
 
-  job = Job {
-    sheet: sheet_for(trial.folds, leaf_width, leaf_height),
-    folds: trial.folds,
-    page_count,
-    blanks_after: after,
+  Job {
+    sheet: sheet_for(@folds, @leaf().width, @leaf().height),
+    folds: @folds,
+    page_count: @page_count,
+    blanks_after: @blanks_after(),
     sections,
-    design: Design { bitmap, bleed, margin, boxes },
-    trim: 8 - trial.less_trim,
-    thickness: trial.half_pixels_thick * specks_per_pixel / 2,
+    design: Design { bitmap: @bitmap(), bleed: @bleed, margin: @margin, boxes },
+    trim: 8 - @less_trim,
+    thickness: @half_pixels_thick * specks_per_pixel / 2,
+  }
+}
+
+// Returns the page at each position of the book, or none for a blank.
+fn Trial.order(self, multiple: Int) -> List<Int?> {
+  var order: List<Int?> = List.filled_by(@page_count, page => some(page))
+  while order.size % multiple != 0 { order.insert(@blanks_after(), none) }
+  order
+}
+
+// `hidden` has the number of columns that are in the spine at each position.
+fn Trial.loses_content(self, order: [Int?], hidden: [Int]) -> Bool {
+  (lost_columns, lost_rows) = (17 - @finished().width, 18 - @finished().height)
+  if lost_columns > @margin or lost_rows > 2 * @margin { return true }
+  for at, page in order {
+    if page is not none and hidden[at] > @margin { return true }
   }
 
-  // An inset of 0 reaches a pixel into the bleed.
-  if bleed == 0 and trial.boxes.any(box => [box.left, box.top, box.right, box.bottom].has(0)) {
-    expect Layout(job) fails layout.Refusal.box_off_bitmap(_, _)
-    return
-  }
+  @boxes.any(box => {
+    at = order.find(@page_of(box)) else panic("each page is in the book")
+    (inner, outer) = if at % 2 == 0 { (box.left, box.right) } else { (box.right, box.left) }
+    lost_above = lost_rows / 2
+    inner <= hidden[at]
+      or outer <= lost_columns
+      or box.top <= lost_above
+      or box.bottom <= lost_rows - lost_above
+  })
+}
 
-  if sections is some(listed) and listed.size > lengths.size {
-    expect Layout(job) fails Refusal.too_many_sections(_)
-    return
-  }
-
-  if not is_safe {
-    expect Layout(job) fails layout.Refusal.loses_content(_, _)
-    return
-  }
-
-  thickness = F64(trial.half_pixels_thick) / 2.0
-  book = paper.sewn(
-    bound(Layout(job), kind, pages),
-    width,
-    (leaf_height - height) / 2,
-    height,
-    thickness,
-  )
-  expect book.size == wanted.size
-  for at, page in wanted {
+// Returns what a reader should see at each position.
+fn Trial.designed_book(self, order: [Int?], hidden: [Int]) -> List<Picture> {
+  (pages, blank) = (@pages(), bare_paper(@kind, @bitmap().width, @bitmap().height))
+  Extent { width, height } = @finished()
+  List.filled_by(order.size, at => {
+    picture = if order[at] is some(page) { pages[page] } else { blank }
     left = if at % 2 == 0 { hidden[at] } else { 17 - width }
-    expect book[at]
-      == page.crop(bleed + left, bleed + (18 - height) / 2, width - hidden[at], height)
+    picture.crop(@bleed + left, @bleed + (18 - height) / 2, width - hidden[at], height)
+  })
+}
+
+type Outcome = box_off_bitmap | too_many_sections | loses_content | book(List<Picture>)
+
+// Works out what should come of the job, with none of the program's code.
+fn Trial.predict(self, sections: SectionSizes?) -> Outcome {
+  // An inset of 0 reaches a pixel into the bleed.
+  if @bleed == 0 and @boxes.any(box => [box.left, box.top, box.right, box.bottom].has(0)) {
+    return :box_off_bitmap
+  }
+
+  order = @order(if sections is none { 2 << @folds.size } else { 4 })
+  lengths = section_lengths(order.size, sections else [order.size])
+  if sections is some(listed) and listed.size > lengths.size { return :too_many_sections }
+
+  hidden = lengths.flat_map(length => {
+    List.filled_by(length, at => (min(at, length - 1 - at) / 2 * @half_pixels_thick + 1) / 2)
+  })
+
+  if @loses_content(order, hidden) { :loses_content } else { :book(@designed_book(order, hidden)) }
+}
+
+// Prints, binds and trims the book.
+fn Trial.made_book(self, layout: Layout) -> List<Picture> {
+  Extent { width, height } = @finished()
+  (head_cut, thickness) = ((@leaf().height - height) / 2, F64(@half_pixels_thick) / 2.0)
+  paper.sewn(bound(layout, @kind, @pages()), width, head_cut, height, thickness)
+}
+
+fn check_trial(trial: Trial, sections: SectionSizes? = none) {
+  job = trial.job(sections)
+  match trial.predict(sections) {
+    :box_off_bitmap => { expect Layout(job) fails layout.Refusal.box_off_bitmap(_, _) }
+    :too_many_sections => { expect Layout(job) fails Refusal.too_many_sections(_) }
+    :loses_content => { expect Layout(job) fails layout.Refusal.loses_content(_, _) }
+    :book(wanted) => {
+      book = trial.made_book(Layout(job))
+      expect book.size == wanted.size
+      for at, page in wanted { expect book[at] == page }
+    }
   }
 }
 
