@@ -94,8 +94,6 @@ pub proof fn bare_pixel(format: Format, bytes: [u8], start: Int, x: Int) {
   }
 
   claim in_row(format, bytes, start, x) == bare(format)
-
-  unfold bare(format)
 }
 
 pub spec fn lies_in(area: Rect, header: Header) -> Bool {

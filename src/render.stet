@@ -79,8 +79,9 @@ pub fn Renderer.draw_side<E>(
     @marks == layout.marks_on(sheet, side) and have_marks(@sent, @unmarked, @marks, format)
   }
 
-  // The last row of panels ends at the foot of the sheet. That's slow to find after the loop.
   proof last_crease_is_the_edge(layout.size(sheet).height, layout.grid(sheet).rows)
+
+  // So the last row of panels ends at the foot of the sheet. That's slow to find after the loop.
   prove layout.crease_above(sheet, layout.grid(sheet).rows) == layout.size(sheet).height
 
   sheet_header = header_of(@layout.size(sheet).rect(), @format)

@@ -123,7 +123,6 @@ pub simd fn Slats.copy_rows(self, edit strip: [u8], top: Size) {
           }
       }
 
-      proof byte_pixels.locate_row(rows, y)
       strip[y * width + left..][..rest].copy_from(last[(top + y) * rest..][..rest])
     }
   }

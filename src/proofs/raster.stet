@@ -128,7 +128,6 @@ proof fn addresses_follow_placement(
 
   Placement { head, target, .. } = placement
   row = if head is :left { target.bottom - 1 - y } else { y - target.top }
-  prove to.address(row) == y * to_step + target.left * size
   byte_pixels.locate(to, at, row)
   byte_pixels.locate(to, at, if head is :left { row + 1 } else { row - 1 })
   if target.has(x, y) {
@@ -190,7 +189,6 @@ proof fn pixels_follow_addresses(
 
   shown = placement.shown_at(x, y)
   prove 0 <= y * to_step <= units_in_byte(format) * canvas.size - to_step
-  addresses_follow_placement(placement, to, to_step, from, from_step, size, x, y, 0)
   prove every k in 0..size {
     at = y * to_step + x * size + k
     is_written(at, to, placement, size) == placement.target.has(x, y)
